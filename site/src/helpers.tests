@@ -1,0 +1,36 @@
+import ./people { Person }
+import ./town { Bridge, District, Town }
+import ./walk { Walk }
+
+pub const island = 0
+pub const north = 1
+pub const south = 2
+pub const east = 3
+
+pub fn bridges_between(ends: [(District, District)]) -> List<Bridge> {
+  ends.map(((one_end, other_end)) => Bridge { one_end, other_end })
+}
+
+// Königsberg in 1736, which is small and famous enough to work out by hand.
+pub fn konigsberg() -> Town {
+  bridges = bridges_between([
+    (island, north),  // Mam
+    (island, north),  // Tomas
+    (island, south),  // Osip
+    (island, south),  // Miss Adler
+    (island, east),   // Pia
+    (north, east),    // Kasimir
+    (south, east),    // Runa
+  ])
+
+  Town.of(bridges) else panic("Euler showed that nobody can cross them all")
+}
+
+pub fn walk_from(start: District, route: [Person]) -> Walk {
+  var walk = Walk(konigsberg(), start)
+  for person in route {
+    walk = walk.across(person) else panic("can't cross to {person.name}")
+  }
+
+  walk
+}
