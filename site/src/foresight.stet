@@ -1,0 +1,62 @@
+// Who can still be reached, and whom a crossing would put out of reach.
+import ./people { Person }
+import ./walk { Walk }
+
+// What it means to be within reach: some way of going on with this walk meets them.
+spec fn could_meet(walk: Walk, person: Person) -> Bool {
+  not walk.met.has(person) and any later: Walk { goes_on(walk, later) and later.met.has(person) }
+}
+
+spec fn goes_on(walk: Walk, later: Walk) -> Bool {
+  later.town == walk.town
+    and walk.met.is_prefix_of(later.met)
+    and walk.stops.is_prefix_of(later.stops)
+}
+
+// Finds a way of going on that meets them. A town has only a few hundred walks, so it tries all.
+fn way_to(walk: Walk, person: Person) -> Walk? {
+  claim if result is some(later) { goes_on(walk, later) and later.met.has(person) }
+  claim if result is none {
+    every later: Walk { not (goes_on(walk, later) and later.met.has(person)) }
+  }
+
+  if walk.met.has(person) { return walk }
+  for next in Person.all {
+    onward = walk.across(next) else continue
+    if way_to(onward, person) is some(later) { return later }
+  }
+
+  none
+}
+
+pub fn can_reach(walk: Walk, person: Person) -> Bool {
+  claim result == could_meet(walk, person)
+
+  not walk.met.has(person) and way_to(walk, person) is not none
+}
+
+// Those who are still waiting, but whom no walk can reach any more.
+pub fn out_of_reach(walk: Walk) -> List<Person> {
+  claim every person: Person {
+    result.has(person) == (not walk.met.has(person) and not could_meet(walk, person))
+  }
+
+  Person.all.filter(person => not walk.met.has(person) and not can_reach(walk, person))
+}
+
+// Those who can be reached now, and couldn't be after crossing to `next`.
+pub fn lost_by_crossing(walk: Walk, next: Person) -> List<Person> {
+  claim if walk.across(next) returns some(onward) {
+    every person: Person {
+      result.has(person)
+        == (person != next and could_meet(walk, person) and not could_meet(onward, person))
+    }
+  }
+
+  claim if not walk.can_cross(next) { result.is_empty() }
+
+  onward = walk.across(next) else return []
+  Person.all.filter(
+    person => person != next and can_reach(walk, person) and not can_reach(onward, person)
+  )
+}
