@@ -1,4 +1,5 @@
-import ./people { Person }
+import ./evening { Evening }
+import ./people { Gift, Person }
 import ./town { Bridge, District, Town }
 import ./walk { Walk }
 
@@ -33,4 +34,16 @@ pub fn walk_from(start: District, route: [Person]) -> Walk {
   }
 
   walk
+}
+
+// Plays goodbyes from the start, each of which is a person and what's brought up with them.
+pub fn evening_from(start: District, goodbyes: [(Person, Gift?)]) -> Evening {
+  var evening = Evening(Walk(konigsberg(), start))
+  for (person, topic) in goodbyes {
+    evening.cross(person)
+    evening.bring_up(topic)
+    evening.walk_on()
+  }
+
+  evening
 }

@@ -48,11 +48,15 @@ pub fn Walk.across(self, person: Person) -> Walk? {
 
   if not @can_cross(person) { return none }
   far_end = @town.bridge(person).far_end(@here())
-  Walk { town: @town, met: @met + [person], stops: @stops + [far_end] }
+  var next = copy self
+  next.met.push(person)
+  next.stops.push(far_end)
+  next
 }
 
 pub fn Walk.missed(self) -> List<Person> {
   claim every person: Person { result.has(person) == not @met.has(person) }
+  claim every person: Person { result.count(other => other == person) <= 1 }
 
   Person.all.filter(person => not @met.has(person))
 }

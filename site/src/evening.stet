@@ -1,0 +1,131 @@
+// One evening: the walk, what was said on each bridge, and the letters afterward.
+import ./people { Gift, Person }
+import ./walk { Walk }
+
+// A crossing goes from `choosing` through `greeting` and `parting`, and then round again.
+pub type Stage = choosing | greeting | parting | writing | posted
+
+// `tidings` passes on the thing that the reader needs, so it has to have been gathered.
+pub type Subject = apology | memory | tidings
+
+pub data Letter { to: Person, subject: Subject = :apology, postscript: Text = "" }
+
+// topics[i] is what was brought up with walk.met[i], or none if nothing was.
+pub type Evening {
+  pub readonly walk: Walk,
+  pub readonly stage: Stage = :choosing,
+  pub readonly topics: List<Gift?> = [],
+  pub readonly letters: List<Letter> = [],
+}
+  claim @topics.size == @walk.met.size
+  claim if @stage is :greeting | :parting { @walk.met.size > 0 }
+  // A goodbye only brings up what an earlier goodbye gave.
+  claim every i, topic in @topics {
+    if topic is some(gift) { was_given(gift, @walk.met[..i]) }
+  }
+  // When the walk is over there is a letter to each person who was missed, and to nobody else.
+  claim if @stage is :writing | :posted {
+    @letters.map(letter => letter.to) == @walk.missed()
+  } else {
+    @letters.is_empty()
+  }
+  claim every letter in @letters {
+    if letter.subject == :tidings { was_given(letter.to.needs(), @walk.met) }
+  }
+
+pub fn was_given(gift: Gift, givers: [Person]) -> Bool {
+  givers.any(person => person.gives() == gift)
+}
+
+pub fn Evening.new(walk: Walk) -> Evening {
+  require walk.met.is_empty()
+
+  Evening { walk }
+}
+
+pub fn Evening.is_over(self) -> Bool { @stage is :writing | :posted }
+
+// The person on whose bridge the player is standing.
+pub fn Evening.companion(self) -> Person? {
+  if @stage is :greeting | :parting { @walk.met.last() } else { none }
+}
+
+// What the player carries, in the order it was given. A gift changes hands at the parting.
+pub fn Evening.gathered(self) -> List<Gift> {
+  finished = if @stage == :greeting { @walk.met.size - 1 } else { @walk.met.size }
+  @walk.met[..finished].map(person => person.gives())
+}
+
+// Like each move below, this does nothing unless the rules allow it now. So a stale button, a
+// second click or another tab can't do any harm.
+pub fn Evening.cross(edit self, person: Person) {
+  claim if old @stage == :choosing and (old @walk).can_cross(person) {
+    @walk.met == old @walk.met + [person] and @stage == :greeting
+  } else {
+    identical(self, old self)
+  }
+
+  if @stage != :choosing { return }
+  @walk = @walk.across(person) else return
+  @topics.push(none)
+  @stage = :greeting
+}
+
+// There is time to bring up one thing on each bridge, or none.
+pub fn Evening.bring_up(edit self, topic: Gift?) {
+  if @stage != :greeting { return }
+  latest = @walk.met.size - 1
+  if topic is some(gift) and not was_given(gift, @walk.met[..latest]) { return }
+  @topics[latest] = topic
+  @stage = :parting
+}
+
+// Steps off the bridge. The walk is over if there's no other to take.
+pub fn Evening.walk_on(edit self) {
+  if @stage != :parting { return }
+  @stage = :choosing
+  if @walk.choices().is_empty() { @stop() }
+}
+
+pub fn Evening.stop(edit self) {
+  if @stage != :choosing { return }
+  @letters = @walk.missed().map(to => Letter { to })
+  @stage = :writing
+}
+
+pub fn Evening.can_write_of(self, to: Person, subject: Subject) -> Bool {
+  subject != :tidings or was_given(to.needs(), @walk.met)
+}
+
+// Replaces the letter to the same person.
+pub fn Evening.rewrite(edit self, letter: Letter) {
+  if @stage != :writing or not @can_write_of(letter.to, letter.subject) { return }
+  at = @letters.find_where(draft => draft.to == letter.to) else return
+  @letters[at] = letter
+}
+
+pub fn Evening.post(edit self) {
+  if @stage == :writing { @stage = :posted }
+}
+
+// Whether the thing that they needed has reached them, on their bridge or by post.
+pub fn Evening.has_put_right(self, person: Person) -> Bool {
+  claim if result { was_given(person.needs(), @walk.met) }
+
+  if @walk.met.find(person) is some(i) { return @topics[i] == person.needs() }
+  @stage == :posted and @letters.any(letter => letter.to == person and letter.subject == :tidings)
+}
+
+pub fn Evening.put_right(self) -> List<Person> {
+  Person.all.filter(person => @has_put_right(person))
+}
+
+// The harm that the letters must never do: somebody hears nothing, or is written to as if missed.
+pub proof fn everyone_hears_once(evening: Evening, person: Person) {
+  require evening.is_over()
+  claim evening.letters.count(letter => letter.to == person)
+    == (if evening.walk.met.has(person) { 0 } else { 1 })
+
+  prove evening.letters.count(letter => letter.to == person)
+    == evening.letters.map(letter => letter.to).count(to => to == person)
+}
