@@ -47,3 +47,19 @@ pub fn evening_from(start: District, goodbyes: [(Person, Gift?)]) -> Evening {
 
   evening
 }
+
+table telltales(gift: Gift) -> List<Text> {
+  :cake     => ["cake", "plum", "almond"]
+  :boatyard => ["boatyard", "is staying"]
+  :watch    => ["watch"]
+  :sight    => ["sight", "blind"]
+  :drawing  => ["drawing", "crayon"]
+  :pawnshop => ["pawn", "fiddle"]
+  :ticket   => ["ticket"]
+}
+
+// The gifts that some prose gives away, going by its words and not by how it's marked.
+pub fn secrets_in(text: Str) -> List<Gift> {
+  lowered = text.lower_ascii().replace("\n", " ")
+  Gift.all.filter(gift => telltales(gift).any(word => lowered.contains(word)))
+}

@@ -1,0 +1,43 @@
+// Chooses the words for each goodbye. The words themselves are in story/, a file for each person.
+import ./evening { Evening, was_given }
+import ./people { Gift, Person }
+import ./story/adler
+import ./story/kasimir
+import ./story/mam
+import ./story/osip
+import ./story/part { Part, Passage }
+import ./story/pia
+import ./story/runa
+import ./story/tomas
+
+fn part_of(person: Person) -> Part {
+  match person {
+    :mam => mam.lines
+    :tomas => tomas.lines
+    :osip => osip.lines
+    :adler => adler.lines
+    :pia => pia.lines
+    :kasimir => kasimir.lines
+    :runa => runa.lines
+  }
+}
+
+pub fn greeting(person: Person) -> Text { part_of(person).greeting }
+
+pub fn parting(person: Person) -> Text { part_of(person).parting }
+
+// What's said on the evening's bridge at this position, between the greeting and the parting.
+pub fn reply(evening: Evening, position: Size) -> Passage {
+  require position < evening.walk.met.size
+  claim result.draws_on == evening.topics[position]
+  claim if result.draws_on is some(gift) { was_given(gift, evening.walk.met[..position]) }
+
+  replies = part_of(evening.walk.met[position]).replies
+  topic = evening.topics[position]
+  replies.first_where(passage => passage.draws_on == topic) else panic("every topic has a reply")
+}
+
+// The story's files wrap their lines, and leave a blank one between paragraphs.
+pub fn paragraphs(text: Str) -> List<Text> {
+  text.split_text("\n\n").map(paragraph => paragraph.replace("\n", " "))
+}

@@ -1,0 +1,28 @@
+import ./helpers { evening_from, north, secrets_in }
+
+test "everyone has one reply to silence, and one to each gift but their own" {
+  person = each(Person.all)
+  topics = part_of(person).replies.map(passage => passage.draws_on)
+  others: List<Gift?> = Gift.all.filter(gift => gift != person.gives()).map(gift => some(gift))
+  expect topics == [none] + others
+}
+
+test "a reply speaks of the gift that it's marked with, and of no other" {
+  for passage in part_of(each(Person.all)).replies {
+    expected: List<Gift> = if passage.draws_on is some(gift) { [gift] } else { [] }
+    expect secrets_in(passage.text) == expected
+  }
+}
+
+test "a greeting gives nothing away, and a parting only the speaker's own gift" {
+  person = each(Person.all)
+  expect secrets_in(greeting(person)) == []
+  expect secrets_in(parting(person)) == [person.gives()]
+}
+
+test "the same goodbye goes differently with something to bring" {
+  expect reply(evening_from(north, [(:mam, none), (:osip, none)]), 1).text.contains("his pipe")
+  expect reply(evening_from(north, [(:mam, none), (:osip, :cake)]), 1).text.contains("almonds")
+}
+
+expect paragraphs("One\ntwo.\n\nThree.") == ["One two.", "Three."]
