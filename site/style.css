@@ -7,6 +7,8 @@
   --font-heading: var(--font-sans);
   --font-size: 17px;
   --radius: 6px;
+  --lantern: #ffcf7d;
+  --loss: #ff8f94;
 }
 
 .game { display: grid; height: 100dvh }

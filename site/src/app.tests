@@ -7,3 +7,10 @@ test "the address chooses the town, and a bad one is ignored" {
   tab = open_tab(each("/", "/?town=0", "/?town=10000", "/?town=paris"), browser: "other")
   expect tab.attribute(css(".map"), "aria-label") == "Map of Lindenwick"
 }
+
+test "seven people wait on the map, and those next to home are lit" {
+  tab = open_tab("/")
+  expect tab.count(css(".bridge")) == 7 and tab.count(css(".pin")) == 7
+  expect tab.texts(css(".district.here")) == ["Ropewalk"]
+  expect tab.texts(css(".pin.next .name")) == ["Osip", "Pia", "Kasimir"]
+}

@@ -15,4 +15,20 @@
   );
 }
 
-.sheet { position: relative; width: min(100cqw, 125cqh); aspect-ratio: 5 / 4 }
+.sheet { position: relative; width: min(100cqw, 125cqh); aspect-ratio: 5 / 4; container-type: inline-size }
+
+.layer { position: absolute; inset: 0; width: 100%; height: 100%; overflow: visible; will-change: transform }
+
+.district {
+  position: absolute;
+  top: 1.9cqw;
+  translate: -50% 0;
+  color: #d9cde4;
+  font-size: clamp(10px, 1.8cqw, 20px);
+  font-style: italic;
+  letter-spacing: .04em;
+  white-space: nowrap;
+  text-shadow: 0 0 3px #14132b, 0 0 6px #14132b, 0 0 10px #14132b;
+}
+
+.district.here { color: var(--lantern) }

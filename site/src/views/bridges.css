@@ -1,0 +1,62 @@
+.shadow { fill: #14132b; opacity: .4 }
+.deck { fill: #8d7c95 }
+.parapet { fill: none; stroke: #cdbcc0; stroke-width: 4; stroke-linecap: round }
+.lamp { fill: #ffe2a6; stroke: #ffc46644; stroke-width: 9; paint-order: stroke }
+.bridge.next .deck { fill: #c9a988 }
+.bridge.next .parapet { stroke: #fff0d0 }
+.bridge:is(.met, .out_of_reach) {
+  .deck { fill: var(--paving) }
+  .parapet { stroke: #2b2846 }
+  .lamp { fill: #2b2846; stroke: none }
+}
+.bridge.at_stake {
+  .deck { fill: #7e3446 }
+  .parapet { stroke: var(--loss) }
+}
+
+.at { position: absolute; display: grid; place-content: center; width: 0; height: 0 }
+
+.pin {
+  --face: clamp(32px, 5.8cqw, 68px);
+  --ring: #2b2846;
+  position: absolute;
+  bottom: calc(var(--face) * .14);
+  display: grid;
+  justify-items: center;
+  gap: 3px;
+  width: max-content;
+  padding: 0;
+  background: none;
+  translate: -50% 0;
+  transform-origin: bottom;
+  transition: scale .25s;
+  opacity: 1;
+}
+
+.head { position: relative; border: 3px solid var(--ring); border-radius: 50%; background: var(--ring); box-shadow: 0 3px 10px #0008 }
+.head::after {
+  content: "";
+  position: absolute;
+  top: 100%;
+  left: 50%;
+  border: calc(var(--face) * .13) solid transparent;
+  border-top-color: var(--ring);
+  translate: -50% 0;
+}
+
+.name {
+  padding: 0 .55em;
+  border-radius: 1em;
+  background: #1b1934e0;
+  color: #f6ecd9;
+  font-size: clamp(10.5px, 1.65cqw, 18px);
+  line-height: 1.45;
+}
+
+.pin.next { --ring: var(--lantern) }
+.pin.next .name { background: var(--lantern); color: #2b1c12 }
+.pin.next .head { box-shadow: 0 0 22px 3px #ffc46688 }
+.pin.at_stake { --ring: var(--loss) }
+.pin.at_stake .name { background: var(--loss); color: #2b0d14 }
+.pin:is(.met, .out_of_reach) { scale: .8 }
+.pin:is(.at_stake, .out_of_reach) :global(.portrait) { filter: grayscale(1) brightness(.75) }

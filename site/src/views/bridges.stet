@@ -1,0 +1,49 @@
+// A bridge, and the pin that shows who is waiting on it.
+import math { tau }
+import ../map/chart { Chart }
+import ../map/land { height, width }
+import ../map/point { Point }
+import ../map/streets
+import ../outlook { Standing }
+import ../people { Person }
+import ./portrait { Portrait }
+
+pub view BridgeDeck(chart: Chart, person: Person, standing: Standing) {
+  (from, to) = streets.deck(chart, person)
+  middle = streets.waiting_place(chart, person)
+  half = from.distance_to(to) / 2.0
+  degrees = (to.y - from.y).atan2(to.x - from.x) * 360.0 / tau
+  outline = "M{-half} -15Q0 -8 {half} -15V15Q0 8 {-half} 15Z"
+
+  <g class="bridge {standing.name}" transform="translate({middle.x} {middle.y})">
+    <path class="shadow" d={outline} transform="translate(0 8) rotate({degrees})"/>
+    <g transform="rotate({degrees})">
+      <path class="deck" d={outline}/>
+      <path class="parapet" d="M{-half} -15Q0 -8 {half} -15M{half} 15Q0 8 {-half} 15"/>
+      for side in [-1, 1] {
+        for y in [-15, 15] {
+          <circle class="lamp" cx={F64(side) * half} cy={y} r="3.5"/>
+        }
+      }
+    </g>
+  </g>
+}
+
+// Puts some HTML at a point of the map, where it keeps a readable size however small the map is.
+pub view At(point: Point, children: view()) {
+  <div class="at" style.left="{point.x * 100.0 / width}%" style.top="{point.y * 100.0 / height}%">
+    children()
+  </div>
+}
+
+pub view Pin(chart: Chart, person: Person, standing: Standing) {
+  <At point={streets.waiting_place(chart, person)}>
+    <button
+      class="plain pin {standing.name}"
+      aria-label="{person.called} on {chart.bridge_name(person)}: {standing.words}"
+    >
+      <span class="name">{person.called}</span>
+      <span class="head"><Portrait person={person}/></span>
+    </button>
+  </At>
+}
