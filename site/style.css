@@ -9,6 +9,52 @@
   --radius: 6px;
   --lantern: #ffcf7d;
   --loss: #ff8f94;
+  --midnight: #14132b;
+  --paper: #f6eedc;
+  --ink: #2e2530;
+  --faded-ink: #6a5c5c;
+  --rule: #d9cbb0;
+  --wax: #9c3f2c;
 }
 
-.game { display: grid; height: 100dvh }
+/* The frame */
+
+.game { display: grid; grid-template: auto minmax(0, 1fr) / minmax(0, 1fr); height: 100dvh; background: var(--midnight); color: var(--paper) }
+.masthead { display: flex; align-items: center; gap: 1rem; min-height: 3.2rem; padding: 0 1.25rem }
+.masthead h1 { margin: 0 auto 0 0; font-size: 1.3rem; font-weight: normal; letter-spacing: .01em }
+.masthead i { color: var(--lantern) }
+.evening { display: grid; grid-template: minmax(0, 1fr) / minmax(0, 1fr) clamp(22rem, 34vw, 31rem); height: 100% }
+.paper { display: grid; grid-template: minmax(0, 1fr) auto / minmax(0, 1fr); background: var(--paper); color: var(--ink) }
+
+/* A scene is one page of the story. */
+
+.scene { display: flex; flex-direction: column; gap: .8rem; padding: 1.5rem 1.6rem 0; overflow-y: auto; line-height: 1.5; animation: appear .5s }
+.scene > * { flex: none; margin: 0 }
+.scene h2 { font-size: 1.65rem; font-weight: normal; line-height: 1.15; outline: none }
+.eyebrow { color: var(--wax); font-size: .74rem; letter-spacing: .12em; text-transform: uppercase }
+.scene > .eyebrow { margin-bottom: -.5rem }
+
+.actions { position: sticky; bottom: 0; display: grid; gap: .3rem; padding: .9rem 0; margin-top: -.5rem; background: linear-gradient(transparent, var(--paper) .8rem) }
+.actions .primary { min-height: 2.7rem; font-size: 1rem }
+
+.options { display: grid; gap: .45rem }
+.option { display: flex; align-items: center; justify-content: start; gap: .75rem; width: 100%; padding: .5rem .7rem; border: 1px solid var(--rule); border-radius: 8px; background: #fffaee; font-size: 1rem; line-height: 1.28; text-align: start; white-space: normal }
+.option:hover { border-color: var(--wax) }
+.option[aria-pressed="true"] { border-color: var(--wax); background: #ffeec9; box-shadow: 0 0 0 1px var(--wax) }
+.option-text { display: grid }
+.option small { font-size: .82rem }
+
+@keyframes appear { from { opacity: 0 } }
+
+@media (max-width: 760px) and (orientation: portrait), (max-aspect-ratio: 9 / 10) {
+  :root { --font-size: 16px }
+  .masthead { gap: .4rem; min-height: 2.7rem; padding: 0 .75rem }
+  .masthead h1 { font-size: 1rem }
+  .evening { grid-template: min(80vw + 2.4rem, 48dvh) minmax(0, 1fr) / minmax(0, 1fr) }
+  .scene { gap: .6rem; padding: 1rem 1rem 0 }
+  .scene h2 { font-size: 1.35rem }
+}
+
+@media (prefers-reduced-motion: reduce) {
+  *, ::before, ::after { animation: none !important; transition: none !important }
+}

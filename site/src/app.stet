@@ -1,14 +1,15 @@
-import router
-import ./map/chart { Chart, TownNumber }
+import ./game
+import ./views/crossroads { Crossroads }
 import ./views/town_map { TownMap }
 
-// The year in which Euler wrote about the bridges of Königsberg.
-const first_town = 1736
-
-live town = Chart(asked_town() else first_town)
-
-fn asked_town() -> TownNumber? { TownNumber.of(try (try router.query("town")).to_int()) }
-
 view Page() {
-  <main class="game dark"><TownMap chart={@town}/></main>
+  <div class="game dark" on.keydown.escape={game.pick(none)}>
+    <header class="masthead"><h1>"Seven Bridges, " <i>"Last Evening"</i></h1></header>
+    <main class="evening">
+      <TownMap key={game.chart.number}/>
+      <div class="paper light">
+        if game.is_choosing { <Crossroads/> }
+      </div>
+    </main>
+  </div>
 }

@@ -1,4 +1,5 @@
 // One evening: the walk, what was said on each bridge, and the letters afterward.
+import json { Json }
 import ./people { Gift, Person }
 import ./walk { Walk }
 
@@ -32,6 +33,11 @@ pub type Evening {
   claim every letter in @letters {
     if letter.subject == :tidings { was_given(letter.to.needs(), @walk.met) }
   }
+
+pub Stage is Json
+pub Subject is Json
+pub Letter is Json
+pub Evening is Json
 
 pub fn was_given(gift: Gift, givers: [Person]) -> Bool {
   givers.any(person => person.gives() == gift)

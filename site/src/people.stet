@@ -1,4 +1,5 @@
 // The seven people who wait on the bridges, and what each of them has to give.
+import json { Json }
 
 pub table Person | called: Str  | relation: Str {
   mam            | "Mam"        | "your mother"
@@ -9,6 +10,8 @@ pub table Person | called: Str  | relation: Str {
   kasimir        | "Kasimir"    | "your oldest friend"
   runa           | "Runa"       | "who was to come with you"
 }
+
+pub Person is Json
 
 pub type GiftKind = keepsake | news
 
@@ -21,6 +24,8 @@ pub table Gift | kind: GiftKind | title: Str                       | prompt: Str
   pawnshop     | :news          | "Kasimir pawned his fiddle"      | "Tell how your fare was paid"
   ticket       | :keepsake      | "Runa’s unused ticket"           | "Show Runa’s ticket"
 }
+
+pub Gift is Json
 
 pub table Person.gives(self) -> Gift {
   :mam     => :cake

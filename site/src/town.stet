@@ -1,4 +1,5 @@
 // A town as Euler saw it: some pieces of land, and the bridges between them.
+import json { Json }
 import ./people { Person }
 
 pub const most_districts = 5
@@ -6,6 +7,7 @@ pub const most_districts = 5
 pub type District = Int where 0 <= it < most_districts
 
 pub data Bridge { one_end: District, other_end: District } where one_end != other_end
+pub Bridge is Json
 
 pub fn Bridge.touches(self, district: District) -> Bool {
   @one_end == district or @other_end == district
@@ -20,6 +22,8 @@ pub type Town { pub readonly bridges: List<Bridge> }
   claim @bridges.size == 7
   // A walk has only two ends, so this is what makes it impossible to cross every bridge.
   claim odd_districts(@bridges) > 2
+
+pub Town is Json
 
 // Returns none unless there are seven bridges, laid out so that nobody could cross them all.
 pub fn Town.of(bridges: [Bridge]) -> Town? {

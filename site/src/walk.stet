@@ -1,4 +1,5 @@
 // A walk through a town, which crosses no bridge twice.
+import json { Json }
 import ./people { Person }
 import ./town { Bridge, District, Town }
 
@@ -14,6 +15,8 @@ pub type Walk {
   claim every later in 0..@met.size {
     every earlier in 0..later { @met[earlier] != @met[later] }
   }
+
+pub Walk is Json
 
 fn joins(bridge: Bridge, from: District, to: District) -> Bool {
   (bridge.one_end == from and bridge.other_end == to)

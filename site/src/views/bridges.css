@@ -60,3 +60,26 @@
 .pin.at_stake .name { background: var(--loss); color: #2b0d14 }
 .pin:is(.met, .out_of_reach) { scale: .8 }
 .pin:is(.at_stake, .out_of_reach) :global(.portrait) { filter: grayscale(1) brightness(.75) }
+.pin.picked { z-index: 2; scale: 1.15 }
+.pin.picked .name { font-weight: bold }
+
+.toll {
+  --face: clamp(14px, 2.5cqw, 28px);
+  position: absolute;
+  top: 1.6cqw;
+  z-index: 1;
+  display: flex;
+  align-items: center;
+  gap: 2px;
+  padding: 2px 3px 2px .55em;
+  border: 1px solid var(--loss);
+  border-radius: 2em;
+  background: #3a1626f0;
+  color: #ffd2d2;
+  font-size: clamp(10px, 1.5cqw, 16px);
+  line-height: 1;
+  translate: -50% 0;
+  pointer-events: none;
+}
+
+.toll :global(.portrait:first-of-type) { margin-left: .2em }

@@ -1,11 +1,14 @@
 // A bridge, and the pin that shows who is waiting on it.
 import math { tau }
+import ../foresight { lost_by_crossing }
+import ../game
 import ../map/chart { Chart }
 import ../map/land { height, width }
 import ../map/point { Point }
 import ../map/streets
 import ../outlook { Standing }
 import ../people { Person }
+import ../wording { names_of }
 import ./portrait { Portrait }
 
 pub view BridgeDeck(chart: Chart, person: Person, standing: Standing) {
@@ -36,14 +39,35 @@ pub view At(point: Point, children: view()) {
   </div>
 }
 
-pub view Pin(chart: Chart, person: Person, standing: Standing) {
-  <At point={streets.waiting_place(chart, person)}>
+pub view Pin(person: Person, standing: Standing) {
+  live is_picked = standing == :next and game.picked == person
+
+  <At point={streets.waiting_place(game.chart, person)}>
     <button
       class="plain pin {standing.name}"
-      aria-label="{person.called} on {chart.bridge_name(person)}: {standing.words}"
+      class.picked={@is_picked}
+      aria-label="{person.called} on {game.chart.bridge_name(person)}: {standing.words}"
+      on.pointerenter={game.hover(person)}
+      on.pointerleave={game.hover(none)}
+      on.click={if @is_picked { game.cross(person) } else { game.pick(person) }}
     >
-      <span class="name">{person.called}</span>
+      <span class="name">
+        if @is_picked { "Cross to {person.called}" } else { {person.called} }
+      </span>
       <span class="head"><Portrait person={person}/></span>
     </button>
+    if standing == :next and game.is_choosing { <Toll person={person}/> }
   </At>
+}
+
+// The faces of those who would be lost by crossing this bridge.
+view Toll(person: Person) {
+  live lost = lost_by_crossing(game.evening.walk, person)
+
+  if not @lost.is_empty() {
+    <span class="toll" role="img" aria-label="Crossing to {person.called} loses {names_of(@lost)}">
+      "loses"
+      for other in @lost { <Portrait person={other}/> }
+    </span>
+  }
 }

@@ -1,9 +1,10 @@
 .map {
-  --night: 0;
+  --caption-height: 2.4rem;
   --land: color-mix(in oklab, #453d63, #171c36 calc(var(--night) * 100%));
   --paving: color-mix(in oklab, #756488, #363d60 calc(var(--night) * 100%));
   position: relative;
   display: grid;
+  grid-template-rows: 1fr var(--caption-height);
   place-items: center;
   overflow: clip;
   container-type: size;
@@ -15,7 +16,7 @@
   );
 }
 
-.sheet { position: relative; width: min(100cqw, 125cqh); aspect-ratio: 5 / 4; container-type: inline-size }
+.sheet { position: relative; width: min(100cqw, (100cqh - var(--caption-height)) * 1.25); aspect-ratio: 5 / 4; container-type: inline-size }
 
 .layer { position: absolute; inset: 0; width: 100%; height: 100%; overflow: visible; will-change: transform }
 
@@ -32,3 +33,19 @@
 }
 
 .district.here { color: var(--lantern) }
+
+.caption {
+  position: relative;
+  display: grid;
+  place-self: stretch;
+  place-items: center;
+  margin: 0;
+  padding: 0 .75rem;
+  background: #14132be6;
+  color: #e9dff0;
+  font-size: clamp(.78rem, 2cqw, 1rem);
+  line-height: 1.25;
+  text-align: center;
+}
+
+.caption.warns { color: var(--loss) }

@@ -1,34 +1,54 @@
 // The map. The drawing keeps its shape in the middle, and the land runs on to fill the rest.
-import ../map/chart { Chart }
+import ../game
 import ../map/land { height, width }
 import ../map/streets
 import ../outlook { standing_of }
 import ../people { Person }
+import ../wording
 import ./bridges { At, BridgeDeck, Pin }
 import ./ground { Ground }
 
-pub view TownMap(chart: Chart) {
-  live walk = chart.layout.start
-  live standings = Person.all.map(person => standing_of(person, @walk, none))
+pub view TownMap() {
+  live walk = game.evening.walk
+  live standings = Person.all.map(person => standing_of(person, @walk, game.considered))
 
-  <section class="map" aria-label="Map of {chart.name}">
+  <section
+    class="map"
+    aria-label="Map of {game.chart.name}"
+    style.--night={F64(@walk.met.size) / 6.0}
+  >
     <div class="sheet">
-      <Ground chart={chart}/>
+      <Ground chart={game.chart}/>
       <svg class="layer" viewBox="0 0 {width} {height}" aria-hidden="true">
         for person in Person.all {
-          <BridgeDeck chart={chart} person={person} standing={@standings[Int(person)]}/>
+          <BridgeDeck chart={game.chart} person={person} standing={@standings[Int(person)]}/>
         }
       </svg>
-      for district in chart.layout.land.districts() {
-        <At point={streets.square(chart, district)}>
+      for district in game.chart.layout.land.districts() {
+        <At point={streets.square(game.chart, district)}>
           <span class="district" class.here={district == @walk.here()}>
-            {chart.district_name(district)}
+            {game.chart.district_name(district)}
           </span>
         </At>
       }
       for person in Person.all {
-        <Pin chart={chart} person={person} standing={@standings[Int(person)]}/>
+        <Pin person={person} standing={@standings[Int(person)]}/>
       }
     </div>
+    <p class="caption" role="status" class.warns={@standings.has(:at_stake)}>{caption()}</p>
   </section>
+}
+
+fn caption() -> Text {
+  walk = game.evening.walk
+  if game.considered is some(person) and walk.can_cross(person) {
+    return wording.crossing_caption(game.chart, walk, person)
+  }
+
+  if game.noticed is some(person) { return wording.whereabouts(game.chart, walk, person) }
+  if game.is_choosing {
+    return "Choose someone on a lit bridge, to see what the crossing would cost."
+  }
+
+  "{wording.hour_after(walk.met.size)} in {game.chart.name}."
 }

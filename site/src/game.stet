@@ -1,0 +1,46 @@
+// The page's state, and what the player can do to it.
+import router
+import storage
+import ./evening { Evening }
+import ./journal { Journal, Journals }
+import ./map/chart as charts { Chart, TownNumber }
+import ./people { Person }
+
+// The year in which Euler wrote about the bridges of Königsberg.
+const first_town = 1736
+
+live saved = storage.slot("seven-bridges", Journals {})
+
+live town = asked_town() else first_town
+pub live chart = Chart(@town)
+pub live evening = @saved.value.open(@town, @chart.layout.start).tonight
+pub live is_choosing = @evening.stage == :choosing
+
+pub var picked: Person? = none
+var hovered: Person? = none
+
+// The person whom the map is telling about, and whose crossing it's showing, if there can be one.
+pub live noticed = if @hovered is none { @picked } else { @hovered }
+pub live considered = if @is_choosing { @noticed } else { none }
+
+fn asked_town() -> TownNumber? { TownNumber.of(try (try router.query("town")).to_int()) }
+
+pub fn hover(person: Person?) { @hovered = person }
+
+pub fn pick(person: Person?) {
+  @picked = person
+  @hovered = none
+}
+
+fn change(make_change: pure fn(edit Journal)) {
+  (number, start) = (@town, @chart.layout.start)
+  @saved.change(journals => {
+    var changed = journals.open(number, start)
+    make_change(edit changed)
+    journals.by_town[number] = changed
+  })
+
+  pick(none)
+}
+
+pub fn cross(person: Person) { change(it => it.tonight.cross(person)) }

@@ -1,0 +1,43 @@
+// Sentences that are put together from the state of the walk.
+import ./foresight { lost_by_crossing }
+import ./map/chart { Chart }
+import ./outlook { standing_of }
+import ./people { Person }
+import ./walk { Walk }
+
+// Such as "Mam, Pia and Runa".
+pub fn names_of(people: [Person]) -> Text {
+  names = people.map(person => person.called)
+  last = names.last() else return "nobody"
+  if names.size == 1 { last } else { "{names[..names.size - 1].join(", ")} and {last}" }
+}
+
+// Each goodbye takes an hour, so the longest walk ends at midnight.
+pub table hour_after(goodbyes: Size) -> Str {
+  0    => "Six o’clock"
+  1    => "Seven o’clock"
+  2    => "Eight o’clock"
+  3    => "Nine o’clock"
+  4    => "Ten o’clock"
+  5    => "Eleven o’clock"
+  else => "Midnight"
+}
+
+pub fn cost_of_crossing(walk: Walk, person: Person) -> Text {
+  lost = lost_by_crossing(walk, person)
+  if lost.is_empty() { "Puts nobody out of reach" } else { "Puts {names_of(lost)} out of reach" }
+}
+
+pub fn crossing_caption(chart: Chart, walk: Walk, person: Person) -> Text {
+  lost = names_of(lost_by_crossing(walk, person))
+  "Crossing {chart.bridge_name(person)} to {person.called} would put {lost} out of reach."
+}
+
+pub fn whereabouts(chart: Chart, walk: Walk, person: Person) -> Text {
+  bridge = chart.bridge_name(person)
+  match standing_of(person, walk, none) {
+    :met => "You found {person.called} on {bridge}. It can’t be crossed again."
+    :out_of_reach => "{person.called} is waiting on {bridge}, and no way there is left."
+    else => "{person.called}, {person.relation}, is waiting on {bridge}."
+  }
+}
