@@ -34,6 +34,12 @@
 .eyebrow { color: var(--wax); font-size: .74rem; letter-spacing: .12em; text-transform: uppercase }
 .scene > .eyebrow { margin-bottom: -.5rem }
 
+.aside { color: var(--faded-ink); font-style: italic }
+.prose { display: grid; gap: .6rem }
+.prose p { margin: 0 }
+.mended { color: #8a5a00; font-style: italic }
+.mended::before { content: "✦ " / "" }
+
 .actions { position: sticky; bottom: 0; display: grid; gap: .3rem; padding: .9rem 0; margin-top: -.5rem; background: linear-gradient(transparent, var(--paper) .8rem) }
 .actions .primary { min-height: 2.7rem; font-size: 1rem }
 
@@ -46,7 +52,7 @@
 
 @keyframes appear { from { opacity: 0 } }
 
-@media (max-width: 760px) and (orientation: portrait), (max-aspect-ratio: 9 / 10) {
+@media (orientation: portrait) {
   :root { --font-size: 16px }
   .masthead { gap: .4rem; min-height: 2.7rem; padding: 0 .75rem }
   .masthead h1 { font-size: 1rem }

@@ -1,5 +1,6 @@
 import ./game
 import ./views/crossroads { Crossroads }
+import ./views/goodbye { Goodbye, Pockets }
 import ./views/town_map { TownMap }
 
 view Page() {
@@ -8,7 +9,12 @@ view Page() {
     <main class="evening">
       <TownMap key={game.chart.number}/>
       <div class="paper light">
-        if game.is_choosing { <Crossroads/> }
+        if game.evening.companion() is some(person) {
+          <Goodbye person={person} key={game.evening.stage}/>
+        } else {
+          <Crossroads/>
+        }
+        <Pockets/>
       </div>
     </main>
   </div>

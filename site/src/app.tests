@@ -28,7 +28,7 @@ test "a crossing takes two steps, and Escape takes back the first" {
   expect tab.is_disabled("Choose a bridge")
   tab.click(css("[data-way=osip]"))
   tab.click("Cross Herring Bridge")
-  expect tab.texts(css(".pin.met .name")) == ["Osip"]
+  expect tab.texts(css(".pin.beside .name")) == ["Osip"]
 }
 
 test "a bridge that's further on can't be crossed, however often it's clicked" {
@@ -36,5 +36,5 @@ test "a bridge that's further on can't be crossed, however often it's clicked" {
   tab.click(css(".pin", text: "Mam"))
   tab.click(css(".pin", text: "Mam"))
   expect tab.texts(css(".caption")) == ["Mam, your mother, is waiting on Crooked Bridge."]
-  expect tab.is_disabled("Choose a bridge") and tab.count(css(".pin.met")) == 0
+  expect tab.is_disabled("Choose a bridge") and tab.count(css(".pin.beside")) == 0
 }

@@ -21,6 +21,7 @@ pub type Evening {
   claim @topics.size == @walk.met.size
   claim if @stage is :greeting | :parting { @walk.met.size > 0 }
   // A goodbye only brings up what an earlier goodbye gave.
+  // allow(slow-guard): There are no more topics than people.
   claim every i, topic in @topics {
     if topic is some(gift) { was_given(gift, @walk.met[..i]) }
   }
@@ -30,6 +31,7 @@ pub type Evening {
   } else {
     @letters.is_empty()
   }
+  // allow(slow-guard): There are no more letters than people.
   claim every letter in @letters {
     if letter.subject == :tidings { was_given(letter.to.needs(), @walk.met) }
   }

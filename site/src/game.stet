@@ -4,7 +4,7 @@ import storage
 import ./evening { Evening }
 import ./journal { Journal, Journals }
 import ./map/chart as charts { Chart, TownNumber }
-import ./people { Person }
+import ./people { Gift, Person }
 
 // The year in which Euler wrote about the bridges of Königsberg.
 const first_town = 1736
@@ -21,7 +21,6 @@ var hovered: Person? = none
 
 // The person whom the map is telling about, and whose crossing it's showing, if there can be one.
 pub live noticed = if @hovered is none { @picked } else { @hovered }
-pub live considered = if @is_choosing { @noticed } else { none }
 
 fn asked_town() -> TownNumber? { TownNumber.of(try (try router.query("town")).to_int()) }
 
@@ -44,3 +43,7 @@ fn change(make_change: pure fn(edit Journal)) {
 }
 
 pub fn cross(person: Person) { change(it => it.tonight.cross(person)) }
+
+pub fn bring_up(topic: Gift?) { change(it => it.tonight.bring_up(topic)) }
+
+pub fn walk_on() { change(it => it.tonight.walk_on()) }

@@ -1,9 +1,10 @@
 // What the map says of each person.
+import ./evening { Evening }
 import ./foresight { can_reach, lost_by_crossing }
 import ./people { Person }
-import ./walk { Walk }
 
 pub table Standing | words: Str {
+  beside           | "with you now"
   met              | "you have said goodbye"
   next             | "you can cross from here"
   waiting          | "waiting further on"
@@ -12,14 +13,23 @@ pub table Standing | words: Str {
 }
 
 // `considered` is the crossing that the player is thinking about, if any.
-pub fn standing_of(person: Person, walk: Walk, considered: Person?) -> Standing {
-  claim (result == :met) == walk.met.has(person)
-  claim (result == :out_of_reach) == (not walk.met.has(person) and not can_reach(walk, person))
+pub fn standing_of(person: Person, evening: Evening, considered: Person?) -> Standing {
+  spec walk = evening.walk
+  spec is_choosing = evening.stage == :choosing
+  claim (result is :beside | :met) == walk.met.has(person)
+  claim (result == :out_of_reach)
+    == (not walk.met.has(person) and (evening.is_over() or not can_reach(walk, person)))
   claim (result == :at_stake)
-    == (considered is some(next) and lost_by_crossing(walk, next).has(person))
+    == (is_choosing and considered is some(next) and lost_by_crossing(walk, next).has(person))
+  claim if result == :next { is_choosing and walk.can_cross(person) }
 
-  if walk.met.has(person) { return :met }
-  if not can_reach(walk, person) { return :out_of_reach }
-  if considered is some(next) and lost_by_crossing(walk, next).has(person) { return :at_stake }
-  if walk.can_cross(person) { :next } else { :waiting }
+  if evening.companion() == person { return :beside }
+  if evening.walk.met.has(person) { return :met }
+  if evening.is_over() or not can_reach(evening.walk, person) { return :out_of_reach }
+  if evening.stage != :choosing { return :waiting }
+  if considered is some(next) and lost_by_crossing(evening.walk, next).has(person) {
+    return :at_stake
+  }
+
+  if evening.walk.can_cross(person) { :next } else { :waiting }
 }

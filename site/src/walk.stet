@@ -12,6 +12,7 @@ pub type Walk {
   claim @stops.size == @met.size + 1
   claim every i, person in @met { joins(@town.bridge(person), @stops[i], @stops[i + 1]) }
   // No bridge is crossed twice.
+  // allow(slow-guard): With only seven people, a long list fails by its eighth.
   claim every later in 0..@met.size {
     every earlier in 0..later { @met[earlier] != @met[later] }
   }

@@ -1,4 +1,5 @@
 // Sentences that are put together from the state of the walk.
+import ./evening { Evening }
 import ./foresight { lost_by_crossing }
 import ./map/chart { Chart }
 import ./outlook { standing_of }
@@ -33,9 +34,10 @@ pub fn crossing_caption(chart: Chart, walk: Walk, person: Person) -> Text {
   "Crossing {chart.bridge_name(person)} to {person.called} would put {lost} out of reach."
 }
 
-pub fn whereabouts(chart: Chart, walk: Walk, person: Person) -> Text {
+pub fn whereabouts(chart: Chart, evening: Evening, person: Person) -> Text {
   bridge = chart.bridge_name(person)
-  match standing_of(person, walk, none) {
+  match standing_of(person, evening, none) {
+    :beside => "You are with {person.called} on {bridge}."
     :met => "You found {person.called} on {bridge}. It can’t be crossed again."
     :out_of_reach => "{person.called} is waiting on {bridge}, and no way there is left."
     else => "{person.called}, {person.relation}, is waiting on {bridge}."

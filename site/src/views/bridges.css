@@ -2,8 +2,8 @@
 .deck { fill: #8d7c95 }
 .parapet { fill: none; stroke: #cdbcc0; stroke-width: 4; stroke-linecap: round }
 .lamp { fill: #ffe2a6; stroke: #ffc46644; stroke-width: 9; paint-order: stroke }
-.bridge.next .deck { fill: #c9a988 }
-.bridge.next .parapet { stroke: #fff0d0 }
+.bridge:is(.next, .beside) .deck { fill: #c9a988 }
+.bridge:is(.next, .beside) .parapet { stroke: #fff0d0 }
 .bridge:is(.met, .out_of_reach) {
   .deck { fill: var(--paving) }
   .parapet { stroke: #2b2846 }
@@ -53,9 +53,9 @@
   line-height: 1.45;
 }
 
-.pin.next { --ring: var(--lantern) }
-.pin.next .name { background: var(--lantern); color: #2b1c12 }
-.pin.next .head { box-shadow: 0 0 22px 3px #ffc46688 }
+.pin:is(.next, .beside) { --ring: var(--lantern) }
+.pin:is(.next, .beside) .name { background: var(--lantern); color: #2b1c12 }
+.pin:is(.next, .beside) .head { box-shadow: 0 0 22px 3px #ffc46688 }
 .pin.at_stake { --ring: var(--loss) }
 .pin.at_stake .name { background: var(--loss); color: #2b0d14 }
 .pin:is(.met, .out_of_reach) { scale: .8 }

@@ -56,7 +56,7 @@ pub view Pin(person: Person, standing: Standing) {
       </span>
       <span class="head"><Portrait person={person}/></span>
     </button>
-    if standing == :next and game.is_choosing { <Toll person={person}/> }
+    if standing == :next { <Toll person={person}/> }
   </At>
 }
 

@@ -1,3 +1,2 @@
 .cost { color: #3d6247; font-style: italic }
 .cost.dear { color: #a3212f; font-style: normal; font-weight: bold }
-.too-late { color: var(--faded-ink); font-style: italic }

@@ -3,6 +3,7 @@ import ../foresight { lost_by_crossing, out_of_reach }
 import ../game
 import ../people { Person }
 import ../wording { cost_of_crossing, hour_after, names_of }
+import ./parts { StepButton }
 import ./portrait { Portrait }
 
 pub view Crossroads() {
@@ -22,16 +23,16 @@ pub view Crossroads() {
       <h2 tabindex="-1" autofocus>"Which way now?"</h2>
     }
     if not @lost.is_empty() {
-      <p class="too-late">"There is no way left to reach {names_of(@lost)}."</p>
+      <p class="aside">"There is no way left to reach {names_of(@lost)}."</p>
     }
     <div class="options" role="group" aria-label="Bridges from here">
       for person in @walk.choices() { <Way person={person}/> }
     </div>
     <footer class="actions">
       if game.picked is some(person) and @walk.can_cross(person) {
-        <button class="primary" on.click={game.cross(person)}>
+        <StepButton class="primary" on.step={game.cross(person)}>
           "Cross {game.chart.bridge_name(person)}"
-        </button>
+        </StepButton>
       } else {
         <button class="primary" disabled>"Choose a bridge"</button>
       }

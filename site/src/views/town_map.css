@@ -10,9 +10,9 @@
   container-type: size;
   background: linear-gradient(
     115deg in oklab,
-    color-mix(in oklab, #f0a877, #41699b calc(var(--night) * 100%)),
-    color-mix(in oklab, #c47c8e, #33558a calc(var(--night) * 100%)),
-    color-mix(in oklab, #7674b0, #263f70 calc(var(--night) * 100%))
+    color-mix(in oklch, #f0a877, #41699b calc(var(--night) * 100%)),
+    color-mix(in oklch, #c47c8e, #33558a calc(var(--night) * 100%)),
+    color-mix(in oklch, #7674b0, #263f70 calc(var(--night) * 100%))
   );
 }
 

@@ -10,7 +10,7 @@ import ./ground { Ground }
 
 pub view TownMap() {
   live walk = game.evening.walk
-  live standings = Person.all.map(person => standing_of(person, @walk, game.considered))
+  live standings = Person.all.map(person => standing_of(person, game.evening, game.noticed))
 
   <section
     class="map"
@@ -41,11 +41,11 @@ pub view TownMap() {
 
 fn caption() -> Text {
   walk = game.evening.walk
-  if game.considered is some(person) and walk.can_cross(person) {
+  if game.is_choosing and game.noticed is some(person) and walk.can_cross(person) {
     return wording.crossing_caption(game.chart, walk, person)
   }
 
-  if game.noticed is some(person) { return wording.whereabouts(game.chart, walk, person) }
+  if game.noticed is some(person) { return wording.whereabouts(game.chart, game.evening, person) }
   if game.is_choosing {
     return "Choose someone on a lit bridge, to see what the crossing would cost."
   }

@@ -1,0 +1,58 @@
+import test_tabs { css, open_tab }
+import ../helpers { secrets_in }
+import ../page_helpers { cross_to, say_goodbye, walk_past }
+
+with test_tabs
+
+test "the first goodbye has nothing to bring up, and leaves a keepsake" {
+  tab = open_tab("/")
+  cross_to(tab, "Osip")
+  expect tab.texts(css(".scene h2")) == ["Osip"] and tab.is_focused(css(".scene h2"))
+  expect tab.texts(css(".prompt")) == ["Just stay a while"]
+  expect tab.count(css(".pockets li")) == 0 and secrets_in(tab.screen()) == []
+  tab.click("Just stay a while")
+  expect tab.texts(css(".received b")) == ["Father’s watch"]
+  expect tab.texts(css(".pockets li")) == ["Father’s watch"]
+  expect secrets_in(tab.screen()) == [:watch]
+  tab.click("Walk on to Lantern Isle")
+  expect tab.texts(css(".scene .eyebrow")) == ["Seven o’clock · Lantern Isle"]
+}
+
+test "what was gathered earlier can be brought up, and the right thing puts something right" {
+  tab = open_tab("/")
+  walk_past(tab, ["Osip", "Kasimir", "Pia"])
+  cross_to(tab, "Tomas")
+  expect tab.texts(css(".prompt")) == [
+    "Show Father’s watch",
+    "Tell how your fare was paid",
+    "Unfold Pia’s drawing",
+    "Just stay a while",
+  ]
+  tab.click("Show Father’s watch")
+  expect tab.has_text(css(".reply"), "He timed me")
+  expect tab.is_visible("You have put something right.")
+  tab.click("Walk on to Lantern Isle")
+  cross_to(tab, "Miss Adler")
+  tab.click("Show Father’s watch")
+  expect tab.has_text(css(".reply"), "I confiscated this")
+  expect not tab.is_visible("You have put something right.")
+}
+
+test "the map can't be used to leave in the middle of a goodbye" {
+  tab = open_tab("/")
+  cross_to(tab, "Osip")
+  tab.click(css(".pin", text: "Runa"))
+  tab.click(css(".pin", text: "Runa"))
+  expect tab.texts(css(".scene h2")) == ["Osip"]
+  expect tab.texts(css(".pin.beside .name")) == ["Osip"]
+}
+
+test "a reload comes back to the same moment" {
+  tab = open_tab("/")
+  say_goodbye(tab, "Osip")
+  cross_to(tab, "Tomas")
+  tab.click("Show Father’s watch")
+  tab.reload()
+  expect tab.has_text(css(".reply"), "He timed me")
+  expect tab.texts(css(".pockets li")) == ["Father’s watch", "Tomas is staying"]
+}

@@ -1,0 +1,57 @@
+import test_tabs { css, open_tab }
+import ../page_helpers { say_goodbye, walk_past }
+
+with test_tabs
+
+test "the map shows who each crossing would cost, before anything is chosen" {
+  tab = open_tab("/")
+  say_goodbye(tab, "Osip")
+  expect tab.attribute(css(".toll"), "aria-label")
+    == "Crossing to Runa loses Tomas, Miss Adler, Pia and Kasimir"
+  expect tab.count(css(".toll .portrait")) == 4
+  expect tab.count(css(".toll [data-person=mam]")) == 0
+  expect tab.texts(css(".cost")) == [
+    "Puts nobody out of reach",
+    "Puts nobody out of reach",
+    "Puts nobody out of reach",
+    "Puts Tomas, Miss Adler, Pia and Kasimir out of reach",
+  ]
+}
+
+test "thinking of a crossing marks those it would cost, and making it loses just those" {
+  tab = open_tab("/")
+  walk_past(tab, ["Osip", "Tomas"])
+  tab.hover(css(".pin", text: "Pia"))
+  expect tab.count(css(".pin.at_stake")) == 0
+  say_goodbye(tab, "Miss Adler")
+  tab.hover(css(".pin", text: "Kasimir"))
+  expect tab.texts(css(".pin.at_stake .name")) == ["Mam", "Runa"]
+  expect tab.count(css(".bridge.at_stake")) == 2
+  expect tab.texts(css(".caption"))
+    == ["Crossing Laundry Bridge to Kasimir would put Mam and Runa out of reach."]
+  tab.hover(css("h1"))
+  expect tab.count(css(".pin.at_stake")) == 0
+  say_goodbye(tab, "Kasimir")
+  expect tab.texts(css(".pin.out_of_reach .name")) == ["Mam", "Runa"]
+  expect tab.is_visible("There is no way left to reach Mam and Runa.")
+}
+
+test "on a touch screen, the first tap shows the cost and the second crosses" {
+  tab = open_tab("/")
+  say_goodbye(tab, "Osip")
+  tab.tap(css(".pin", text: "Runa"))
+  expect tab.texts(css(".pin.at_stake .name")) == ["Tomas", "Miss Adler", "Pia", "Kasimir"]
+  tab.tap(css(".pin", text: "Cross to Runa"))
+  expect tab.texts(css(".scene h2")) == ["Runa"]
+}
+
+test "a bridge that has been crossed can't be crossed back" {
+  tab = open_tab("/")
+  say_goodbye(tab, "Osip")
+  tab.click(css(".pin", text: "Osip"))
+  tab.click(css(".pin", text: "Osip"))
+  expect tab.texts(css(".caption"))
+    == ["You found Osip on Herring Bridge. It can’t be crossed again."]
+  expect tab.texts(css(".way b")) == ["Tomas", "Miss Adler", "Kasimir", "Runa"]
+  expect tab.is_disabled("Choose a bridge")
+}
