@@ -26,6 +26,9 @@
 .evening { display: grid; grid-template: minmax(0, 1fr) / minmax(0, 1fr) clamp(22rem, 34vw, 31rem); height: 100% }
 .paper { display: grid; grid-template: minmax(0, 1fr) auto / minmax(0, 1fr); background: var(--paper); color: var(--ink) }
 
+/* The map is a stack of these. Each is painted by itself, so a moving one doesn't repaint the town. */
+.layer { position: absolute; inset: 0; width: 100%; height: 100%; overflow: visible; pointer-events: none; will-change: transform }
+
 /* A scene is one page of the story. */
 
 .scene { display: flex; flex-direction: column; gap: .8rem; padding: 1.5rem 1.6rem 0; overflow-y: auto; line-height: 1.5; animation: appear .5s }

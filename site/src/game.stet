@@ -19,8 +19,16 @@ pub live is_choosing = @evening.stage == :choosing
 pub var picked: Person? = none
 var hovered: Person? = none
 
-// The person whom the map is telling about, and whose crossing it's showing, if there can be one.
+// The person whom the map is telling about. They're `considered` if their bridge can be taken now.
 pub live noticed = if @hovered is none { @picked } else { @hovered }
+
+pub live considered = if @is_choosing
+    and @noticed is some(person)
+    and @evening.walk.can_cross(person) {
+  @noticed
+} else {
+  none
+}
 
 fn asked_town() -> TownNumber? { TownNumber.of(try (try router.query("town")).to_int()) }
 

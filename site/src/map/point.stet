@@ -43,3 +43,24 @@ pub fn steps_between(from: Point, to: Point, gap: F64) -> List<Point> {
 pub fn path_through(points: [Point]) -> Text {
   "M" + points.map(point => "{point.x.to_fixed(1)} {point.y.to_fixed(1)}").join("L")
 }
+
+pub fn length_of(line: [Point]) -> F64 {
+  var length = 0.0
+  for i in 1..line.size { length += line[i - 1].distance_to(line[i]) }
+  length
+}
+
+// The start of a line, up to this distance along it.
+pub fn first_stretch(line: [Point], distance: F64) -> List<Point> {
+  var left = distance
+  for i in 1..line.size {
+    step = line[i - 1].distance_to(line[i])
+    if step > left {
+      return line[..i] + [line[i - 1].toward(line[i], left / step)]
+    }
+
+    left -= step
+  }
+
+  line
+}

@@ -1,6 +1,7 @@
 // Where things go on the drawn map. The layout has straight rivers, so everything is bent alike.
 import ../people { Person }
 import ../town { District }
+import ../walk { Walk }
 import ./chart { Chart }
 import ./land { Site }
 import ./point { Point }
@@ -64,4 +65,26 @@ pub fn all_streets(chart: Chart) -> List<List<Point>> {
     site = site_of(chart, person)
     [street(chart, site.one_end, person), street(chart, site.other_end, person)]
   })
+}
+
+// From one square over a bridge to the square on its far side.
+pub fn crossing(chart: Chart, from: District, person: Person) -> List<Point> {
+  to = chart.layout.start.town.bridge(person).far_end(from)
+  street(chart, from, person) + street(chart, to, person).reversed()[1..]
+}
+
+// The line of a whole walk. It stops halfway over the last bridge if the walker is still on it.
+pub fn route(chart: Chart, walk: Walk, is_on_bridge: Bool = false) -> List<Point> {
+  var line: List<Point> = [square(chart, walk.stops[0])]
+  for i, person in walk.met {
+    leg = if is_on_bridge and i == walk.met.size - 1 {
+      street(chart, walk.stops[i], person)
+    } else {
+      crossing(chart, walk.stops[i], person)
+    }
+
+    line.extend(leg[1..])
+  }
+
+  line
 }

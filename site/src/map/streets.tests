@@ -1,3 +1,5 @@
+import ../endings { full_walks }
+
 // Counts how often a ray from the point crosses the outline, knowing nothing of seeds or bends.
 fn is_inside(outline: [Point], point: Point) -> Bool {
   var crossings = 0
@@ -22,5 +24,19 @@ test "as drawn, a street keeps to its own district until it's over the water" {
     }
 
     expect not shores.any(outline => is_inside(outline, waiting_place(chart, person)))
+  }
+}
+
+test "a route passes just the people who were met, in order, and ends where the walk does" {
+  chart = Chart(each(1..=20))
+  for walk in full_walks(chart.layout.start) {
+    line = route(chart, walk)
+    passed = line.filter_map(
+      point => Person.all.first_where(person => waiting_place(chart, person) == point)
+    )
+    expect passed == walk.met
+    expect line.last() == square(chart, walk.here())
+    expect route(chart, walk, is_on_bridge: true).last()
+      == waiting_place(chart, walk.met[walk.met.size - 1])
   }
 }

@@ -58,8 +58,9 @@
 .pin:is(.next, .beside) .head { box-shadow: 0 0 22px 3px #ffc46688 }
 .pin.at_stake { --ring: var(--loss) }
 .pin.at_stake .name { background: var(--loss); color: #2b0d14 }
-.pin:is(.met, .out_of_reach) { scale: .8 }
+.pin:is(.met, .out_of_reach) { scale: .85 }
 .pin:is(.at_stake, .out_of_reach) :global(.portrait) { filter: grayscale(1) brightness(.75) }
+.pin.beside { translate: -50% min(-11px, -2.3cqw) }
 .pin.picked { z-index: 2; scale: 1.15 }
 .pin.picked .name { font-weight: bold }
 
@@ -83,3 +84,22 @@
 }
 
 .toll :global(.portrait:first-of-type) { margin-left: .2em }
+
+.seal {
+  position: absolute;
+  right: -.45em;
+  bottom: -.2em;
+  display: grid;
+  place-items: center;
+  width: 1.5em;
+  height: 1.5em;
+  border-radius: 50%;
+  background: var(--paper);
+  color: var(--ink);
+  font-size: calc(var(--face) * .32);
+  font-weight: bold;
+  line-height: 1;
+}
+
+.seal.order { background: var(--lantern) }
+.seal :global(svg) { width: 1em; height: 1em }

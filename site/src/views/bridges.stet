@@ -1,4 +1,5 @@
 // A bridge, and the pin that shows who is waiting on it.
+import icons { Icon }
 import math { tau }
 import ../foresight { lost_by_crossing }
 import ../game
@@ -54,7 +55,13 @@ pub view Pin(person: Person, standing: Standing) {
       <span class="name">
         if @is_picked { "Cross to {person.called}" } else { {person.called} }
       </span>
-      <span class="head"><Portrait person={person}/></span>
+      <span class="head">
+        <Portrait person={person}/>
+        if game.evening.walk.met.find(person) is some(i) {
+          <span class="seal order">"{i + 1}"</span>
+        }
+        if standing == :out_of_reach { <span class="seal"><Icon name={icons.mail}/></span> }
+      </span>
     </button>
     if standing == :next { <Toll person={person}/> }
   </At>

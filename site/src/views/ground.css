@@ -1,5 +1,3 @@
-.ground { position: absolute; inset: 0; width: 100%; height: 100%; overflow: visible }
-
 .ripple, .shallows, .paving { fill: none; stroke-linecap: round; stroke-linejoin: round }
 .ripple { stroke: #fff; }
 .ripple.far { stroke-width: 50; opacity: .05 }

@@ -11,7 +11,7 @@ pub view Ground(chart: Chart) {
     .join("")
   live paving = streets.all_streets(chart).map(street => path_through(street)).join("")
 
-  <svg class="ground" viewBox="0 0 {width} {height}" aria-hidden="true">
+  <svg class="layer" viewBox="0 0 {width} {height}" aria-hidden="true">
     <defs>
       for shape in Shape.all { <Figure shape={shape}/> }
     </defs>

@@ -1,7 +1,7 @@
 .map {
   --caption-height: 2.4rem;
   --land: color-mix(in oklab, #453d63, #171c36 calc(var(--night) * 100%));
-  --paving: color-mix(in oklab, #756488, #363d60 calc(var(--night) * 100%));
+  --paving: color-mix(in oklab, #7b6a8e, #465078 calc(var(--night) * 100%));
   position: relative;
   display: grid;
   grid-template-rows: 1fr var(--caption-height);
@@ -17,8 +17,6 @@
 }
 
 .sheet { position: relative; width: min(100cqw, (100cqh - var(--caption-height)) * 1.25); aspect-ratio: 5 / 4; container-type: inline-size }
-
-.layer { position: absolute; inset: 0; width: 100%; height: 100%; overflow: visible; will-change: transform }
 
 .district {
   position: absolute;

@@ -7,10 +7,11 @@ import ../people { Person }
 import ../wording
 import ./bridges { At, BridgeDeck, Pin }
 import ./ground { Ground }
+import ./trail { Trail }
 
 pub view TownMap() {
   live walk = game.evening.walk
-  live standings = Person.all.map(person => standing_of(person, game.evening, game.noticed))
+  live standings = Person.all.map(person => standing_of(person, game.evening, game.considered))
 
   <section
     class="map"
@@ -24,6 +25,7 @@ pub view TownMap() {
           <BridgeDeck chart={game.chart} person={person} standing={@standings[Int(person)]}/>
         }
       </svg>
+      <Trail/>
       for district in game.chart.layout.land.districts() {
         <At point={streets.square(game.chart, district)}>
           <span class="district" class.here={district == @walk.here()}>
@@ -41,9 +43,7 @@ pub view TownMap() {
 
 fn caption() -> Text {
   walk = game.evening.walk
-  if game.is_choosing and game.noticed is some(person) and walk.can_cross(person) {
-    return wording.crossing_caption(game.chart, walk, person)
-  }
+  if game.considered is some(person) { return wording.crossing_caption(game.chart, walk, person) }
 
   if game.noticed is some(person) { return wording.whereabouts(game.chart, game.evening, person) }
   if game.is_choosing {

@@ -1,4 +1,6 @@
-import test_tabs { css, open_tab }
+import test_tabs { css, open_tab, wait }
+import ../map/chart { Chart }
+import ../map/point { path_through }
 import ../page_helpers { say_goodbye, walk_past }
 
 with test_tabs
@@ -48,10 +50,23 @@ test "on a touch screen, the first tap shows the cost and the second crosses" {
 test "a bridge that has been crossed can't be crossed back" {
   tab = open_tab("/")
   say_goodbye(tab, "Osip")
-  tab.click(css(".pin", text: "Osip"))
-  tab.click(css(".pin", text: "Osip"))
+  tab.click(css(".name", text: "Osip"))
+  tab.click(css(".name", text: "Osip"))
   expect tab.texts(css(".caption"))
     == ["You found Osip on Herring Bridge. It can’t be crossed again."]
   expect tab.texts(css(".way b")) == ["Tomas", "Miss Adler", "Kasimir", "Runa"]
   expect tab.is_disabled("Choose a bridge")
+}
+
+test "the trail follows the walker over each bridge, and the pins are numbered in order" {
+  chart = Chart(1736)
+  tab = open_tab("/")
+  walk_past(tab, ["Pia", "Tomas"])
+  wait(3s)
+  line = streets.crossing(chart, 1, :pia) + streets.crossing(chart, 2, :tomas)[1..]
+  expect tab.attribute(css(".trail"), "d") == path_through(line)
+  expect tab.texts(css(".pin.met .name")) == ["Tomas", "Pia"]
+  expect tab.texts(css(".pin.met .order")) == ["2", "1"]
+  tab.hover(css(".pin", text: "Runa"))
+  expect tab.attribute(css(".intention"), "d") == path_through(streets.crossing(chart, 0, :runa))
 }
