@@ -1,6 +1,9 @@
+import widgets/dialog
 import ./game
 import ./views/crossroads { Crossroads }
+import ./views/epilogue { Epilogue }
 import ./views/goodbye { Goodbye, Pockets }
+import ./views/letters { WritingDesk }
 import ./views/town_map { TownMap }
 
 view Page() {
@@ -11,11 +14,16 @@ view Page() {
       <div class="paper light">
         if game.evening.companion() is some(person) {
           <Goodbye person={person} key={game.evening.stage}/>
-        } else {
+        } else if game.is_choosing {
           <Crossroads/>
+        } else if game.evening.stage == :writing {
+          <WritingDesk/>
+        } else {
+          <Epilogue/>
         }
-        <Pockets/>
+        if not game.evening.is_over() { <Pockets/> }
       </div>
     </main>
+    <dialog.ConfirmDialog/>
   </div>
 }

@@ -1,7 +1,7 @@
 // The page's state, and what the player can do to it.
 import router
 import storage
-import ./evening { Evening }
+import ./evening { Letter }
 import ./journal { Journal, Journals }
 import ./map/chart as charts { Chart, TownNumber }
 import ./people { Gift, Person }
@@ -55,3 +55,9 @@ pub fn cross(person: Person) { change(it => it.tonight.cross(person)) }
 pub fn bring_up(topic: Gift?) { change(it => it.tonight.bring_up(topic)) }
 
 pub fn walk_on() { change(it => it.tonight.walk_on()) }
+
+pub fn stop() { change(it => it.tonight.stop()) }
+
+pub fn rewrite(letter: Letter) { change(it => it.tonight.rewrite(letter)) }
+
+pub fn post() { change(it => it.tonight.post()) }

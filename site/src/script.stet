@@ -1,5 +1,5 @@
-// Chooses the words for each goodbye. The words themselves are in story/, a file for each person.
-import ./evening { Evening, was_given }
+// Chooses the words for each goodbye and letter. They are in story/, a file for each person.
+import ./evening { Evening, Letter, was_given }
 import ./people { Gift, Person }
 import ./story/adler
 import ./story/kasimir
@@ -35,6 +35,24 @@ pub fn reply(evening: Evening, position: Size) -> Passage {
   replies = part_of(evening.walk.met[position]).replies
   topic = evening.topics[position]
   replies.first_where(passage => passage.draws_on == topic) else panic("every topic has a reply")
+}
+
+pub fn salutation(person: Person) -> Text { part_of(person).salutation }
+
+pub fn signature(person: Person) -> Text { part_of(person).signature }
+
+pub fn letter_body(letter: Letter) -> Text {
+  written = part_of(letter.to)
+  match letter.subject {
+    :apology => written.apology
+    :memory => written.memory
+    :tidings => written.tidings
+  }
+}
+
+pub fn news_in_spring(evening: Evening, person: Person) -> Text {
+  written = part_of(person)
+  if evening.has_put_right(person) { written.put_right } else { written.left_undone }
 }
 
 // The story's files wrap their lines, and leave a blank one between paragraphs.

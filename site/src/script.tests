@@ -20,6 +20,14 @@ test "a greeting gives nothing away, and a parting only the speaker's own gift" 
   expect secrets_in(parting(person)) == [person.gives()]
 }
 
+test "only tidings, and what comes of them, speak of the gift that a person needs" {
+  person = each(Person.all)
+  written = part_of(person)
+  expect secrets_in(written.apology + written.memory + written.left_undone) == []
+  expect secrets_in(written.tidings) == [person.needs()]
+  expect secrets_in(written.put_right) == [person.needs()]
+}
+
 test "the same goodbye goes differently with something to bring" {
   expect reply(evening_from(north, [(:mam, none), (:osip, none)]), 1).text.contains("his pipe")
   expect reply(evening_from(north, [(:mam, none), (:osip, :cake)]), 1).text.contains("almonds")

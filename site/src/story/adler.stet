@@ -73,4 +73,28 @@ pub const lines = Part {
     read to me, and I can’t think of one who would do the voices. Stand up straight. I can still
     hear it when you don’t.”
     """,
+  salutation: "Dear Miss Adler,",
+  apology: """
+    Please excuse my absence this evening. I was set a problem with seven bridges in it, and I now
+    believe that it has no solution. I know that you will want to see my working.
+    """,
+  memory: """
+    You once spun the globe and let me stop it with my finger, and I got nothing but water. The
+    others laughed. You said, “Most of it is, and somebody has to go across.” I think that this is
+    all your fault. Thank you.
+    """,
+  tidings: """
+    I enclose the first half of Runa’s ticket, signed over. It is good for the river steamer, to the
+    coast and back, any day this year. You have taught the sea for forty years, and it is time that
+    it was inspected.
+    """,
+  signature: "Your pupil, sitting up straight",
+  left_undone: """
+    She asks you to describe the sea, in not fewer than three hundred words. She has given up the
+    idea of checking.
+    """,
+  put_right: """
+    She used the ticket in June, and stood in the sea up to her ankles for two hours. She reports
+    that the textbooks are inadequate.
+    """,
 }

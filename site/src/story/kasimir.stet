@@ -70,4 +70,29 @@ pub const lines = Part {
 
     “Never saw it before,” he says. “Not even my hat.”
     """,
+  salutation: "Kasimir, you wretch,",
+  apology: """
+    Twenty years of you being late for me, and I have paid it all back in one night. I thought that
+    we’d have time, since we’ve always had so much of it to waste. I find that I’d have liked to
+    waste a bit more.
+    """,
+  memory: """
+    I keep thinking of the night we stole the bishop’s punt, and you insisted on singing, so that
+    nobody would think we were stealing it. I have never been so well arrested. I don’t suppose that
+    I shall be again.
+    """,
+  tidings: """
+    Pia has made me a drawing of the town, and you should know that the best part is your window.
+    Notes pour out of it and in at hers, where it says ME LISNING. EVRY NITE. You have had a full
+    house for years. Kindly behave accordingly.
+    """,
+  signature: "Yours, in spite of everything",
+  left_undone: """
+    He has a stool at the grain office, and is said to be punctual. His window stays shut, and the
+    yard is very quiet.
+    """,
+  put_right: """
+    He has been at his window every night since he heard of the drawing, with whatever he can get a
+    tune from. He goes right through to the end.
+    """,
 }

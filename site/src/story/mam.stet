@@ -72,4 +72,29 @@ pub const lines = Part {
     “The end without almonds is Osip’s. I bake it so every time, and eleven years he hasn’t come for
     it. Go on, now. Don’t turn round, I shall be making a face.”
     """,
+  salutation: "Dear Mam,",
+  apology: """
+    I know you will have stood there until the lamps went out, and that you’ll tell the neighbors
+    you only stepped out for air. I put you off because you were the one I couldn’t see how to do.
+    It wasn’t that you came last.
+    """,
+  memory: """
+    When I had the fever, you sat on the stairs all night shelling peas, so that I would hear
+    somebody there. We had peas until Easter. If it’s bad on the crossing, that is the noise I mean
+    to think of.
+    """,
+  tidings: """
+    You can stop lying awake about Tomas. He has signed on at the boatyard for five years, and will
+    be home for supper every night of them. He hasn’t found out how to tell you. Act surprised, and
+    buy the large sack of flour.
+    """,
+  signature: "Your child, with the top button done up",
+  left_undone: """
+    She slept badly all winter, listening for a second trunk on the stairs. Her letters are mostly
+    about socks.
+    """,
+  put_right: """
+    She complains for four pages of the boatyard tar on her towels. You have never known her so
+    happy.
+    """,
 }

@@ -70,4 +70,28 @@ pub const lines = Part {
     “He gave it me to hold, to keep it dry. I’ve wound it every night. There’s some scratching
     inside the back, about the little lad, but I was never a reader.”
     """,
+  salutation: "Dear Osip,",
+  apology: """
+    You always said that bridges make people careless about how they’ll get back, and tonight I have
+    proved it. In a boat I’d have reached you. I’m sorry to have left you standing on one of the
+    things.
+    """,
+  memory: """
+    You let me steer once, when I was seven, and we went round in a circle in front of the whole
+    market. You told them that we were looking for something. I have often been grateful for that
+    sentence, and I expect to need it.
+    """,
+  tidings: """
+    Here is the end slice of Mam’s cake, a bit flat. You’ll see it has no almonds. She has baked it
+    that way for eleven years, in case you should knock. The kettle goes on at four.
+    """,
+  signature: "Your old passenger",
+  left_undone: """
+    He still goes the long way round, so as not to pass your mother’s door. It adds a mile, and his
+    knees are not what they were.
+    """,
+  put_right: """
+    He comes for cake on Thursdays, and has mended the gate twice. They talk about your father, who
+    is getting taller.
+    """,
 }

@@ -10,4 +10,13 @@ pub data Part {
   // There is one reply to silence, and one to each of the other six gifts.
   replies: List<Passage>,
   parting: Text,
+  // The letter that they get if they're missed has one of three subjects.
+  salutation: Text,
+  apology: Text,
+  memory: Text,
+  tidings: Text,
+  signature: Text,
+  // What is heard of them in the spring.
+  left_undone: Text,
+  put_right: Text,
 }

@@ -70,4 +70,27 @@ pub const lines = Part {
     “That’s Kasimir’s window, with the notes coming out. I did that part best. Don’t fold it on
     anyone’s face.”
     """,
+  salutation: "DEAR PIA,",
+  apology: """
+    I said I would come and I did not. That is called a broken promise, and you may be as cross as
+    you like. I have used short words so that you can be cross all by yourself.
+    """,
+  memory: """
+    The first word you ever read was EELS, on a barrel, and you screamed it. A man dropped his
+    basket. Wherever I go, there will be words on things, and I shall think of you screaming them.
+    """,
+  tidings: """
+    This is a secret and a job. Miss Adler’s sight is going, and she will pay real money for someone
+    to read to her. Wash your neck and knock on her door. Do the wolf. Then tell your aunt that
+    reading brings something in.
+    """,
+  signature: "YOUR FRIEND ON THE STAIRS",
+  left_undone: """
+    She is at the laundry now. She sends a page with her name on it, a little less well made than it
+    used to be.
+    """,
+  put_right: """
+    She is Miss Adler’s sight from four until six, at twopence a day. She has finished the book, and
+    writes to spoil the ending.
+    """,
 }

@@ -70,4 +70,29 @@ pub const lines = Part {
     “They won’t refund it. I’ve signed the back, so it’s good for anyone who wants to see the sea. I
     did want to want to, you know. I tried very hard.”
     """,
+  salutation: "Runa,",
+  apology: """
+    You’ll think I stayed away to punish you, and I can’t bear that to be the last thing you think.
+    It was only the bridges. You were right to stay and I am right to go, and I wish that one of us
+    had been wrong.
+    """,
+  memory: """
+    Do you remember the winter the river froze, and we walked straight across, anywhere we liked,
+    back and forth, all afternoon? I have been thinking tonight that we didn’t know what a luxury
+    that was.
+    """,
+  tidings: """
+    I know you can’t bear to look at that tea tin. Well: Kasimir pawned his fiddle to pay my fare,
+    and it is hanging in the shop by its neck. I’m not asking. I only thought you might like the
+    money to have been for something.
+    """,
+  signature: "Yours, as far as it reaches",
+  left_undone: """
+    She writes once, kindly, about the weather. The tea tin is still on her shelf, behind the things
+    she uses.
+    """,
+  put_right: """
+    She bought the fiddle out of pawn, and left it on a certain doorstep with no note. She keeps tea
+    in the tin now.
+    """,
 }

@@ -68,4 +68,28 @@ pub const lines = Part {
 
     He hits you on the arm, hard enough to last the voyage.
     """,
+  salutation: "Tomas,",
+  apology: """
+    You’ll say you weren’t waiting, so I won’t say I’m sorry that you waited. I took a wrong turn,
+    or too many right ones. You may have my bed, my knife and the last word.
+    """,
+  memory: """
+    You won’t remember the flood, when I carried you up to the loft in the bread crock. You weren’t
+    frightened at all. You thought I had arranged it. I have been trying ever since to be the person
+    you thought I was.
+    """,
+  tidings: """
+    I have Father’s watch, and I’ve had the back off it. He scratched a list in there with a nail.
+    Tomas sat up. Tomas, first tooth. Tomas said boat. Each one has the hour and the minute. In case
+    you ever wondered whether he noticed you.
+    """,
+  signature: "Your elder and better",
+  left_undone: """
+    He adds one line to the foot of Mam’s letter. It asks whether Father ever said anything about
+    him, and it has been crossed out.
+    """,
+  put_right: """
+    He has started a list of his own, with hours and minutes, like the one in the watch. The first
+    entry is the moment your steamer went round the bend.
+    """,
 }

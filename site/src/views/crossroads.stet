@@ -1,4 +1,5 @@
 // Choosing the next bridge.
+import widgets/dialog
 import ../foresight { lost_by_crossing, out_of_reach }
 import ../game
 import ../people { Person }
@@ -37,7 +38,25 @@ pub view Crossroads() {
         <button class="primary" disabled>"Choose a bridge"</button>
       }
     </footer>
+    if not @walk.met.is_empty() {
+      <button class="link give-up" on.click={ask_to_stop()}>"End the walk here"</button>
+    }
   </article>
+}
+
+action ask_to_stop() {
+  skip if running
+
+  asked_about = copy game.evening
+  is_sure = await dialog.confirm(
+    "End the walk here?",
+    detail: "You would write to {names_of(asked_about.walk.missed())} instead.",
+    accept: "Sit down and write",
+    decline: "Keep walking",
+  )
+
+  // Another tab may have walked on while the question was open.
+  if is_sure and game.evening == asked_about { game.stop() }
 }
 
 view Way(person: Person) {

@@ -1,0 +1,39 @@
+// What came of the evening.
+import ../evening { Evening }
+import ../game
+import ../people { Person }
+import ../script
+import ./parts { Prose }
+import ./portrait { Portrait }
+
+pub view Epilogue() {
+  <article class="scene">
+    <p class="eyebrow">"The next spring · Far away"</p>
+    <h2 tabindex="-1" autofocus>"Word comes from {game.chart.name}"</h2>
+    <p class="tally">{tally(game.evening)}</p>
+    <ul class="fates">
+      for person in game.evening.walk.met + game.evening.walk.missed() { <Fate person={person}/> }
+    </ul>
+  </article>
+}
+
+pub fn tally(evening: Evening) -> Text {
+  goodbyes = evening.walk.met.size.with_noun("goodbye", "goodbyes")
+  letters = evening.letters.size.with_noun("letter", "letters")
+  "{goodbyes}, {letters}, {evening.put_right().size.with_noun("thing", "things")} put right"
+}
+
+view Fate(person: Person) {
+  live is_put_right = game.evening.has_put_right(person)
+
+  <li class.put-right={@is_put_right}>
+    <Portrait person={person}/>
+    <div>
+      <h3>
+        <b>{person.called}</b>
+        if @is_put_right { <small class="mended">"put right"</small> }
+      </h3>
+      <div class="prose"><Prose text={script.news_in_spring(game.evening, person)}/></div>
+    </div>
+  </li>
+}

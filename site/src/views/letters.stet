@@ -1,0 +1,77 @@
+// The letters to those who were missed.
+import ../evening { Letter, Subject }
+import ../game
+import ../script
+import ../wording { hour_after, names_of }
+import ./parts { Prose, StepButton }
+import ./portrait { Portrait }
+
+const longest_postscript = 500
+
+table label_of(subject: Subject) -> Str {
+  :apology => "Apologize"
+  :memory  => "Remember"
+  :tidings => "Pass it on"
+}
+
+pub view WritingDesk() {
+  live walk = game.evening.walk
+  live letters = game.evening.letters
+
+  <article class="scene">
+    <p class="eyebrow">"{hour_after(@walk.met.size)} · {game.chart.district_name(@walk.here())}"</p>
+    <h2 tabindex="-1" autofocus>
+      if @walk.choices().is_empty() { "There are no more bridges" } else { "You go no further" }
+    </h2>
+    <p>
+      "You sit down under a lamp, with your suitcase for a desk, and write to {names_of(@walk.missed())}."
+    </p>
+    for letter in @letters key letter.to { <Draft letter={letter}/> }
+    <footer class="actions">
+      <StepButton class="primary" on.step={game.post()}>
+        if @letters.size == 1 { "Post the letter" } else { "Post all {@letters.size} letters" }
+      </StepButton>
+    </footer>
+  </article>
+}
+
+view Draft(letter: Letter) {
+  <section class="letter" aria-label="Letter to {letter.to.called}">
+    <Body letter={letter}>
+      <div class="subjects" role="group" aria-label="What to tell {letter.to.called}">
+        for subject in Subject.all if game.evening.can_write_of(letter.to, subject) {
+          <button
+            class="plain subject"
+            aria-pressed={subject == letter.subject}
+            on.click={game.rewrite(Letter { ..letter, subject })}
+          >
+            {label_of(subject)}
+          </button>
+        }
+      </div>
+    </Body>
+    <textarea
+      aria-label="Postscript to {letter.to.called}"
+      placeholder="P.S. Add something in your own words…"
+      maxlength={longest_postscript}
+      rows="1"
+      value={letter.postscript}
+      on.input={game.rewrite(Letter { ..letter, postscript: value })}
+    ></textarea>
+  </section>
+}
+
+view Body(letter: Letter, children: view()) {
+  <header>
+    <div>
+      <p class="address">"To {letter.to.called}, on {game.chart.bridge_name(letter.to)}"</p>
+      children()
+    </div>
+    <span class="stamp"><Portrait person={letter.to}/></span>
+  </header>
+  <div class="prose handwriting">
+    <p>{script.salutation(letter.to)}</p>
+    <Prose text={script.letter_body(letter)}/>
+    <p class="signature">{script.signature(letter.to)}</p>
+  </div>
+}

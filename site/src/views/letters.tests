@@ -1,0 +1,79 @@
+import test_tabs { BrowserTab, css, open_tab }
+import ../page_helpers { say_goodbye, walk_past }
+
+with test_tabs
+
+// This misses Tomas, Miss Adler, Pia and Kasimir, with what Tomas and Miss Adler need in hand.
+fn at_the_desk() -> BrowserTab {
+  tab = open_tab("/")
+  walk_past(tab, ["Osip", "Runa", "Mam"])
+  tab
+}
+
+fn in_letter(name: Str, selector: Str) -> Text { "[aria-label='Letter to {name}'] {selector}" }
+
+test "the letters go to exactly those who were missed" {
+  tab = at_the_desk()
+  expect tab.texts(css(".scene h2")) == ["There are no more bridges"]
+  expect tab.texts(css(".address")) == [
+    "To Tomas, on High Bridge",
+    "To Miss Adler, on Merchants’ Bridge",
+    "To Pia, on Smiths’ Bridge",
+    "To Kasimir, on Laundry Bridge",
+  ]
+  expect tab.is_visible("Post all 4 letters")
+}
+
+test "the longest walk leaves one letter, at midnight" {
+  tab = open_tab("/")
+  walk_past(tab, ["Osip", "Kasimir", "Pia", "Tomas", "Runa", "Mam"])
+  expect tab.texts(css(".scene > .eyebrow")) == ["Midnight · Millgate"]
+  expect tab.texts(css(".address")) == ["To Miss Adler, on Merchants’ Bridge"]
+  expect tab.is_visible("Post the letter")
+}
+
+test "a letter can only pass on what was gathered" {
+  tab = at_the_desk()
+  expect tab.texts(css(in_letter("Tomas", ".subject"))) == ["Apologize", "Remember", "Pass it on"]
+  expect tab.texts(css(in_letter("Pia", ".subject"))) == ["Apologize", "Remember"]
+}
+
+test "a half-written letter outlasts a change of subject and a reload" {
+  tab = at_the_desk()
+  tab.type("Postscript to Pia", "Mind <the> stairs.")
+  tab.click(css(in_letter("Pia", ".subject"), text: "Remember"))
+  tab.reload()
+  expect tab.value("Postscript to Pia") == "Mind <the> stairs."
+  expect tab.value("Postscript to Tomas") == ""
+  expect tab.has_text(css(in_letter("Pia", ".handwriting")), "EELS")
+}
+
+test "ending the walk early asks first, and then writes to everyone who's left" {
+  tab = open_tab("/")
+  expect not tab.is_visible("End the walk here")
+  walk_past(tab, ["Pia", "Tomas"])
+  tab.click("End the walk here")
+  expect tab.is_visible("You would write to Mam, Osip, Miss Adler, Kasimir and Runa instead.")
+  tab.click("Keep walking")
+  expect tab.texts(css(".scene h2")) == ["Which way now?"]
+  tab.click("End the walk here")
+  tab.click("Sit down and write")
+  expect tab.texts(css(".scene h2")) == ["You go no further"]
+  expect tab.count(css(".letter")) == 5
+}
+
+test "the spring's news follows from what was said and what was posted" {
+  tab = open_tab("/")
+  walk_past(tab, ["Osip", "Kasimir", "Pia"])
+  say_goodbye(tab, "Miss Adler", topic: "Show Father’s watch")
+  say_goodbye(tab, "Runa", topic: "Tell how your fare was paid")
+  say_goodbye(tab, "Mam")
+  tab.click("Pass it on")
+  tab.click("Post the letter")
+  expect tab.texts(css(".tally")) == ["6 goodbyes, 1 letter, 2 things put right"]
+  expect tab.texts(css(".fates b"))
+    == ["Osip", "Kasimir", "Pia", "Miss Adler", "Runa", "Mam", "Tomas"]
+  expect tab.texts(css(".put-right b")) == ["Runa", "Tomas"]
+  expect tab.has_text(css(".fates"), "She keeps tea in the tin now.")
+  expect tab.has_text(css(".fates"), "She is at the laundry now.")
+}
