@@ -13,7 +13,9 @@ live saved = storage.slot("seven-bridges", Journals {})
 
 live town = asked_town() else first_town
 pub live chart = Chart(@town)
-pub live evening = @saved.value.open(@town, @chart.layout.start).tonight
+live kept = @saved.value.open(@town, @chart.layout.start)
+pub live evening = @kept.tonight
+pub live finished = @kept.finished()
 pub live is_choosing = @evening.stage == :choosing
 
 pub var picked: Person? = none
@@ -61,3 +63,5 @@ pub fn stop() { change(it => it.tonight.stop()) }
 pub fn rewrite(letter: Letter) { change(it => it.tonight.rewrite(letter)) }
 
 pub fn post() { change(it => it.tonight.post()) }
+
+pub fn begin_again() { change(it => it.begin_again()) }

@@ -4,11 +4,30 @@ import ./evening { Evening }
 import ./map/chart { TownNumber }
 import ./walk { Walk }
 
-pub data Journal { tonight: Evening }
+pub data Journal { past: List<Evening> = [], tonight: Evening }
 pub Journal is Json
 
 pub data Journals { by_town: Map<TownNumber, Journal> = Map() }
 pub Journals is Json
+
+// A walk counts as soon as it's over, even if its letters are still being written.
+pub fn Journal.finished(self) -> List<Evening> {
+  if @tonight.is_over() { @past + [@tonight] } else { @past }
+}
+
+pub fn Journal.begin_again(edit self) {
+  // Beginning again never loses a walk, or records one twice.
+  claim @finished() == old @finished()
+  claim if old @tonight.stage == :posted {
+    @tonight.walk.met.is_empty() and @tonight.walk.town == old @tonight.walk.town
+  } else {
+    identical(self, old self)
+  }
+
+  if @tonight.stage != :posted { return }
+  fresh = Evening(Walk(@tonight.walk.town, @tonight.walk.stops[0]))
+  @past.push(replace(edit @tonight, fresh))
+}
 
 // A journal that was kept on some other layout would put the wrong people on the map, so it's
 // passed over.

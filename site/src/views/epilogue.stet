@@ -3,7 +3,7 @@ import ../evening { Evening }
 import ../game
 import ../people { Person }
 import ../script
-import ./parts { Prose }
+import ./parts { Prose, StepButton }
 import ./portrait { Portrait }
 
 pub view Epilogue() {
@@ -14,6 +14,9 @@ pub view Epilogue() {
     <ul class="fates">
       for person in game.evening.walk.met + game.evening.walk.missed() { <Fate person={person}/> }
     </ul>
+    <footer class="actions">
+      <StepButton class="primary" on.step={game.begin_again()}>"Walk it again"</StepButton>
+    </footer>
   </article>
 }
 

@@ -1,0 +1,30 @@
+import ./helpers { evening_from, north, walk_from }
+import ./map/chart { Chart }
+
+test "beginning again waits for the letters to be posted, and keeps the walk once" {
+  var journal = Journal { tonight: evening_from(north, [(:mam, none)]) }
+  expect journal.finished() == []
+  journal.tonight.stop()
+  journal.begin_again()
+  expect journal.tonight.stage == :writing and journal.finished().size == 1
+  journal.tonight.post()
+  journal.begin_again()
+  journal.begin_again()
+  expect journal.finished().map(evening => evening.walk.met) == [[:mam]]
+  expect journal.tonight.walk == walk_from(north, [])
+}
+
+test "a journal from another layout isn't opened" {
+  var journals = Journals {}
+  journals.by_town[7] = Journal { tonight: evening_from(north, [(:mam, none)]) }
+  expect journals.open(7, walk_from(north, [])).tonight.walk.met == [:mam]
+  expect journals.open(7, Chart(7).layout.start).tonight.walk == Chart(7).layout.start
+}
+
+test "a saved evening that breaks a rule isn't read" {
+  saved = json.encode(evening_from(north, [(:mam, none), (:tomas, :cake)]))
+  expect json.try_decode<Evening>(saved) is not none
+  expect json.try_decode<Evening>(saved.replace("tomas", "mam")) is none
+  expect json.try_decode<Evening>(saved.replace("cake", "ticket")) is none
+  expect json.try_decode<Evening>(saved.replace("choosing", "posted")) is none
+}
