@@ -23,6 +23,10 @@
 .masthead { display: flex; align-items: center; gap: 1rem; min-height: 3.2rem; padding: 0 1.25rem }
 .masthead h1 { margin: 0 auto 0 0; font-size: 1.3rem; font-weight: normal; letter-spacing: .01em }
 .masthead i { color: var(--lantern) }
+.masthead [role="tablist"] { align-self: stretch; margin: 0; border: 0; box-shadow: none }
+.masthead [role="tab"] { color: #c3b9d4; font-size: 1rem }
+.masthead [role="tab"][aria-selected="true"] { border-color: var(--lantern); color: var(--lantern) }
+.game [role="tabpanel"] { height: 100%; margin: 0; padding: 0 }
 .evening { display: grid; grid-template: minmax(0, 1fr) / minmax(0, 1fr) clamp(22rem, 34vw, 31rem); height: 100% }
 .paper { display: grid; grid-template: minmax(0, 1fr) auto / minmax(0, 1fr); background: var(--paper); color: var(--ink) }
 
@@ -44,7 +48,8 @@
 .mended::before { content: "✦ " / "" }
 
 .actions { position: sticky; bottom: 0; display: grid; gap: .3rem; padding: .9rem 0; margin-top: -.5rem; background: linear-gradient(transparent, var(--paper) .8rem) }
-.actions .primary { min-height: 2.7rem; font-size: 1rem }
+.actions.pair { grid-template-columns: 1fr 1fr; gap: .6rem }
+.actions button { min-height: 2.7rem; font-size: 1rem }
 
 .options { display: grid; gap: .45rem }
 .option { display: flex; align-items: center; justify-content: start; gap: .75rem; width: 100%; padding: .5rem .7rem; border: 1px solid var(--rule); border-radius: 8px; background: #fffaee; font-size: 1rem; line-height: 1.28; text-align: start; white-space: normal }

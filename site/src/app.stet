@@ -1,29 +1,65 @@
 import widgets/dialog
+import widgets/tabs
 import ./game
+import ./views/atlas_page { AtlasPage }
 import ./views/crossroads { Crossroads }
 import ./views/epilogue { Epilogue }
 import ./views/goodbye { Goodbye, Pockets }
 import ./views/letters { WritingDesk }
 import ./views/town_map { TownMap }
 
+table Screen | label: Str {
+  walk       | "Walk"
+  atlas      | "Atlas"
+}
+
+var screen = Screen.walk
+
 view Page() {
   <div class="game dark" on.keydown.escape={game.pick(none)}>
-    <header class="masthead"><h1>"Seven Bridges, " <i>"Last Evening"</i></h1></header>
-    <main class="evening">
-      <TownMap key={game.chart.number}/>
-      <div class="paper light">
-        if game.evening.companion() is some(person) {
-          <Goodbye person={person} key={game.evening.stage}/>
-        } else if game.is_choosing {
-          <Crossroads/>
-        } else if game.evening.stage == :writing {
-          <WritingDesk/>
-        } else {
-          <Epilogue/>
+    <header class="masthead">
+      <h1>"Seven Bridges, " <i>"Last Evening"</i></h1>
+      <tabs.Tabs
+        id="screens"
+        aria-label="Screens"
+        items={Screen.all}
+        selected={@screen}
+        on.select={show(value)}
+      >
+        view label(tab) { {tab.label} }
+      </tabs.Tabs>
+    </header>
+    <main>
+      <tabs.Panel id="screens" key={game.chart.number}>
+        match @screen {
+          :walk => <EveningPage/>
+          :atlas => <AtlasPage/>
         }
-        if not game.evening.is_over() { <Pockets/> }
-      </div>
+      </tabs.Panel>
     </main>
     <dialog.ConfirmDialog/>
+  </div>
+}
+
+fn show(chosen: Screen) {
+  @screen = chosen
+  game.pick(none)
+}
+
+view EveningPage() {
+  <div class="evening">
+    <TownMap/>
+    <div class="paper light">
+      if game.evening.companion() is some(person) {
+        <Goodbye person={person} key={game.evening.stage}/>
+      } else if game.is_choosing {
+        <Crossroads/>
+      } else if game.evening.stage == :writing {
+        <WritingDesk/>
+      } else {
+        <Epilogue on.atlas={show(:atlas)}/>
+      }
+      if not game.evening.is_over() { <Pockets/> }
+    </div>
   </div>
 }

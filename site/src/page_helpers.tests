@@ -21,3 +21,8 @@ pub fn say_goodbye(tab: BrowserTab, name: Str, topic: Str = "Just stay a while")
 pub fn walk_past(tab: BrowserTab, names: [Str]) {
   for name in names { say_goodbye(tab, name) }
 }
+
+pub fn post_and_begin_again(tab: BrowserTab) {
+  tab.click(css(".actions .primary"))
+  tab.click("Walk it again")
+}

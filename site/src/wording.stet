@@ -1,4 +1,5 @@
 // Sentences that are put together from the state of the walk.
+import ./endings { Ending }
 import ./evening { Evening }
 import ./foresight { lost_by_crossing }
 import ./map/chart { Chart }
@@ -42,4 +43,9 @@ pub fn whereabouts(chart: Chart, evening: Evening, person: Person) -> Text {
     :out_of_reach => "{person.called} is waiting on {bridge}, and no way there is left."
     else => "{person.called}, {person.relation}, is waiting on {bridge}."
   }
+}
+
+pub fn ending_title(ending: Ending) -> Text {
+  letters = if ending.missed.size == 1 { "A letter" } else { "Letters" }
+  "{letters} to {names_of(ending.missed)}"
 }

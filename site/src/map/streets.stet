@@ -4,7 +4,7 @@ import ../town { District }
 import ../walk { Walk }
 import ./chart { Chart }
 import ./land { Site }
-import ./point { Point }
+import ./point { Point, path_through }
 
 // This slides rows sideways and then columns up or down, which can't fold the map over itself. So
 // whatever was on dry land still is.
@@ -22,8 +22,13 @@ fn bend_all(chart: Chart, points: [Point]) -> List<Point> {
   points.map(point => bend(chart, point))
 }
 
-pub fn shore(chart: Chart, district: District) -> List<Point> {
+fn shore(chart: Chart, district: District) -> List<Point> {
   bend_all(chart, chart.layout.land.shore(district))
+}
+
+// All the land, as the `d` of one SVG path.
+pub fn shores_path(chart: Chart) -> Text {
+  chart.layout.land.districts().map(district => path_through(shore(chart, district)) + "Z").join("")
 }
 
 pub fn square(chart: Chart, district: District) -> Point {

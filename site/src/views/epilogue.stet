@@ -6,7 +6,7 @@ import ../script
 import ./parts { Prose, StepButton }
 import ./portrait { Portrait }
 
-pub view Epilogue() {
+pub view Epilogue(on.atlas) {
   <article class="scene">
     <p class="eyebrow">"The next spring · Far away"</p>
     <h2 tabindex="-1" autofocus>"Word comes from {game.chart.name}"</h2>
@@ -14,7 +14,8 @@ pub view Epilogue() {
     <ul class="fates">
       for person in game.evening.walk.met + game.evening.walk.missed() { <Fate person={person}/> }
     </ul>
-    <footer class="actions">
+    <footer class="actions pair">
+      <StepButton on.step={on.atlas()}>"Open the atlas"</StepButton>
       <StepButton class="primary" on.step={game.begin_again()}>"Walk it again"</StepButton>
     </footer>
   </article>

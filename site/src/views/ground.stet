@@ -6,9 +6,7 @@ import ../map/scenery { Shape }
 import ../map/streets
 
 pub view Ground(chart: Chart) {
-  live shores = chart.layout.land.districts()
-    .map(district => path_through(streets.shore(chart, district)) + "Z")
-    .join("")
+  live shores = streets.shores_path(chart)
   live paving = streets.all_streets(chart).map(street => path_through(street)).join("")
 
   <svg class="layer" viewBox="0 0 {width} {height}" aria-hidden="true">

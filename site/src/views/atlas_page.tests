@@ -1,0 +1,63 @@
+import test_tabs { BrowserTab, css, open_tab }
+import ../page_helpers { post_and_begin_again, say_goodbye, walk_past }
+
+with test_tabs
+
+fn figures(tab: BrowserTab) -> List<Text> { tab.texts(css(".figures dd")) }
+
+// By hand: eight sets of bridges lead from home to Lantern Isle and so on to Millgate, and two get
+// stuck in Coopers’ Yard. Osip, Tomas, Pia, Kasimir, Runa, Mam and a letter put five things right.
+test "an empty atlas lists the endings that there are to find" {
+  tab = open_tab("/")
+  tab.click("Atlas")
+  expect figures(tab) == ["0 of 10", "0", "0 of 5"]
+  expect tab.texts(css(".unfound b")) == [
+    "A letter to Tomas",
+    "A letter to Miss Adler",
+    "Letters to Mam and Runa",
+    "Letters to Osip and Pia",
+    "Letters to Pia and Kasimir",
+    "Letters to Tomas, Osip and Kasimir",
+    "Letters to Osip, Miss Adler and Kasimir",
+    "Letters to Mam, Osip, Kasimir and Runa",
+    "Letters to Tomas, Osip, Miss Adler and Pia",
+    "Letters to Tomas, Miss Adler, Pia and Kasimir",
+  ]
+}
+
+test "the atlas records each walk under its ending, and keeps them after a reload" {
+  tab = open_tab("/")
+  walk_past(tab, ["Osip", "Runa", "Mam"])
+  post_and_begin_again(tab)
+  say_goodbye(tab, "Kasimir")
+  say_goodbye(tab, "Runa", topic: "Tell how your fare was paid")
+  say_goodbye(tab, "Mam")
+  post_and_begin_again(tab)
+  walk_past(tab, ["Pia", "Tomas", "Runa", "Mam"])
+  tab.reload()
+  tab.click("Atlas")
+  expect figures(tab) == ["3 of 10", "3", "1 of 5"]
+  expect tab.texts(css(".found b")) == [
+    "Letters to Osip, Miss Adler and Kasimir",
+    "Letters to Tomas, Osip, Miss Adler and Pia",
+    "Letters to Tomas, Miss Adler, Pia and Kasimir",
+  ]
+  expect tab.texts(css(".found small"))
+    == ["Millgate · 1 walk", "Millgate · 1 walk", "Millgate · 1 walk"]
+  expect tab.count(css(".found .ink")) == 3 and tab.count(css(".found .missed")) == 11
+}
+
+test "a walk that's cut short is recorded, but finds no ending" {
+  tab = open_tab("/")
+  say_goodbye(tab, "Pia")
+  tab.click("Atlas")
+  expect figures(tab) == ["0 of 10", "0", "0 of 5"]
+  tab.click("Walk")
+  tab.click("End the walk here")
+  tab.click("Sit down and write")
+  tab.click("Atlas")
+  expect figures(tab) == ["0 of 10", "1", "0 of 5"]
+  expect tab.texts(css(".cut-short b"))
+    == ["Letters to Mam, Tomas, Osip, Miss Adler, Kasimir and Runa"]
+  expect tab.texts(css(".cut-short small")) == ["Coopers’ Yard · 1 walk"]
+}
