@@ -58,6 +58,9 @@
 .option-text { display: grid }
 .option small { font-size: .82rem }
 
+.pill { padding: .25rem .65rem; border: 1px solid var(--rule); border-radius: 1rem; font-size: .82rem }
+.pill[aria-pressed="true"] { border-color: var(--ink); background: var(--ink); color: var(--paper) }
+
 @keyframes appear { from { opacity: 0 } }
 
 @media (orientation: portrait) {

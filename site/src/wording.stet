@@ -49,3 +49,9 @@ pub fn ending_title(ending: Ending) -> Text {
   letters = if ending.missed.size == 1 { "A letter" } else { "Letters" }
   "{letters} to {names_of(ending.missed)}"
 }
+
+pub fn tally(evening: Evening) -> Text {
+  goodbyes = evening.walk.met.size.with_noun("goodbye", "goodbyes")
+  letters = evening.letters.size.with_noun("letter", "letters")
+  "{goodbyes}, {letters}, {evening.put_right().size.with_noun("thing", "things")} put right"
+}

@@ -5,6 +5,7 @@ import ../evening { Evening }
 import ../game
 import ../wording { ending_title }
 import ./portrait { Portrait }
+import ./recollection { Recollection }
 import ./sketch { Sketch }
 
 pub view AtlasPage() {
@@ -43,10 +44,15 @@ pub view AtlasPage() {
 }
 
 view PlateCard(plate: Plate) {
+  var is_open = false
+
   if plate.evenings.is_empty() {
     <div class="plate unfound"><Face plate={plate}/></div>
   } else {
-    <div class="plate found"><Face plate={plate}/></div>
+    <button class="plain plate found" on.click={@is_open = true}><Face plate={plate}/></button>
+    if @is_open {
+      <Recollection plate={plate} on.close={@is_open = false}/>
+    }
   }
 }
 

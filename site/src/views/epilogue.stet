@@ -1,8 +1,8 @@
 // What came of the evening.
-import ../evening { Evening }
 import ../game
 import ../people { Person }
 import ../script
+import ../wording { tally }
 import ./parts { Prose, StepButton }
 import ./portrait { Portrait }
 
@@ -19,12 +19,6 @@ pub view Epilogue(on.atlas) {
       <StepButton class="primary" on.step={game.begin_again()}>"Walk it again"</StepButton>
     </footer>
   </article>
-}
-
-pub fn tally(evening: Evening) -> Text {
-  goodbyes = evening.walk.met.size.with_noun("goodbye", "goodbyes")
-  letters = evening.letters.size.with_noun("letter", "letters")
-  "{goodbyes}, {letters}, {evening.put_right().size.with_noun("thing", "things")} put right"
 }
 
 view Fate(person: Person) {

@@ -14,11 +14,10 @@
 .stamp { --face: 2.7rem; padding: 3px; border: 2px dotted #bfa87c; rotate: 4deg }
 .stamp :global(.portrait) { border-radius: 1px }
 .handwriting { color: #27304f; font-style: italic }
+.postscript { margin: 0; overflow-wrap: anywhere; white-space: pre-line }
 .signature { text-align: end }
 
 .subjects { display: flex; flex-wrap: wrap; gap: .3rem; margin-top: .35rem }
-.subject { padding: .25rem .65rem; border: 1px solid var(--rule); border-radius: 1rem; font-size: .82rem }
-.subject[aria-pressed="true"] { border-color: var(--ink); background: var(--ink); color: var(--paper) }
 
 textarea { min-height: 2.3rem; border: 0; border-bottom: 1px solid var(--rule); border-radius: 0; padding-inline: 0; background: none; box-shadow: none; color: #27304f; font-size: 1rem; font-style: italic; resize: none }
 textarea::placeholder { color: #857a72; font-size: .88rem }

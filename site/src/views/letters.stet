@@ -41,7 +41,7 @@ view Draft(letter: Letter) {
       <div class="subjects" role="group" aria-label="What to tell {letter.to.called}">
         for subject in Subject.all if game.evening.can_write_of(letter.to, subject) {
           <button
-            class="plain subject"
+            class="plain pill subject"
             aria-pressed={subject == letter.subject}
             on.click={game.rewrite(Letter { ..letter, subject })}
           >
@@ -58,6 +58,15 @@ view Draft(letter: Letter) {
       value={letter.postscript}
       on.input={game.rewrite(Letter { ..letter, postscript: value })}
     ></textarea>
+  </section>
+}
+
+pub view KeptLetter(letter: Letter) {
+  <section class="letter" aria-label="Letter to {letter.to.called}">
+    <Body letter={letter}></Body>
+    if not letter.postscript.is_blank() {
+      <p class="handwriting postscript">"P.S. {letter.postscript.trim()}"</p>
+    }
   </section>
 }
 
