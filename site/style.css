@@ -61,6 +61,22 @@
 .pill { padding: .25rem .65rem; border: 1px solid var(--rule); border-radius: 1rem; font-size: .82rem }
 .pill[aria-pressed="true"] { border-color: var(--ink); background: var(--ink); color: var(--paper) }
 
+/* An album is a page of small maps. */
+
+.album { display: grid; align-content: start; gap: 1.25rem; height: 100%; padding: 1.75rem max(1rem, 50% - 36rem) 3rem; overflow-y: auto; background: #1c1b38; animation: appear .4s }
+.album > header { display: flex; flex-wrap: wrap; align-items: end; justify-content: space-between; gap: 1rem 3rem }
+.album hgroup { flex: 1 1 20rem; max-width: 34rem }
+.album :is(hgroup h2, h3) { margin: 0; font-weight: normal }
+.album hgroup h2 { font-size: 1.9rem }
+.album h3 { margin-top: 1rem; font-size: 1.3rem }
+.album hgroup p { margin: .3rem 0 0; color: #c3b9d4; font-size: .95rem }
+.plates { display: grid; grid-template-columns: repeat(auto-fill, minmax(min(12rem, 42vw), 1fr)); gap: 1rem }
+.plate { display: flex; flex-direction: column; align-items: stretch; justify-content: start; gap: 0; padding: .45rem .45rem .6rem; border-radius: 4px; font-size: .92rem; line-height: 1.25; text-align: start; white-space: normal }
+.plate :is(b, small) { padding-inline: .2rem }
+.plate small { margin-top: .15rem; color: inherit; font-size: .78rem; opacity: .8 }
+.found { --card-color: var(--paper); background: var(--paper); color: var(--ink); box-shadow: 0 4px 14px #0007; transition: translate .15s }
+.found:hover { translate: 0 -3px }
+
 @keyframes appear { from { opacity: 0 } }
 
 @media (orientation: portrait) {

@@ -7,10 +7,12 @@ import ./views/epilogue { Epilogue }
 import ./views/goodbye { Goodbye, Pockets }
 import ./views/letters { WritingDesk }
 import ./views/town_map { TownMap }
+import ./views/towns_page { TownsPage }
 
 table Screen | label: Str {
   walk       | "Walk"
   atlas      | "Atlas"
+  towns      | "Towns"
 }
 
 var screen = Screen.walk
@@ -34,6 +36,7 @@ view Page() {
         match @screen {
           :walk => <EveningPage/>
           :atlas => <AtlasPage/>
+          :towns => <TownsPage on.travel={show(:walk)}/>
         }
       </tabs.Panel>
     </main>

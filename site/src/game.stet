@@ -10,10 +10,11 @@ import ./people { Gift, Person }
 const first_town = 1736
 
 live saved = storage.slot("seven-bridges", Journals {})
+pub live journals = @saved.value
 
-live town = asked_town() else first_town
+live town = asked_town() else (@journals.latest else first_town)
 pub live chart = Chart(@town)
-live kept = @saved.value.open(@town, @chart.layout.start)
+live kept = @journals.open(@town, @chart.layout.start)
 pub live evening = @kept.tonight
 pub live finished = @kept.finished()
 pub live is_choosing = @evening.stage == :choosing
@@ -34,6 +35,14 @@ pub live considered = if @is_choosing
 
 fn asked_town() -> TownNumber? { TownNumber.of(try (try router.query("town")).to_int()) }
 
+// With its town in the address, a tab can be shared, and stays put while another tab travels.
+task arrive {
+  restart on router.url
+
+  pick(none)
+  if asked_town() is none { router.replace("?town={@town}") }
+}
+
 pub fn hover(person: Person?) { @hovered = person }
 
 pub fn pick(person: Person?) {
@@ -43,10 +52,11 @@ pub fn pick(person: Person?) {
 
 fn change(make_change: pure fn(edit Journal)) {
   (number, start) = (@town, @chart.layout.start)
-  @saved.change(journals => {
-    var changed = journals.open(number, start)
+  @saved.change(newest => {
+    var changed = newest.open(number, start)
     make_change(edit changed)
-    journals.by_town[number] = changed
+    newest.by_town[number] = changed
+    newest.latest = number
   })
 
   pick(none)

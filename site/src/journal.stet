@@ -7,7 +7,7 @@ import ./walk { Walk }
 pub data Journal { past: List<Evening> = [], tonight: Evening }
 pub Journal is Json
 
-pub data Journals { by_town: Map<TownNumber, Journal> = Map() }
+pub data Journals { by_town: Map<TownNumber, Journal> = Map(), latest: TownNumber? = none }
 pub Journals is Json
 
 // A walk counts as soon as it's over, even if its letters are still being written.

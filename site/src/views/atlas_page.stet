@@ -14,7 +14,7 @@ pub view AtlasPage() {
   live cut_short = game.finished.filter(is_cut_short)
   live best = game.finished.map(evening => evening.put_right().size).max() else 0
 
-  <div class="atlas">
+  <div class="album">
     <header>
       <hgroup>
         <h2>"An atlas of endings"</h2>
