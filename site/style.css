@@ -47,7 +47,10 @@
 .mended { color: #8a5a00; font-style: italic }
 .mended::before { content: "✦ " / "" }
 
-.actions { position: sticky; bottom: 0; display: grid; gap: .3rem; padding: .9rem 0; margin-top: -.5rem; background: linear-gradient(transparent, var(--paper) .8rem) }
+.actions { display: grid; padding: .4rem 0 1.2rem }
+.actions.pinned { position: sticky; bottom: 0; margin: -.5rem -.5rem 0; padding: .9rem .5rem; background: linear-gradient(transparent, var(--paper) .8rem) }
+.actions button:not(.primary) { border: 1px dashed #bfa87c; background: none; color: var(--faded-ink); opacity: 1 }
+.actions button:not(.primary, :disabled) { border: 1px solid var(--wax); color: var(--wax) }
 .actions.pair { grid-template-columns: 1fr 1fr; gap: .6rem }
 .actions button { min-height: 2.7rem; font-size: 1rem }
 
@@ -82,8 +85,9 @@
 @media (orientation: portrait) {
   :root { --font-size: 16px }
   .masthead { gap: .4rem; min-height: 2.7rem; padding: 0 .75rem }
-  .masthead h1 { font-size: 1rem }
-  .evening { grid-template: min(80vw + 2.4rem, 48dvh) minmax(0, 1fr) / minmax(0, 1fr) }
+  .masthead h1 { font-size: min(1.2rem, 4.1vw) }
+  .masthead [role="tab"] { font-size: min(1rem, 4vw) }
+  .evening { grid-template: min(80vw + 4rem, 50dvh) minmax(0, 1fr) / minmax(0, 1fr) }
   .scene { gap: .6rem; padding: 1rem 1rem 0 }
   .scene h2 { font-size: 1.35rem }
 }

@@ -18,6 +18,7 @@ live kept = @journals.open(@town, @chart.layout.start)
 pub live evening = @kept.tonight
 pub live finished = @kept.finished()
 pub live is_choosing = @evening.stage == :choosing
+pub live has_sailed = @evening.stage == :posted
 
 pub var picked: Person? = none
 var hovered: Person? = none

@@ -14,10 +14,10 @@
   .parapet { stroke: var(--loss) }
 }
 
-.at { position: absolute; display: grid; place-content: center; width: 0; height: 0 }
+.at { position: absolute; left: var(--across); display: grid; place-content: center; width: 0; height: 0 }
 
 .pin {
-  --face: clamp(32px, 5.8cqw, 68px);
+  --face: clamp(28px, 5.8cqw, 68px);
   --ring: #2b2846;
   position: absolute;
   bottom: calc(var(--face) * .14);
@@ -79,10 +79,12 @@
   color: #ffd2d2;
   font-size: clamp(10px, 1.5cqw, 16px);
   line-height: 1;
-  translate: -50% 0;
+  /* Near an edge of the map, it hangs toward the middle. */
+  translate: calc(var(--across) * -1) 0;
   pointer-events: none;
 }
 
+.toll :global(.portrait) { margin-left: min(0px, 1cqw - 8px) }
 .toll :global(.portrait:first-of-type) { margin-left: .2em }
 
 .seal {

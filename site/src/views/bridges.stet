@@ -35,7 +35,11 @@ pub view BridgeDeck(chart: Chart, person: Person, standing: Standing) {
 
 // Puts some HTML at a point of the map, where it keeps a readable size however small the map is.
 pub view At(point: Point, children: view()) {
-  <div class="at" style.left="{point.x * 100.0 / width}%" style.top="{point.y * 100.0 / height}%">
+  <div
+    class="at"
+    style.--across="{point.x * 100.0 / width}%"
+    style.top="{point.y * 100.0 / height}%"
+  >
     children()
   </div>
 }

@@ -29,13 +29,13 @@ pub view Crossroads() {
     <div class="options" role="group" aria-label="Bridges from here">
       for person in @walk.choices() { <Way person={person}/> }
     </div>
-    <footer class="actions">
+    <footer class="actions" class.pinned={game.picked is not none}>
       if game.picked is some(person) and @walk.can_cross(person) {
         <StepButton class="primary" on.step={game.cross(person)}>
           "Cross {game.chart.bridge_name(person)}"
         </StepButton>
       } else {
-        <button class="primary" disabled>"Choose a bridge"</button>
+        <button disabled>"Choose a bridge"</button>
       }
     </footer>
     if not @walk.met.is_empty() {

@@ -14,7 +14,7 @@ pub view Epilogue(on.atlas) {
     <ul class="fates">
       for person in game.evening.walk.met + game.evening.walk.missed() { <Fate person={person}/> }
     </ul>
-    <footer class="actions pair">
+    <footer class="actions pair pinned">
       <StepButton on.step={on.atlas()}>"Open the atlas"</StepButton>
       <StepButton class="primary" on.step={game.begin_again()}>"Walk it again"</StepButton>
     </footer>

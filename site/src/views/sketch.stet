@@ -20,7 +20,7 @@ pub view TownSketch(chart: Chart, missed: [Person] = [], children: view()) {
 }
 
 // Without a walk, it shows only where the ending is and whom it misses.
-pub view Sketch(ending: Ending, walk: Walk?) {
+pub view Sketch(ending: Ending, walk: read Walk?) {
   live last_stop = streets.square(game.chart, ending.district)
 
   <TownSketch chart={game.chart} missed={ending.missed}>

@@ -1,4 +1,6 @@
 .map {
+  /* A pin stands above its bridge, so the highest one needs room over the top of the drawing. */
+  --headroom: 2.3rem;
   --caption-height: 2.4rem;
   --land: color-mix(in oklab, #453d63, #171c36 calc(var(--night) * 100%));
   --paving: color-mix(in oklab, #7b6a8e, #465078 calc(var(--night) * 100%));
@@ -16,7 +18,13 @@
   );
 }
 
-.sheet { position: relative; width: min(100cqw, (100cqh - var(--caption-height)) * 1.25); aspect-ratio: 5 / 4; container-type: inline-size }
+.map.dawn {
+  --land: #434d72;
+  --paving: #8389ab;
+  background: linear-gradient(115deg in oklch, #8fb3d9, #cdb9dc, #ffd9a8);
+}
+
+.sheet { position: relative; margin-top: var(--headroom); width: min(100cqw, (100cqh - var(--caption-height) - var(--headroom)) * 1.25); aspect-ratio: 5 / 4; container-type: inline-size }
 
 .district {
   position: absolute;
@@ -31,6 +39,10 @@
 }
 
 .district.here { color: var(--lantern) }
+
+@media (max-width: 480px), (max-height: 480px) {
+  .district:not(.here) { display: none }
+}
 
 .caption {
   position: relative;

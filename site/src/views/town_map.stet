@@ -16,7 +16,8 @@ pub view TownMap() {
   <section
     class="map"
     aria-label="Map of {game.chart.name}"
-    style.--night={F64(@walk.met.size) / 6.0}
+    class.dawn={game.has_sailed}
+    style.--night={if game.has_sailed { 0.0 } else { F64(@walk.met.size) / 6.0 }}
   >
     <div class="sheet">
       <Ground chart={game.chart}/>
@@ -50,5 +51,6 @@ fn caption() -> Text {
     return "Choose someone on a lit bridge, to see what the crossing would cost."
   }
 
+  if game.has_sailed { return "Dawn in {game.chart.name}. The steamer has gone." }
   "{wording.hour_after(walk.met.size)} in {game.chart.name}."
 }

@@ -70,3 +70,19 @@ test "the trail follows the walker over each bridge, and the pins are numbered i
   tab.hover(css(".pin", text: "Runa"))
   expect tab.attribute(css(".intention"), "d") == path_through(streets.crossing(chart, 0, :runa))
 }
+
+// Of all the towns, these have the bridges that are nearest to the top, the left and the right.
+test "no pin is cut off, on a phone, a laptop or a large screen" {
+  set_time_limit(120s)
+  tab = open_tab("/?town={each(8976, 3152, 2274)}")
+  for (across, down) in [(360, 640), (844, 390), (1366, 680), (1920, 1080)] {
+    tab.resize(across, down)
+    expect not tab.overflows_horizontally(css("html"))
+    frame = tab.bounding_box(css(".map"))
+    for person in Person.all {
+      name = tab.bounding_box(css(".name", text: person.called))
+      expect name.y >= frame.y
+      expect name.x >= frame.x and name.x + name.width <= frame.x + frame.width
+    }
+  }
+}

@@ -38,7 +38,9 @@ pub view Trail() {
       <path class="intention" d={path_through(streets.crossing(game.chart, @walk.here(), person))}/>
     }
   </svg>
-  <At point={@behind[@behind.size - 1]}><Walker is_moving={@walked < @goal}/></At>
+  if not game.has_sailed {
+    <At point={@behind[@behind.size - 1]}><Walker is_moving={@walked < @goal}/></At>
+  }
 }
 
 view Walker(is_moving: Bool) {
