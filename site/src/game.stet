@@ -17,6 +17,7 @@ pub live chart = Chart(@town)
 live kept = @journals.open(@town, @chart.layout.start)
 pub live evening = @kept.tonight
 pub live finished = @kept.finished()
+pub live things_said = @journals.things_said()
 pub live is_choosing = @evening.stage == :choosing
 pub live has_sailed = @evening.stage == :posted
 

@@ -2,6 +2,7 @@
 import json { Json }
 import ./evening { Evening }
 import ./map/chart { TownNumber }
+import ./people { Gift, Person }
 import ./walk { Walk }
 
 pub data Journal { past: List<Evening> = [], tonight: Evening }
@@ -40,4 +41,18 @@ pub fn Journals.open(self, town: TownNumber, start: Walk) -> Journal {
   }
 
   Journal { tonight: Evening(start) }
+}
+
+// Everything that was brought up on a finished walk in any town, and with whom.
+pub fn Journals.things_said(self) -> Set<(Person, Gift)> {
+  var said = Set<(Person, Gift)>()
+  for _, journal in @by_town {
+    for evening in journal.finished() {
+      for i, topic in evening.topics {
+        if topic is some(gift) { said.add((evening.walk.met[i], gift)) }
+      }
+    }
+  }
+
+  said
 }

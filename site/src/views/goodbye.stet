@@ -40,15 +40,18 @@ view Greeting(person: Person) {
     }
   </p>
   <div class="options topics" role="group" aria-label="What to bring up">
-    for gift in @gathered { <Topic gift={gift}/> }
+    for gift in @gathered {
+      <Topic gift={gift} is_repeat={game.things_said.has((person, gift))}/>
+    }
     <Topic gift={none}/>
   </div>
 }
 
-view Topic(gift: Gift?) {
+view Topic(gift: Gift?, is_repeat: Bool = false) {
   <StepButton class="plain option" on.step={game.bring_up(gift)}>
     <GiftIcon gift={gift}/>
     <span class="prompt">{gift?.prompt else silence}</span>
+    if is_repeat { <small class="repeat">"said before"</small> }
   </StepButton>
 }
 

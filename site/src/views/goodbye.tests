@@ -1,6 +1,6 @@
 import test_tabs { css, open_tab }
 import ../helpers { secrets_in }
-import ../page_helpers { cross_to, say_goodbye, walk_past }
+import ../page_helpers { cross_to, post_and_begin_again, say_goodbye, walk_past }
 
 with test_tabs
 
@@ -55,4 +55,16 @@ test "a reload comes back to the same moment" {
   tab.reload()
   expect tab.has_text(css(".reply"), "He timed me")
   expect tab.texts(css(".pockets li")) == ["Father’s watch", "Tomas is staying"]
+}
+
+test "a later walk marks what was said to this person before, but starts with empty pockets" {
+  tab = open_tab("/")
+  say_goodbye(tab, "Osip")
+  say_goodbye(tab, "Runa", topic: "Show Father’s watch")
+  say_goodbye(tab, "Mam", topic: "Show Runa’s ticket")
+  post_and_begin_again(tab)
+  expect tab.count(css(".pockets li")) == 0 and secrets_in(tab.screen()) == []
+  walk_past(tab, ["Osip", "Runa"])
+  cross_to(tab, "Mam")
+  expect tab.texts(css(".option:has(.repeat) .prompt")) == ["Show Runa’s ticket"]
 }
