@@ -1,4 +1,10 @@
-import test_tabs { css, open_tab }
+import test_tabs { browser_only, css, open_tab }
+import ./endings { full_walks }
+import ./helpers { secrets_in }
+import ./map/chart { Chart }
+import ./page_helpers { cross_to, say_goodbye, walk_past }
+import ./people { Gift, Person }
+import ./walk { Walk }
 
 with test_tabs
 
@@ -37,4 +43,100 @@ test "a bridge that's further on can't be crossed, however often it's clicked" {
   tab.click(css(".pin", text: "Mam"))
   expect tab.texts(css(".caption")) == ["Mam, your mother, is waiting on Crooked Bridge."]
   expect tab.is_disabled("Choose a bridge") and tab.count(css(".pin.beside")) == 0
+}
+
+test "a walk can be played from the keyboard" {
+  tab = open_tab("/")
+  for key in ["tab", "enter"] { tab.press(key) }
+  expect tab.texts(css(".caption"))
+    == ["Crossing Herring Bridge to Osip would put nobody out of reach."]
+  for key in ["tab", "tab", "tab", "enter", "tab", "enter", "tab", "enter"] { tab.press(key) }
+  expect tab.texts(css(".district.here")) == ["Lantern Isle"]
+  expect tab.is_focused(css(".scene h2"))
+}
+
+test "a double click takes one step, and not the one that lands under it" {
+  browser_only()
+  tab = open_tab("/")
+  walk_past(tab, ["Osip", "Runa", "Mam"])
+  tab.double_click("Post all 4 letters")
+  expect tab.texts(css(".scene h2")) == ["Word comes from Lindenwick"]
+}
+
+test "two tabs share one walk, so neither can cross a bridge that the other has used" {
+  (one, other) = (open_tab("/"), open_tab("/"))
+  other.click(css("[data-way=osip]"))
+  say_goodbye(one, "Osip")
+  expect other.is_disabled("Choose a bridge")
+  say_goodbye(other, "Kasimir")
+  expect one.texts(css(".way b")) == ["Pia"]
+}
+
+test "a question about ending the walk doesn't apply once another tab has walked on" {
+  (one, other) = (open_tab("/"), open_tab("/"))
+  say_goodbye(one, "Osip")
+  one.click("End the walk here")
+  say_goodbye(other, "Kasimir")
+  one.click("Sit down and write")
+  expect one.texts(css(".scene h2")) == ["Which way now?"]
+}
+
+test "a damaged save gives a fresh evening" {
+  tab = open_tab("/")
+  walk_past(tab, ["Osip", "Kasimir"])
+  saved = tab.stored(:local, "seven-bridges") else panic("the walk was saved")
+  tab.store(:local, "seven-bridges", each("[", saved.replace("kasimir", "osip")))
+  tab.reload()
+  expect tab.texts(css(".scene h2")) == ["Your steamer leaves at dawn"]
+  say_goodbye(tab, "Pia")
+}
+
+test "the walk goes on when nothing can be saved" {
+  tab = open_tab("/")
+  tab.set_storage_full(true)
+  walk_past(tab, ["Osip", "Runa", "Mam"])
+  expect tab.count(css(".letter")) == 4
+}
+
+// Whether any order of the remaining bridges gets there, found without the page's own search.
+fn is_reachable(walk: Walk, person: Person) -> Bool {
+  full_walks(walk).any(whole => whole.met.has(person))
+}
+
+fn names(people: [Person]) -> List<Text> { people.map(person => "{person.called}") }
+
+test "in other towns too, every screen keeps the rules" {
+  set_time_limit(120s)
+  number = each(2, 5, 11, 2873)
+  tab = open_tab("/?town={number}")
+  var walk = Chart(number).layout.start, gathered = List<Gift>()
+  while not walk.choices().is_empty() {
+    choices = walk.choices()
+    for person in choices {
+      tab.hover(css("[data-way={person.name}]"))
+      onward = walk.across(person) else panic("a choice can be crossed")
+      lost = onward.missed()
+        .filter(other => is_reachable(walk, other) and not is_reachable(onward, other))
+      expect tab.texts(css(".pin.at_stake .name")) == names(lost)
+    }
+
+    next = choices[(number + walk.met.size) % choices.size]
+    cross_to(tab, next.called)
+    expect secrets_in(tab.screen()).all(gift => gathered.has(gift))
+    tab.click(css(".topics .option:first-child"))
+    gathered.push(next.gives())
+    expect secrets_in(tab.screen()).all(gift => gathered.has(gift))
+    tab.click(css(".actions .primary"))
+    walk = walk.across(next) else panic("a choice can be crossed")
+  }
+
+  expect tab.texts(css(".address")).map(line => "{line.cut(',').0}")
+    == walk.missed().map(person => "To {person.called}")
+  expect secrets_in(tab.screen()).all(gift => gathered.has(gift))
+}
+
+test "clicking about at random breaks nothing" {
+  set_time_limit(120s)
+  tab = open_tab("/")
+  tab.run_random_steps(150)
 }
