@@ -35,6 +35,10 @@ pub type Evening {
   claim every letter in @letters {
     if letter.subject == :tidings { was_given(letter.to.needs(), @walk.met) }
   }
+  // No move takes a crossing back, so a bridge stays used for the rest of the evening.
+  claim every method {
+    @walk.town == old @walk.town and (old @walk.met).is_prefix_of(@walk.met)
+  }
 
 pub Stage is Json
 pub Subject is Json
@@ -60,6 +64,13 @@ pub fn Evening.companion(self) -> Person? {
 
 // What the player carries, in the order it was given. A gift changes hands at the parting.
 pub fn Evening.gathered(self) -> List<Gift> {
+  claim every gift in result { was_given(gift, @walk.met) }
+  claim if @stage == :greeting {
+    every gift: Gift {
+      result.has(gift) == was_given(gift, @walk.met[..@walk.met.size - 1])
+    }
+  }
+
   finished = if @stage == :greeting { @walk.met.size - 1 } else { @walk.met.size }
   @walk.met[..finished].map(person => person.gives())
 }
@@ -81,6 +92,11 @@ pub fn Evening.cross(edit self, person: Person) {
 
 // There is time to bring up one thing on each bridge, or none.
 pub fn Evening.bring_up(edit self, topic: Gift?) {
+  // Whatever the player carries can be brought up, with whoever comes later.
+  claim if old @stage == :greeting and (topic is some(gift) and (old self).gathered().has(gift)) {
+    @stage == :parting and @topics[@walk.met.size - 1] == topic
+  }
+
   if @stage != :greeting { return }
   latest = @walk.met.size - 1
   if topic is some(gift) and not was_given(gift, @walk.met[..latest]) { return }
@@ -90,12 +106,18 @@ pub fn Evening.bring_up(edit self, topic: Gift?) {
 
 // Steps off the bridge. The walk is over if there's no other to take.
 pub fn Evening.walk_on(edit self) {
+  claim if old @stage == :parting {
+    @stage == (if @walk.choices().is_empty() { :writing } else { :choosing })
+  }
+
   if @stage != :parting { return }
   @stage = :choosing
   if @walk.choices().is_empty() { @stop() }
 }
 
 pub fn Evening.stop(edit self) {
+  claim @stage == (if old @stage == :choosing { :writing } else { old @stage })
+
   if @stage != :choosing { return }
   @letters = @walk.missed().map(to => Letter { to })
   @stage = :writing
