@@ -1,4 +1,4 @@
-import test_tabs { browser_only, css, open_tab }
+import test_tabs { css, open_tab }
 import ./endings { full_walks }
 import ./helpers { secrets_in }
 import ./map/chart { Chart }
@@ -56,11 +56,17 @@ test "a walk can be played from the keyboard" {
 }
 
 test "a double click takes one step, and not the one that lands under it" {
-  browser_only()
+  set_time_limit(120s)
   tab = open_tab("/")
-  walk_past(tab, ["Osip", "Runa", "Mam"])
-  tab.double_click("Post all 4 letters")
-  expect tab.texts(css(".scene h2")) == ["Word comes from Lindenwick"]
+  tab.resize(1280, 900)
+  walk_past(tab, ["Osip", "Tomas", "Miss Adler", "Kasimir"])
+  cross_to(tab, "Pia")
+
+  // The button to walk on appears where one of these topics was. Measuring needs a real browser.
+  topic = each("Tell how your fare was paid", "Just stay a while")
+  expect tab.bounding_box(topic).y < 900.0
+  tab.double_click(topic)
+  expect tab.texts(css(".received b")) == ["Pia’s drawing of the town"]
 }
 
 test "two tabs share one walk, so neither can cross a bridge that the other has used" {
