@@ -62,11 +62,15 @@ test "a double click takes one step, and not the one that lands under it" {
   walk_past(tab, ["Osip", "Tomas", "Miss Adler", "Kasimir"])
   cross_to(tab, "Pia")
 
-  // The button to walk on appears where one of these topics was. Measuring needs a real browser.
-  topic = each("Tell how your fare was paid", "Just stay a while")
-  expect tab.bounding_box(topic).y < 900.0
+  topic = "Tell how your fare was paid"
+  clicked_at = tab.bounding_box(topic).y + 4.0
+  tab.point_at(topic, 100, 4)
   tab.double_click(topic)
   expect tab.texts(css(".received b")) == ["Pia’s drawing of the town"]
+
+  // The second click did land on the next step's button.
+  next_step = tab.bounding_box("Walk on to Coopers’ Yard")
+  expect next_step.y < clicked_at < next_step.y + next_step.height
 }
 
 test "two tabs share one walk, so neither can cross a bridge that the other has used" {

@@ -1,5 +1,9 @@
 import test_tabs { BrowserTab, css, open_tab }
+import ../map/chart { Chart }
+import ../map/point { path_through }
+import ../map/streets
 import ../page_helpers { post_and_begin_again, say_goodbye, walk_past }
+import ../people { Person }
 
 with test_tabs
 
@@ -60,4 +64,20 @@ test "a walk that's cut short is recorded, but finds no ending" {
   expect tab.texts(css(".cut-short b"))
     == ["Letters to Mam, Tomas, Osip, Miss Adler, Kasimir and Runa"]
   expect tab.texts(css(".cut-short small")) == ["Coopers’ Yard · 1 walk"]
+}
+
+test "a plate draws the route, the bridge that was left and the last stop" {
+  chart = Chart(1736)
+  route: List<Person> = [:osip, :kasimir, :pia, :tomas, :runa, :mam]
+  var walk = chart.layout.start
+  for person in route { walk = walk.across(person) else panic("the route is open") }
+  tab = open_tab("/")
+  walk_past(tab, route.map(person => person.called))
+  tab.click("Atlas")
+  (from, to) = streets.deck(chart, :adler)
+  millgate = streets.square(chart, 4)
+  expect tab.attribute(css(".found .ink"), "d") == path_through(streets.route(chart, walk))
+  expect tab.attribute(css(".found .missed"), "d") == path_through([from, to])
+  expect tab.attribute(css(".found .last-stop"), "cx")?.to_float()?.round() == millgate.x.round()
+  expect tab.attribute(css(".found .portrait"), "data-person") == "adler"
 }

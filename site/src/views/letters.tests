@@ -38,6 +38,15 @@ test "a letter can only pass on what was gathered" {
   expect tab.texts(css(in_letter("Pia", ".subject"))) == ["Apologize", "Remember"]
 }
 
+test "each subject writes a different letter" {
+  tab = at_the_desk()
+  expect tab.has_text(css(in_letter("Tomas", ".handwriting")), "I took a wrong turn")
+  for (subject, words) in [("Remember", "the bread crock"), ("Pass it on", "Tomas said boat")] {
+    tab.click(css(in_letter("Tomas", ".subject"), text: subject))
+    expect tab.has_text(css(in_letter("Tomas", ".handwriting")), words)
+  }
+}
+
 test "a half-written letter outlasts a change of subject and a reload" {
   tab = at_the_desk()
   tab.type("Postscript to Pia", "Mind <the> stairs.")

@@ -1,6 +1,6 @@
 import test_tabs { css, open_tab, wait }
 import ../map/chart { Chart }
-import ../map/point { path_through }
+import ../map/point { Point, path_through }
 import ../page_helpers { say_goodbye, walk_past }
 
 with test_tabs
@@ -11,7 +11,10 @@ test "the map shows who each crossing would cost, before anything is chosen" {
   expect tab.attribute(css(".toll"), "aria-label")
     == "Crossing to Runa loses Tomas, Miss Adler, Pia and Kasimir"
   expect tab.count(css(".toll .portrait")) == 4
-  expect tab.count(css(".toll [data-person=mam]")) == 0
+  for name in ["tomas", "adler", "pia", "kasimir"] {
+    expect tab.count(css(".toll [data-person={name}]")) == 1
+  }
+
   expect tab.texts(css(".cost")) == [
     "Puts nobody out of reach",
     "Puts nobody out of reach",
@@ -84,5 +87,25 @@ test "no pin is cut off, on a phone, a laptop or a large screen" {
       expect name.y >= frame.y
       expect name.x >= frame.x and name.x + name.width <= frame.x + frame.width
     }
+  }
+}
+
+test "each pin points at its own bridge, which lies from bank to bank" {
+  set_time_limit(120s)
+  chart = Chart(1736)
+  tab = open_tab("/")
+  sheet = tab.bounding_box(css(".sheet"))
+  scale = sheet.width / 1000.0
+  for i, person in Person.all {
+    (from, to) = streets.deck(chart, person)
+    middle = from.toward(to, 0.5).times(scale).plus(Point { x: sheet.x, y: sheet.y })
+    pin = tab.bounding_box(css(".pin:has([data-person={person.name}])"))
+    expect middle.distance_to(Point { x: pin.x + pin.width / 2.0, y: pin.y + pin.height }) < 12.0
+
+    // The deck is 30 wide, so its box can be that much larger than the gap between its feet.
+    deck = tab.bounding_box(css(".bridge:nth-child({i + 1}) .deck"))
+    expect middle.distance_to(Point { x: deck.x + deck.width / 2.0, y: deck.y + deck.height / 2.0 })
+      < 1.0
+    expect 0.0 <= deck.width / scale - (to.x - from.x).abs() <= 30.5
   }
 }
