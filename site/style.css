@@ -19,7 +19,14 @@
 
 /* The frame */
 
-.game { display: grid; grid-template: auto minmax(0, 1fr) / minmax(0, 1fr); height: 100dvh; background: var(--midnight); color: var(--paper) }
+.game {
+  display: grid;
+  grid-template: auto minmax(0, 1fr) / minmax(0, 1fr);
+  height: 100dvh;
+  background: var(--midnight);
+  color: var(--paper);
+}
+
 .masthead { display: flex; align-items: center; gap: 1rem; min-height: 3.2rem; padding: 0 1.25rem }
 .masthead h1 { margin: 0 auto 0 0; font-size: 1.3rem; font-weight: normal; letter-spacing: .01em }
 .masthead i { color: var(--lantern) }
@@ -27,15 +34,43 @@
 .masthead [role="tab"] { color: #c3b9d4; font-size: 1rem }
 .masthead [role="tab"][aria-selected="true"] { border-color: var(--lantern); color: var(--lantern) }
 .game [role="tabpanel"] { height: 100%; margin: 0; padding: 0 }
-.evening { display: grid; grid-template: minmax(0, 1fr) / minmax(0, 1fr) clamp(22rem, 34vw, 31rem); height: 100% }
-.paper { display: grid; grid-template: minmax(0, 1fr) auto / minmax(0, 1fr); background: var(--paper); color: var(--ink) }
+
+.evening {
+  display: grid;
+  grid-template: minmax(0, 1fr) / minmax(0, 1fr) clamp(22rem, 34vw, 31rem);
+  height: 100%;
+}
+
+.paper {
+  display: grid;
+  grid-template: minmax(0, 1fr) auto / minmax(0, 1fr);
+  background: var(--paper);
+  color: var(--ink);
+}
 
 /* The map is a stack of these. Each is painted by itself, so a moving one doesn't repaint the town. */
-.layer { position: absolute; inset: 0; width: 100%; height: 100%; overflow: visible; pointer-events: none; will-change: transform }
+.layer {
+  position: absolute;
+  inset: 0;
+  width: 100%;
+  height: 100%;
+  overflow: visible;
+  pointer-events: none;
+  will-change: transform;
+}
 
 /* A scene is one page of the story. */
 
-.scene { display: flex; flex-direction: column; gap: .8rem; padding: 1.5rem 1.6rem 0; overflow-y: auto; line-height: 1.5; animation: appear .5s }
+.scene {
+  display: flex;
+  flex-direction: column;
+  gap: .8rem;
+  padding: 1.5rem 1.6rem 0;
+  overflow-y: auto;
+  line-height: 1.5;
+  animation: appear .5s;
+}
+
 .scene > * { flex: none; margin: 0 }
 .scene h2 { font-size: 1.65rem; font-weight: normal; line-height: 1.15; outline: none }
 .eyebrow { color: var(--wax); font-size: .74rem; letter-spacing: .12em; text-transform: uppercase }
@@ -48,36 +83,122 @@
 .mended::before { content: "✦ " / "" }
 
 .actions { display: grid; padding: .4rem 0 1.2rem }
-.actions.pinned { position: sticky; bottom: 0; margin: -.5rem -.5rem 0; padding: .9rem .5rem; background: linear-gradient(transparent, var(--paper) .8rem) }
-.actions button:not(.primary) { border: 1px dashed #bfa87c; background: none; color: var(--faded-ink); opacity: 1 }
+
+.actions.pinned {
+  position: sticky;
+  bottom: 0;
+  margin: -.5rem -.5rem 0;
+  padding: .9rem .5rem;
+  background: linear-gradient(transparent, var(--paper) .8rem);
+}
+
+.actions button:not(.primary) {
+  border: 1px dashed #bfa87c;
+  background: none;
+  color: var(--faded-ink);
+  opacity: 1;
+}
+
 .actions button:not(.primary, :disabled) { border: 1px solid var(--wax); color: var(--wax) }
 .actions.pair { grid-template-columns: 1fr 1fr; gap: .6rem }
 .actions button { min-height: 2.7rem; font-size: 1rem }
 
 .options { display: grid; gap: .45rem }
-.option { display: flex; align-items: center; justify-content: start; gap: .75rem; width: 100%; padding: .5rem .7rem; border: 1px solid var(--rule); border-radius: 8px; background: #fffaee; font-size: 1rem; line-height: 1.28; text-align: start; white-space: normal }
+
+.option {
+  display: flex;
+  align-items: center;
+  justify-content: start;
+  gap: .75rem;
+  width: 100%;
+  padding: .5rem .7rem;
+  border: 1px solid var(--rule);
+  border-radius: 8px;
+  background: #fffaee;
+  font-size: 1rem;
+  line-height: 1.28;
+  text-align: start;
+  white-space: normal;
+}
+
 .option:hover { border-color: var(--wax) }
-.option[aria-pressed="true"] { border-color: var(--wax); background: #ffeec9; box-shadow: 0 0 0 1px var(--wax) }
+
+.option[aria-pressed="true"] {
+  border-color: var(--wax);
+  background: #ffeec9;
+  box-shadow: 0 0 0 1px var(--wax);
+}
+
 .option-text { display: grid }
 .option small { font-size: .82rem }
 
-.pill { padding: .25rem .65rem; border: 1px solid var(--rule); border-radius: 1rem; font-size: .82rem }
+.pill {
+  padding: .25rem .65rem;
+  border: 1px solid var(--rule);
+  border-radius: 1rem;
+  font-size: .82rem;
+}
+
 .pill[aria-pressed="true"] { border-color: var(--ink); background: var(--ink); color: var(--paper) }
 
 /* An album is a page of small maps. */
 
-.album { display: grid; align-content: start; gap: 1.25rem; height: 100%; padding: 1.75rem max(1rem, 50% - 36rem) 3rem; overflow-y: auto; background: #1c1b38; animation: appear .4s }
-.album > header { display: flex; flex-wrap: wrap; align-items: end; justify-content: space-between; gap: 1rem 3rem }
+.album {
+  display: grid;
+  align-content: start;
+  gap: 1.25rem;
+  height: 100%;
+  padding: 1.75rem max(1rem, 50% - 36rem) 3rem;
+  overflow-y: auto;
+  background: #1c1b38;
+  animation: appear .4s;
+}
+
+.album > header {
+  display: flex;
+  flex-wrap: wrap;
+  align-items: end;
+  justify-content: space-between;
+  gap: 1rem 3rem;
+}
+
 .album hgroup { flex: 1 1 20rem; max-width: 34rem }
 .album :is(hgroup h2, h3) { margin: 0; font-weight: normal }
 .album hgroup h2 { font-size: 1.9rem }
 .album h3 { margin-top: 1rem; font-size: 1.3rem }
 .album hgroup p { margin: .3rem 0 0; color: #c3b9d4; font-size: .95rem }
-.plates { display: grid; grid-template-columns: repeat(auto-fill, minmax(min(12rem, 42vw), 1fr)); gap: 1rem }
-.plate { display: flex; flex-direction: column; align-items: stretch; justify-content: start; gap: 0; padding: .45rem .45rem .6rem; border-radius: 4px; font-size: .92rem; line-height: 1.25; text-align: start; white-space: normal }
+
+.plates {
+  display: grid;
+  grid-template-columns: repeat(auto-fill, minmax(min(12rem, 42vw), 1fr));
+  gap: 1rem;
+}
+
+.plate {
+  display: flex;
+  flex-direction: column;
+  align-items: stretch;
+  justify-content: start;
+  gap: 0;
+  padding: .45rem .45rem .6rem;
+  border-radius: 4px;
+  font-size: .92rem;
+  line-height: 1.25;
+  text-align: start;
+  white-space: normal;
+}
+
 .plate :is(b, small) { padding-inline: .2rem }
 .plate small { margin-top: .15rem; color: inherit; font-size: .78rem; opacity: .8 }
-.found { --card-color: var(--paper); background: var(--paper); color: var(--ink); box-shadow: 0 4px 14px #0007; transition: translate .15s }
+
+.found {
+  --card-color: var(--paper);
+  background: var(--paper);
+  color: var(--ink);
+  box-shadow: 0 4px 14px #0007;
+  transition: translate .15s;
+}
+
 .found:hover { translate: 0 -3px }
 
 @keyframes appear { from { opacity: 0 } }

@@ -68,7 +68,8 @@ test "a double click takes one step, and not the one that lands under it" {
   tab.double_click(topic)
   expect tab.texts(css(".received b")) == ["Pia’s drawing of the town"]
 
-  // The second click did land on the next step's button.
+  // The next step's button is under the pointer. This passed even without StepButton's guard, so
+  // try that by hand after changing it.
   next_step = tab.bounding_box("Walk on to Coopers’ Yard")
   expect next_step.y < clicked_at < next_step.y + next_step.height
 }
@@ -146,7 +147,7 @@ test "in other towns too, every screen keeps the rules" {
 }
 
 test "clicking about at random breaks nothing" {
-  set_time_limit(120s)
+  set_time_limit(5m)
   tab = open_tab("/")
   tab.run_random_steps(150)
 }

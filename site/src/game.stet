@@ -27,13 +27,9 @@ var hovered: Person? = none
 // The person whom the map is telling about. They're `considered` if their bridge can be taken now.
 pub live noticed = if @hovered is none { @picked } else { @hovered }
 
-pub live considered = if @is_choosing
-    and @noticed is some(person)
-    and @evening.walk.can_cross(person) {
-  @noticed
-} else {
-  none
-}
+pub live considered = if @noticed is some(person) and is_open(person) { @noticed } else { none }
+
+fn is_open(person: Person) -> Bool { @is_choosing and @evening.walk.can_cross(person) }
 
 fn asked_town() -> TownNumber? { TownNumber.of(try (try router.query("town")).to_int()) }
 
@@ -52,6 +48,7 @@ pub fn pick(person: Person?) {
   @hovered = none
 }
 
+// Every move goes through here. It acts on the newest save, which another tab may have written.
 fn change(make_change: pure fn(edit Journal)) {
   (number, start) = (@town, @chart.layout.start)
   @saved.change(newest => {

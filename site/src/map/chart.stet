@@ -40,8 +40,7 @@ pub fn Chart.new(number: TownNumber) -> Chart {
   Chart { number, name: town_name(number), layout, district_names, bridge_names }
 }
 
-// This has numbers of its own, so that a town can be named without being laid out.
-pub fn town_name(number: TownNumber) -> Text {
+fn town_name(number: TownNumber) -> Text {
   var rng = random.stream(number, 1)
   names.for_town(edit rng)
 }

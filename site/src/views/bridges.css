@@ -14,7 +14,14 @@
   .parapet { stroke: var(--loss) }
 }
 
-.at { position: absolute; left: var(--across); display: grid; place-content: center; width: 0; height: 0 }
+.at {
+  position: absolute;
+  left: var(--across);
+  display: grid;
+  place-content: center;
+  width: 0;
+  height: 0;
+}
 
 .pin {
   --face: clamp(28px, 5.8cqw, 68px);
@@ -33,7 +40,14 @@
   opacity: 1;
 }
 
-.head { position: relative; border: 3px solid var(--ring); border-radius: 50%; background: var(--ring); box-shadow: 0 3px 10px #0008 }
+.head {
+  position: relative;
+  border: 3px solid var(--ring);
+  border-radius: 50%;
+  background: var(--ring);
+  box-shadow: 0 3px 10px #0008;
+}
+
 .head::after {
   content: "";
   position: absolute;

@@ -46,19 +46,18 @@ pub view At(point: Point, children: view()) {
 
 pub view Pin(person: Person, standing: Standing) {
   live is_picked = standing == :next and game.picked == person
+  live label = if @is_picked { "Cross to {person.called}" } else { "{person.called}" }
 
   <At point={streets.waiting_place(game.chart, person)}>
     <button
       class="plain pin {standing.name}"
       class.picked={@is_picked}
-      aria-label="{person.called} on {game.chart.bridge_name(person)}: {standing.words}"
+      aria-label="{@label} on {game.chart.bridge_name(person)}: {standing.words}"
       on.pointerenter={game.hover(person)}
       on.pointerleave={game.hover(none)}
       on.click={if @is_picked { game.cross(person) } else { game.pick(person) }}
     >
-      <span class="name">
-        if @is_picked { "Cross to {person.called}" } else { {person.called} }
-      </span>
+      <span class="name">{@label}</span>
       <span class="head">
         <Portrait person={person}/>
         if game.evening.walk.met.find(person) is some(i) {

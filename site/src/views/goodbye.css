@@ -15,9 +15,24 @@
   line-height: 1.25;
 }
 
-.pockets { padding: .8rem 1.6rem 1rem; border-top: 1px solid var(--rule); background: #efe4cc; font-size: .85rem }
+.pockets {
+  padding: .8rem 1.6rem 1rem;
+  border-top: 1px solid var(--rule);
+  background: #efe4cc;
+  font-size: .85rem;
+}
+
 .pockets h2 { margin: 0 0 .35rem; font-weight: normal }
-.pockets ul { display: flex; flex-wrap: wrap; gap: .25rem .9rem; margin: 0; padding: 0; list-style: none }
+
+.pockets ul {
+  display: flex;
+  flex-wrap: wrap;
+  gap: .25rem .9rem;
+  margin: 0;
+  padding: 0;
+  list-style: none;
+}
+
 .pockets li { display: flex; align-items: center; gap: .3rem; margin: 0 }
 .pockets p { margin: 0; color: var(--faded-ink); font-style: italic }
 

@@ -19,5 +19,18 @@
 
 .subjects { display: flex; flex-wrap: wrap; gap: .3rem; margin-top: .35rem }
 
-textarea { min-height: 2.3rem; border: 0; border-bottom: 1px solid var(--rule); border-radius: 0; padding-inline: 0; background: none; box-shadow: none; color: #27304f; font-size: 1rem; font-style: italic; resize: none }
+textarea {
+  min-height: 2.3rem;
+  border: 0;
+  border-bottom: 1px solid var(--rule);
+  border-radius: 0;
+  padding-inline: 0;
+  background: none;
+  box-shadow: none;
+  color: #27304f;
+  font-size: 1rem;
+  font-style: italic;
+  resize: none;
+}
+
 textarea::placeholder { color: #857a72; font-size: .88rem }

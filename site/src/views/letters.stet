@@ -29,7 +29,11 @@ pub view WritingDesk() {
     for letter in @letters key letter.to { <Draft letter={letter}/> }
     <footer class="actions">
       <StepButton class="primary" on.step={game.post()}>
-        if @letters.size == 1 { "Post the letter" } else { "Post all {@letters.size} letters" }
+        match @letters.size {
+          1 => "Post the letter"
+          2 => "Post both letters"
+          else => "Post all {@letters.size} letters"
+        }
       </StepButton>
     </footer>
   </article>

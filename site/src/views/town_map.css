@@ -24,7 +24,13 @@
   background: linear-gradient(115deg in oklch, #8fb3d9, #cdb9dc, #ffd9a8);
 }
 
-.sheet { position: relative; margin-top: var(--headroom); width: min(100cqw, (100cqh - var(--caption-height) - var(--headroom)) * 1.25); aspect-ratio: 5 / 4; container-type: inline-size }
+.sheet {
+  position: relative;
+  margin-top: var(--headroom);
+  width: min(100cqw, (100cqh - var(--caption-height) - var(--headroom)) * 1.25);
+  aspect-ratio: 5 / 4;
+  container-type: inline-size;
+}
 
 .district {
   position: absolute;

@@ -1,9 +1,27 @@
-.trail, .afterglow, .intention { fill: none; stroke: var(--lantern); stroke-linecap: round; stroke-linejoin: round }
+.trail, .afterglow, .intention {
+  fill: none;
+  stroke: var(--lantern);
+  stroke-linecap: round;
+  stroke-linejoin: round;
+}
+
 .trail { stroke-width: 3.5 }
 .afterglow { stroke-width: 13; opacity: .16 }
-.intention { stroke: #fff7e4; stroke-width: 5.5; stroke-dasharray: 0 12; animation: beckon .7s linear infinite }
 
-.walker { position: absolute; z-index: 3; width: max(20px, 4cqw); translate: -50% -62%; pointer-events: none }
+.intention {
+  stroke: #fff7e4;
+  stroke-width: 5.5;
+  stroke-dasharray: 0 12;
+}
+
+.walker {
+  position: absolute;
+  z-index: 3;
+  width: max(20px, 4cqw);
+  translate: -50% -62%;
+  pointer-events: none;
+}
+
 .walker svg { position: relative; display: block; width: 100%; overflow: visible }
 .walker.moving svg { animation: stride .22s ease-in-out infinite alternate }
 .walker::before {
@@ -18,5 +36,4 @@
 .arm { fill: none; stroke: #fff3da; stroke-width: 1.8; stroke-linecap: round }
 .lantern { fill: #ffd45e; stroke: #fff7e4 }
 
-@keyframes beckon { to { stroke-dashoffset: -12 } }
 @keyframes stride { from { rotate: -4deg } to { rotate: 4deg; translate: 0 -2px } }
