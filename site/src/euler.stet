@@ -42,11 +42,10 @@ proof fn only_the_ends_are_odd(walk: Walk, district: District, count: Size) {
     }
 
     prove used_at(walk, district, count)
-        == used_at(walk, district, count - 1)
-          + (if walk.town.bridge(latest).touches(district) { 1 } else { 0 }) by {
-      cases latest
-    }
+      == used_at(walk, district, count - 1)
+        + (if walk.town.bridge(latest).touches(district) { 1 } else { 0 })
 
+    // The latest bridge counts here just if the crossing came into the district or left it.
     prove walk.town.bridge(latest).touches(district)
       == ((district == walk.stops[count - 1]) != (district == walk.stops[count]))
   }
