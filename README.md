@@ -35,8 +35,7 @@ only been tried in Chromium.
 | The atlas records your walks. | Beginning again neither loses a finished walk nor records it twice. | Saving, the list of endings, and the atlas's figures. |
 
 The proofs are about calls that return. A save that breaks a rule of a walk or an evening isn't
-read, and the page starts afresh. The guard against the second half of a double click was checked
-by hand, since its page test also passes without it.
+read, and the page starts afresh.
 
 Two things follow from the rules, and may surprise you. "Puts nobody out of reach" means that each
 person can still be reached, and not that they all can be in one walk. And the generator can't

@@ -68,8 +68,7 @@ test "a double click takes one step, and not the one that lands under it" {
   tab.double_click(topic)
   expect tab.texts(css(".received b")) == ["Pia’s drawing of the town"]
 
-  // The next step's button is under the pointer. This passed even without StepButton's guard, so
-  // try that by hand after changing it.
+  // The next step's button is under the pointer, so the second click did land on it.
   next_step = tab.bounding_box("Walk on to Coopers’ Yard")
   expect next_step.y < clicked_at < next_step.y + next_step.height
 }

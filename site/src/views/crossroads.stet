@@ -4,7 +4,6 @@ import ../foresight { lost_by_crossing, out_of_reach }
 import ../game
 import ../people { Person }
 import ../wording { cost_of_crossing, hour_after, names_of }
-import ./parts { StepButton }
 import ./portrait { Portrait }
 
 pub view Crossroads() {
@@ -31,9 +30,9 @@ pub view Crossroads() {
     </div>
     <footer class="actions" class.pinned={game.picked is not none}>
       if game.picked is some(person) and @walk.can_cross(person) {
-        <StepButton class="primary" on.step={game.cross(person)}>
+        <button class="primary" on.click={game.cross(person)}>
           "Cross {game.chart.bridge_name(person)}"
-        </StepButton>
+        </button>
       } else {
         <button disabled>"Choose a bridge"</button>
       }

@@ -3,7 +3,7 @@ import ../game
 import ../people { Person }
 import ../script
 import ../wording { tally }
-import ./parts { Prose, StepButton }
+import ./parts { Prose }
 import ./portrait { Portrait }
 
 pub view Epilogue(on.atlas) {
@@ -15,8 +15,8 @@ pub view Epilogue(on.atlas) {
       for person in game.evening.walk.met + game.evening.walk.missed() { <Fate person={person}/> }
     </ul>
     <footer class="actions pair pinned">
-      <StepButton on.step={on.atlas()}>"Open the atlas"</StepButton>
-      <StepButton class="primary" on.step={game.begin_again()}>"Walk it again"</StepButton>
+      <button on.click={on.atlas()}>"Open the atlas"</button>
+      <button class="primary" on.click={game.begin_again()}>"Walk it again"</button>
     </footer>
   </article>
 }

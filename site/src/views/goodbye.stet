@@ -3,7 +3,7 @@ import ../game
 import ../people { Gift, Person }
 import ../script
 import ../wording { hour_after }
-import ./parts { GiftIcon, Prose, StepButton }
+import ./parts { GiftIcon, Prose }
 import ./portrait { Portrait }
 
 const silence = "Just stay a while"
@@ -48,11 +48,11 @@ view Greeting(person: Person) {
 }
 
 view Topic(gift: Gift?, is_repeat: Bool = false) {
-  <StepButton class="plain option" on.step={game.bring_up(gift)}>
+  <button class="plain option" on.click={game.bring_up(gift)}>
     <GiftIcon gift={gift}/>
     <span class="prompt">{gift?.prompt else silence}</span>
     if is_repeat { <small class="repeat">"said before"</small> }
-  </StepButton>
+  </button>
 }
 
 view Parting(person: Person) {
@@ -72,9 +72,9 @@ view Parting(person: Person) {
     </span>
   </p>
   <footer class="actions">
-    <StepButton class="primary" on.step={game.walk_on()}>
+    <button class="primary" on.click={game.walk_on()}>
       "Walk on to {game.chart.district_name(game.evening.walk.here())}"
-    </StepButton>
+    </button>
   </footer>
 }
 

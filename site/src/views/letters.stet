@@ -3,7 +3,7 @@ import ../evening { Letter, Subject }
 import ../game
 import ../script
 import ../wording { hour_after, names_of }
-import ./parts { Prose, StepButton }
+import ./parts { Prose }
 import ./portrait { Portrait }
 
 const longest_postscript = 500
@@ -28,13 +28,13 @@ pub view WritingDesk() {
     </p>
     for letter in @letters key letter.to { <Draft letter={letter}/> }
     <footer class="actions">
-      <StepButton class="primary" on.step={game.post()}>
+      <button class="primary" on.click={game.post()}>
         match @letters.size {
           1 => "Post the letter"
           2 => "Post both letters"
           else => "Post all {@letters.size} letters"
         }
-      </StepButton>
+      </button>
     </footer>
   </article>
 }

@@ -7,14 +7,6 @@ pub view Prose(text: Str) {
   for i, paragraph in paragraphs(text) key i { <p>{paragraph}</p> }
 }
 
-// A button for a step that can't be taken back. The second half of a double click would land on
-// whatever the next scene has in the same place, so it's ignored.
-pub view StepButton(on.step, children: view(), ...button) {
-  <button on.click={if event.click_count <= 1 { on.step() }} ...>
-    children()
-  </button>
-}
-
 table drawing_of(gift: Gift?) -> icons.Drawing {
   some(:cake)     => icons.cake_slice
   some(:boatyard) => icons.sailboat
