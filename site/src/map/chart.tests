@@ -63,16 +63,22 @@ test "every number makes a town with six goodbyes in it, and never seven" {
 }
 
 test "each bridge stands between the districts that the rules say it joins" {
-  layout = Chart(each(1..=100)).layout
-  for person in Person.all {
-    (bridge, site) = (layout.start.town.bridge(person), layout.sites[Int(person)])
-    expect layout.land.is_inland(site.one_foot, bridge.one_end, 0.0)
-    expect layout.land.is_inland(site.other_foot, bridge.other_end, 0.0)
+  set_time_limit(5m)
+  for number in 1..=last_town {
+    layout = Chart(number).layout
+    for person in Person.all {
+      (bridge, site) = (layout.start.town.bridge(person), layout.sites[Int(person)])
+      expect layout.land.is_inland(site.one_foot, bridge.one_end, 0.0)
+      expect layout.land.is_inland(site.other_foot, bridge.other_end, 0.0)
+    }
   }
 }
 
 test "no two places in a town have the same name" {
-  chart = Chart(each(1..=100))
-  expect Set.of(chart.bridge_names).size == 7
-  expect Set.of(chart.district_names).size == chart.layout.squares.size
+  set_time_limit(5m)
+  for number in 1..=last_town {
+    chart = Chart(number)
+    expect Set.of(chart.bridge_names).size == 7
+    expect Set.of(chart.district_names).size == chart.layout.squares.size
+  }
 }

@@ -1,30 +1,141 @@
 import ../endings { full_walks }
+import ./chart as charts { last_town }
+import ./land { is_in_view }
+import ./point as points { steps_between }
 
-// Counts how often a ray from the point crosses the outline, knowing nothing of seeds or bends.
-fn is_inside(outline: [Point], point: Point) -> Bool {
-  var crossings = 0
-  for i, from in outline {
-    to = outline[(i + 1) % outline.size]
-    if (from.y > point.y) == (to.y > point.y) { continue }
-    if from.toward(to, (point.y - from.y) / (to.y - from.y)).x > point.x { crossings += 1 }
+data Edge { from: Point, to: Point, district: District }
+
+// The edges of the drawn shores, filed under each band of the map that they reach into. A point
+// then only has to be tried against a few, which makes it quick enough to try every town.
+data Coast { bands: List<List<Edge>> }
+
+fn band_of(point: Point) -> Size { (point.y / 8.0).floor().to_int_clamped(-1, 100) + 1 }
+
+fn coast_of(chart: Chart) -> Coast {
+  var bands = List.filled(102, List<Edge>())
+  for district in chart.layout.land.districts() {
+    outline = shore(chart, district)
+    for i, from in outline {
+      to = outline[(i + 1) % outline.size]
+      for band in min(band_of(from), band_of(to))..=max(band_of(from), band_of(to)) {
+        bands[band].push(Edge { from, to, district })
+      }
+    }
   }
 
-  crossings % 2 == 1
+  Coast { bands }
 }
 
-test "as drawn, a street keeps to its own district until it's over the water" {
-  chart = Chart(each(1..=150))
-  shores = chart.layout.land.districts().map(district => shore(chart, district))
-  for person in Person.all {
+// The districts whose outlines a ray from the point crosses an odd number of times. This knows
+// nothing of seeds or bends.
+fn Coast.districts_at(self, point: Point) -> List<District> {
+  var inside = List<District>()
+  for edge in @bands[band_of(point)] {
+    (from, to) = (edge.from, edge.to)
+    if (from.y > point.y) == (to.y > point.y) { continue }
+    if from.toward(to, (point.y - from.y) / (to.y - from.y)).x <= point.x { continue }
+    if inside.find(edge.district) is some(at) {
+      inside.remove(at)
+    } else {
+      inside.push(edge.district)
+    }
+  }
+
+  inside
+}
+
+// The ground that a line passes over, in order. An empty list stands for water.
+fn Coast.ground_under(self, line: [Point]) -> List<List<District>> {
+  var ground = List<List<District>>()
+  for point in line {
+    here = @districts_at(point)
+    if ground.last() != here { ground.push(here) }
+  }
+
+  ground
+}
+
+type Fault =
+  | street_strays(Person)
+  | street_out_of_view(Person)
+  | bridge_joins_other_ground(Person)
+  | waits_on_land(Person)
+  | bridges_touch(Person, Person)
+  | no_river_between(District, District)
+
+// The ways in which the drawing would mislead somebody who planned a route by it.
+fn faults_in(chart: Chart) -> List<Fault> {
+  coast = coast_of(chart)
+  var faults = List<Fault>()
+  spans = Person.all.map(person => {
+    (one_foot, other_foot) = deck(chart, person)
+    steps_between(one_foot, other_foot, 8.0) + [other_foot]
+  })
+
+  for i, person in Person.all {
     bridge = chart.layout.start.town.bridge(person)
     for district in [bridge.one_end, bridge.other_end] {
       way = street(chart, district, person)
-      expect way[0] == square(chart, district)
-      expect way[..way.size - 1].all(point => is_inside(shores[district], point))
+      if way[0] != square(chart, district)
+          or coast.ground_under(way[..way.size - 1]) != [[district]] {
+        faults.push(:street_strays(person))
+      }
+
+      if not way.all(point => is_in_view(point, 0.0)) { faults.push(:street_out_of_view(person)) }
     }
 
-    expect not shores.any(outline => is_inside(outline, waiting_place(chart, person)))
+    if coast.ground_under(spans[i]) != [[bridge.one_end], [], [bridge.other_end]] {
+      faults.push(:bridge_joins_other_ground(person))
+    }
+
+    if coast.districts_at(waiting_place(chart, person)) != [] {
+      faults.push(:waits_on_land(person))
+    }
+
+    // A deck is drawn 30 wide.
+    for j, other in Person.all[..i] {
+      if spans[i].any(point => spans[j].any(near => near.distance_to(point) < 30.0)) {
+        faults.push(:bridges_touch(other, person))
+      }
+    }
   }
+
+  // Two shores that met would have to do so within one of the bands that are in view.
+  for band in coast.bands[1..101] {
+    for edge in band {
+      for other in band {
+        if edge.district < other.district and edge.from.distance_to(other.from) < 30.0 {
+          faults.push(:no_river_between(edge.district, other.district))
+        }
+      }
+    }
+  }
+
+  faults
+}
+
+test "in every town, the drawn rivers, streets and bridges agree with the rules" {
+  set_time_limit(10m)
+  part = each(0..8)
+  for number in 1 + part..=last_town by 8 {
+    expect (number, faults_in(Chart(number))) == (number, [])
+  }
+}
+
+test "a drawing that misleads is found out" {
+  chart = Chart(1736)
+  (mam, tomas) = (0, 1)
+  var swapped = copy chart
+  swapped.layout.sites.swap(mam, tomas)
+  expect faults_in(swapped).has(:bridge_joins_other_ground(:mam))
+
+  var doubled = copy chart
+  doubled.layout.sites[tomas] = chart.layout.sites[mam]
+  expect faults_in(doubled).has(:bridges_touch(:mam, :tomas))
+
+  var moved = copy chart
+  moved.layout.squares.swap(3, 4)
+  expect faults_in(moved).has(:street_strays(:mam))
 }
 
 test "a route passes just the people who were met, in order, and ends where the walk does" {
