@@ -13,6 +13,7 @@ pub proof fn somebody_is_missed(walk: Walk) {
         district == walk.stops[0] or district == walk.here()
       }
     } by {
+      all_are_used(walk, district)
       only_the_ends_are_odd(walk, district, walk.met.size)
     }
   }
@@ -25,6 +26,14 @@ spec fn used_at(walk: Walk, district: District, count: Size) -> Int {
   Person.all.count(person => {
     walk.met[..count].has(person) and walk.town.bridge(person).touches(district)
   })
+}
+
+// A walk that met everyone would have used every bridge of every district.
+proof fn all_are_used(walk: Walk, district: District) {
+  require every person: Person { walk.met.has(person) }
+  claim used_at(walk, district, walk.met.size) == bridges_at(walk.town.bridges, district)
+
+  prove walk.town.bridges == Person.all.map(person => walk.town.bridge(person))
 }
 
 // Passing through a district uses two of its bridges, so only a walk's ends can use an odd number.

@@ -55,7 +55,11 @@ pub fn Evening.new(walk: Walk) -> Evening {
   Evening { walk }
 }
 
-pub fn Evening.is_over(self) -> Bool { @stage is :writing | :posted }
+pub fn Evening.is_over(self) -> Bool {
+  claim result == (@stage is not :choosing | :greeting | :parting)
+
+  @stage is :writing | :posted
+}
 
 // The person on whose bridge the player is standing.
 pub fn Evening.companion(self) -> Person? {

@@ -16,6 +16,7 @@ spec fn goes_on(walk: Walk, later: Walk) -> Bool {
 // Finds a way of going on that meets them. A town has only a few hundred walks, so it tries all.
 fn way_to(walk: Walk, person: Person) -> Walk? {
   claim if result is some(later) { goes_on(walk, later) and later.met.has(person) }
+  claim if walk.met.has(person) or walk.can_cross(person) { result is not none }
   claim if result is none {
     every later: Walk { not (goes_on(walk, later) and later.met.has(person)) }
   }
@@ -31,6 +32,7 @@ fn way_to(walk: Walk, person: Person) -> Walk? {
 
 pub fn can_reach(walk: Walk, person: Person) -> Bool {
   claim result == could_meet(walk, person)
+  claim if walk.can_cross(person) { result }
 
   not walk.met.has(person) and way_to(walk, person) is not none
 }

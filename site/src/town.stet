@@ -34,7 +34,13 @@ pub fn Town.of(bridges: [Bridge]) -> Town? {
   Town { bridges }
 }
 
-pub fn Town.bridge(self, person: Person) -> Bridge { @bridges[Int(person)] }
+pub fn Town.bridge(self, person: Person) -> Bridge {
+  claim every i, waiting in Person.all {
+    if waiting == person { result == @bridges[i] }
+  }
+
+  @bridges[Int(person)]
+}
 
 pub fn bridges_at(bridges: [Bridge], district: District) -> Int {
   bridges.count(bridge => bridge.touches(district))

@@ -30,9 +30,19 @@ pub fn Walk.new(town: Town, start: District) -> Walk {
   Walk { town, met: [], stops: [start] }
 }
 
-pub fn Walk.here(self) -> District { @stops[@met.size] }
+pub fn Walk.here(self) -> District {
+  claim @stops.last() == result
+
+  @stops[@met.size]
+}
 
 pub fn Walk.can_cross(self, person: Person) -> Bool {
+  // The bridge hasn't been used, and it has an end where the walk stands.
+  spec bridge = @town.bridge(person)
+  claim result
+    == ((every earlier in @met { earlier != person })
+      and (@stops.last() == bridge.one_end or @stops.last() == bridge.other_end))
+
   not @met.has(person) and @town.bridge(person).touches(@here())
 }
 
@@ -56,6 +66,13 @@ pub fn Walk.across(self, person: Person) -> Walk? {
   next.met.push(person)
   next.stops.push(far_end)
   next
+}
+
+// The harm of refusing too much: a crossing that some walk makes from here is never turned down.
+pub proof fn no_fair_crossing_is_refused(walk: Walk, person: Person, longer: Walk) {
+  require longer.town == walk.town and longer.met == walk.met + [person]
+  require walk.stops.is_prefix_of(longer.stops)
+  claim walk.can_cross(person)
 }
 
 pub fn Walk.missed(self) -> List<Person> {
