@@ -39,6 +39,16 @@ pub type Evening {
   claim every method {
     @walk.town == old @walk.town and (old @walk.met).is_prefix_of(@walk.met)
   }
+  claim every method { @walk.stops[0] == old @walk.stops[0] }
+  // Once the walk is over only the letters can change, and once they're posted nothing can.
+  claim every method {
+    if old @stage == :writing {
+      @stage is :writing | :posted and @walk == old @walk and @topics == old @topics
+    }
+  }
+  claim every method {
+    if old @stage == :posted { identical(self, old self) }
+  }
 
 pub Stage is Json
 pub Subject is Json
@@ -46,11 +56,14 @@ pub Letter is Json
 pub Evening is Json
 
 pub fn was_given(gift: Gift, givers: [Person]) -> Bool {
+  claim result == any person: Person { givers.has(person) and person.gives() == gift }
+
   givers.any(person => person.gives() == gift)
 }
 
 pub fn Evening.new(walk: Walk) -> Evening {
   require walk.met.is_empty()
+  claim result.walk == walk and result.stage == :choosing
 
   Evening { walk }
 }
@@ -73,6 +86,8 @@ pub fn Evening.gathered(self) -> List<Gift> {
     every gift: Gift {
       result.has(gift) == was_given(gift, @walk.met[..@walk.met.size - 1])
     }
+  } else {
+    every gift: Gift { result.has(gift) == was_given(gift, @walk.met) }
   }
 
   finished = if @stage == :greeting { @walk.met.size - 1 } else { @walk.met.size }
@@ -83,7 +98,9 @@ pub fn Evening.gathered(self) -> List<Gift> {
 // second click or another tab can't do any harm.
 pub fn Evening.cross(edit self, person: Person) {
   claim if old @stage == :choosing and (old @walk).can_cross(person) {
-    @walk.met == old @walk.met + [person] and @stage == :greeting
+    @walk.met == old @walk.met + [person]
+      and @stage == :greeting
+      and @topics == old @topics + [none]
   } else {
     identical(self, old self)
   }
@@ -96,10 +113,16 @@ pub fn Evening.cross(edit self, person: Person) {
 
 // There is time to bring up one thing on each bridge, or none.
 pub fn Evening.bring_up(edit self, topic: Gift?) {
-  // Whatever the player carries can be brought up, with whoever comes later.
-  claim if old @stage == :greeting and (topic is some(gift) and (old self).gathered().has(gift)) {
-    @stage == :parting and @topics[@walk.met.size - 1] == topic
+  // Whatever the player carries can be brought up, with whoever comes later, and they can always
+  // stay silent. What was said on earlier bridges stays as it was.
+  spec is_at_hand = if topic is some(gift) { (old self).gathered().has(gift) }
+  claim if old @stage == :greeting and is_at_hand {
+    @stage == :parting and @topics == (old @topics)[..@walk.met.size - 1] + [topic]
+  } else {
+    identical(self, old self)
   }
+
+  claim @walk == old @walk
 
   if @stage != :greeting { return }
   latest = @walk.met.size - 1
@@ -112,7 +135,12 @@ pub fn Evening.bring_up(edit self, topic: Gift?) {
 pub fn Evening.walk_on(edit self) {
   claim if old @stage == :parting {
     @stage == (if @walk.choices().is_empty() { :writing } else { :choosing })
+      and (every letter in @letters { letter == Letter { to: letter.to } })
+  } else {
+    identical(self, old self)
   }
+
+  claim @walk == old @walk and @topics == old @topics
 
   if @stage != :parting { return }
   @stage = :choosing
@@ -120,7 +148,13 @@ pub fn Evening.walk_on(edit self) {
 }
 
 pub fn Evening.stop(edit self) {
-  claim @stage == (if old @stage == :choosing { :writing } else { old @stage })
+  claim if old @stage == :choosing {
+    @stage == :writing and (every letter in @letters { letter == Letter { to: letter.to } })
+  } else {
+    identical(self, old self)
+  }
+
+  claim @walk == old @walk and @topics == old @topics
 
   if @stage != :choosing { return }
   @letters = @walk.missed().map(to => Letter { to })
@@ -128,22 +162,46 @@ pub fn Evening.stop(edit self) {
 }
 
 pub fn Evening.can_write_of(self, to: Person, subject: Subject) -> Bool {
+  claim result
+    == (subject is :apology | :memory or @walk.met.any(giver => giver.gives() == to.needs()))
+
   subject != :tidings or was_given(to.needs(), @walk.met)
 }
 
 // Replaces the letter to the same person.
 pub fn Evening.rewrite(edit self, letter: Letter) {
+  claim if old @stage == :writing
+      and not @walk.met.has(letter.to)
+      and (old self).can_write_of(letter.to, letter.subject) {
+    @stage == :writing and @letters.has(letter)
+  } else {
+    identical(self, old self)
+  }
+
+  // Writing to one person never touches what's been written to another.
+  claim every draft in old @letters { draft.to == letter.to or @letters.has(draft) }
+
   if @stage != :writing or not @can_write_of(letter.to, letter.subject) { return }
   at = @letters.find_where(draft => draft.to == letter.to) else return
   @letters[at] = letter
 }
 
 pub fn Evening.post(edit self) {
+  // The letters go just as they were written.
+  claim @stage == (if old @stage == :writing { :posted } else { old @stage })
+  claim @walk == old @walk and @topics == old @topics and @letters == old @letters
+
   if @stage == :writing { @stage = :posted }
 }
 
 // Whether the thing that they needed has reached them, on their bridge or by post.
 pub fn Evening.has_put_right(self, person: Person) -> Bool {
+  spec was_told = any i, met in @walk.met { met == person and @topics[i] == person.needs() }
+  spec was_written_to = any letter in @letters {
+    letter.to == person and letter.subject == :tidings
+  }
+
+  claim result == (was_told or (@stage == :posted and was_written_to))
   claim if result { was_given(person.needs(), @walk.met) }
 
   if @walk.met.find(person) is some(i) { return @topics[i] == person.needs() }
@@ -151,6 +209,9 @@ pub fn Evening.has_put_right(self, person: Person) -> Bool {
 }
 
 pub fn Evening.put_right(self) -> List<Person> {
+  claim every person: Person { result.has(person) == @has_put_right(person) }
+  claim result.size == Person.all.count(person => @has_put_right(person))
+
   Person.all.filter(person => @has_put_right(person))
 }
 
