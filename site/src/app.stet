@@ -9,6 +9,9 @@ import ./views/letters { WritingDesk }
 import ./views/town_map { TownMap }
 import ./views/towns_page { TownsPage }
 
+// Nothing writes to the save but a move, so what's proved of a move holds on every screen.
+claim never uses Storage.set except [game.play]
+
 table Screen | label: Str {
   walk       | "Walk"
   atlas      | "Atlas"

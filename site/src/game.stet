@@ -2,14 +2,14 @@
 import router
 import storage
 import ./evening { Letter }
-import ./journal { Journal, Journals }
+import ./journal { Journals, Move }
 import ./map/chart as charts { Chart, TownNumber }
 import ./people { Gift, Person }
 
 // The year in which Euler wrote about the bridges of Königsberg.
 const first_town = 1736
 
-live saved = storage.slot("seven-bridges", Journals {})
+live saved = storage.slot("seven-bridges", Journals())
 pub live journals = @saved.value
 
 live town = asked_town() else (@journals.latest else first_town)
@@ -49,28 +49,22 @@ pub fn pick(person: Person?) {
 }
 
 // Every move goes through here. It acts on the newest save, which another tab may have written.
-fn change(make_change: pure fn(edit Journal)) {
+fn play(move: Move) {
   (number, start) = (@town, @chart.layout.start)
-  @saved.change(newest => {
-    var changed = newest.open(number, start)
-    make_change(edit changed)
-    newest.by_town[number] = changed
-    newest.latest = number
-  })
-
+  @saved.change(newest => newest.play(number, start, move))
   pick(none)
 }
 
-pub fn cross(person: Person) { change(it => it.tonight.cross(person)) }
+pub fn cross(person: Person) { play(:cross(person)) }
 
-pub fn bring_up(topic: Gift?) { change(it => it.tonight.bring_up(topic)) }
+pub fn bring_up(topic: Gift?) { play(:bring_up(topic)) }
 
-pub fn walk_on() { change(it => it.tonight.walk_on()) }
+pub fn walk_on() { play(:walk_on) }
 
-pub fn stop() { change(it => it.tonight.stop()) }
+pub fn stop() { play(:stop) }
 
-pub fn rewrite(letter: Letter) { change(it => it.tonight.rewrite(letter)) }
+pub fn rewrite(letter: Letter) { play(:rewrite(letter)) }
 
-pub fn post() { change(it => it.tonight.post()) }
+pub fn post() { play(:post) }
 
-pub fn begin_again() { change(it => it.begin_again()) }
+pub fn begin_again() { play(:begin_again) }

@@ -1,26 +1,62 @@
 // Everything that's kept between visits: the evenings spent in each town.
 import json { Json }
-import ./evening { Evening }
+import ./evening { Evening, Letter }
 import ./map/chart { TownNumber }
 import ./people { Gift, Person }
 import ./walk { Walk }
 
-pub data Journal { past: List<Evening> = [], tonight: Evening }
+// All that the player can do to a journal.
+pub type Move =
+  | cross(Person)
+  | bring_up(Gift?)
+  | walk_on
+  | stop
+  | rewrite(Letter)
+  | post
+  | begin_again
+
+pub type Journal { pub readonly past: List<Evening> = [], pub readonly tonight: Evening }
+  // The past evenings are finished ones, in the same town as tonight's and from the same home.
+  claim every evening in @past {
+    evening.stage == :posted and sets_out_like(evening, @tonight.walk)
+  }
+  // No move rewrites the past, or takes the journal to another town or another home.
+  claim every method { (old @past).is_prefix_of(@past) }
+  claim every method { sets_out_like(@tonight, old @tonight.walk) }
+
 pub Journal is Json
 
-pub data Journals { by_town: Map<TownNumber, Journal> = Map(), latest: TownNumber? = none }
+pub type Journals {
+  pub readonly by_town: Map<TownNumber, Journal> = Map(),
+  pub readonly latest: TownNumber? = none,
+}
+
 pub Journals is Json
+
+fn sets_out_like(evening: Evening, walk: Walk) -> Bool {
+  evening.walk.town == walk.town and evening.walk.stops[0] == walk.stops[0]
+}
 
 // A walk counts as soon as it's over, even if its letters are still being written.
 pub fn Journal.finished(self) -> List<Evening> {
+  claim every evening in result {
+    evening.is_over() and evening.walk.town == @tonight.walk.town
+  }
+
+  claim @past.is_prefix_of(result)
+  claim result[@past.size..] == (if @tonight.stage is :writing | :posted { [@tonight] } else { [] })
+
   if @tonight.is_over() { @past + [@tonight] } else { @past }
 }
 
-pub fn Journal.begin_again(edit self) {
+fn Journal.begin_again(edit self) {
   // Beginning again never loses a walk, or records one twice.
   claim @finished() == old @finished()
   claim if old @tonight.stage == :posted {
-    @tonight.walk.met.is_empty() and @tonight.walk.town == old @tonight.walk.town
+    @tonight.stage == :choosing
+      and @tonight.walk.met.is_empty()
+      and @tonight.walk.town == old @tonight.walk.town
+      and @tonight.walk.here() == old @tonight.walk.stops[0]
   } else {
     identical(self, old self)
   }
@@ -30,17 +66,68 @@ pub fn Journal.begin_again(edit self) {
   @past.push(replace(edit @tonight, fresh))
 }
 
-// A journal that was kept on some other layout would put the wrong people on the map, so it's
-// passed over.
+fn Journal.after(take self, move: Move) -> Journal {
+  // No move takes a walk out of the atlas, and only one that ends tonight's walk adds any.
+  spec was = (old self).finished()
+  spec has_just_ended = result.tonight.is_over() and not (old self).tonight.is_over()
+  claim result.finished().size == was.size + (if has_just_ended { 1 } else { 0 })
+  claim every i, evening in was {
+    result.finished()[i].walk == evening.walk and result.finished()[i].topics == evening.topics
+  }
+
+  claim every i, evening in was {
+    if evening.stage == :posted { result.finished()[i] == evening }
+  }
+
+  match move {
+    :cross(person) => @tonight.cross(person)
+    :bring_up(topic) => @tonight.bring_up(topic)
+    :walk_on => @tonight.walk_on()
+    :stop => @tonight.stop()
+    :rewrite(letter) => @tonight.rewrite(letter)
+    :post => @tonight.post()
+    :begin_again => @begin_again()
+  }
+
+  self
+}
+
+pub fn Journals.new() -> Journals { Journals {} }
+
+// A journal that was kept on some other layout would put the wrong people on the map, and one from
+// another home would start each walk in the wrong place, so those are passed over.
 pub fn Journals.open(self, town: TownNumber, start: Walk) -> Journal {
   require start.met.is_empty()
-  claim result.tonight.walk.town == start.town
+  claim result.tonight.walk.town == start.town and result.tonight.walk.stops[0] == start.here()
+  claim if @by_town.get(town) is some(kept)
+      and kept.tonight.walk.town == start.town
+      and kept.tonight.walk.stops[0] == start.here() {
+    result == kept
+  } else {
+    result.past.is_empty() and result.tonight.walk == start and result.tonight.stage == :choosing
+  }
 
-  if @by_town.get(town) is some(journal) and journal.tonight.walk.town == start.town {
+  if @by_town.get(town) is some(journal) and sets_out_like(journal.tonight, start) {
     return journal
   }
 
   Journal { tonight: Evening(start) }
+}
+
+// Nothing else changes what's saved.
+pub fn Journals.play(edit self, town: TownNumber, start: Walk, move: Move) {
+  require start.met.is_empty()
+
+  // The move is kept, and is what the town next opens on.
+  claim @open(town, start) == (old self).open(town, start).after(move) and @latest == town
+
+  // A move in one town leaves every other town's journal alone.
+  claim every other: TownNumber {
+    other == town or @by_town.get(other) == (old @by_town).get(other)
+  }
+
+  @by_town[town] = @open(town, start).after(move)
+  @latest = town
 }
 
 // Everything that was brought up on a finished walk in any town, and with whom.

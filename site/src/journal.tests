@@ -1,4 +1,4 @@
-import ./helpers { evening_from, north, walk_from }
+import ./helpers { evening_from, north, south, walk_from }
 import ./map/chart { Chart }
 
 test "beginning again waits for the letters to be posted, and keeps the walk once" {
@@ -19,6 +19,33 @@ test "a journal from another layout isn't opened" {
   journals.by_town[7] = Journal { tonight: evening_from(north, [(:mam, none)]) }
   expect journals.open(7, walk_from(north, [])).tonight.walk.met == [:mam]
   expect journals.open(7, Chart(7).layout.start).tonight.walk == Chart(7).layout.start
+}
+
+test "a journal from another home isn't opened, so a walk always starts at home" {
+  var journals = Journals()
+  for move in [Move.cross(:mam), :bring_up(none), :walk_on, :stop, :post] {
+    journals.play(7, walk_from(north, []), move)
+  }
+
+  home = walk_from(south, [])
+  journals.play(7, home, :begin_again)
+  expect journals.open(7, home).tonight.walk == home
+}
+
+test "a saved journal isn't read if a past evening is unfinished, or set out from elsewhere" {
+  var posted = evening_from(north, [(:mam, none)])
+  unfinished = copy posted
+  posted.stop()
+  posted.post()
+  expect reads_as_journal(posted, walk_from(north, []))
+  expect not reads_as_journal(unfinished, walk_from(north, []))
+  expect not reads_as_journal(posted, walk_from(south, []))
+  expect not reads_as_journal(posted, Chart(1736).layout.start)
+}
+
+fn reads_as_journal(past: Evening, tonight: Walk) -> Bool {
+  saved = json.fill(`{"past": [?], "tonight": ?}`, past, Evening(tonight))
+  json.try_decode<Journal>(saved) is not none
 }
 
 test "a saved evening that breaks a rule isn't read" {
