@@ -101,6 +101,27 @@ test "a damaged save gives a fresh evening" {
   say_goodbye(tab, "Pia")
 }
 
+test "a damaged evening in one town leaves another's atlas, and the damaged text is kept" {
+  tab = open_tab("/")
+  walk_past(tab, ["Osip", "Runa", "Mam"])
+  tab.visit("/?town=2")
+  tab.click(css(".way:first-child"))
+  tab.click(css(".actions .primary"))
+  saved = tab.stored(:local, "seven-bridges") else panic("the walks were saved")
+  damaged = saved.replace("greeting", "posted")
+  tab.store(:local, "seven-bridges", damaged)
+  tab.reload()
+  expect tab.texts(css(".scene h2")) == ["Your steamer leaves at dawn"]
+
+  // The next move writes the save anew, and mustn't lose the other town then either.
+  tab.click(css(".way:first-child"))
+  tab.click(css(".actions .primary"))
+  tab.visit("/?town=1736")
+  tab.click("Atlas")
+  expect tab.texts(css(".figures dd")) == ["1 of 10", "1", "0 of 5"]
+  expect tab.stored(:local, "seven-bridges.replaced") == damaged
+}
+
 test "the walk goes on when nothing can be saved" {
   tab = open_tab("/")
   tab.set_storage_full(true)

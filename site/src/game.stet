@@ -5,11 +5,12 @@ import ./evening { Letter }
 import ./journal { Journals, Move }
 import ./map/chart as charts { Chart, TownNumber }
 import ./people { Gift, Person }
+import ./save { read_save }
 
 // The year in which Euler wrote about the bridges of Königsberg.
 const first_town = 1736
 
-live saved = storage.slot("seven-bridges", Journals())
+live saved = storage.slot("seven-bridges", Journals(), from_text: read_save)
 pub live journals = @saved.value
 
 live town = asked_town() else (@journals.latest else first_town)

@@ -34,7 +34,30 @@ pub type Journals {
 pub Journals is Json
 
 fn sets_out_like(evening: Evening, walk: Walk) -> Bool {
+  claim result
+    == (evening.walk.town.bridges == walk.town.bridges
+      and evening.walk.stops.first() == walk.stops.first())
+
   evening.walk.town == walk.town and evening.walk.stops[0] == walk.stops[0]
+}
+
+// Makes a journal of just those evenings that belong in one for this town.
+pub fn Journal.from_remains(start: Walk, past: [Evening], tonight: Evening?) -> Journal {
+  require start.met.is_empty()
+  claim result.past
+    == past.filter(evening => evening.stage == :posted and sets_out_like(evening, start))
+  claim if tonight is some(evening) and sets_out_like(evening, start) {
+    result.tonight == evening
+  } else {
+    result.tonight.walk == start and result.tonight.stage == :choosing
+  }
+
+  kept = past.filter(evening => evening.stage == :posted and sets_out_like(evening, start))
+  if tonight is some(evening) and sets_out_like(evening, start) {
+    return Journal { past: kept, tonight: evening }
+  }
+
+  Journal { past: kept, tonight: Evening(start) }
 }
 
 // A walk counts as soon as it's over, even if its letters are still being written.
@@ -92,7 +115,12 @@ fn Journal.after(take self, move: Move) -> Journal {
   self
 }
 
-pub fn Journals.new() -> Journals { Journals {} }
+pub fn Journals.new(
+  take by_town: Map<TownNumber, Journal> = Map(),
+  latest: TownNumber? = none,
+) -> Journals {
+  Journals { by_town, latest }
+}
 
 // A journal that was kept on some other layout would put the wrong people on the map, and one from
 // another home would start each walk in the wrong place, so those are passed over.

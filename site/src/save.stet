@@ -1,0 +1,37 @@
+// Reads the save. If it's damaged, only the evenings that are at fault are lost.
+import json { Json, RawJson }
+import ./evening { Evening }
+import ./journal { Journal, Journals }
+import ./map/chart { Chart, TownNumber }
+
+// Returns none if there's nothing to go on, as when the text isn't JSON.
+pub fn read_save(text: Str) -> Journals? {
+  claim if json.try_decode<Journals>(text) is some(whole) { result == whole }
+
+  json.try_decode<Journals>(text) else salvage(text)
+}
+
+// The outlines of Journals and Journal, whose parts can then be read one at a time.
+data SaveParts is Json { by_town: List<RawJson>, latest: RawJson? }
+data JournalParts is Json { past: RawJson?, tonight: RawJson? }
+
+fn salvage(text: Str) -> Journals? {
+  save = try json.try_decode<SaveParts>(text)
+  var by_town = Map<TownNumber, Journal>()
+  for entry in save.by_town {
+    (number, parts) = read_part<(TownNumber, JournalParts)>(entry) else continue
+    past =
+      (read_part<List<RawJson>>(parts.past) else []).filter_map(part => read_part<Evening>(part))
+    start = Chart(number).layout.start
+    journal = Journal.from_remains(start, past, read_part<Evening>(parts.tonight))
+
+    // An entry whose number is wrong comes out blank, and mustn't replace that town's real one.
+    if not journal.past.is_empty() or journal.tonight != Evening(start) {
+      by_town[number] = journal
+    }
+  }
+
+  Journals(by_town: by_town, latest: read_part<TownNumber>(save.latest))
+}
+
+fn read_part<T: Json>(part: RawJson?) -> T? { json.try_decode<T>((try part).text()) }

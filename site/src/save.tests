@@ -1,0 +1,87 @@
+import ./journal { Move }
+import ./people { Person }
+
+fn play(edit journals: Journals, town: TownNumber, moves: [Move]) {
+  start = Chart(town).layout.start
+  for move in moves { journals.play(town, start, move) }
+}
+
+fn short_evening(person: Person) -> List<Move> {
+  [:cross(person), :bring_up(none), :walk_on, :stop, :post, :begin_again]
+}
+
+// Town 1736 has two evenings behind it and a third under way. Town 2 has a first goodbye begun.
+fn two_towns() -> Journals {
+  var journals = Journals()
+  play(edit journals, 1736, short_evening(:osip) + short_evening(:pia))
+  play(edit journals, 1736, [:cross(:kasimir), :bring_up(none)])
+  play(edit journals, 2, [:cross(Chart(2).layout.start.choices()[0])])
+  journals
+}
+
+// Reads the save after one part of it has been overwritten.
+fn read_with(part: Str, damage: Str) -> Journals {
+  text = json.encode(two_towns())
+  (before, after) = text.cut_text(part)
+  damaged = before + damage + (after else panic("the save has that part"))
+  read_save(damaged) else panic("some of the save can be read")
+}
+
+fn routes(journals: Journals, town: TownNumber) -> List<List<Person>> {
+  journal = journals.open(town, Chart(town).layout.start)
+  (journal.past + [journal.tonight]).map(evening => evening.walk.met)
+}
+
+test "a sound save is read whole, and salvaging it would lose nothing either" {
+  text = json.encode(two_towns())
+  expect read_save(text) == two_towns() and salvage(text) == two_towns()
+}
+
+test "a bad evening in one town leaves the other towns alone" {
+  found = read_with(`"greeting"`, `"posted"`)
+  expect found.by_town.get(1736) == two_towns().by_town.get(1736)
+  expect routes(found, 2) == [[]] and found.latest == 2
+}
+
+test "a bad evening tonight leaves the town's atlas" {
+  expect routes(read_with(`"parting"`, `"posted"`), 1736) == [[:osip], [:pia], []]
+}
+
+test "a past evening that's unreadable, unfinished or from another town is the only one lost" {
+  (part, damage) = each(
+    (`["osip"]`, `["nobody"]`),
+    (`["osip"]`, `["mam"]`),
+    (`"posted"`, `"writing"`),
+    (`"one_end":3,"other_end":4`, `"one_end":4,"other_end":3`),
+  )
+  found = read_with(part, damage)
+  expect routes(found, 1736) == [[:pia], [:kasimir]]
+  expect found.by_town.get(2) == two_towns().by_town.get(2)
+}
+
+test "a journal under a wrong number doesn't displace another" {
+  found = read_with(`[2,{`, each(`[0,{`, `["two",{`, `[1736,{`))
+  expect found.by_town.keys() == [1736]
+  expect found.by_town.get(1736) == two_towns().by_town.get(1736)
+}
+
+test "a bad note of the latest town loses no walk" {
+  found = read_with(`"latest":2`, `"latest":0`)
+  expect found.by_town == two_towns().by_town and found.latest is none
+}
+
+test "whichever character is damaged, at most one town is touched while the save is still JSON" {
+  set_time_limit(120s)
+  whole = two_towns()
+  text = json.encode(whole)
+  for at in (text.find_bytes("1736") else panic("the town is saved"))..text.size {
+    damaged = "{text[..at]}{if text[at] == '1' { 2 } else { 1 }}{text[at + 1..]}"
+    if json.find_error(damaged, false) is not none { continue }
+    found = read_save(damaged) else panic("it's still JSON")
+    expect whole.by_town.count((town, journal) => found.by_town.get(town) != journal) <= 1
+  }
+}
+
+test "text that isn't a save gives nothing" {
+  expect read_save(each("", "[", "[]", "7", `{"by_town": 3}`)) is none
+}
