@@ -7,7 +7,7 @@ spec fn could_meet(walk: Walk, person: Person) -> Bool {
   not walk.met.has(person) and any later: Walk { goes_on(walk, later) and later.met.has(person) }
 }
 
-spec fn goes_on(walk: Walk, later: Walk) -> Bool {
+pub spec fn goes_on(walk: Walk, later: Walk) -> Bool {
   later.town == walk.town
     and walk.met.is_prefix_of(later.met)
     and walk.stops.is_prefix_of(later.stops)
