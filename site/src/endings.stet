@@ -15,14 +15,22 @@ pub fn ending_of(walk: Walk) -> Ending {
 }
 
 // Whether `whole` goes on from this walk until there's no bridge left to take.
-pub spec fn completes(walk: Walk, whole: Walk) -> Bool {
+spec fn completes(walk: Walk, whole: Walk) -> Bool {
   goes_on(walk, whole) and every person: Person { not whole.can_cross(person) }
 }
 
 pub fn full_walks(walk: Walk) -> List<Walk> {
+  claim not result.is_empty()
   claim every whole in result { completes(walk, whole) }
   claim every whole: Walk {
     if completes(walk, whole) { result.has(whole) }
+  }
+
+  // A walk that stops early is the start of one of them.
+  claim every later: Walk {
+    if goes_on(walk, later) {
+      any whole in result { goes_on(later, whole) }
+    }
   }
 
   if not Person.all.any(person => walk.can_cross(person)) { return [walk] }
@@ -34,6 +42,16 @@ pub fn full_walks(walk: Walk) -> List<Walk> {
         found.has(whole)
       }
     }
+
+    invariant every later: Walk {
+      if goes_on(walk, later)
+          and later.met.size > walk.met.size
+          and Person.all[..at].has(later.met[walk.met.size]) {
+        any whole in found { goes_on(later, whole) }
+      }
+    }
+
+    invariant if Person.all[..at].any(tried => walk.can_cross(tried)) { not found.is_empty() }
 
     next = walk.across(person) else continue
     found.append(full_walks(next))
