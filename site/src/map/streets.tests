@@ -138,6 +138,37 @@ test "a drawing that misleads is found out" {
   expect faults_in(moved).has(:street_strays(:mam))
 }
 
+// Reads the `d` of a path back into its closed outlines.
+fn outlines_in(path: Str) -> List<List<Point>> {
+  path.split('Z').list().filter(part => not part.is_empty()).map(part => {
+    part[1..].split('L').list().map(pair => {
+      (x, y) = pair.cut(' ')
+      Point { x: number_in(x), y: number_in(y else "") }
+    })
+  })
+}
+
+fn number_in(text: Str) -> F64 { text.to_float() else panic("a path holds numbers") }
+
+test "what's handed to the page is just the shores and streets that were checked" {
+  chart = Chart(each(1..=20))
+  outlines = outlines_in(shores_path(chart))
+  expect outlines.size == chart.layout.squares.size
+  for district in chart.layout.land.districts() {
+    checked = shore(chart, district)
+    expect outlines[district].size == checked.size
+    for i, point in outlines[district] { expect point.distance_to(checked[i]) < 0.1 }
+  }
+
+  paved = all_streets(chart)
+  expect paved.size == 14
+  for person in Person.all {
+    bridge = chart.layout.start.town.bridge(person)
+    expect paved.has(street(chart, bridge.one_end, person))
+    expect paved.has(street(chart, bridge.other_end, person))
+  }
+}
+
 test "a route passes just the people who were met, in order, and ends where the walk does" {
   chart = Chart(each(1..=20))
   for walk in full_walks(chart.layout.start) {

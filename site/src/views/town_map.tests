@@ -1,7 +1,7 @@
-import test_tabs { css, open_tab, wait }
+import test_tabs { BrowserTab, css, open_tab, wait }
 import ../map/chart { Chart }
 import ../map/point { Point, path_through }
-import ../page_helpers { say_goodbye, walk_past }
+import ../page_helpers { cross_to, say_goodbye, walk_past }
 
 with test_tabs
 
@@ -48,6 +48,43 @@ test "on a touch screen, the first tap shows the cost and the second crosses" {
   expect tab.texts(css(".pin.at_stake .name")) == ["Tomas", "Miss Adler", "Pia", "Kasimir"]
   tab.tap(css(".pin", text: "Cross to Runa"))
   expect tab.texts(css(".scene h2")) == ["Runa"]
+}
+
+// Whose decks are lit. They're drawn in the order of Person.all.
+fn lit_bridges(tab: BrowserTab) -> List<Person> {
+  Person.all.filter(person => tab.count(css(".bridge.next:nth-child({Int(person) + 1})")) == 1)
+}
+
+test "the lit bridges are the ones that can be crossed, and none is lit during a goodbye" {
+  tab = open_tab("/")
+  expect lit_bridges(tab) == [:osip, :pia, :kasimir]
+  say_goodbye(tab, "Osip")
+  expect lit_bridges(tab) == [:tomas, :adler, :kasimir, :runa]
+  cross_to(tab, "Runa")
+  expect lit_bridges(tab) == []
+}
+
+test "the caption says when there's no way left to someone" {
+  tab = open_tab("/")
+  walk_past(tab, ["Osip", "Runa"])
+  tab.hover(css(".pin", text: "Pia"))
+  expect tab.texts(css(".caption"))
+    == ["Pia is waiting on Smiths’ Bridge, and no way there is left."]
+}
+
+test "the map draws every shore and street, and each district's name at its square" {
+  set_time_limit(120s)
+  chart = Chart(each(1736, 2))
+  tab = open_tab("/?town={chart.number}")
+  expect tab.attribute(css(".map .land"), "d") == streets.shores_path(chart)
+  expect tab.attribute(css(".paving"), "d")
+    == streets.all_streets(chart).map(street => path_through(street)).join("")
+  sheet = tab.bounding_box(css(".sheet"))
+  for district in chart.layout.land.districts() {
+    label = tab.bounding_box(css(".district", text: chart.district_name(district)))
+    middle = Point { x: label.x + label.width / 2.0 - sheet.x, y: label.y - sheet.y }
+    expect middle.times(1000.0 / sheet.width).distance_to(streets.square(chart, district)) < 30.0
+  }
 }
 
 test "a bridge that has been crossed can't be crossed back" {
