@@ -50,6 +50,14 @@ pub fn plates(start: Walk, evenings: [Evening]) -> List<Plate> {
 
 pub fn found(all: [Plate]) -> Int { all.count(plate => not plate.evenings.is_empty()) }
 
+// The most that any one of these evenings did put right.
+pub fn most_put_right(evenings: [Evening]) -> Int {
+  claim every evening in evenings { evening.put_right().size <= result }
+  claim result == 0 or any evening in evenings { evening.put_right().size == result }
+
+  evenings.map(evening => evening.put_right().size).max() else 0
+}
+
 // The most that one evening could put right, on the best route and with the best words.
 pub fn most_to_put_right(start: Walk) -> Int {
   claim every evening: Evening {

@@ -32,6 +32,27 @@ test "a journal from another home isn't opened, so a walk always starts at home"
   expect journals.open(7, home).tonight.walk == home
 }
 
+test "what was said counts from every town, as soon as its walk is over" {
+  var journals = Journals()
+  start = walk_from(north, [])
+  for (town, second) in [(1, Person.tomas), (2, :osip), (3, :pia)] {
+    for move in [
+      Move.cross(:mam),
+      :bring_up(none),
+      :walk_on,
+      :cross(second),
+      :bring_up(:cake),
+      :walk_on,
+    ] {
+      journals.play(town, start, move)
+    }
+  }
+
+  for move in [Move.stop, :post, :begin_again] { journals.play(1, start, move) }
+  journals.play(2, start, :stop)
+  expect journals.things_said() == Set.of([(Person.tomas, Gift.cake), (:osip, :cake)])
+}
+
 test "a saved journal isn't read if a past evening is unfinished, or set out from elsewhere" {
   var posted = evening_from(north, [(:mam, none)])
   unfinished = copy posted

@@ -51,6 +51,9 @@ pub fn letter_body(letter: Letter) -> Text {
 }
 
 pub fn news_in_spring(evening: Evening, person: Person) -> Text {
+  spec fates = part_of(person)
+  claim result == (if evening.has_put_right(person) { fates.put_right } else { fates.left_undone })
+
   written = part_of(person)
   if evening.has_put_right(person) { written.put_right } else { written.left_undone }
 }

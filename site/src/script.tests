@@ -1,3 +1,4 @@
+import ./evening { Subject }
 import ./helpers { evening_from, north, secrets_in }
 
 test "everyone has one reply to silence, and one to each gift but their own" {
@@ -26,6 +27,12 @@ test "only tidings, and what comes of them, speak of the gift that a person need
   expect secrets_in(written.apology + written.memory + written.left_undone) == []
   expect secrets_in(written.tidings) == [person.needs()]
   expect secrets_in(written.put_right) == [person.needs()]
+}
+
+test "a letter speaks of a gift only when it passes that gift on" {
+  (to, subject) = (each(Person.all), each(Subject.all))
+  expected: List<Gift> = if subject == :tidings { [to.needs()] } else { [] }
+  expect secrets_in(letter_body(Letter { to, subject })) == expected
 }
 
 test "the same goodbye goes differently with something to bring" {

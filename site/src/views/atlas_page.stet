@@ -1,5 +1,5 @@
 // The atlas of endings.
-import ../atlas { Plate, found, is_cut_short, most_to_put_right, plates }
+import ../atlas { Plate, found, is_cut_short, most_put_right, most_to_put_right, plates }
 import ../endings { ending_of }
 import ../evening { Evening }
 import ../game
@@ -12,7 +12,7 @@ pub view AtlasPage() {
   live start = game.chart.layout.start
   live all = plates(@start, game.finished)
   live cut_short = game.finished.filter(is_cut_short)
-  live best = game.finished.map(evening => evening.put_right().size).max() else 0
+  live best = most_put_right(game.finished)
 
   <div class="album">
     <header>

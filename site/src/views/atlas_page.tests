@@ -66,6 +66,27 @@ test "a walk that's cut short is recorded, but finds no ending" {
   expect tab.texts(css(".cut-short small")) == ["Coopers’ Yard · 1 walk"]
 }
 
+test "the most put right is that of the best single evening, even one that was cut short" {
+  tab = open_tab("/")
+  say_goodbye(tab, "Kasimir")
+  say_goodbye(tab, "Runa", topic: "Tell how your fare was paid")
+  say_goodbye(tab, "Mam")
+  post_and_begin_again(tab)
+  say_goodbye(tab, "Pia")
+  say_goodbye(tab, "Tomas")
+  say_goodbye(tab, "Kasimir", topic: "Unfold Pia’s drawing")
+  tab.click("End the walk here")
+  tab.click("Sit down and write")
+  tab.click(css("[aria-label='Letter to Mam'] .subject", text: "Pass it on"))
+  post_and_begin_again(tab)
+  tab.click("Atlas")
+  expect figures(tab) == ["1 of 10", "2", "2 of 5"]
+
+  // An old walk is marked by what it put right, whatever has happened since.
+  tab.click(css(".cut-short .found"))
+  expect tab.texts(css(".goodbyes .mended")) == ["Kasimir"]
+}
+
 test "a plate draws the route, the bridge that was left and the last stop" {
   chart = Chart(1736)
   route: List<Person> = [:osip, :kasimir, :pia, :tomas, :runa, :mam]
