@@ -11,6 +11,11 @@ pub fn read_save(text: Str) -> Journals? {
   json.try_decode<Journals>(text) else salvage(text)
 }
 
+// Whatever the page saves can be read whole, so it never needs salvaging.
+pub proof fn reads_back(journals: Journals) {
+  claim json.try_decode<Journals>(json.encode(journals)) == journals
+}
+
 // The outlines of Journals and Journal, whose parts can then be read one at a time.
 data SaveParts is Json { by_town: List<RawJson>, latest: RawJson? }
 data JournalParts is Json { past: RawJson?, tonight: RawJson? }
