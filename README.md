@@ -27,20 +27,32 @@ only been tried in Chromium.
 
 | Rule | Proved | Only tested |
 |-|-|-|
-| No bridge is crossed twice. | A walk never repeats a bridge, each crossing starts where the last ended, and no move in an evening takes one back. Any unused bridge at hand can be taken. | That the buttons make the moves that they name. |
-| The bridges can't all be crossed. | In any town, and from any start, every walk misses somebody. This is Euler's argument, in `euler.stet`. | That each of the 9,999 numbers makes a town, in which six goodbyes are possible and everyone can be met. That the drawn rivers and streets agree with the town, on the first 150. |
-| The map shows who would become unreachable. | The people listed for a crossing are exactly those, apart from the one it meets, whom some walk could still meet before it and none could afterward. The same people get the map's "would be out of reach" mark. | Drawing the marks, faces and captions from those answers. |
-| Conversations use only what you gathered earlier. | Only a gift from an earlier goodbye can be brought up, and any such gift can be. The reply is one that's labeled with that gift. A letter can only pass on something that was gathered. | That every topic has a reply, and that the prose itself gives nothing else away. That test looks for each gift's telltale words, so it would miss a hint in other words. |
-| The letters go to exactly the people you missed. | When a walk is over, each missed person has one letter and nobody else has any. | That the page shows those letters. |
-| The atlas records your walks. | Beginning again neither loses a finished walk nor records it twice. | Saving, the list of endings, and the atlas's figures. |
+| No bridge is crossed twice. | A walk never repeats a bridge, each crossing starts where the last ended, and no move in an evening takes one back. A bridge can be taken just when it's unused and has an end where you stand. | That the buttons make the moves that they name. |
+| The bridges can't all be crossed. | In any town, and from any start, every walk misses somebody. This is Euler's argument, in `euler.stet`. | That each of the 9,999 numbers makes a town, in which six goodbyes are possible and everyone can be met. |
+| An address always leads to the same town. | | The bridges, home, names and layout of all 9,999 towns, against fingerprints taken as they were first published. |
+| The drawing agrees with the town. | | In all 9,999 towns, at points along each line: a street keeps to its district, a bridge spans only its own river, and no two bridges or shores touch. That the SVG holds those lines is read back in a few towns. |
+| The map shows who would become unreachable. | The people listed for a crossing are exactly those, apart from the one it meets, whom some walk could still meet before it and none could afterward. The same people get the map's "would be out of reach" mark. While you're choosing, the lit bridges are exactly those that you can cross, less any with that mark. | Drawing the marks, faces and captions from those answers. |
+| Conversations use only what you gathered earlier. | Only a gift from an earlier goodbye can be brought up. Any such gift can be, and you can always stay silent. The reply is one that's labeled with that gift. A letter can only pass on something that was gathered. | That every topic has a reply, and that the prose itself gives nothing else away. That test looks for each gift's telltale words, so it would miss a hint in other words. |
+| The letters go to exactly the people you missed. | When a walk is over, each missed person has one letter and nobody else has any. Rewriting one leaves the others alone, they're posted as written, and nothing changes afterward. | That the page shows those letters. |
+| The spring's news follows from the evening. | Someone is put right just when what they need was brought up on their bridge, or passed on in a posted letter. That decides which of their two pieces of news is told. | That the page shows that news, and the tally. |
+| The atlas records your walks. | No move loses a finished walk or records it twice, or touches another town's journal, and only a move writes to the save. A town opens on its saved journal if that has the town's bridges and home, and afresh if not. A journal's past walks are finished ones in that town, and every walk in it starts at home. | That the page passes in the right town, and that the browser keeps the save, with two tabs too. The "said before" marks. |
+| The atlas's figures are right. | The endings listed are exactly those that some walk can reach, once each. Each walk is under its own ending, or else counts as cut short. "Most put right" is that of your best evening, and no evening can beat the number that it's out of. | That some evening does reach that number, in 30 towns. The count of endings found, and showing the figures. |
+| A damaged save loses only its bad evenings. | Whatever the page saves reads back whole. Of the evenings that can be read from a damaged one, a town keeps exactly those that belong in its journal. | Picking those evenings out of the text, and putting the towns back together. |
 
-The proofs are about calls that return. A save that breaks a rule of a walk or an evening isn't
-read, and the page starts afresh.
+The proofs are about calls that return, and they stop at the views: no claim says what's drawn. Where
+the claim about the plates or the map's marks calls a search, it assumes that the search returns.
+
+A save is checked at run time, as it's read, against the rules of a town, a walk, an evening and a
+journal. An evening that breaks one is dropped, and if it was tonight's, that town starts a new
+walk. A journal whose town number is damaged is dropped whole, and if the save isn't JSON with a
+list of towns, the page starts afresh. Damage that breaks no rule isn't noticed. At the next move,
+the damaged text is copied to `seven-bridges.replaced` or `seven-bridges.unread` in the browser's
+storage, if there's room.
 
 Two things follow from the rules, and may surprise you. "Puts nobody out of reach" means that each
 person can still be reached, and not that they all can be in one walk. And the generator can't
-change without changing the towns: a town whose bridges differ from its saved ones starts with an
-empty atlas, so a test pins town 1736.
+change without changing the towns: a town whose bridges or home differ from its saved ones starts
+with an empty atlas, and its next move replaces the old one. That's why a test pins every town.
 
 ## Where things are
 
@@ -50,7 +62,7 @@ Everything is in site/src.
 |-|-|
 | `people`, `town`, `walk`, `euler`, `foresight`, `outlook` | Who waits where, and who can be reached |
 | `evening`, `script`, `story/` | The goodbyes and letters, and their words |
-| `endings`, `atlas`, `journal` | The endings, and what's saved |
+| `endings`, `atlas`, `journal`, `save` | The endings, and what's saved |
 | `map/` | Making a town from its number, and its geometry |
 | `game`, `wording`, `app`, `views/` | The page's state, and what it draws |
 
