@@ -23,25 +23,31 @@
   height: 0;
 }
 
+/* On a phone the pins crowd together, and a stray tap on a picked one can't be undone. So a pin is
+   only as wide as its face, and every face lies above every name. A transform or a z-index on the
+   pin itself would lift its name with it, which is why its two parts are scaled one by one. */
 .pin {
   --face: clamp(28px, 5.8cqw, 68px);
   --ring: #2b2846;
+  --size: 1;
   position: absolute;
   bottom: calc(var(--face) * .14);
+  left: calc(var(--face) / -2 - 3px);
   display: grid;
+  justify-content: center;
   justify-items: center;
   gap: 3px;
-  width: max-content;
+  width: calc(var(--face) + 6px);
   padding: 0;
   background: none;
-  translate: -50% 0;
-  transform-origin: bottom;
-  transition: scale .25s;
   opacity: 1;
 }
 
+.head, .name { scale: var(--size); transform-origin: bottom; transition: scale .25s, translate .25s }
+
 .head {
   position: relative;
+  z-index: 3;
   border: 3px solid var(--ring);
   border-radius: 50%;
   background: var(--ring);
@@ -65,6 +71,8 @@
   color: #f6ecd9;
   font-size: clamp(10.5px, 1.65cqw, 18px);
   line-height: 1.45;
+  white-space: nowrap;
+  translate: 0 calc((1 - var(--size)) * (var(--face) + 9px));
 }
 
 .pin:is(.next, .beside) { --ring: var(--lantern) }
@@ -72,17 +80,17 @@
 .pin:is(.next, .beside) .head { box-shadow: 0 0 22px 3px #ffc46688 }
 .pin.at_stake { --ring: var(--loss) }
 .pin.at_stake .name { background: var(--loss); color: #2b0d14 }
-.pin:is(.met, .out_of_reach) { scale: .85 }
+.pin:is(.met, .out_of_reach) { --size: .85 }
 .pin:is(.at_stake, .out_of_reach) :global(.portrait) { filter: grayscale(1) brightness(.75) }
-.pin.beside { translate: -50% min(-11px, -2.3cqw) }
-.pin.picked { z-index: 2; scale: 1.15 }
-.pin.picked .name { font-weight: bold }
+.pin.beside { margin-bottom: max(11px, 2.3cqw) }
+.pin.picked { --size: 1.15 }
+.pin.picked .name { z-index: 2; font-weight: bold }
 
 .toll {
   --face: clamp(14px, 2.5cqw, 28px);
   position: absolute;
   top: 1.6cqw;
-  z-index: 1;
+  z-index: 4;
   display: flex;
   align-items: center;
   gap: 2px;
@@ -98,6 +106,8 @@
   pointer-events: none;
 }
 
+/* A tap goes through a toll, so nobody else's may hide the picked pin. */
+.toll.behind { z-index: 1 }
 .toll :global(.portrait) { margin-left: min(0px, 1cqw - 8px) }
 .toll :global(.portrait:first-of-type) { margin-left: .2em }
 

@@ -75,7 +75,12 @@ view Toll(person: Person) {
   live lost = lost_by_crossing(game.evening.walk, person)
 
   if not @lost.is_empty() {
-    <span class="toll" role="img" aria-label="Crossing to {person.called} loses {names_of(@lost)}">
+    <span
+      class="toll"
+      class.behind={game.picked is some(picked) and picked != person}
+      role="img"
+      aria-label="Crossing to {person.called} loses {names_of(@lost)}"
+    >
       "loses"
       for other in @lost { <Portrait person={other}/> }
     </span>

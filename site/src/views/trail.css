@@ -16,7 +16,7 @@
 
 .walker {
   position: absolute;
-  z-index: 3;
+  z-index: 5;
   width: max(20px, 4cqw);
   translate: -50% -62%;
   pointer-events: none;
