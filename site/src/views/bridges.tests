@@ -46,3 +46,11 @@ test "whoever is picked, a tap on another face is about that person alone" {
     }
   }
 }
+
+test "a picked pin at the edge of the map shows its whole label" {
+  set_time_limit(120s)
+  tab = open_phone(3, 390, 844)
+  tap_face(tab, :adler)
+  label = tab.bounding_box(css(".picked .name"))
+  expect label.x >= 0.0 and label.x + label.width <= 390.0
+}
