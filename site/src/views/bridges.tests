@@ -1,4 +1,6 @@
 import test_tabs { BrowserTab, css, open_blank_tab, wait }
+import ../endings { full_walks }
+import ../page_helpers { say_goodbye }
 
 with test_tabs
 
@@ -53,4 +55,42 @@ test "a picked pin at the edge of the map shows its whole label" {
   tap_face(tab, :adler)
   label = tab.bounding_box(css(".picked .name"))
   expect label.x >= 0.0 and label.x + label.width <= 390.0
+}
+
+// Of all the towns, these put a bridge nearest to the top, and the longest name nearest to each
+// side.
+test "no label or toll is cut off, whatever state its pin is in" {
+  set_time_limit(3m)
+  (town, person) = each((8976, Person.tomas), (9283, Person.adler), (6831, Person.adler))
+  route = full_walks(Chart(town).layout.start)
+    .filter_map(walk => { walk.met.find(person).map(turn => walk.met[..turn].list()) })
+  tab = open_phone(town, 390, 844)
+  tab.set_reduced_motion(true)
+  for earlier in route.min_by(people => people.size) else panic("everyone can be met") {
+    say_goodbye(tab, earlier.called)
+  }
+
+  for (across, down) in [(360, 640), (390, 844), (667, 375), (1024, 768)] {
+    tab.resize(across, down)
+    tab.press("escape")
+    expect_labels_in_frame(tab)
+    tap_face(tab, person)
+    expect tab.count(css(".picked")) == 1
+    expect_labels_in_frame(tab)
+  }
+
+  // A pin is lifted while you stand beside it.
+  tap_face(tab, person)
+  expect tab.count(css(".pin.beside")) == 1
+  tab.resize(360, 640)
+  expect_labels_in_frame(tab)
+}
+
+fn expect_labels_in_frame(tab: BrowserTab) {
+  frame = tab.bounding_box(css(".map"))
+  caption = tab.bounding_box(css(".caption"))
+  for label in tab.bounding_boxes(css(".name, .toll")) {
+    expect label.x >= frame.x and label.x + label.width <= frame.x + frame.width
+    expect label.y >= frame.y and label.y + label.height <= caption.y
+  }
 }
