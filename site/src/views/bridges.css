@@ -72,7 +72,10 @@
   font-size: clamp(10.5px, 1.65cqw, 18px);
   line-height: 1.45;
   white-space: nowrap;
-  translate: 0 calc((1 - var(--size)) * (var(--face) + 9px));
+  /* It leans in from an edge of the map, and stays on top of a face that has grown or shrunk. */
+  translate:
+    calc((clamp(15%, var(--across), 85%) - var(--across)) * 2)
+    calc((1 - var(--size)) * (var(--face) + 9px));
 }
 
 .pin:is(.next, .beside) { --ring: var(--lantern) }

@@ -57,7 +57,9 @@ pub view Pin(person: Person, standing: Standing) {
       on.pointerleave={game.hover(none)}
       on.click={if @is_picked { game.cross(person) } else { game.pick(person) }}
     >
-      <span class="name">{@label}</span>
+      <span class="name">
+        if @is_picked { "Cross" } else { {person.called} }
+      </span>
       <span class="head">
         <Portrait person={person}/>
         if game.evening.walk.met.find(person) is some(i) {

@@ -1,6 +1,6 @@
 .map {
   /* A pin stands above its bridge, so the highest one needs room over the top of the drawing. */
-  --headroom: 2.3rem;
+  --headroom: 2.75rem;
   --caption-height: 2.4rem;
   --land: color-mix(in oklab, #453d63, #171c36 calc(var(--night) * 100%));
   --paving: color-mix(in oklab, #7b6a8e, #465078 calc(var(--night) * 100%));

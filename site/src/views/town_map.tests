@@ -46,7 +46,7 @@ test "on a touch screen, the first tap shows the cost and the second crosses" {
   say_goodbye(tab, "Osip")
   tab.tap(css(".pin", text: "Runa"))
   expect tab.texts(css(".pin.at_stake .name")) == ["Tomas", "Miss Adler", "Pia", "Kasimir"]
-  tab.tap(css(".pin", text: "Cross to Runa"))
+  tab.tap("Cross to Runa on Iron Bridge: you can cross from here")
   expect tab.texts(css(".scene h2")) == ["Runa"]
 }
 
