@@ -146,3 +146,18 @@ test "each pin points at its own bridge, which lies from bank to bank" {
     expect 0.0 <= deck.width / scale - (to.x - from.x).abs() <= 30.5
   }
 }
+
+test "Enter doesn't cross to Runa while the map tells of the bridge under the mouse" {
+  tab = open_tab("/")
+  say_goodbye(tab, "Osip")
+  tab.press_in(css("[data-way=runa]"), "enter")
+  tab.press("tab")
+  tab.hover(css("[data-way=tomas]"))
+  expect tab.texts(css(".caption"))
+    == ["Crossing High Bridge to Tomas would put nobody out of reach."]
+  tab.press("enter")
+  expect tab.texts(css(".caption"))
+    == ["Crossing Iron Bridge to Runa would put Tomas, Miss Adler, Pia and Kasimir out of reach."]
+  tab.press("enter")
+  expect tab.texts(css(".scene h2")) == ["Runa"]
+}
