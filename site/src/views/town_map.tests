@@ -161,3 +161,23 @@ test "Enter doesn't cross to Runa while the map tells of the bridge under the mo
   tab.press("enter")
   expect tab.texts(css(".scene h2")) == ["Runa"]
 }
+
+// From here, Kasimir's bridge loses Mam and Runa, and Runa's loses Pia and Kasimir.
+test "wherever the mouse is, a crossing loses just those whom the map had marked" {
+  (picked, under_mouse) = (each(Person.kasimir, Person.runa), each(Person.all))
+  control = css(each(".actions .primary", ".pin:has([data-person={picked.name}])"))
+  tab = open_tab("/")
+  walk_past(tab, ["Osip", "Tomas", "Miss Adler"])
+  tab.click(css("[data-way={picked.name}]"))
+  tab.focus(control)
+  tab.hover(css(".pin [data-person={under_mouse.name}]"))
+  var marked = List<Text>()
+  for _ in 0..2 {
+    marked = tab.texts(css(".pin.at_stake .name"))
+    tab.press("enter")
+    if tab.count(css(".pin.beside")) == 1 { break }
+  }
+
+  expect tab.texts(css(".pin.beside .name")) == [picked.called]
+  expect tab.texts(css(".pin.out_of_reach .name")) == marked
+}
