@@ -56,7 +56,10 @@ fn play(move: Move) {
   pick(none)
 }
 
-pub fn cross(person: Person) { play(:cross(person)) }
+// The mouse may have the map telling of someone else. Then this press only brings the map back.
+pub fn cross(person: Person) {
+  if @considered == person { play(:cross(person)) } else { pick(person) }
+}
 
 pub fn bring_up(topic: Gift?) { play(:bring_up(topic)) }
 
