@@ -1,4 +1,4 @@
-import test_tabs { css, open_tab }
+import test_tabs { BrowserTab, css, open_tab }
 import ./endings { full_walks }
 import ./helpers { secrets_in }
 import ./map/chart { Chart }
@@ -170,4 +170,32 @@ test "clicking about at random breaks nothing" {
   set_time_limit(5m)
   tab = open_tab("/")
   tab.run_random_steps(150)
+}
+
+// Puts the tab back on an earlier save, and then brings in the later one without telling it.
+fn fall_behind(tab: BrowserTab, earlier: Str?) {
+  later = tab.stored(:local, "seven-bridges")
+  tab.store(:local, "seven-bridges", earlier)
+  tab.store(:local, "seven-bridges", later, is_heard: false)
+}
+
+test "a tab that has fallen behind doesn't cross at a cost that it never showed" {
+  tab = open_tab("/")
+  walk_past(tab, ["Osip", "Tomas", "Miss Adler"])
+  fall_behind(tab, none)
+  tab.click(css("[data-way=kasimir]"))
+  expect tab.texts(css(".caption"))
+    == ["Crossing Laundry Bridge to Kasimir would put nobody out of reach."]
+  tab.click("Cross Laundry Bridge")
+  expect tab.texts(css(".scene h2")) == ["Which way now?"]
+}
+
+test "a tab that has fallen behind doesn't erase a postscript that it never showed" {
+  tab = open_tab("/")
+  walk_past(tab, ["Osip", "Runa", "Mam"])
+  unwritten = tab.stored(:local, "seven-bridges")
+  tab.type("Postscript to Pia", "Mind the stairs.")
+  fall_behind(tab, unwritten)
+  tab.click(css("[aria-label='Letter to Pia'] .subject", text: "Remember"))
+  expect tab.value("Postscript to Pia") == "Mind the stairs."
 }
