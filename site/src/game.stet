@@ -51,8 +51,8 @@ pub fn pick(person: Person?) {
 
 // Every move goes through here. It acts on the newest save, which another tab may have written.
 fn play(move: Move) {
-  (number, start) = (@town, @chart.layout.start)
-  @saved.change(newest => newest.play(number, start, move))
+  (number, start, shown) = (@town, @chart.layout.start, @evening)
+  @saved.change(newest => newest.play(number, start, shown, move))
   pick(none)
 }
 

@@ -1,4 +1,6 @@
 import ./evening { Evening }
+import ./journal { Journals, Move }
+import ./map/chart { TownNumber }
 import ./people { Gift, Person }
 import ./town { Bridge, District, Town }
 import ./walk { Walk }
@@ -46,6 +48,11 @@ pub fn evening_from(start: District, goodbyes: [(Person, Gift?)]) -> Evening {
   }
 
   evening
+}
+
+// Makes each move as a tab would that's up to date.
+pub fn play_all(edit journals: Journals, town: TownNumber, start: Walk, moves: [Move]) {
+  for move in moves { journals.play(town, start, journals.open(town, start).tonight, move) }
 }
 
 table telltales(gift: Gift) -> List<Text> {

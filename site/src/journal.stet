@@ -142,12 +142,18 @@ pub fn Journals.open(self, town: TownNumber, start: Walk) -> Journal {
   Journal { tonight: Evening(start) }
 }
 
-// Nothing else changes what's saved.
-pub fn Journals.play(edit self, town: TownNumber, start: Walk, move: Move) {
+// Nothing else changes what's saved. `shown` is the evening that the player was looking at.
+pub fn Journals.play(edit self, town: TownNumber, start: Walk, shown: Evening, move: Move) {
   require start.met.is_empty()
 
-  // The move is kept, and is what the town next opens on.
-  claim @open(town, start) == (old self).open(town, start).after(move) and @latest == town
+  // The move is kept, and is what the town next opens on. But if another tab has got there first,
+  // the player chose it without knowing what it would cost, and it changes nothing.
+  spec was = (old self).open(town, start)
+  claim if was.tonight == shown {
+    @open(town, start) == was.after(move) and @latest == town
+  } else {
+    identical(self, old self)
+  }
 
   // A move in one town leaves every other town's journal alone.
   claim every other: TownNumber {

@@ -1,4 +1,4 @@
-import ./helpers { evening_from, north, south, walk_from }
+import ./helpers { evening_from, north, play_all, south, walk_from }
 import ./map/chart { Chart }
 
 test "beginning again waits for the letters to be posted, and keeps the walk once" {
@@ -23,12 +23,10 @@ test "a journal from another layout isn't opened" {
 
 test "a journal from another home isn't opened, so a walk always starts at home" {
   var journals = Journals()
-  for move in [Move.cross(:mam), :bring_up(none), :walk_on, :stop, :post] {
-    journals.play(7, walk_from(north, []), move)
-  }
-
+  moves = [Move.cross(:mam), :bring_up(none), :walk_on, :stop, :post]
+  play_all(edit journals, 7, walk_from(north, []), moves)
   home = walk_from(south, [])
-  journals.play(7, home, :begin_again)
+  play_all(edit journals, 7, home, [:begin_again])
   expect journals.open(7, home).tonight.walk == home
 }
 
@@ -36,20 +34,18 @@ test "what was said counts from every town, as soon as its walk is over" {
   var journals = Journals()
   start = walk_from(north, [])
   for (town, second) in [(1, Person.tomas), (2, :osip), (3, :pia)] {
-    for move in [
+    play_all(edit journals, town, start, [
       Move.cross(:mam),
       :bring_up(none),
       :walk_on,
       :cross(second),
       :bring_up(:cake),
       :walk_on,
-    ] {
-      journals.play(town, start, move)
-    }
+    ])
   }
 
-  for move in [Move.stop, :post, :begin_again] { journals.play(1, start, move) }
-  journals.play(2, start, :stop)
+  play_all(edit journals, 1, start, [:stop, :post, :begin_again])
+  play_all(edit journals, 2, start, [:stop])
   expect journals.things_said() == Set.of([(Person.tomas, Gift.cake), (:osip, :cake)])
 }
 

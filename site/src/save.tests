@@ -1,9 +1,9 @@
+import ./helpers { play_all }
 import ./journal { Move }
 import ./people { Person }
 
 fn play(edit journals: Journals, town: TownNumber, moves: [Move]) {
-  start = Chart(town).layout.start
-  for move in moves { journals.play(town, start, move) }
+  play_all(edit journals, town, Chart(town).layout.start, moves)
 }
 
 fn short_evening(person: Person) -> List<Move> {
