@@ -94,8 +94,8 @@ pub fn Evening.gathered(self) -> List<Gift> {
   @walk.met[..finished].map(person => person.gives())
 }
 
-// Like each move below, this does nothing unless the rules allow it now. So a stale button, a
-// second click or another tab can't do any harm.
+// Like each move below, this does nothing unless the rules allow it now. So a second click can't
+// break one.
 pub fn Evening.cross(edit self, person: Person) {
   claim if old @stage == :choosing and (old @walk).can_cross(person) {
     @walk.met == old @walk.met + [person]

@@ -49,7 +49,7 @@ pub fn pick(person: Person?) {
   @hovered = none
 }
 
-// Every move goes through here. It acts on the newest save, which another tab may have written.
+// Every move goes through here. If another tab has moved meanwhile, this one just catches up.
 fn play(move: Move) {
   (number, start, shown) = (@town, @chart.layout.start, @evening)
   @saved.change(newest => newest.play(number, start, shown, move))

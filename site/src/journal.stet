@@ -160,7 +160,9 @@ pub fn Journals.play(edit self, town: TownNumber, start: Walk, shown: Evening, m
     other == town or @by_town.get(other) == (old @by_town).get(other)
   }
 
-  @by_town[town] = @open(town, start).after(move)
+  journal = @open(town, start)
+  if journal.tonight != shown { return }
+  @by_town[town] = journal.after(move)
   @latest = town
 }
 
