@@ -86,3 +86,10 @@ test "the spring's news follows from what was said and what was posted" {
   expect tab.has_text(css(".fates"), "She keeps tea in the tin now.")
   expect tab.has_text(css(".fates"), "She is at the laundry now.")
 }
+
+test "a long postscript that's pasted in isn't cut short" {
+  tab = at_the_desk()
+  words = "Mind the stairs. ".repeat(40) + "I love you."
+  tab.paste("Postscript to Pia", words)
+  expect tab.value("Postscript to Pia").size == words.size
+}
