@@ -93,3 +93,16 @@ test "a long postscript that's pasted in isn't cut short" {
   tab.paste("Postscript to Pia", words)
   expect tab.value("Postscript to Pia").size == words.size
 }
+
+test "whatever is written in a postscript is what the atlas keeps" {
+  set_time_limit(120s)
+  words =
+    each("Sei tapfer! ", "再见 👋 ", `<b>"a" & \n</b>} `).repeat(each(1, 60, 2000)) + "The end."
+  tab = at_the_desk()
+  tab.paste("Postscript to Pia", words)
+  tab.click("Post all 4 letters")
+  tab.reload()
+  tab.click("Atlas")
+  tab.click(css(".found"))
+  expect tab.texts(css(".postscript")) == ["P.S. {words}"]
+}
