@@ -6,8 +6,6 @@ import ../wording { hour_after, names_of }
 import ./parts { Prose }
 import ./portrait { Portrait }
 
-const longest_postscript = 500
-
 table label_of(subject: Subject) -> Str {
   :apology => "Apologize"
   :memory  => "Remember"
@@ -57,7 +55,6 @@ view Draft(letter: Letter) {
     <textarea
       aria-label="Postscript to {letter.to.called}"
       placeholder="P.S. Add something in your own words…"
-      maxlength={longest_postscript}
       rows="1"
       value={letter.postscript}
       on.input={game.rewrite(Letter { ..letter, postscript: value })}
