@@ -85,3 +85,8 @@ test "whichever character is damaged, at most one town is touched while the save
 test "text that isn't a save gives nothing" {
   expect read_save(each("", "[", "[]", "7", `{"by_town": 3}`)) is none
 }
+
+test "a save that has lost its last few characters keeps its atlas" {
+  text = json.encode(two_towns())
+  expect read_save(text[..text.size - 5])?.by_town == two_towns().by_town
+}
