@@ -1,3 +1,4 @@
+import ./evening { Letter }
 import ./helpers { play_all }
 import ./journal { Move }
 import ./people { Person }
@@ -89,4 +90,27 @@ test "text that isn't a save gives nothing" {
 test "a save that has lost its last few characters keeps its atlas" {
   text = json.encode(two_towns())
   expect read_save(text[..text.size - 5])?.by_town == two_towns().by_town
+}
+
+test "wherever a save breaks off, it keeps the evenings before that, and invents none" {
+  set_time_limit(120s)
+  var whole = Journals()
+  letter = Letter { to: :runa, subject: :memory, postscript: "Größe \{1}, “ja”" }
+  play(edit whole, 1736, [:cross(:osip), :bring_up(none), :walk_on, :stop, :rewrite(letter), :post])
+  play(edit whole, 1736, [:begin_again, :cross(:pia), :bring_up(none), :walk_on])
+  play(edit whole, 2, [:cross(Chart(2).layout.start.choices()[0])])
+  text = json.encode(whole)
+  garbage = each("", "\0\0\0", "\0\0\0\"latest\":2}")
+  for size in 0..text.size {
+    remains = text.first_bytes(size)
+    kept = evenings_in(read_save(remains + garbage) else Journals())
+    expect kept == evenings_in(whole).filter(evening => remains.contains(json.encode(evening)))
+  }
+}
+
+// Leaves out a walk that hasn't begun, since there's nothing in it to lose.
+fn evenings_in(journals: Journals) -> List<Evening> {
+  journals.by_town.values()
+    .flat_map(journal => journal.past + [journal.tonight])
+    .filter(evening => not evening.walk.met.is_empty())
 }
