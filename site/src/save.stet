@@ -4,7 +4,7 @@ import ./evening { Evening }
 import ./journal { Journal, Journals }
 import ./map/chart { Chart, TownNumber }
 
-// Returns none if there's nothing to go on, as when the text isn't JSON.
+// Returns none if there's nothing to go on, as when the text doesn't begin like a save.
 pub fn read_save(text: Str) -> Journals? {
   claim if json.try_decode<Journals>(text) is some(whole) { result == whole }
 
@@ -21,7 +21,7 @@ data SaveParts is Json { by_town: List<RawJson>, latest: RawJson? }
 data JournalParts is Json { past: RawJson?, tonight: RawJson? }
 
 fn salvage(text: Str) -> Journals? {
-  save = try json.try_decode<SaveParts>(text)
+  save = try json.try_decode<SaveParts>(try as_json(text))
   var by_town = Map<TownNumber, Journal>()
   for entry in save.by_town {
     (number, parts) = read_part<(TownNumber, JournalParts)>(entry) else continue
@@ -37,6 +37,14 @@ fn salvage(text: Str) -> Journals? {
   }
 
   Journals(by_town: by_town, latest: read_part<TownNumber>(save.latest))
+}
+
+// If the text stops being JSON, this closes it after the last evening that's whole. An evening ends
+// with its list of letters. Closing it any later would give the unread fields their defaults.
+fn as_json(text: Str) -> Text? {
+  error = json.find_error(text, false) else return text
+  sound = text.first_bytes(try error.offset)
+  json.complete_partial(sound[..(try sound.find_last_bytes("]}")) + 2])
 }
 
 fn read_part<T: Json>(part: RawJson?) -> T? { json.try_decode<T>((try part).text()) }
