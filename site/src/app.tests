@@ -199,3 +199,12 @@ test "a tab that has fallen behind doesn't erase a postscript that it never show
   tab.click(css("[aria-label='Letter to Pia'] .subject", text: "Remember"))
   expect tab.value("Postscript to Pia") == "Mind the stairs."
 }
+
+test "the player is told when a damaged save has cost them a walk" {
+  tab = open_tab("/")
+  walk_past(tab, ["Osip", "Runa", "Mam"])
+  saved = tab.stored(:local, "seven-bridges") else panic("the walk was saved")
+  tab.store(:local, "seven-bridges", saved.replace("runa", "rune"))
+  tab.reload()
+  expect tab.has_text(css("body"), "Some of your saved walks couldn’t be read")
+}
