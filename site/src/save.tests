@@ -1,6 +1,8 @@
+import test_tabs { css, open_tab }
 import ./evening { Letter }
 import ./helpers { play_all }
 import ./journal { Move }
+import ./page_helpers { cross_to }
 import ./people { Person }
 
 fn play(edit journals: Journals, town: TownNumber, moves: [Move]) {
@@ -113,4 +115,33 @@ fn evenings_in(journals: Journals) -> List<Evening> {
   journals.by_town.values()
     .flat_map(journal => journal.past + [journal.tonight])
     .filter(evening => not evening.walk.met.is_empty())
+}
+
+const warning = "Some of your saved walks couldn’t be read"
+
+// Each name and word in a save, in its quotes.
+fn words_in(text: Str) -> List<Text> {
+  pieces = text.split('"').list()
+  words = Set.of(List.filled_by(pieces.size / 2, i => "\"{pieces[2 * i + 1]}\""))
+  words.keys().filter(word => word != `""`)
+}
+
+test "whichever word of a save is damaged, the page says so" with test_tabs {
+  set_time_limit(120s)
+  text = json.encode(two_towns())
+  tab = open_tab("/")
+  tab.store(:local, "seven-bridges", text)
+  tab.reload()
+  expect not tab.has_text(css("body"), warning)
+  misspelled = words_in(text).map(word => text.replace(word, word.upper_ascii()))
+  for damaged in misspelled + ["[", "7", text[..text.size / 2]] {
+    tab.store(:local, "seven-bridges", damaged)
+    tab.reload()
+    expect tab.has_text(css("body"), warning)
+  }
+
+  // The next move writes a sound save, and then there's nothing more to say.
+  cross_to(tab, "Osip")
+  tab.reload()
+  expect not tab.has_text(css("body"), warning)
 }
