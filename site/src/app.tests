@@ -205,6 +205,6 @@ test "the player is told when a damaged save has cost them a walk" {
   walk_past(tab, ["Osip", "Runa", "Mam"])
   saved = tab.stored(:local, "seven-bridges") else panic("the walk was saved")
   tab.store(:local, "seven-bridges", saved.replace("runa", "rune"))
-  tab.reload()
+  if each(true, false) { tab.reload() }
   expect tab.has_text(css("body"), "Some of your saved walks couldn’t be read")
 }

@@ -1,16 +1,19 @@
 // The page's state, and what the player can do to it.
 import router
 import storage
+import widgets/toasts
 import ./evening { Letter }
 import ./journal { Journals, Move }
 import ./map/chart as charts { Chart, TownNumber }
 import ./people { Gift, Person }
-import ./save { read_save }
+import ./save { is_damaged, read_save }
 
 // The year in which Euler wrote about the bridges of Königsberg.
 const first_town = 1736
 
-live saved = storage.slot("seven-bridges", Journals(), from_text: read_save)
+const save_key = "seven-bridges"
+
+live saved = storage.slot(save_key, Journals(), from_text: read_save, on.outside_change: warn_of_damage())
 pub live journals = @saved.value
 
 live town = asked_town() else (@journals.latest else first_town)
@@ -40,6 +43,18 @@ task arrive {
 
   pick(none)
   if asked_town() is none { router.replace("?town={@town}") }
+}
+
+task check_save { warn_of_damage() }
+
+fn warn_of_damage() {
+  if Storage.get(:local, save_key) is some(text) and is_damaged(text) {
+    toasts.show(
+      "Some of your saved walks couldn’t be read, so they may be missing from the atlas.",
+      kind: :warning,
+      duration: 0s,
+    )
+  }
 }
 
 pub fn hover(person: Person?) { @hovered = person }

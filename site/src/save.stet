@@ -11,6 +11,12 @@ pub fn read_save(text: Str) -> Journals? {
   json.try_decode<Journals>(text) else salvage(text)
 }
 
+// Stricter than `read_save`, to which a save with a misspelled "past" is one with an empty atlas.
+pub fn is_damaged(text: Str) -> Bool {
+  _ = json.decode_strict<Journals>(text) catch _ { return true }
+  false
+}
+
 // Whatever the page saves can be read whole, so it never needs salvaging.
 pub proof fn reads_back(journals: Journals) {
   claim json.try_decode<Journals>(json.encode(journals)) == journals
