@@ -102,6 +102,37 @@ fn Journal.after(take self, move: Move) -> Journal {
     if evening.stage == :posted { result.finished()[i] == evening }
   }
 
+  // Tonight's crossings stand until the letters are posted and the player asks to begin again.
+  spec earlier = (old self).tonight
+  spec later = result.tonight
+  claim (move == :begin_again and earlier.stage == :posted)
+    or earlier.walk.met.is_prefix_of(later.walk.met)
+
+  // A letter that's being written changes only when it's the one that is rewritten.
+  claim every draft in earlier.letters {
+    if earlier.stage == :writing {
+      later.letters.has(draft) or (move is :rewrite(letter) and letter.to == draft.to)
+    }
+  }
+
+  // A move that's allowed has its effect, and any other has none.
+  claim match (move, earlier.stage) {
+    (:cross(person), :choosing) if earlier.walk.can_cross(person) =>
+      later.walk.met == earlier.walk.met + [person]
+    (:bring_up(none), :greeting) =>
+      later.stage == :parting and later.topics[later.topics.size - 1] is none
+    (:bring_up(some(gift)), :greeting) if earlier.gathered().has(gift) =>
+      later.stage == :parting and later.topics[later.topics.size - 1] == gift
+    (:walk_on, :parting) => later.stage is :choosing | :writing
+    (:stop, :choosing) => later.stage == :writing
+    (:rewrite(letter), :writing)
+      if not earlier.walk.met.has(letter.to) and earlier.can_write_of(letter.to, letter.subject) =>
+        later.letters.has(letter)
+    (:post, :writing) => later.stage == :posted
+    (:begin_again, :posted) => later.stage == :choosing and later.walk.met.is_empty()
+    else => later == earlier
+  }
+
   match move {
     :cross(person) => @tonight.cross(person)
     :bring_up(topic) => @tonight.bring_up(topic)
