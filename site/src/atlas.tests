@@ -1,6 +1,6 @@
 import ./evening { Letter }
 import ./helpers { evening_from, island, north, walk_from }
-import ./map/chart { Chart }
+import ./map/chart { Chart, last_town }
 
 fn silent_evening(route: [Person]) -> Evening {
   evening_from(north, route.map(person => (person, none)))
@@ -45,6 +45,16 @@ test "the most that can be put right is what the best play gets, even by stoppin
   }
 
   expect most_to_put_right(start) == best
+}
+
+// That no evening beats the figure is proved, so it's enough to find one that reaches it.
+test "in every town, some evening puts right as many as the atlas says" {
+  set_time_limit(10m)
+  for number in 1..=last_town {
+    start = Chart(number).layout.start
+    most = most_to_put_right(start)
+    expect full_walks(start).any(walk => best_evening(start, walk.met).put_right().size == most)
+  }
 }
 
 test "every walk is either on exactly one plate or cut short" {
