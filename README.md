@@ -8,7 +8,7 @@ town. You may cross a bridge only once, and you can't cross them all.
 - **Say goodbye.** There's time to bring up one thing that you were given earlier, and you leave
   with a keepsake or some news. Each person has a trouble that one other person's gift puts right.
 - **Write.** When the bridges run out, or you choose to stop, you write to those you missed. Then
-  you hear how everyone was in the spring.
+  you hear how everyone was in the spring. A postscript can be any length.
 - **Fill the atlas.** An ending is who you missed and where you stopped, and a town has from 8 to
   16. The atlas keeps each finished walk with its letters, and lists apart those you cut short.
 
@@ -23,36 +23,53 @@ only been tried in Chromium.
     stet prove          # proves the claims
     stet release        # writes the site to site/dist
 
+## Open questions
+
+- **May a letter know what its reader would have said?** "Pass it on" answers a trouble that's told
+  only on the bridge that you missed, as in "I know you can’t bear to look at that tea tin". That's
+  taken as what you'd know of people that you grew up with. If the rule about conversations covers
+  letters too, those to Mam, Tomas, Pia and Runa need rewriting.
+- **Should "Puts nobody out of reach" say more?** It means that each person can still be reached,
+  and not that they all can be in one walk. So such a crossing can still cost you a goodbye. The map
+  could also show the most goodbyes that are left.
+- **Should a journal that no longer fits its town be kept?** If its number is damaged into another
+  town's, or the generator changes, it's passed over with no warning, and the next move in that town
+  replaces it with no copy. Setting it aside would take a new part of the save.
+- **Is the last minute worth guarding?** A browser that's killed can lose about a minute of saves,
+  and of two tabs that save within a few milliseconds, one may lose its move. Stet's
+  `storage.records` would guard against the first, and against the second in different towns, but
+  today's saves would have to be moved.
+
 ## The rules that it keeps
 
 | Rule | Proved | Only tested |
 |-|-|-|
-| No bridge is crossed twice. | A walk never repeats a bridge, each crossing starts where the last ended, and no move in an evening takes one back. A bridge can be taken just when it's unused and has an end where you stand. | That the buttons make the moves that they name. |
+| No bridge is crossed twice. | A walk never repeats a bridge, each crossing starts where the last ended, and no move takes one back until the letters are posted and you begin again. A bridge can be taken just when it's unused and has an end where you stand. | That the buttons make the moves that they name. |
 | The bridges can't all be crossed. | In any town, and from any start, every walk misses somebody. This is Euler's argument, in `euler.stet`. | That each of the 9,999 numbers makes a town, in which six goodbyes are possible and everyone can be met. |
 | An address always leads to the same town. | | The bridges, home, names and layout of all 9,999 towns, against fingerprints taken as they were first published. |
 | The drawing agrees with the town. | | In all 9,999 towns, at points along each line: a street keeps to its district, a bridge spans only its own river, and no two bridges or shores touch. That the SVG holds those lines is read back in a few towns. |
-| The map shows who would become unreachable. | The people listed for a crossing are exactly those, apart from the one it meets, whom some walk could still meet before it and none could afterward. The same people get the map's "would be out of reach" mark. While you're choosing, the lit bridges are exactly those that you can cross, less any with that mark. | Drawing the marks, faces and captions from those answers. |
+| The map shows who would become unreachable. | The people listed for a crossing are exactly those, apart from the one it meets, whom some walk could still meet before it and none could afterward. The same people get the map's "would be out of reach" mark. While you're choosing, the lit bridges are exactly those that you can cross, less any with that mark. | Drawing the marks, faces and captions from those answers. That a bridge is crossed only while the map shows its cost: if the mouse is on someone else, the first press just brings the map back. That on a phone, each face takes its own taps and no label is cut off, in a few of the most cramped towns. |
+| A move acts on what you were shown. | A move that's allowed has its effect, and any other changes nothing. If the saved evening isn't the one that was shown, as when another tab has got there first, the save stays as it is. | That the page passes in the evening that it shows, and then catches up. |
 | Conversations use only what you gathered earlier. | Only a gift from an earlier goodbye can be brought up. Any such gift can be, and you can always stay silent. The reply is one that's labeled with that gift. A letter can only pass on something that was gathered. | That every topic has a reply, and that the prose itself gives nothing else away. That test looks for each gift's telltale words, so it would miss a hint in other words. |
-| The letters go to exactly the people you missed. | When a walk is over, each missed person has one letter and nobody else has any. Rewriting one leaves the others alone, they're posted as written, and nothing changes afterward. | That the page shows those letters. |
+| The letters go to exactly the people you missed. | When a walk is over, each missed person has one letter and nobody else has any. Rewriting one leaves the others alone, they're posted as written, and nothing changes afterward. | That the page shows those letters, and passes on a postscript whole. |
 | The spring's news follows from the evening. | Someone is put right just when what they need was brought up on their bridge, or passed on in a posted letter. That decides which of their two pieces of news is told. | That the page shows that news, and the tally. |
 | The atlas records your walks. | No move loses a finished walk or records it twice, or touches another town's journal, and only a move writes to the save. A town opens on its saved journal if that has the town's bridges and home, and afresh if not. A journal's past walks are finished ones in that town, and every walk in it starts at home. | That the page passes in the right town, and that the browser keeps the save, with two tabs too. The "said before" marks. |
-| The atlas's figures are right. | The endings listed are exactly those that some walk can reach, once each. Each walk is under its own ending, or else counts as cut short. "Most put right" is that of your best evening, and no evening can beat the number that it's out of. | That some evening does reach that number, in 30 towns. The count of endings found, and showing the figures. |
-| A damaged save loses only its bad evenings. | Whatever the page saves reads back whole. Of the evenings that can be read from a damaged one, a town keeps exactly those that belong in its journal. | Picking those evenings out of the text, and putting the towns back together. |
+| The atlas's figures are right. | The endings listed are exactly those that some walk can reach, once each. Each walk is under its own ending, or else counts as cut short. "Most put right" is that of your best evening, and no evening can beat the number that it's out of. | That some evening does reach that number, in all 9,999 towns. The count of endings found, and showing the figures. |
+| A damaged save keeps the evenings that can be read. | Whatever the page saves reads back whole. Of the evenings that can be read from a damaged one, a town keeps exactly those that belong in its journal. | Picking those evenings out of the text, and putting the towns back together. That the player is warned of damage, and not of a sound save. |
 
 The proofs are about calls that return, and they stop at the views: no claim says what's drawn. Where
 the claim about the plates or the map's marks calls a search, it assumes that the search returns.
 
 A save is checked at run time, as it's read, against the rules of a town, a walk, an evening and a
 journal. An evening that breaks one is dropped, and if it was tonight's, that town starts a new
-walk. A journal whose town number is damaged is dropped whole, and if the save isn't JSON with a
-list of towns, the page starts afresh. Damage that breaks no rule isn't noticed. At the next move,
-the damaged text is copied to `seven-bridges.replaced` or `seven-bridges.unread` in the browser's
-storage, if there's room.
+walk. A journal whose town number can't be read is dropped whole, as is a list whose name is
+damaged. If the text stops being JSON, everything from that evening on is lost. In each case the
+page warns the player, and at the next move the damaged text is copied to `seven-bridges.replaced`
+or `seven-bridges.unread` in the browser's storage, if there's room. Damage that leaves a
+well-formed save and breaks no rule isn't noticed.
 
-Two things follow from the rules, and may surprise you. "Puts nobody out of reach" means that each
-person can still be reached, and not that they all can be in one walk. And the generator can't
-change without changing the towns: a town whose bridges or home differ from its saved ones starts
-with an empty atlas, and its next move replaces the old one. That's why a test pins every town.
+The generator can't change without changing the towns: a town whose bridges or home differ from its
+saved ones starts with an empty atlas. That's why a test pins every town.
 
 ## Where things are
 
@@ -66,6 +83,6 @@ Everything is in site/src.
 | `map/` | Making a town from its number, and its geometry |
 | `game`, `wording`, `app`, `views/` | The page's state, and what it draws |
 
-The page uses Stet's look, tabs, dialogs and icons. It leaves out extra/zoomable, since the whole
-map has to stay in view to show what a crossing costs, and tooltips, since the map's caption has to
-work by touch too. It has no table for extra/data_table, and no keys but Escape for shortcuts.
+The page uses Stet's look, tabs, dialogs, toasts and icons. It leaves out extra/zoomable, since the
+whole map has to stay in view to show what a crossing costs, and tooltips, since the map's caption
+has to work by touch too. It has no table for extra/data_table, and no keys but Escape for shortcuts.

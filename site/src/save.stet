@@ -1,4 +1,4 @@
-// Reads the save. If it's damaged, only the evenings that are at fault are lost.
+// Reads the save. If it's damaged, the evenings that can still be read are kept.
 import json { Json, RawJson }
 import ./evening { Evening }
 import ./journal { Journal, Journals }
