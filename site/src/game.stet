@@ -13,7 +13,9 @@ const first_town = 1736
 
 const save_key = "seven-bridges"
 
-live saved = storage.slot(save_key, Journals(), from_text: read_save, on.outside_change: warn_of_damage())
+live saved =
+  storage.slot(save_key, Journals(), from_text: read_save, on.outside_change: warn_of_damage())
+
 pub live journals = @saved.value
 
 live town = asked_town() else (@journals.latest else first_town)

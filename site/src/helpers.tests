@@ -52,7 +52,9 @@ pub fn evening_from(start: District, goodbyes: [(Person, Gift?)]) -> Evening {
 
 // Makes each move as a tab would that's up to date.
 pub fn play_all(edit journals: Journals, town: TownNumber, start: Walk, moves: [Move]) {
-  for move in moves { journals.play(town, start, journals.open(town, start).tonight, move) }
+  for move in moves {
+    journals.play(town, start, journals.open(town, start).tonight, move)
+  }
 }
 
 table telltales(gift: Gift) -> List<Text> {
