@@ -64,9 +64,9 @@ A save is checked at run time, as it's read, against the rules of a town, a walk
 journal. An evening that breaks one is dropped, and if it was tonight's, that town starts a new
 walk. A journal whose town number can't be read is dropped whole, as is a list whose name is
 damaged. If the text stops being JSON, everything from that evening on is lost. In each case the
-page warns the player, and at the next move the damaged text is copied to `seven-bridges.replaced`
-or `seven-bridges.unread` in the browser's storage, if there's room. Damage that leaves a
-well-formed save and breaks no rule isn't noticed.
+page warns the player. If anything was lost, the next move copies the damaged text to
+`seven-bridges.replaced` or `seven-bridges.unread` in the browser's storage, if there's room. Damage
+that leaves a well-formed save and breaks no rule isn't noticed.
 
 The generator can't change without changing the towns: a town whose bridges or home differ from its
 saved ones starts with an empty atlas. That's why a test pins every town.

@@ -126,6 +126,24 @@ fn words_in(text: Str) -> List<Text> {
   words.keys().filter(word => word != `""`)
 }
 
+test "when damage loses an evening, the next move keeps a copy of the text" with test_tabs {
+  text = json.encode(two_towns())
+  damaged = each(
+    "[",
+    "{text[..text.size / 2]}",
+    text.replace(`"tonight":`, `"tonight"?`),
+    text.replace("past", "pest"),
+    text.replace("kasimir", "nobody"),
+  )
+  tab = open_tab("/?town=5")
+  tab.store(:local, "seven-bridges", damaged)
+  tab.reload()
+  tab.click(css(".way:first-child"))
+  tab.click(css(".actions .primary"))
+  expect tab.stored(:local, "seven-bridges") != damaged
+  expect ["unread", "replaced"].any(name => tab.stored(:local, "seven-bridges.{name}") == damaged)
+}
+
 test "whichever word of a save is damaged, the page says so" with test_tabs {
   set_time_limit(120s)
   text = json.encode(two_towns())
