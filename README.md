@@ -4,7 +4,8 @@ Your steamer leaves at dawn. Seven people are waiting to say goodbye, one on eac
 town. You may cross a bridge only once, and you can't cross them all.
 
 - **Walk.** Choose someone on a lit bridge. The map shows who that crossing would put out of reach,
-  and a second click makes it. There is no undo.
+  and a second click makes it. There is no undo. Each way also says how many goodbyes it leaves room
+  for in all, and warns you if another leaves more, as it can even when nobody is put out of reach.
 - **Say goodbye.** There's time to bring up one thing that you were given earlier, and you leave
   with a keepsake or some news. Each person has a trouble that one other person's gift puts right.
 - **Write.** When the bridges run out, or you choose to stop, you write to those you missed. Then
@@ -23,22 +24,14 @@ only been tried in Chromium.
     stet prove          # proves the claims
     stet release        # writes the site to site/dist
 
-## Open questions
+## Limits
 
-- **May a letter know what its reader would have said?** "Pass it on" answers a trouble that's told
-  only on the bridge that you missed, as in "I know you can’t bear to look at that tea tin". That's
-  taken as what you'd know of people that you grew up with. If the rule about conversations covers
-  letters too, those to Mam, Tomas, Pia and Runa need rewriting.
-- **Should "Puts nobody out of reach" say more?** It means that each person can still be reached,
-  and not that they all can be in one walk. So such a crossing can still cost you a goodbye. The map
-  could also show the most goodbyes that are left.
-- **Should a journal that no longer fits its town be kept?** If its number is damaged into another
-  town's, or the generator changes, it's passed over with no warning, and the next move in that town
-  replaces it with no copy. Setting it aside would take a new part of the save.
-- **Is the last minute worth guarding?** A browser that's killed can lose about a minute of saves,
-  and of two tabs that save within a few milliseconds, one may lose its move. Stet's
-  `storage.records` would guard against the first, and against the second in different towns, but
-  today's saves would have to be moved.
+- **A journal that no longer fits its town is passed over.** If its number is damaged into another
+  town's, or the generator changes, there's no warning, and the next move in that town replaces it
+  with no copy.
+- **A browser that's killed may lose its last minute of saves.** They're kept in its local storage,
+  which it writes out when it chooses. And of two tabs that save within a few milliseconds, one may
+  lose its move.
 
 ## The rules that it keeps
 
