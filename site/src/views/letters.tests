@@ -106,3 +106,11 @@ test "whatever is written in a postscript is what the atlas keeps" {
   tab.click(css(".found"))
   expect tab.texts(css(".postscript")) == ["P.S. {words}"]
 }
+
+test "a letter to Runa doesn't know of the tin that she shows only on her bridge" {
+  tab = open_tab("/")
+  walk_past(tab, ["Osip", "Tomas", "Miss Adler", "Kasimir", "Pia"])
+  tab.click(css(in_letter("Runa", ".subject:last-child")))
+  expect tab.has_text(css(in_letter("Runa", ".handwriting")), "pawned his fiddle")
+  expect not tab.has_text(css(in_letter("Runa", ".handwriting")), "tea tin")
+}
