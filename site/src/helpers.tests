@@ -72,3 +72,47 @@ pub fn secrets_in(text: Str) -> List<Gift> {
   lowered = text.lower_ascii().replace("\n", " ")
   Gift.all.filter(gift => telltales(gift).any(word => lowered.contains(word)))
 }
+
+// Words for the trouble that each person tells of only on their bridge. Each is matched as a whole
+// word, so that "tin" isn't found in "waiting", or with a star as the start of one.
+fn signs_of_trouble(person: Person) -> List<Text> {
+  match person {
+    :mam => [
+      "awake", "sleep*", "slept", "packing", "be next", "leave too", "go too", "will leave",
+      "hardly speaks", "fear*", "afraid", "worr*", "fret*", "flour",
+    ]
+    :tomas => ["notice*", "wonder*", "doubt*", "remember father", "were four", "cared", "stones"]
+    :osip => [
+      "door", "doorstep", "remind*", "blame*", "been past", "way round", "keep away", "kept away",
+      "avoid*",
+    ]
+    :adler => [
+      "never seen", "never saw", "never have", "see the sea", "seen the sea", "saving for", "stove",
+    ]
+    :pia => [
+      "laundry", "aunt*", "bring anything", "brings nothing", "brings something", "chapter six",
+    ]
+    :kasimir => [
+      "music", "given up", "giving up", "gave up", "give up", "stopped playing", "listen*",
+      "one soul",
+    ]
+    :runa => [
+      "tin", "tea", "saved", "savings", "money", "spend", "first winter", "been for something",
+    ]
+  }
+}
+
+// The people whose troubles some prose speaks of.
+pub fn troubles_in(text: Str) -> List<Person> {
+  var spaced = " "
+  for byte in text.lower_ascii().bytes {
+    if byte is 'a'..='z' { spaced.push(byte) } else if not spaced.ends_with(" ") { spaced.add(" ") }
+  }
+
+  spaced.add(" ")
+  Person.all.filter(person => {
+    signs_of_trouble(person).any(sign => {
+      spaced.contains(if sign.strip_suffix("*") is some(stem) { " {stem}" } else { " {sign} " })
+    })
+  })
+}

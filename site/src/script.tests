@@ -1,5 +1,5 @@
 import ./evening { Subject }
-import ./helpers { evening_from, north, secrets_in }
+import ./helpers { evening_from, north, secrets_in, troubles_in }
 
 test "everyone has one reply to silence, and one to each gift but their own" {
   person = each(Person.all)
@@ -34,6 +34,35 @@ test "a letter speaks of a gift only when it passes that gift on" {
   expected: List<Gift> = if subject == :tidings { [to.needs()] } else { [] }
   expect secrets_in(letter_body(Letter { to, subject })) == expected
 }
+
+// Anyone may have been missed, except whoever gave the gift that the letter passes on.
+test "a letter knows no trouble of its reader's, or of anyone else who may have been missed" {
+  (to, subject) = (each(Person.all), each(Subject.all))
+  whole = [salutation(to), letter_body(Letter { to, subject }), signature(to)].join("\n")
+  unheard = troubles_in(whole).filter(person => subject != :tidings or person.gives() != to.needs())
+  expect unheard == []
+}
+
+test "each person's trouble is recognized as their greeting tells it" {
+  person = each(Person.all)
+  expect troubles_in(greeting(person)).has(person)
+}
+
+test "a trouble is recognized as a letter might put it" {
+  (person, slip) = each(
+    (Person.mam, "I know you lie\nawake."),
+    (Person.mam, "You fear that Tomas will be next."),
+    (Person.tomas, "Father noticed you."),
+    (Person.osip, "You needn’t keep away from Mam’s door."),
+    (Person.adler, "You have never seen the sea."),
+    (Person.pia, "Your Aunt’s wrong about reading."),
+    (Person.kasimir, "Don’t give up your music."),
+    (Person.runa, "I saw the tea tin under your arm."),
+  )
+  expect troubles_in(slip) == [person]
+}
+
+expect troubles_in("I was waiting for the teacher.") == []
 
 test "the same goodbye goes differently with something to bring" {
   expect reply(evening_from(north, [(:mam, none), (:osip, none)]), 1).text.contains("his pipe")
