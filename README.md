@@ -43,7 +43,8 @@ only been tried in Chromium.
 | The drawing agrees with the town. | | In all 9,999 towns, at points along each line: a street keeps to its district, a bridge spans only its own river, and no two bridges or shores touch. That the SVG holds those lines is read back in a few towns. |
 | The map shows who would become unreachable. | The people listed for a crossing are exactly those, apart from the one it meets, whom some walk could still meet before it and none could afterward. The same people get the map's "would be out of reach" mark. While you're choosing, the lit bridges are exactly those that you can cross, less any with that mark. | Drawing the marks, faces and captions from those answers. That a bridge is crossed only while the map shows its cost: if the mouse is on someone else, the first press just brings the map back. That on a phone, each face takes its own taps and no label is cut off, in a few of the most cramped towns. |
 | A move acts on what you were shown. | A move that's allowed has its effect, and any other changes nothing. If the saved evening isn't the one that was shown, as when another tab has got there first, the save stays as it is. | That the page passes in the evening that it shows, and then catches up. |
-| Conversations use only what you gathered earlier. | Only a gift from an earlier goodbye can be brought up. Any such gift can be, and you can always stay silent. The reply is one that's labeled with that gift. A letter can only pass on something that was gathered. | That every topic has a reply, and that the prose itself gives nothing else away. That test looks for each gift's telltale words, so it would miss a hint in other words. |
+| Conversations use only what you gathered earlier. | Only a gift from an earlier goodbye can be brought up. Any such gift can be, and you can always stay silent. The reply is one that's labeled with that gift. | That every topic has a reply, and that the prose itself gives nothing else away. That test looks for each gift's telltale words, so it would miss a hint in other words. |
+| A letter uses only your shared past and what you gathered that evening. | A letter can only pass on a gift that was gathered. | That no letter, under any subject, speaks of another gift, or of the trouble of anyone who may have been missed. That test looks for a list of words for each. It can't see a hint in other words, a letter that only takes a trouble for granted, or some other detail from the bridge, and it can't tell whether a memory is really shared. So a new letter still needs a reader. The spring's news comes later, and may tell you what you never learned. |
 | The letters go to exactly the people you missed. | When a walk is over, each missed person has one letter and nobody else has any. Rewriting one leaves the others alone, they're posted as written, and nothing changes afterward. | That the page shows those letters, and passes on a postscript whole. |
 | The spring's news follows from the evening. | Someone is put right just when what they need was brought up on their bridge, or passed on in a posted letter. That decides which of their two pieces of news is told. | That the page shows that news, and the tally. |
 | The atlas records your walks. | No move loses a finished walk or records it twice, or touches another town's journal, and only a move writes to the save. A town opens on its saved journal if that has the town's bridges and home, and afresh if not. A journal's past walks are finished ones in that town, and every walk in it starts at home. | That the page passes in the right town, and that the browser keeps the save, with two tabs too. The "said before" marks. |

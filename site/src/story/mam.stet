@@ -84,9 +84,9 @@ pub const lines = Part {
     to think of.
     """,
   tidings: """
-    You can stop lying awake about Tomas. He has signed on at the boatyard for five years, and will
-    be home for supper every night of them. He hasn’t found out how to tell you. Act surprised, and
-    buy the large sack of flour.
+    Tomas has signed on at the boatyard for five years, and will be home for supper every night of
+    them. He hasn’t found out how to tell you, so for once I am telling tales on him in a good
+    cause. Act surprised, and hide the best towels.
     """,
   signature: "Your child, with the top button done up",
   left_undone: """

@@ -10,7 +10,8 @@ pub data Part {
   // There is one reply to silence, and one to each of the other six gifts.
   replies: List<Passage>,
   parting: Text,
-  // The letter that they get if they're missed has one of three subjects.
+  // The letter that they get if they're missed has one of three subjects. It's written without
+  // having heard anything above, so it can't know their trouble.
   salutation: Text,
   apology: Text,
   memory: Text,

@@ -80,9 +80,9 @@ pub const lines = Part {
     basket. Wherever I go, there will be words on things, and I shall think of you screaming them.
     """,
   tidings: """
-    This is a secret and a job. Miss Adler’s sight is going, and she will pay real money for someone
-    to read to her. Wash your neck and knock on her door. Do the wolf. Then tell your aunt that
-    reading brings something in.
+    This is a secret and a job. Miss Adler’s sight is going, and she will pay real pennies for
+    someone to read to her. It has to be someone who does the voices. Wash your neck, take our book,
+    and go and knock. Do not let her start you at the beginning.
     """,
   signature: "YOUR FRIEND ON THE STAIRS",
   left_undone: """

@@ -82,9 +82,9 @@ pub const lines = Part {
     that was.
     """,
   tidings: """
-    I know you can’t bear to look at that tea tin. Well: Kasimir pawned his fiddle to pay my fare,
-    and it is hanging in the shop by its neck. I’m not asking. I only thought you might like the
-    money to have been for something.
+    I never could keep a thing from you. Kasimir pawned his fiddle to pay my fare, and it is hanging
+    in the shop by its neck. He denies it, of course. I’m not asking. I can do nothing about it from
+    a boat, and I wanted it known by somebody who will pass that window.
     """,
   signature: "Yours, as far as it reaches",
   left_undone: """

@@ -80,8 +80,8 @@ pub const lines = Part {
     """,
   tidings: """
     I have Father’s watch, and I’ve had the back off it. He scratched a list in there with a nail.
-    Tomas sat up. Tomas, first tooth. Tomas said boat. Each one has the hour and the minute. In case
-    you ever wondered whether he noticed you.
+    Tomas sat up. Tomas, first tooth. Tomas said boat. Each one has the hour and the minute. It is
+    all you, right round to the hinge, so try not to be unbearable.
     """,
   signature: "Your elder and better",
   left_undone: """
