@@ -77,7 +77,7 @@ test "the most put right is that of the best single evening, even one that was c
   say_goodbye(tab, "Kasimir", topic: "Unfold Pia’s drawing")
   tab.click("End the walk here")
   tab.click("Sit down and write")
-  tab.click(css("[aria-label='Letter to Mam'] .subject", text: "Pass it on"))
+  tab.click(css("[aria-label='Letter to Mam'] .subject", text: "Pass on: Tomas is staying"))
   post_and_begin_again(tab)
   tab.click("Atlas")
   expect figures(tab) == ["1 of 10", "2", "2 of 5"]

@@ -1,15 +1,18 @@
 // The letters to those who were missed.
 import ../evening { Letter, Subject }
 import ../game
+import ../people { Person }
 import ../script
 import ../wording { hour_after, names_of }
 import ./parts { Prose }
 import ./portrait { Portrait }
 
-table label_of(subject: Subject) -> Str {
-  :apology => "Apologize"
-  :memory  => "Remember"
-  :tidings => "Pass it on"
+fn label_of(to: Person, subject: Subject) -> Text {
+  match subject {
+    :apology => "Apologize"
+    :memory => "Remember"
+    :tidings => "Pass on: {to.needs().title}"
+  }
 }
 
 pub view WritingDesk() {
@@ -47,7 +50,7 @@ view Draft(letter: Letter) {
             aria-pressed={subject == letter.subject}
             on.click={game.rewrite(Letter { ..letter, subject })}
           >
-            {label_of(subject)}
+            {label_of(letter.to, subject)}
           </button>
         }
       </div>

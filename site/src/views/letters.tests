@@ -1,4 +1,5 @@
 import test_tabs { BrowserTab, css, open_tab }
+import ../helpers { troubles_in }
 import ../page_helpers { say_goodbye, walk_past }
 
 with test_tabs
@@ -34,14 +35,22 @@ test "the longest walk leaves one letter, at midnight" {
 
 test "a letter can only pass on what was gathered" {
   tab = at_the_desk()
-  expect tab.texts(css(in_letter("Tomas", ".subject"))) == ["Apologize", "Remember", "Pass it on"]
-  expect tab.texts(css(in_letter("Pia", ".subject"))) == ["Apologize", "Remember"]
+  expect tab.texts(css(in_letter("Tomas", ".subject")))
+    == ["Apologize", "Remember", "Pass on: Father’s watch"]
+  expect tab.texts(css(in_letter("Miss Adler", ".subject")))
+    == ["Apologize", "Remember", "Pass on: Runa’s unused ticket"]
+  for name in ["Pia", "Kasimir"] {
+    expect tab.texts(css(in_letter(name, ".subject"))) == ["Apologize", "Remember"]
+  }
 }
 
 test "each subject writes a different letter" {
   tab = at_the_desk()
   expect tab.has_text(css(in_letter("Tomas", ".handwriting")), "I took a wrong turn")
-  for (subject, words) in [("Remember", "the bread crock"), ("Pass it on", "Tomas said boat")] {
+  for (subject, words) in [
+    ("Remember", "the bread crock"),
+    ("Pass on: Father’s watch", "Tomas said boat"),
+  ] {
     tab.click(css(in_letter("Tomas", ".subject"), text: subject))
     expect tab.has_text(css(in_letter("Tomas", ".handwriting")), words)
   }
@@ -77,7 +86,7 @@ test "the spring's news follows from what was said and what was posted" {
   say_goodbye(tab, "Miss Adler", topic: "Show Father’s watch")
   say_goodbye(tab, "Runa", topic: "Tell how your fare was paid")
   say_goodbye(tab, "Mam")
-  tab.click("Pass it on")
+  tab.click("Pass on: Father’s watch")
   tab.click("Post the letter")
   expect tab.texts(css(".tally")) == ["6 goodbyes, 1 letter, 2 things put right"]
   expect tab.texts(css(".fates b"))
@@ -113,4 +122,48 @@ test "a letter to Runa doesn't know of the tin that she shows only on her bridge
   tab.click(css(in_letter("Runa", ".subject:last-child")))
   expect tab.has_text(css(in_letter("Runa", ".handwriting")), "pawned his fiddle")
   expect not tab.has_text(css(in_letter("Runa", ".handwriting")), "tea tin")
+}
+
+// Chooses each subject that's offered, and leaves the letter on the last.
+fn troubles_written_to(tab: BrowserTab, name: Str) -> List<Person> {
+  var troubles = List<Person>()
+  for subject in tab.texts(css(in_letter(name, ".subject"))) {
+    tab.click(css(in_letter(name, ".subject"), text: subject))
+    troubles.append(troubles_in(tab.texts(css(in_letter(name, ".handwriting"))).join(" ")))
+  }
+
+  troubles
+}
+
+test "news that's passed on puts Mam and Runa right, without knowing what troubles them" {
+  tab = open_tab("/")
+  walk_past(tab, ["Osip", "Tomas", "Miss Adler", "Kasimir", "Pia"])
+  expect tab.texts(css(".address")) == ["To Mam, on Crooked Bridge", "To Runa, on Iron Bridge"]
+  expect tab.texts(css(".subject:last-child"))
+    == ["Pass on: Tomas is staying", "Pass on: Kasimir pawned his fiddle"]
+  for name in ["Mam", "Runa"] { expect troubles_written_to(tab, name) == [] }
+  tab.click("Post both letters")
+  expect tab.texts(css(".put-right b")) == ["Mam", "Runa"]
+}
+
+test "Tomas is sent the list in the watch, by someone who never heard his doubts" {
+  tab = at_the_desk()
+  expect troubles_written_to(tab, "Tomas") == []
+  expect tab.has_text(css(in_letter("Tomas", ".handwriting")), "Tomas, first tooth.")
+}
+
+test "the longest gift's name fits a phone, and Pia's letter knows nothing of the laundry" {
+  set_time_limit(120s)
+  tab = open_tab("/")
+  tab.resize(each(360, 320), 640)
+  walk_past(tab, ["Osip", "Tomas", "Miss Adler", "Runa", "Mam"])
+  label = "Pass on: Miss Adler is losing her sight"
+  (button, letter) =
+    (tab.bounding_box(label), tab.bounding_box(css("[aria-label='Letter to Pia']")))
+  expect button.x >= letter.x and button.x + button.width <= letter.x + letter.width
+  expect not tab.overflows_horizontally(label) and not tab.overflows_horizontally(css(".scene"))
+  stamp = tab.bounding_box(css(in_letter("Pia", ".stamp")))
+  expect stamp.x + stamp.width <= letter.x + letter.width and not button.overlaps(stamp)
+  expect button.y + button.height <= 640.0
+  expect troubles_written_to(tab, "Pia") == []
 }
