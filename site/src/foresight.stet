@@ -1,4 +1,5 @@
-// Who can still be reached, and whom a crossing would put out of reach.
+// Who can still be reached, and what a crossing would cost in people and in goodbyes.
+import ./endings { full_walks }
 import ./people { Person }
 import ./walk { Walk }
 
@@ -61,4 +62,46 @@ pub fn lost_by_crossing(walk: Walk, next: Person) -> List<Person> {
   Person.all.filter(
     person => person != next and can_reach(walk, person) and not can_reach(onward, person)
   )
+}
+
+// Whether `later` goes on from this walk, and does so by crossing to `next`.
+spec fn takes_next(walk: Walk, next: Person, later: Walk) -> Bool {
+  goes_on(walk, later) and later.met.get(walk.met.size) == next
+}
+
+// How many goodbyes a crossing leaves room for in all, with its own and those already said.
+pub fn room_left_by(walk: Walk, next: Person) -> Size {
+  require walk.can_cross(next)
+  claim any later: Walk { takes_next(walk, next, later) and later.met.size == result }
+  claim every later: Walk {
+    if takes_next(walk, next, later) { later.met.size <= result }
+  }
+
+  onward = walk.across(next) else panic("the bridge can be crossed")
+  full_walks(onward).map(whole => whole.met.size).max() else panic("every walk has an end")
+}
+
+// The most room that another way from here leaves, if that's more than this crossing does.
+pub fn more_room_elsewhere(walk: Walk, next: Person) -> Size? {
+  require walk.can_cross(next)
+  claim if result is some(most) {
+    most > room_left_by(walk, next)
+      and any other: Person { walk.can_cross(other) and room_left_by(walk, other) == most }
+  }
+
+  claim every other: Person {
+    if walk.can_cross(other) {
+      room_left_by(walk, other) <= (result else room_left_by(walk, next))
+    }
+  }
+
+  // So a crossing that brings no warning never costs a goodbye.
+  claim if result is none {
+    every later: Walk {
+      if goes_on(walk, later) { later.met.size <= room_left_by(walk, next) }
+    }
+  }
+
+  own = room_left_by(walk, next)
+  walk.choices().map(other => room_left_by(walk, other)).filter(room => room > own).max()
 }

@@ -1,5 +1,6 @@
+import ./map/chart { Chart }
 import ./helpers { east, island, north, walk_from }
-import ./town { District, Town }
+import ./town { Bridge, District, Town }
 import ./helpers { bridges_between }
 
 test "nobody is out of reach at first" {
@@ -61,5 +62,44 @@ test "the search agrees with a flood" (
     lost = lost_by_crossing(walk, next)
     walk = walk.across(next) else panic("a choice can be crossed")
     expect lost == cut_off_by_flooding(walk).filter(person => not before.has(person))
+  }
+}
+
+test "a crossing's room counts its own goodbye, and those already said" {
+  at_the_east = walk_from(island, [:mam, :tomas, :pia])
+  expect room_left_by(at_the_east, :kasimir) == 4 and room_left_by(at_the_east, :runa) == 6
+  expect more_room_elsewhere(at_the_east, :kasimir) == 6
+  expect more_room_elsewhere(at_the_east, :runa) is none
+}
+
+// Every walk in the town that still has a bridge to take.
+fn crossroads_from(walk: Walk) -> List<Walk> {
+  if walk.choices().is_empty() { return [] }
+  [walk] + walk.choices().filter_map(next => walk.across(next)).flat_map(crossroads_from)
+}
+
+// A different way to the same answer, which knows nothing of walks: take each bridge away in turn.
+fn most_crossings(bridges: [Bridge], from: District) -> Int {
+  var most = 0
+  for i, bridge in bridges {
+    if not bridge.touches(from) { continue }
+    most = max(most, 1 + most_crossings(bridges[..i] + bridges[i + 1..], bridge.far_end(from)))
+  }
+
+  most
+}
+
+test "the room at every crossroads agrees with a plain count of bridges" {
+  for walk in crossroads_from(Chart(each(1..=30)).layout.start) {
+    rooms = walk.choices().map(next => {
+      left = walk.missed().filter(other => other != next).map(other => walk.town.bridge(other))
+      walk.met.size + 1 + most_crossings(left, walk.town.bridge(next).far_end(walk.here()))
+    })
+
+    for i, next in walk.choices() {
+      expect room_left_by(walk, next) == rooms[i]
+      expect (more_room_elsewhere(walk, next) else 0)
+        == (rooms.filter(room => room > rooms[i]).max() else 0)
+    }
   }
 }
