@@ -1,7 +1,7 @@
 // Sentences that are put together from the state of the walk.
 import ./endings { Ending }
 import ./evening { Evening }
-import ./foresight { lost_by_crossing }
+import ./foresight { lost_by_crossing, more_room_elsewhere, room_left_by }
 import ./map/chart { Chart }
 import ./outlook { standing_of }
 import ./people { Person }
@@ -28,6 +28,16 @@ pub table hour_after(goodbyes: Size) -> Str {
 pub fn cost_of_crossing(walk: Walk, person: Person) -> Text {
   lost = lost_by_crossing(walk, person)
   if lost.is_empty() { "Puts nobody out of reach" } else { "Puts {names_of(lost)} out of reach" }
+}
+
+fn goodbyes_left_by(walk: Walk, person: Person) -> Text {
+  room_left_by(walk, person).with_noun("goodbye", "goodbyes")
+}
+
+pub fn room_after_crossing(walk: Walk, person: Person) -> Text {
+  room = "Leaves room for {goodbyes_left_by(walk, person)} in all"
+  most = more_room_elsewhere(walk, person) else return room
+  "{room}, where another way leaves {most}"
 }
 
 pub fn crossing_caption(chart: Chart, walk: Walk, person: Person) -> Text {

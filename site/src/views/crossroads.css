@@ -1,3 +1,3 @@
-.cost { color: #3d6247; font-style: italic }
-.cost.dear { color: #a3212f; font-style: normal; font-weight: bold }
+.cost, .room { color: #3d6247; font-style: italic }
+.dear { color: #a3212f; font-style: normal; font-weight: bold }
 .give-up { align-self: center; margin: -.6rem 0 1.2rem; color: var(--faded-ink); font-size: .85rem }

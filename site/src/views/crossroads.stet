@@ -1,9 +1,9 @@
 // Choosing the next bridge.
 import widgets/dialog
-import ../foresight { lost_by_crossing, out_of_reach }
+import ../foresight { lost_by_crossing, more_room_elsewhere, out_of_reach }
 import ../game
 import ../people { Person }
-import ../wording { cost_of_crossing, hour_after, names_of }
+import ../wording { cost_of_crossing, hour_after, names_of, room_after_crossing }
 import ./portrait { Portrait }
 
 pub view Crossroads() {
@@ -76,6 +76,9 @@ view Way(person: Person) {
       <small class="route">"{game.chart.bridge_name(person)} to {@far_end}"</small>
       <small class="cost" class.dear={not lost_by_crossing(@walk, person).is_empty()}>
         {cost_of_crossing(@walk, person)}
+      </small>
+      <small class="room" class.dear={more_room_elsewhere(@walk, person) is not none}>
+        {room_after_crossing(@walk, person)}
       </small>
     </span>
   </button>
