@@ -42,7 +42,7 @@ only been tried in Chromium.
 | An address always leads to the same town. | | The bridges, home, names and layout of all 9,999 towns, against fingerprints taken as they were first published. |
 | The drawing agrees with the town. | | In all 9,999 towns, at points along each line: a street keeps to its district, a bridge spans only its own river, and no two bridges or shores touch. That the SVG holds those lines is read back in a few towns. |
 | The map shows who would become unreachable. | The people listed for a crossing are exactly those, apart from the one it meets, whom some walk could still meet before it and none could afterward. The same people get the map's "would be out of reach" mark. While you're choosing, the lit bridges are exactly those that you can cross, less any with that mark. | Drawing the marks, faces and captions from those answers. That a bridge is crossed only while the map shows its cost: if the mouse is on someone else, the first press just brings the map back. That on a phone, each face takes its own taps and no label is cut off, in a few of the most cramped towns. |
-| A way says how many goodbyes it leaves room for. | Some walk that takes that crossing next has that many in all, and none has more. There's a greater number to warn of just when another way from here has one, and it's the greatest. A crossing with none never costs a goodbye. | Putting those numbers into words, and the warning's color. |
+| A way says how many goodbyes it leaves room for. | Some walk that takes that crossing next has that many in all, and none has more. There's a greater number to warn of just when another way from here has one, and it's the greatest. A crossing with none never costs a goodbye. | Putting those numbers into words, on each way and in the map's caption, and marking the warning. That the longest caption shows whole on a phone, and covers no pin. |
 | A move acts on what you were shown. | A move that's allowed has its effect, and any other changes nothing. If the saved evening isn't the one that was shown, as when another tab has got there first, the save stays as it is. | That the page passes in the evening that it shows, and then catches up. |
 | Conversations use only what you gathered earlier. | Only a gift from an earlier goodbye can be brought up. Any such gift can be, and you can always stay silent. The reply is one that's labeled with that gift. | That every topic has a reply, and that the prose itself gives nothing else away. That test looks for each gift's telltale words, so it would miss a hint in other words. |
 | A letter uses only your shared past and what you gathered that evening. | A letter can only pass on a gift that was gathered. | That no letter, under any subject, speaks of another gift, or of the trouble of anyone who may have been missed. That test looks for a list of words for each. It can't see a hint in other words, a letter that only takes a trouble for granted, or some other detail from the bridge, and it can't tell whether a memory is really shared. So a new letter still needs a reader. The spring's news comes later, and may tell you what you never learned. |

@@ -208,7 +208,7 @@
   .masthead { gap: .4rem; min-height: 2.7rem; padding: 0 .75rem }
   .masthead h1 { font-size: min(1.2rem, 4.1vw) }
   .masthead [role="tab"] { font-size: min(1rem, 4vw) }
-  .evening { grid-template: min(80vw + 4rem, 50dvh) minmax(0, 1fr) / minmax(0, 1fr) }
+  .evening { grid-template: min(80vw + 4.8rem, 50dvh + .8rem) minmax(0, 1fr) / minmax(0, 1fr) }
   .scene { gap: .6rem; padding: 1rem 1rem 0 }
   .scene h2 { font-size: 1.35rem }
 }

@@ -42,7 +42,9 @@ pub fn room_after_crossing(walk: Walk, person: Person) -> Text {
 
 pub fn crossing_caption(chart: Chart, walk: Walk, person: Person) -> Text {
   lost = names_of(lost_by_crossing(walk, person))
-  "Crossing {chart.bridge_name(person)} to {person.called} would put {lost} out of reach."
+  cost = "Crossing {chart.bridge_name(person)} to {person.called} would put {lost} out of reach."
+  if more_room_elsewhere(walk, person) is none { return cost }
+  "{cost} It leaves room for only {goodbyes_left_by(walk, person)}."
 }
 
 pub fn whereabouts(chart: Chart, evening: Evening, person: Person) -> Text {

@@ -6,7 +6,6 @@
   --paving: color-mix(in oklab, #7b6a8e, #465078 calc(var(--night) * 100%));
   position: relative;
   display: grid;
-  grid-template-rows: 1fr var(--caption-height);
   place-items: center;
   overflow: clip;
   container-type: size;
@@ -26,7 +25,7 @@
 
 .sheet {
   position: relative;
-  margin-top: var(--headroom);
+  margin-block: var(--headroom) var(--caption-height);
   width: min(100cqw, (100cqh - var(--caption-height) - var(--headroom)) * 1.25);
   aspect-ratio: 5 / 4;
   container-type: inline-size;
@@ -50,11 +49,15 @@
   .district:not(.here) { display: none }
 }
 
+/* Room is kept for the longest caption, so that no pin moves between one tap and the next. One that
+   still doesn't fit grows upward. */
 .caption {
-  position: relative;
+  position: absolute;
+  inset: auto 0 0;
   display: grid;
-  place-self: stretch;
+  place-self: end stretch;
   place-items: center;
+  min-height: var(--caption-height);
   margin: 0;
   padding: 0 .75rem;
   background: #14132be6;
@@ -65,3 +68,8 @@
 }
 
 .caption.warns { color: var(--loss) }
+
+@container (width < 32rem) {
+  .sheet, .caption { --caption-height: 3.2rem }
+  .caption { font-size: clamp(11px, 4.1cqw, .78rem) }
+}

@@ -38,7 +38,9 @@ pub view TownMap() {
         <Pin person={person} standing={@standings[Int(person)]}/>
       }
     </div>
-    <p class="caption" role="status" class.warns={@standings.has(:at_stake)}>{caption()}</p>
+    <p class="caption" role="status" class.warns={@standings.has(:at_stake)}>
+      <span>{caption()}</span>
+    </p>
   </section>
 }
 

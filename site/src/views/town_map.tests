@@ -41,6 +41,48 @@ test "thinking of a crossing marks those it would cost, and making it loses just
   expect tab.is_visible("There is no way left to reach Mam and Runa.")
 }
 
+test "the caption speaks of room only when another way leaves more" {
+  tab = open_tab("/")
+  walk_past(tab, ["Osip", "Tomas"])
+  tab.hover(css("[data-way=pia]"))
+  expect tab.texts(css(".caption"))
+    == ["Crossing Smiths’ Bridge to Pia would put nobody out of reach."]
+  tab.hover(css("[data-way=adler]"))
+  expect tab.texts(css(".caption")) == [
+    "Crossing Merchants’ Bridge to Miss Adler would put nobody out of reach. "
+      + "It leaves room for only 5 goodbyes.",
+  ]
+}
+
+// No caption can be longer than the one in town 248.
+test "a long caption shows whole on a phone, and neither covers nor moves a pin" {
+  set_time_limit(120s)
+  (town, person, words) = each(
+    (6, "osip", "Green Bridge to Osip would put Mam, Tomas, Miss Adler, Pia, Kasimir and Runa"),
+    (
+      248,
+      "adler",
+      "Merchants’ Bridge to Miss Adler would put Mam, Tomas, Osip, Pia, Kasimir and Runa",
+    ),
+  )
+  tab = open_tab("/?town={town}")
+  tab.set_reduced_motion(true)
+  for (across, down) in [(360, 640), (320, 568), (390, 844), (640, 360), (844, 390)] {
+    tab.resize(across, down)
+    tab.hover(css("h1"))
+    tab.press("escape")
+    (sheet, band) = (tab.bounding_box(css(".sheet")), tab.bounding_box(css(".caption")))
+    tab.click(css("[data-way={person}]"))
+    expect tab.texts(css(".caption"))
+      == ["Crossing {words} out of reach. It leaves room for only 1 goodbye."]
+    expect (tab.bounding_box(css(".sheet")), tab.bounding_box(css(".caption"))) == (sheet, band)
+    (text, frame) = (tab.bounding_box(css(".caption span")), tab.bounding_box(css(".map")))
+    expect text.x >= frame.x and text.x + text.width <= frame.x + frame.width
+    expect text.y >= band.y and text.y + text.height <= frame.y + frame.height
+    expect not tab.bounding_boxes(css(".head, .name, .toll")).any(part => part.overlaps(band))
+  }
+}
+
 test "on a touch screen, the first tap shows the cost and the second crosses" {
   tab = open_tab("/")
   say_goodbye(tab, "Osip")
@@ -156,8 +198,10 @@ test "Enter doesn't cross to Runa while the map tells of the bridge under the mo
   expect tab.texts(css(".caption"))
     == ["Crossing High Bridge to Tomas would put nobody out of reach."]
   tab.press("enter")
-  expect tab.texts(css(".caption"))
-    == ["Crossing Iron Bridge to Runa would put Tomas, Miss Adler, Pia and Kasimir out of reach."]
+  expect tab.texts(css(".caption")) == [
+    "Crossing Iron Bridge to Runa would put Tomas, Miss Adler, Pia and Kasimir out of reach. "
+      + "It leaves room for only 3 goodbyes.",
+  ]
   tab.press("enter")
   expect tab.texts(css(".scene h2")) == ["Runa"]
 }
