@@ -1,5 +1,5 @@
 import test_tabs { BoundingBox, BrowserTab, css, open_tab, wait }
-import ../page_helpers { walk_past }
+import ../page_helpers { cross_to, walk_past }
 
 with test_tabs
 
@@ -24,4 +24,96 @@ test "on a phone, the walker and the district's name are clear of the pins and o
   expect not pins.any(part => part.overlaps(walker))
   expect boxes_of(tab, ".district")
     .all(label => not (pins + [walker]).any(part => part.overlaps(label)))
+}
+
+fn shared_by(one: BoundingBox, other: BoundingBox) -> BoundingBox? {
+  if not one.overlaps(other) { return none }
+  (x, y) = (max(one.x, other.x), max(one.y, other.y))
+  right = min(one.x + one.width, other.x + other.width)
+  bottom = min(one.y + one.height, other.y + other.height)
+  BoundingBox { x, y, width: right - x, height: bottom - y }
+}
+
+fn area_of(box: BoundingBox) -> F64 { box.width * box.height }
+
+fn expect_no_jumble(tab: BrowserTab) {
+  (walker, pins) = (tab.bounding_box(css(".walker")), boxes_of(tab, ".name, .head, .toll"))
+  (frame, caption) = (tab.bounding_box(css(".map")), tab.bounding_box(css(".caption")))
+  var hidden = 0.0
+  for part in pins.filter_map(pin => shared_by(pin, walker)) { hidden += area_of(part) }
+  expect hidden < area_of(walker) / 3.0
+
+  labels = boxes_of(tab, ".district")
+  for label in labels {
+    expect not (pins + [walker]).any(part => part.overlaps(label))
+    expect labels.count(other => other.overlaps(label)) == 1
+  }
+
+  for box in labels + [walker] {
+    expect box.x >= frame.x and box.x + box.width <= frame.x + frame.width
+    expect box.y >= frame.y and box.y + box.height <= caption.y
+  }
+}
+
+// Pins are at their most crowded on a phone, and again at 660 by 910 and 995 by 768, where the
+// drawing has only just grown wide enough to show more names.
+const windows = [(360, 640), (390, 844), (640, 360), (660, 910), (995, 768), (1920, 1080)]
+
+// These pass some of the most crowded squares and bridges in all the towns.
+test "the walker can be seen, and each district's name is clear or left off, on any screen" {
+  set_time_limit(5m)
+  (town, route) = each(
+    (1736, "Osip, Tomas, Miss Adler"),
+    (990, "Kasimir"),
+    (2273, "Osip, Runa, Kasimir"),
+    (4327, "Tomas, Mam, Runa, Pia, Miss Adler"),
+    (7583, "Kasimir, Pia, Miss Adler"),
+    (601, "Miss Adler, Runa"),
+  )
+  tab = open_still(town)
+  look_around(tab)
+  names = route.split_text(", ").list()
+  walk_past(tab, names[..names.size - 1])
+  cross_to(tab, names[names.size - 1])
+  look_around(tab)
+  tab.click("Just stay a while")
+  tab.click(css(".actions .primary"))
+  look_around(tab)
+}
+
+// Tries every window, with each way picked in turn.
+fn look_around(tab: BrowserTab) {
+  wait(1s)
+  for (across, down) in windows {
+    tab.resize(across, down)
+    tab.press("escape")
+    expect_no_jumble(tab)
+    for i in 0..tab.count(css(".way")) {
+      tab.press_in(css(".way:nth-child({i + 1})"), "enter")
+      expect_no_jumble(tab)
+    }
+  }
+}
+
+// The street to Kasimir runs under his name. A pointer reaches only what's drawn on top.
+test "the walker passes behind a name, and never over it" {
+  set_time_limit(120s)
+  tab = open_tab("/")
+  tab.resize(360, 640)
+  walk_past(tab, ["Osip", "Tomas", "Miss Adler"])
+  wait(3s)
+  tab.hover(css(".walker"))
+  cross_to(tab, "Kasimir")
+  target = css(".name", text: "Kasimir")
+  var passed = 0
+  for _ in 0..10 {
+    wait(80ms)
+    name = tab.bounding_box(target)
+    both = shared_by(name, tab.bounding_box(css(".walker"))) else continue
+    if both.width < 10.0 or both.height < 6.0 { continue }
+    tab.point_at(target, both.x - name.x + both.width / 2.0, both.y - name.y + both.height / 2.0)
+    passed += 1
+  }
+
+  expect passed > 0
 }
