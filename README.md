@@ -16,6 +16,10 @@ town. You may cross a bridge only once, and you can't cross them all.
 There are 9,999 towns, and an address such as `?town=1736` always leads to the same one. Walks are
 kept in your browser, and nothing is sent anywhere. It works by mouse, touch or keyboard.
 
+Where pins crowd the map, the walker steps aside to open ground nearby, or into the river if a small
+island has none. A district's name is left off where something would cover it, and on a phone they
+all are. The panel always says where you are.
+
 It's a page of HTML and SVG, written in Stet. **Stet's pages are experimental,** and this one has
 only been tried in Chromium.
 
@@ -42,6 +46,7 @@ only been tried in Chromium.
 | An address always leads to the same town. | | The bridges, home, names and layout of all 9,999 towns, against fingerprints taken as they were first published. |
 | The drawing agrees with the town. | | In all 9,999 towns, at points along each line: a street keeps to its district, a bridge spans only its own river, and no two bridges or shores touch. That the SVG holds those lines is read back in a few towns. |
 | The map shows who would become unreachable. | The people listed for a crossing are exactly those, apart from the one it meets, whom some walk could still meet before it and none could afterward. The same people get the map's "would be out of reach" mark. While you're choosing, the lit bridges are exactly those that you can cross, less any with that mark. | Drawing the marks, faces and captions from those answers. That a bridge is crossed only while the map shows its cost: if the mouse is on someone else, the first press just brings the map back. That on a phone, each face takes its own taps and no label is cut off, in a few of the most cramped towns. |
+| The walker hides no name and can be found, and a district's name is readable or left off. | | That the walker passes behind names. That in all 9,999 towns, at rest, more than half of the walker is clear of the pins, by an estimate of their sizes. The real sizes are read back in a few crowded towns, at six sizes of window from a phone's up, with the districts' names too. A much wider font could outgrow the estimate. |
 | A way says how many goodbyes it leaves room for. | Some walk that takes that crossing next has that many in all, and none has more. There's a greater number to warn of just when another way from here has one, and it's the greatest. A crossing with none never costs a goodbye. | Putting those numbers into words, on each way and in the map's caption, and marking the warning. That the longest caption shows whole on a phone, and covers no pin. |
 | A move acts on what you were shown. | A move that's allowed has its effect, and any other changes nothing. If the saved evening isn't the one that was shown, as when another tab has got there first, the save stays as it is. | That the page passes in the evening that it shows, and then catches up. |
 | Conversations use only what you gathered earlier. | Only a gift from an earlier goodbye can be brought up. Any such gift can be, and you can always stay silent. The reply is one that's labeled with that gift. | That every topic has a reply, and that the prose itself gives nothing else away. That test looks for each gift's telltale words, so it would miss a hint in other words. |
@@ -53,7 +58,8 @@ only been tried in Chromium.
 | A damaged save keeps the evenings that can be read. | Whatever the page saves reads back whole. Of the evenings that can be read from a damaged one, a town keeps exactly those that belong in its journal. | Picking those evenings out of the text, and putting the towns back together. That the player is warned of damage, and not of a sound save. |
 
 The proofs are about calls that return, and they stop at the views: no claim says what's drawn. Where
-the claim about the plates or the map's marks calls a search, it assumes that the search returns.
+a claim about the plates, the map's marks or a way's warning calls a search, it assumes that the
+search returns.
 
 A save is checked at run time, as it's read, against the rules of a town, a walk, an evening and a
 journal. An evening that breaks one is dropped, and if it was tonight's, that town starts a new
@@ -75,7 +81,7 @@ Everything is in site/src.
 | `people`, `town`, `walk`, `euler`, `foresight`, `outlook` | Who waits where, and who can be reached |
 | `evening`, `script`, `story/` | The goodbyes and letters, and their words |
 | `endings`, `atlas`, `journal`, `save` | The endings, and what's saved |
-| `map/` | Making a town from its number, and its geometry |
+| `map/` | Making a town from its number, its geometry, and the room that the pins leave |
 | `game`, `wording`, `app`, `views/` | The page's state, and what it draws |
 
 The page uses Stet's look, tabs, dialogs, toasts and icons. It leaves out extra/zoomable, since the

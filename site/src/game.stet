@@ -25,6 +25,7 @@ pub live evening = @kept.tonight
 pub live finished = @kept.finished()
 pub live things_said = @journals.things_said()
 pub live is_choosing = @evening.stage == :choosing
+pub live is_on_bridge = @evening.companion() is not none
 pub live has_sailed = @evening.stage == :posted
 
 pub var picked: Person? = none

@@ -33,21 +33,23 @@
 
 .district {
   position: absolute;
-  top: 1.9cqw;
+  top: 2.2cqw;
   translate: -50% 0;
   color: #d9cde4;
   font-size: clamp(10px, 1.8cqw, 20px);
   font-style: italic;
   letter-spacing: .04em;
+  line-height: 1.2;
   white-space: nowrap;
   text-shadow: 0 0 3px #14132b, 0 0 6px #14132b, 0 0 10px #14132b;
 }
 
 .district.here { color: var(--lantern) }
 
-@media (max-width: 480px), (max-height: 480px) {
-  .district:not(.here) { display: none }
-}
+/* A name is left off unless map/crowd.stet finds it clear at this width. A phone has room for none. */
+@container (width < 480px) { .district { display: none } }
+@container (480px <= width < 640px) { .district:not(.clear-if-medium) { display: none } }
+@container (width >= 640px) { .district:not(.clear-if-large) { display: none } }
 
 /* Room is kept for the longest caption, so that no pin moves between one tap and the next. One that
    still doesn't fit grows upward. */

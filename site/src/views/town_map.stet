@@ -1,5 +1,6 @@
 // The map. The drawing keeps its shape in the middle, and the land runs on to fill the rest.
 import ../game
+import ../map/crowd { clear_names }
 import ../map/land { height, width }
 import ../map/streets
 import ../outlook { standing_of }
@@ -12,6 +13,8 @@ import ./trail { Trail }
 pub view TownMap() {
   live walk = game.evening.walk
   live standings = Person.all.map(person => standing_of(person, game.evening, game.considered))
+  live clear_if_medium = clear_names(game.chart, @walk, game.is_on_bridge, :medium)
+  live clear_if_large = clear_names(game.chart, @walk, game.is_on_bridge, :large)
 
   <section
     class="map"
@@ -29,7 +32,12 @@ pub view TownMap() {
       <Trail/>
       for district in game.chart.layout.land.districts() {
         <At point={streets.square(game.chart, district)}>
-          <span class="district" class.here={district == @walk.here()}>
+          <span
+            class="district"
+            class.here={district == @walk.here()}
+            class.clear-if-medium={@clear_if_medium.has(district)}
+            class.clear-if-large={@clear_if_large.has(district)}
+          >
             {game.chart.district_name(district)}
           </span>
         </At>

@@ -14,13 +14,19 @@
   stroke-dasharray: 0 12;
 }
 
+/* The walker is drawn before every name, and must have no z-index, so as to pass behind them. At
+   rest they step aside from the pins, as far as map/crowd.stet says for this width. */
 .walker {
+  --aside: var(--small);
   position: absolute;
-  z-index: 5;
   width: max(20px, 4cqw);
   translate: -50% -62%;
-  pointer-events: none;
+  transition: transform .4s;
 }
+
+.walker:not(.moving) { transform: translate(var(--aside)) }
+@container (width >= 480px) { .walker { --aside: var(--medium) } }
+@container (width >= 640px) { .walker { --aside: var(--large) } }
 
 .walker svg { position: relative; display: block; width: 100%; overflow: visible }
 .walker.moving svg { animation: stride .22s ease-in-out infinite alternate }
@@ -29,6 +35,7 @@
   position: absolute;
   inset: -110% -150%;
   background: radial-gradient(closest-side, #ffd98a66, #ffc4661c 55%, transparent);
+  pointer-events: none;
 }
 
 .coat { fill: #fff3da; stroke: #2b1c2a; stroke-width: 2.4; paint-order: stroke }

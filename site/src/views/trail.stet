@@ -1,5 +1,6 @@
 // The walker, the way they have come, and the way they are thinking of going.
 import ../game
+import ../map/crowd { Scale, step_aside }
 import ../map/land { height, width }
 import ../map/point { first_stretch, length_of, path_through }
 import ../map/streets
@@ -10,7 +11,7 @@ const strolling_pace = 130.0
 
 pub view Trail() {
   live walk = game.evening.walk
-  live route = streets.route(game.chart, @walk, is_on_bridge: game.evening.companion() is not none)
+  live route = streets.route(game.chart, @walk, is_on_bridge: game.is_on_bridge)
   live goal = length_of(@route)
   var walked = @goal
   live behind = first_stretch(@route, @walked)
@@ -44,7 +45,22 @@ pub view Trail() {
 }
 
 view Walker(is_moving: Bool) {
-  <div class="walker" class.moving={is_moving} role="img" aria-label="You">
+  live walk = game.evening.walk
+
+  // In cqw, of which the drawing is 100 wide.
+  live steps = Scale.all.map(
+    scale => step_aside(game.chart, @walk, game.is_on_bridge, scale).times(100.0 / width)
+  )
+
+  <div
+    class="walker"
+    class.moving={is_moving}
+    role="img"
+    aria-label="You"
+    style.--small="{@steps[0].x}cqw, {@steps[0].y}cqw"
+    style.--medium="{@steps[1].x}cqw, {@steps[1].y}cqw"
+    style.--large="{@steps[2].x}cqw, {@steps[2].y}cqw"
+  >
     <svg viewBox="-16 -40 32 42">
       <path class="coat" d="M-4 -26h8l5 18h-4l-1 8h-3l-1 -8l-1 8h-3l-1 -8h-4Z"/>
       <circle class="coat" cy="-30" r="4.5"/>

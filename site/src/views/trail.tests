@@ -95,6 +95,16 @@ fn look_around(tab: BrowserTab) {
   }
 }
 
+test "a wider map shows more of the districts' names" {
+  set_time_limit(120s)
+  tab = open_still(2)
+  tab.resize(660, 910)
+  expect tab.texts(css(".district"))
+    == ["Candle Island", "Chapel Hill", "Nightingale", "Dyers’ Bank"]
+  tab.resize(995, 768)
+  expect tab.texts(css(".district")).size == 5
+}
+
 // The street to Kasimir runs under his name. A pointer reaches only what's drawn on top.
 test "the walker passes behind a name, and never over it" {
   set_time_limit(120s)

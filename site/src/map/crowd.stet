@@ -1,0 +1,162 @@
+// The room that the pins take up on the map, and what that leaves for the walker and for the
+// districts' names. Sizes here follow the views' style sheets, and views/trail.tests tries them
+// there.
+import ../foresight { lost_by_crossing }
+import ../people { Person }
+import ../town { District }
+import ../walk { Walk }
+import ./chart { Chart }
+import ./land { height, width }
+import ./point { Point }
+import ./streets
+
+// Pins keep a readable size, so they cover more of a smaller map. Room is worked out for a drawing
+// that's this many pixels wide, and the style sheets go by that until they reach the next.
+pub table Scale | pixels: F64 {
+  small         | 265.0
+  medium        | 480.0
+  large         | 640.0
+}
+
+// The walker would go this far, in the map's units, to get from wholly hidden to wholly clear.
+const worth_of_being_seen = 1500.0
+
+// A few islands have a pin or a toll on every side. Rather than have more than this share hidden,
+// the walker wades into the river, though never as far as the other bank.
+const most_hidden_ashore = 0.4
+const deepest_wade = 60.0
+
+// The figure is drawn around its point, and it's the feet that stand on the ground.
+const to_the_feet = Point { x: 0.0, y: 25.0 }
+
+// How far the walker stands from the end of their trail, to be seen among the pins.
+pub fn step_aside(chart: Chart, walk: Walk, is_on_bridge: Bool, scale: Scale) -> Point {
+  pins = pin_patches(chart, walk, is_on_bridge, scale)
+  end = end_of_trail(chart, walk, is_on_bridge)
+  if walker_patch(scale, end).share_under(pins) == 0.0 { return Point { x: 0.0, y: 0.0 } }
+  ashore = best_spot(end, footholds(chart, walk, is_on_bridge, 0.0), pins, scale)
+  if walker_patch(scale, ashore).share_under(pins) <= most_hidden_ashore {
+    return ashore.minus(end)
+  }
+
+  best_spot(end, footholds(chart, walk, is_on_bridge, deepest_wade), pins, scale).minus(end)
+}
+
+fn best_spot(end: Point, others: [Point], pins: [Patch], scale: Scale) -> Point {
+  ([end] + others).min_by(spot => {
+    hidden = walker_patch(scale, spot).share_under(pins)
+    (hidden * worth_of_being_seen + spot.distance_to(end)).to_int_clamped(0, 100000)
+  }) else panic("there is always the end of the trail")
+}
+
+// The districts whose names would have nothing over them.
+pub fn clear_names(chart: Chart, walk: Walk, is_on_bridge: Bool, scale: Scale) -> List<District> {
+  spot = end_of_trail(chart, walk, is_on_bridge).plus(step_aside(chart, walk, is_on_bridge, scale))
+  taken = pin_patches(chart, walk, is_on_bridge, scale) + [walker_patch(scale, spot)]
+  chart.layout.land.districts()
+    .filter(district => name_patch(chart, district, scale).share_under(taken) == 0.0)
+}
+
+fn end_of_trail(chart: Chart, walk: Walk, is_on_bridge: Bool) -> Point {
+  if is_on_bridge and walk.met.last() is some(person) {
+    streets.waiting_place(chart, person)
+  } else {
+    streets.square(chart, walk.here())
+  }
+}
+
+// Where else the walker could stand: in the same district, or by either end of the same bridge.
+fn footholds(chart: Chart, walk: Walk, is_on_bridge: Bool, wade: F64) -> List<Point> {
+  layout = chart.layout
+  (middle, paces) = if is_on_bridge and walk.met.last() is some(person) {
+    (layout.sites[Int(person)].middle(), 8)
+  } else {
+    (layout.squares[walk.here()], 16)
+  }
+
+  districts = walk.stops[walk.stops.size - (if is_on_bridge { 2 } else { 1 })..]
+  var spots = List<Point>()
+  for across in -paces..=paces {
+    for down in -paces..=paces {
+      ground = middle.plus(Point { x: F64(across), y: F64(down) }.times(15.0))
+      if not districts.any(district => layout.land.is_inland(ground, district, -wade)) { continue }
+      spot = streets.bend(chart, ground).minus(to_the_feet)
+
+      // The map keeps some room above the drawing, for the pins.
+      if 40.0 <= spot.x <= width - 40.0 and -35.0 <= spot.y <= height - 40.0 { spots.push(spot) }
+    }
+  }
+
+  spots
+}
+
+// A part of the map, in its own units.
+data Patch { left: F64, top: F64, right: F64, bottom: F64 }
+
+// Where two of the others overlap, that part counts twice.
+fn Patch.share_under(self, others: [Patch]) -> F64 {
+  var covered = 0.0
+  for other in others {
+    across = min(@right, other.right) - max(@left, other.left)
+    down = min(@bottom, other.bottom) - max(@top, other.top)
+    if across > 0.0 and down > 0.0 { covered += across * down }
+  }
+
+  covered / ((@right - @left) * (@bottom - @top))
+}
+
+// What a style sheet writes as max(least px, share cqw), in pixels.
+fn Scale.grown(self, least: F64, share: F64) -> F64 { max(least, share * @pixels / 100.0) }
+
+// Something that's `across` pixels wide, with the share `leftward` of that on the point's left, and
+// that reaches from `top` to `bottom` pixels below it.
+fn Scale.patch(self, at: Point, across: F64, top: F64, bottom: F64, leftward: F64 = 0.5) -> Patch {
+  unit = width / @pixels
+  left = at.x - across * leftward * unit
+  Patch { left, top: at.y + top * unit, right: left + across * unit, bottom: at.y + bottom * unit }
+}
+
+// A guess, which leaves some to spare for a font that's wider than Times.
+fn ems_in(text: Str) -> F64 { 0.6 + 0.48 * F64(text.char_count()) }
+
+fn walker_patch(scale: Scale, at: Point) -> Patch {
+  across = scale.grown(20.0, 4.0)
+  scale.patch(at, across, -0.73 * across, 0.5 * across)
+}
+
+fn name_patch(chart: Chart, district: District, scale: Scale) -> Patch {
+  (font, top) = (scale.grown(10.0, 1.8), scale.grown(0.0, 2.2))
+  across = font * ems_in(chart.district_name(district))
+  scale.patch(streets.square(chart, district), across, top, top + 1.2 * font)
+}
+
+// Wherever a pin or its toll may be drawn until the next move, so that picking one disturbs
+// nothing.
+fn pin_patches(chart: Chart, walk: Walk, is_on_bridge: Bool, scale: Scale) -> List<Patch> {
+  (face, font) = (scale.grown(28.0, 5.8), scale.grown(10.5, 1.65))
+  var patches = List<Patch>()
+  for person in Person.all {
+    at = streets.waiting_place(chart, person)
+    is_beside = is_on_bridge and walk.met.last() == person
+    can_pick = not is_on_bridge and walk.can_cross(person)
+    size = if can_pick { 1.15 } else if walk.met.has(person) and not is_beside { 0.85 } else { 1.0 }
+    label = font * (1.1 + ems_in(person.called))
+    picked = if can_pick { size * font * (1.1 + ems_in("Cross")) } else { 0.0 }
+    across = max(max(min(size, 1.0) * label, picked), size * (face + 6.0))
+    foot = 0.14 * face + (if is_beside { scale.grown(11.0, 2.3) } else { 0.0 })
+    top = foot + size * (face + 9.0 + 1.45 * font)
+    patches.push(scale.patch(at, across, -top, -foot))
+
+    lost = if can_pick { lost_by_crossing(walk, person).size } else { 0 }
+    if lost > 0 { patches.push(toll_patch(scale, at, lost)) }
+  }
+
+  patches
+}
+
+fn toll_patch(scale: Scale, at: Point, faces: Size) -> Patch {
+  (face, top) = (scale.grown(14.0, 2.5), scale.grown(0.0, 1.6))
+  step = face + 2.0 + min(0.0, scale.grown(0.0, 1.0) - 8.0)
+  across = scale.grown(10.0, 1.5) * 3.3 + 9.0 + face + step * F64(faces - 1)
+  scale.patch(at, across, top, top + face + 6.0, leftward: at.x / width)
+}
