@@ -8,8 +8,9 @@ town. You may cross a bridge only once, and you can't cross them all.
   for in all, and warns you if another leaves more, as it can even when nobody is put out of reach.
 - **Say goodbye.** There's time to bring up one thing that you were given earlier, and you leave
   with a keepsake or some news. Each person has a trouble that one other person's gift puts right.
-- **Write.** When the bridges run out, or you choose to stop, you write to those you missed. Then
-  you hear how everyone was in the spring. A postscript can be any length.
+- **Write.** When the bridges run out, or you choose to stop, you write to those you missed, and can
+  pass on a gift that they need if you have it. Then you hear how everyone was in the spring. A
+  postscript can be any length.
 - **Fill the atlas.** An ending is who you missed and where you stopped, and a town has from 8 to
   16. The atlas keeps each finished walk with its letters, and lists apart those you cut short.
 
@@ -18,7 +19,7 @@ kept in your browser, and nothing is sent anywhere. It works by mouse, touch or 
 
 Where pins crowd the map, the walker steps aside to open ground nearby, or into the river if a small
 island has none. A district's name is left off where something would cover it, and on a phone they
-all are. The panel always says where you are.
+all are. The panel says where you are.
 
 It's a page of HTML and SVG, written in Stet. **Stet's pages are experimental,** and this one has
 only been tried in Chromium.
@@ -69,8 +70,8 @@ page warns the player. If anything was lost, the next move copies the damaged te
 `seven-bridges.replaced` or `seven-bridges.unread` in the browser's storage, if there's room. Damage
 that leaves a well-formed save and breaks no rule isn't noticed.
 
-The generator can't change without changing the towns: a town whose bridges or home differ from its
-saved ones starts with an empty atlas. That's why a test pins every town.
+The generator can't change without changing the towns, and so emptying their atlases. That's why a
+test pins every town.
 
 ## Where things are
 
@@ -78,7 +79,7 @@ Everything is in site/src.
 
 | Files | What they have |
 |-|-|
-| `people`, `town`, `walk`, `euler`, `foresight`, `outlook` | Who waits where, and who can be reached |
+| `people`, `town`, `walk`, `euler`, `foresight`, `outlook` | Who waits where, who can be reached, and how many goodbyes are left |
 | `evening`, `script`, `story/` | The goodbyes and letters, and their words |
 | `endings`, `atlas`, `journal`, `save` | The endings, and what's saved |
 | `map/` | Making a town from its number, its geometry, and the room that the pins leave |
