@@ -13,13 +13,22 @@ town. You may cross a bridge only once, and you can't cross them all.
   postscript can be any length.
 - **Fill the atlas.** An ending is who you missed and where you stopped, and a town has from 8 to
   16. The atlas keeps each finished walk with its letters, and lists apart those you cut short.
+- **Keep a notebook.** It gives a person's trouble once you've reached their bridge, their gift once
+  you've received it, and their cure once you've put them right, there or by a posted letter. It
+  draws on every saved evening in every town. Knowing of a gift isn't carrying it.
+- **Make a plan.** Each town has its own: at most one ending, chosen in the atlas, and any people to
+  put right, chosen in the notebook once it shows their cure. An addition is refused if no evening
+  from home could do the whole plan. While tonight still could, each way says whether it keeps to
+  the plan, the map flags those that do, the words that you need are marked, and you're warned if
+  ending the walk would give it up. A plan never chooses or forbids anything.
 
 There are 9,999 towns, and an address such as `?town=1736` always leads to the same one. Walks are
 kept in your browser, and nothing is sent anywhere. It works by mouse, touch or keyboard.
 
 Where pins crowd the map, the walker steps aside to open ground nearby, or into the river if a small
 island has none. A district's name is left off where something would cover it, and on a phone they
-all are. The panel says where you are.
+all are. The panel says where you are. A "loses" badge is left off where it might touch someone
+else's name or face, since the way and the caption say the same.
 
 It's a page of HTML and SVG, written in Stet. **Stet's pages are experimental,** and this one has
 only been tried in Chromium.
@@ -37,6 +46,9 @@ only been tried in Chromium.
 - **A browser that's killed may lose its last minute of saves.** They're kept in its local storage,
   which it writes out when it chooses. And of two tabs that save within a few milliseconds, one may
   lose its move.
+- **A damaged plan is dropped without a warning.** Plans are saved apart from the walks, so it costs
+  none of those. If damage to the walks takes a cure out of the notebook, that person is left out of
+  every plan too.
 
 ## The rules that it keeps
 
