@@ -24,6 +24,8 @@ fn part_of(person: Person) -> Part {
 
 pub fn greeting(person: Person) -> Text { part_of(person).greeting }
 
+pub fn trouble(person: Person) -> Text { part_of(person).trouble }
+
 pub fn parting(person: Person) -> Text { part_of(person).parting }
 
 // What's said on the evening's bridge at this position, between the greeting and the parting.

@@ -48,6 +48,12 @@ test "each person's trouble is recognized as their greeting tells it" {
   expect troubles_in(greeting(person)).has(person)
 }
 
+test "the notebook's line is one sentence, which tells that person's trouble and names no gift" {
+  person = each(Person.all)
+  expect troubles_in(trouble(person)) == [person] and secrets_in(trouble(person)) == []
+  expect trouble(person).cut('.').1 == ""
+}
+
 test "a trouble is recognized as a letter might put it" {
   (person, slip) = each(
     (Person.mam, "I know you lie\nawake."),

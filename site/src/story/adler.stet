@@ -8,6 +8,7 @@ pub const lines = Part {
     “You will see the sea on Thursday,” she says. “I never have. One was always saving for it, and
     then the school needed a stove.”
     """,
+  trouble: "She has taught the oceans for forty years, and has never seen the sea.",
   replies: [
     Passage {
       text: """

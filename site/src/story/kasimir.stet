@@ -8,6 +8,7 @@ pub const lines = Part {
     “I’ve given up music,” he says, through the hat. “No loss. Ten years I played at that window,
     and not one soul ever listened.”
     """,
+  trouble: "He has given up music, sure that in ten years not one soul listened.",
   replies: [
     Passage {
       text: """

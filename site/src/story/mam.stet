@@ -7,6 +7,7 @@ pub const lines = Part {
     “Your brother will be next,” she says. “He hardly speaks at supper. I lie awake listening for
     him to start packing.”
     """,
+  trouble: "She lies awake, afraid that your brother will be the next to go.",
   replies: [
     Passage {
       text: """

@@ -7,6 +7,7 @@ pub const lines = Part {
 
     “I’ve not been past your mother’s door since,” he says. “She’d not want the reminder.”
     """,
+  trouble: "He has not been past your mother’s door since the night your father drowned.",
   replies: [
     Passage {
       text: """

@@ -7,6 +7,8 @@ pub data Passage { draws_on: Gift? = none, text: Text }
 pub data Part {
   // The greeting hints at what they need, and the parting hands over their own gift.
   greeting: Text,
+  // What the notebook keeps of the greeting: one sentence, with no hint of the cure.
+  trouble: Text,
   // There is one reply to silence, and one to each of the other six gifts.
   replies: List<Passage>,
   parting: Text,

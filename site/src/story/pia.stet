@@ -8,6 +8,7 @@ pub const lines = Part {
     “Aunt says I’m for the laundry once you’ve gone, because reading doesn’t bring anything in.” She
     kicks the railing. “We were only on chapter six.”
     """,
+  trouble: "Once you have gone she is for the laundry, with her book stopped at chapter six.",
   replies: [
     Passage {
       text: """

@@ -8,6 +8,7 @@ pub const lines = Part {
     “It’s what I saved for our first winter there. I can’t spend it and I can’t look at it. I keep
     wishing it would turn out to have been for something.”
     """,
+  trouble: "She can neither spend nor look at what she saved for your first winter together.",
   replies: [
     Passage {
       text: """
