@@ -206,7 +206,9 @@
 @media (orientation: portrait) {
   :root { --font-size: 16px }
   .masthead { gap: .4rem; min-height: 2.7rem; padding: 0 .75rem }
-  .masthead h1 { font-size: min(1.2rem, 4.1vw) }
+  .masthead h1 { font-size: min(1.2rem, 4.1vw); line-height: 1.15 }
+  .masthead i { display: inline-block }
+  .masthead [role="tablist"] { flex: none; gap: min(1.25rem, 3.6vw) }
   .masthead [role="tab"] { font-size: min(1rem, 4vw) }
   .evening { grid-template: min(80vw + 4.8rem, 50dvh + .8rem) minmax(0, 1fr) / minmax(0, 1fr) }
   .scene { gap: .6rem; padding: 1rem 1rem 0 }

@@ -7,6 +7,7 @@ import ./views/crossroads { Crossroads }
 import ./views/epilogue { Epilogue }
 import ./views/goodbye { Goodbye, Pockets }
 import ./views/letters { WritingDesk }
+import ./views/notebook_page { NotebookPage }
 import ./views/town_map { TownMap }
 import ./views/towns_page { TownsPage }
 
@@ -16,6 +17,7 @@ claim never uses Storage.set except [game.play]
 table Screen | label: Str {
   walk       | "Walk"
   atlas      | "Atlas"
+  notebook   | "Notebook"
   towns      | "Towns"
 }
 
@@ -40,6 +42,7 @@ view Page() {
         match @screen {
           :walk => <EveningPage/>
           :atlas => <AtlasPage/>
+          :notebook => <NotebookPage/>
           :towns => <TownsPage on.travel={show(:walk)}/>
         }
       </tabs.Panel>

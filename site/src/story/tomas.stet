@@ -7,7 +7,7 @@ pub const lines = Part {
     “You at least remember Father,” he says. “I was four. I don’t know that he ever noticed me. And
     now the only one who could tell me is off to be foreign.”
     """,
-  trouble: "He was only four, and doesn’t know that Father ever noticed him.",
+  trouble: "He is too young to remember Father, and doubts that Father ever noticed him.",
   replies: [
     Passage {
       text: """
