@@ -1,5 +1,6 @@
 // One evening: the walk, what was said on each bridge, and the letters afterward.
 import json { Json }
+import ./foresight { goes_on }
 import ./people { Gift, Person }
 import ./walk { Walk }
 
@@ -213,6 +214,51 @@ pub fn Evening.put_right(self) -> List<Person> {
   claim result.size == Person.all.count(person => @has_put_right(person))
 
   Person.all.filter(person => @has_put_right(person))
+}
+
+// What has been said, and so can't change. During a greeting, its topic is still open.
+fn Evening.spoken(self) -> [Gift?] {
+  @topics[..if @stage == :greeting { @topics.size - 1 } else { @topics.size }]
+}
+
+// Whether `later` is a way for this evening to turn out, once its letters have been posted.
+pub spec fn leads_to(evening: Evening, later: Evening) -> Bool {
+  later.stage == :posted and match evening.stage {
+    :choosing | :parting =>
+      goes_on(evening.walk, later.walk) and evening.topics.is_prefix_of(later.topics)
+    :greeting =>
+      goes_on(evening.walk, later.walk)
+        and evening.topics[..evening.topics.size - 1].is_prefix_of(later.topics)
+    :writing => later.walk == evening.walk and later.topics == evening.topics
+    :posted => later == evening
+  }
+}
+
+// How the evening turns out if it goes by this route, and from now on everyone is given what they
+// need if it's at hand.
+pub fn Evening.at_best(self, route: Walk) -> Evening {
+  proved require goes_on(@walk, route) and (not @is_over() or route == @walk)
+  claim leads_to(self, result) and result.walk == route
+
+  // Other words would put nobody else right, and nor would stopping short of the route's end.
+  claim every later: Evening, person: Person {
+    if leads_to(self, later) and goes_on(later.walk, route) and later.has_put_right(person) {
+      result.has_put_right(person)
+    }
+  }
+
+  if @stage == :posted { return self }
+  spoken = @spoken()
+  topics: List<Gift?> = List.filled_by(route.met.size, i => {
+    need = route.met[i].needs()
+    if i < spoken.size { spoken[i] } else if was_given(need, route.met[..i]) { need } else { none }
+  })
+
+  letters = route.missed().map(to => {
+    Letter { to, subject: if was_given(to.needs(), route.met) { :tidings } else { :apology } }
+  })
+
+  Evening { walk: route, stage: :posted, topics, letters }
 }
 
 // The harm that the letters must never do: somebody hears nothing, or is written to as if missed.

@@ -1,0 +1,47 @@
+// What the player means to do with an evening, and whether they still can.
+import ./endings { Ending, ending_of, full_walks }
+import ./evening { Evening, leads_to }
+import ./people { Person }
+
+// An ending to reach, and some people to put right.
+pub data Plan { ending: Ending? = none, people: List<Person> = [] }
+
+pub fn Plan.is_empty(self) -> Bool { @ending is none and @people.is_empty() }
+
+// A walk that's cut short reaches no ending, but it can put people right.
+pub fn Plan.is_done_by(self, evening: Evening) -> Bool {
+  (@ending is none or (@ending == ending_of(evening.walk) and evening.walk.choices().is_empty()))
+    and @people.all(person => evening.has_put_right(person))
+}
+
+// Whether one way of going on does all of it together.
+pub fn Plan.is_possible(self, evening: Evening) -> Bool {
+  claim result == any later: Evening { leads_to(evening, later) and @is_done_by(later) }
+
+  if evening.is_over() { return @is_done_by(evening.at_best(evening.walk)) }
+  full_walks(evening.walk).any(route => @is_done_by(evening.at_best(route)))
+}
+
+pub fn Plan.is_kept_by_crossing(self, evening: Evening, next: Person) -> Bool {
+  claim result
+    == (evening.stage == :choosing and any later: Evening {
+      leads_to(evening, later)
+        and later.walk.met.get(evening.walk.met.size) == next
+        and @is_done_by(later)
+    })
+
+  if evening.stage != :choosing or not evening.walk.can_cross(next) { return false }
+  var onward = copy evening
+  onward.cross(next)
+  @is_possible(onward)
+}
+
+pub fn Plan.is_kept_by_stopping(self, evening: Evening) -> Bool {
+  claim if evening.stage == :choosing {
+    result == any later: Evening {
+      leads_to(evening, later) and later.walk == evening.walk and @is_done_by(later)
+    }
+  }
+
+  @is_done_by(evening.at_best(evening.walk))
+}
