@@ -1,4 +1,5 @@
 // The ways that a walk can end, if it goes on until there's no bridge left to take.
+import json { Json }
 import ./foresight { goes_on }
 import ./people { Person }
 import ./town { District }
@@ -6,6 +7,7 @@ import ./walk { Walk }
 
 // Two walks have the same ending if they miss the same people and stop in the same place.
 pub data Ending { missed: List<Person>, district: District }
+pub Ending is Json
 
 pub fn ending_of(walk: Walk) -> Ending {
   claim every person: Person { result.missed.has(person) != walk.met.has(person) }

@@ -53,6 +53,13 @@ pub fn entry_for(journals: Journals, person: Person) -> Entry {
   }
 }
 
+// Those whose cures the notebook shows.
+pub fn curable(journals: Journals) -> List<Person> {
+  claim every person: Person { result.has(person) == (entry_for(journals, person).cure is not none) }
+
+  Person.all.filter(person => entry_for(journals, person).cure is not none)
+}
+
 fn on_any_evening(journals: Journals, happened: pure fn(Evening) -> Bool) -> Bool {
   journals.by_town.any((_, journal) => happened(journal.tonight) or journal.past.any(happened))
 }

@@ -1,12 +1,45 @@
 // What the player means to do with an evening, and whether they still can.
+import json { Json }
 import ./endings { Ending, ending_of, full_walks }
 import ./evening { Evening, leads_to }
 import ./people { Person }
 
 // An ending to reach, and some people to put right.
 pub data Plan { ending: Ending? = none, people: List<Person> = [] }
+pub Plan is Json
+
+pub type Aim = reach(Ending) | put_right(Person)
 
 pub fn Plan.is_empty(self) -> Bool { @ending is none and @people.is_empty() }
+
+pub fn Plan.has(self, aim: Aim) -> Bool {
+  match aim {
+    :reach(ending) => @ending == ending
+    :put_right(person) => @people.has(person)
+  }
+}
+
+// A second ending replaces the first.
+pub fn Plan.plus(self, aim: Aim) -> Plan {
+  claim every other: Aim {
+    result.has(other) == (other == aim or (@has(other) and not (aim is :reach(_) and other is :reach(_))))
+  }
+
+  match aim {
+    :reach(ending) => Plan { ..self, ending }
+    :put_right(person) =>
+      Plan { ..self, people: Person.all.filter(other => other == person or @people.has(other)) }
+  }
+}
+
+pub fn Plan.minus(self, aim: Aim) -> Plan {
+  claim every other: Aim { result.has(other) == (other != aim and @has(other)) }
+
+  match aim {
+    :reach(ending) => if @ending == ending { Plan { ..self, ending: none } } else { self }
+    :put_right(person) => Plan { ..self, people: @people.filter(other => other != person) }
+  }
+}
 
 // A walk that's cut short reaches no ending, but it can put people right.
 pub fn Plan.is_done_by(self, evening: Evening) -> Bool {

@@ -3,6 +3,8 @@ import json { Json, RawJson }
 import ./evening { Evening }
 import ./journal { Journal, Journals }
 import ./map/chart { Chart, TownNumber }
+import ./plan { Plan }
+import ./plans { Plans }
 
 // Returns none if there's nothing to go on, as when the text doesn't begin like a save.
 pub fn read_save(text: Str) -> Journals? {
@@ -51,6 +53,15 @@ fn as_json(text: Str) -> Text? {
   error = json.find_error(text, false) else return text
   sound = text.first_bytes(try error.offset)
   json.complete_partial(sound[..(try sound.find_last_bytes("]}")) + 2])
+}
+
+data PlansParts is Json { by_town: List<RawJson> }
+
+// One town's damaged plan leaves the others.
+pub fn read_plans(text: Str) -> Plans? {
+  parts = try json.try_decode<PlansParts>(text)
+  entries = parts.by_town.filter_map(entry => read_part<(TownNumber, Plan)>(entry))
+  Plans { by_town: Map.of(entries, entry => entry) }
 }
 
 fn read_part<T: Json>(part: RawJson?) -> T? { json.try_decode<T>((try part).text()) }

@@ -1,0 +1,59 @@
+// Each town's plan. They're saved apart from the journals, so nothing here can touch a walk.
+import json { Json }
+import ./evening { Evening }
+import ./map/chart { TownNumber }
+import ./people { Person }
+import ./plan { Aim, Plan }
+import ./walk { Walk }
+
+pub data Plans { by_town: Map<TownNumber, Plan> = Map() }
+pub Plans is Json
+
+// All that a plan depends on. `curable` is those whose cures the notebook shows.
+pub data Setting { town: TownNumber, start: Walk, curable: List<Person> } where start.met.is_empty()
+
+fn Setting.allows(self, plan: Plan) -> Bool {
+  plan.people.all(person => @curable.has(person)) and plan.is_possible(Evening(@start))
+}
+
+// Damage can take a cure out of the notebook, and the plan mustn't then give it away. It can also
+// leave a plan that no evening could do, which is passed over.
+pub fn Plans.open(self, setting: Setting) -> Plan {
+  claim result.is_empty() or setting.allows(result)
+  claim if @by_town.get(setting.town) is some(kept) {
+    if setting.allows(kept) { result == kept }
+  } else {
+    result.is_empty()
+  }
+
+  kept = @by_town.get(setting.town) else return Plan {}
+  known = Plan { ..kept, people: kept.people.filter(person => setting.curable.has(person)) }
+  if setting.allows(known) { known } else { Plan {} }
+}
+
+// Returns false if the addition is refused. How tonight's walk is going makes no difference.
+pub fn Plans.add(edit self, setting: Setting, aim: Aim) -> Bool {
+  spec wanted = (old self).open(setting).plus(aim)
+  claim result == setting.allows(wanted)
+  claim if result { @open(setting) == wanted } else { identical(self, old self) }
+  claim every other: TownNumber {
+    other == setting.town or @by_town.get(other) == (old @by_town).get(other)
+  }
+
+  larger = @open(setting).plus(aim)
+  if not setting.allows(larger) { return false }
+  @by_town[setting.town] = larger
+  true
+}
+
+pub fn Plans.remove(edit self, setting: Setting, aim: Aim) {
+  claim every other: Aim {
+    @open(setting).has(other) == (other != aim and (old self).open(setting).has(other))
+  }
+
+  claim every other: TownNumber {
+    other == setting.town or @by_town.get(other) == (old @by_town).get(other)
+  }
+
+  @by_town[setting.town] = @open(setting).minus(aim)
+}
