@@ -15,6 +15,8 @@
   --faded-ink: #6a5c5c;
   --rule: #d9cbb0;
   --wax: #9c3f2c;
+  --plan: #1f5a86;
+  --plan-light: #bfe3ff;
 }
 
 /* The frame */
@@ -43,7 +45,7 @@
 
 .paper {
   display: grid;
-  grid-template: minmax(0, 1fr) auto / minmax(0, 1fr);
+  grid-template: minmax(0, 1fr) / minmax(0, 1fr);
   background: var(--paper);
   color: var(--ink);
 }

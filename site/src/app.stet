@@ -2,17 +2,19 @@ import widgets/dialog
 import widgets/tabs
 import widgets/toasts
 import ./game
+import ./planner
 import ./views/atlas_page { AtlasPage }
 import ./views/crossroads { Crossroads }
 import ./views/epilogue { Epilogue }
 import ./views/goodbye { Goodbye, Pockets }
 import ./views/letters { WritingDesk }
 import ./views/notebook_page { NotebookPage }
+import ./views/planning { PlanSummary }
 import ./views/town_map { TownMap }
 import ./views/towns_page { TownsPage }
 
-// Nothing writes to the save but a move, so what's proved of a move holds on every screen.
-claim never uses Storage.set except [game.play]
+// Nothing is saved but a move or a change of plan, so what's proved of those holds on every screen.
+claim never uses Storage.set except [game.play, planner.replan]
 
 table Screen | label: Str {
   walk       | "Walk"
@@ -70,6 +72,7 @@ view EveningPage() {
       } else {
         <Epilogue on.atlas={show(:atlas)}/>
       }
+      <PlanSummary/>
       if not game.evening.is_over() { <Pockets/> }
     </div>
   </div>

@@ -27,6 +27,19 @@ pub fn post_and_begin_again(tab: BrowserTab) {
   tab.click("Walk it again")
 }
 
+// Each is a person's name or an ending's title.
+pub fn add_to_plan(tab: BrowserTab, names: [Str]) {
+  for name in names { replan(tab, "Add to plan", name) }
+}
+
+pub fn remove_from_plan(tab: BrowserTab, name: Str) { replan(tab, "Remove from plan", name) }
+
+fn replan(tab: BrowserTab, verb: Str, name: Str) {
+  tab.click(if name.contains(" to ") { "Atlas" } else { "Notebook" })
+  tab.click("{verb}: {name}")
+  tab.click("Walk")
+}
+
 // Two evenings that fill the notebook, as the page saved them before it had one.
 pub fn save_from_before_the_notebook() -> Text {
   town = `"town":{"bridges":[{"one_end":3,"other_end":4},{"one_end":0,"other_end":2},`

@@ -55,6 +55,30 @@ pub fn Plan.is_possible(self, evening: Evening) -> Bool {
   full_walks(evening.walk).any(route => @is_done_by(evening.at_best(route)))
 }
 
+pub table Prospect | words: Str {
+  possible         | "Your plan is still possible"
+  out_of_reach     | "Your plan is out of reach tonight"
+  done             | "You did all that you planned"
+  put_off          | "Your plan will keep for another evening"
+}
+
+// There's nothing to say of an empty plan.
+pub fn Plan.prospect(self, evening: Evening) -> Prospect? {
+  claim (result is none) == (@ending is none and @people.size == 0)
+  claim if result is some(prospect) {
+    match prospect {
+      :possible => evening.stage != :posted and @is_possible(evening)
+      :out_of_reach => evening.stage != :posted and not @is_possible(evening)
+      :done => evening.stage == :posted and @is_done_by(evening)
+      :put_off => evening.stage == :posted and not @is_done_by(evening)
+    }
+  }
+
+  if @is_empty() { return none }
+  if evening.stage == :posted { return if @is_done_by(evening) { :done } else { :put_off } }
+  if @is_possible(evening) { :possible } else { :out_of_reach }
+}
+
 pub fn Plan.is_kept_by_crossing(self, evening: Evening, next: Person) -> Bool {
   claim result
     == (evening.stage == :choosing and any later: Evening {

@@ -2,6 +2,8 @@
 .figures dt { color: #c3b9d4; font-size: .8rem; font-weight: normal }
 .figures dd { margin: 0; color: var(--lantern); font-size: 1.6rem; line-height: 1.2 }
 
+.leaf { position: relative; display: grid; grid-template: 1fr auto / minmax(0, 1fr); gap: .35rem }
+
 .faces { --face: 1.9rem; display: flex; margin: -1rem 0 .25rem .2rem }
 .faces :global(.portrait) { margin-right: -.3rem; border: 2px solid var(--card-color) }
 

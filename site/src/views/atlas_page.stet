@@ -4,6 +4,7 @@ import ../endings { ending_of }
 import ../evening { Evening }
 import ../game
 import ../wording { ending_title }
+import ./planning { PlanButton }
 import ./portrait { Portrait }
 import ./recollection { Recollection }
 import ./sketch { Sketch }
@@ -30,7 +31,12 @@ pub view AtlasPage() {
       </dl>
     </header>
     <div class="plates endings">
-      for i, plate in @all key i { <PlateCard plate={plate}/> }
+      for i, plate in @all key i {
+        <div class="leaf">
+          <PlateCard plate={plate}/>
+          <PlanButton aim={:reach(plate.ending)} name={ending_title(plate.ending)}/>
+        </div>
+      }
     </div>
     if not @cut_short.is_empty() {
       <h3>"Walks cut short"</h3>

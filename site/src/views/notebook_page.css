@@ -1,6 +1,7 @@
 .entries { display: grid; grid-template-columns: repeat(auto-fill, minmax(min(17rem, 100%), 1fr)); gap: 1rem }
 
 .entry {
+  position: relative;
   display: flex;
   flex-direction: column;
   gap: .45rem;

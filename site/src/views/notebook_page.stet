@@ -3,13 +3,17 @@ import ../game
 import ../notebook { entry_for }
 import ../people { Gift, Person }
 import ./parts { GiftIcon }
+import ./planning { PlanButton }
 import ./portrait { Portrait }
 
 pub view NotebookPage() {
   <div class="album">
     <hgroup>
       <h2>"Your notebook"</h2>
-      <p>"What you have learned, on every evening and in every town."</p>
+      <p>
+        "What you have learned, on every evening and in every town. Once you know what puts someone "
+        "right, you can add them to your plan for this town."
+      </p>
     </hgroup>
     <div class="entries">
       for person in Person.all { <EntryCard person={person}/> }
@@ -27,7 +31,10 @@ view EntryCard(person: Person) {
     </header>
     <p class="trouble">{@entry.trouble else "Not met yet"}</p>
     if @entry.gift is some(gift) { <Fact label="Gives" gift={gift}/> }
-    if @entry.cure is some(gift) { <Fact label="Put right by" gift={gift}/> }
+    if @entry.cure is some(gift) {
+      <Fact label="Put right by" gift={gift}/>
+      <PlanButton aim={:put_right(person)} name={person.called}/>
+    }
   </article>
 }
 

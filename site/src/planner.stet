@@ -1,0 +1,32 @@
+// This town's plan, and what the player can do to it. The save of the walks is private to
+// game.stet, and so is out of this file's reach.
+import storage
+import widgets/toasts
+import ./game
+import ./notebook { curable }
+import ./plan { Aim }
+import ./plans { Plans, Setting }
+import ./save { read_plans }
+
+live saved = storage.slot("seven-bridges-plans", Plans {}, from_text: read_plans)
+
+live setting = Setting {
+  town: game.chart.number,
+  start: game.chart.layout.start,
+  curable: curable(game.journals),
+}
+
+pub live plan = @saved.value.open(@setting)
+pub live prospect = @plan.prospect(game.evening)
+
+// The change is made to the newest plan, which another tab may have added to.
+pub fn replan(aim: Aim, is_wanted: Bool) {
+  claim never uses game.play
+
+  here = @setting
+  if not is_wanted {
+    @saved.change(newest => newest.remove(here, aim))
+  } else if not @saved.change(newest => newest.add(here, aim)) {
+    toasts.show("No evening in this town can do all of that", kind: :warning)
+  }
+}

@@ -1,0 +1,39 @@
+// Choosing the parts of a plan, and showing it beside the walk.
+import icons { Icon }
+import ../plan { Aim }
+import ../planner
+import ../wording { ending_title, names_of }
+
+// It goes in a card that's positioned, and marks that card's corner once it's chosen.
+pub view PlanButton(aim: Aim, name: Str) {
+  live is_chosen = planner.plan.has(aim)
+  live verb = if @is_chosen { "Remove from plan" } else { "Add to plan" }
+
+  if @is_chosen {
+    <span class="chosen"><Icon name={icons.flag}/>"In your plan"</span>
+  }
+  <button
+    class="plain replan"
+    aria-label="{@verb}: {name}"
+    on.click={planner.replan(aim, not @is_chosen)}
+  >
+    {@verb}
+  </button>
+}
+
+pub view PlanSummary() {
+  if planner.prospect is some(prospect) {
+    <section class="plan {prospect.name}" aria-label="Your plan">
+      <p class="prospect" role="status">
+        <Icon name={if prospect is :possible | :done { icons.flag } else { icons.flag_off }}/>
+        {prospect.words}
+      </p>
+      <ul>
+        if planner.plan.ending is some(ending) { <li>"Ending: {ending_title(ending)}"</li> }
+        if not planner.plan.people.is_empty() {
+          <li>"Put right: {names_of(planner.plan.people)}"</li>
+        }
+      </ul>
+    </section>
+  }
+}
