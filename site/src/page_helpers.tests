@@ -14,7 +14,7 @@ pub fn cross_to(tab: BrowserTab, name: Str) {
 
 pub fn say_goodbye(tab: BrowserTab, name: Str, topic: Str = "Just stay a while") {
   cross_to(tab, name)
-  tab.click(css(".topics .option", text: topic))
+  tab.click(css(".topics .prompt", text: topic))
   tab.click(css(".actions .primary"))
 }
 

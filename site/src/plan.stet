@@ -2,7 +2,7 @@
 import json { Json }
 import ./endings { Ending, ending_of, full_walks }
 import ./evening { Evening, leads_to }
-import ./people { Person }
+import ./people { Gift, Person }
 
 // An ending to reach, and some people to put right.
 pub data Plan { ending: Ending? = none, people: List<Person> = [] }
@@ -101,4 +101,35 @@ pub fn Plan.is_kept_by_stopping(self, evening: Evening) -> Bool {
   }
 
   @is_done_by(evening.at_best(evening.walk))
+}
+
+// The player is guided, by the three answers below, only while the plan is said to be possible.
+fn Plan.is_guiding(self, evening: Evening) -> Bool { @prospect(evening) == some(:possible) }
+
+pub table Advice | words: Str {
+  keeps          | "Keeps to your plan"
+  gives_up       | "Gives up your plan"
+}
+
+pub fn Plan.advice_on(self, evening: Evening, next: Person) -> Advice? {
+  claim (result == some(:keeps)) == (not @is_empty() and @is_kept_by_crossing(evening, next))
+  claim (result is not none)
+    == (@is_guiding(evening) and evening.stage == :choosing and evening.walk.can_cross(next))
+
+  if evening.stage != :choosing or not evening.walk.can_cross(next) { return none }
+  if not @is_guiding(evening) { return none }
+  if @is_kept_by_crossing(evening, next) { :keeps } else { :gives_up }
+}
+
+pub fn Plan.warns_of_stopping(self, evening: Evening) -> Bool {
+  claim result == (@is_guiding(evening) and not @is_kept_by_stopping(evening))
+
+  @is_guiding(evening) and not @is_kept_by_stopping(evening)
+}
+
+// Whether to mark the topic, or the letter, that would give them this.
+pub fn Plan.calls_for(self, evening: Evening, person: Person, gift: Gift) -> Bool {
+  claim result == (@is_guiding(evening) and @has(:put_right(person)) and gift == person.needs())
+
+  @people.has(person) and gift == person.needs() and @is_guiding(evening)
 }

@@ -132,3 +132,15 @@
 
 .seal.order { background: var(--lantern) }
 .seal :global(svg) { width: 1em; height: 1em }
+
+/* It stays within the pin's own width, and above the toll. */
+.seal.keeps {
+  right: -.25em;
+  border: 1px solid #fff;
+  border-radius: 25%;
+  background: var(--plan);
+  color: #fff;
+  font-size: max(10px, var(--face) * .32);
+}
+
+.seal.keeps :global(svg) { fill: currentColor }

@@ -9,6 +9,7 @@ import ../map/point { Point }
 import ../map/streets
 import ../outlook { Standing }
 import ../people { Person }
+import ../planner
 import ../wording { names_of }
 import ./portrait { Portrait }
 
@@ -47,12 +48,14 @@ pub view At(point: Point, children: view()) {
 pub view Pin(person: Person, standing: Standing) {
   live is_picked = standing == :next and game.picked == person
   live label = if @is_picked { "Cross to {person.called}" } else { "{person.called}" }
+  live keeps_plan = planner.plan.advice_on(game.evening, person) == some(:keeps)
+  live of_plan = if @keeps_plan { ", keeps to your plan" } else { "" }
 
   <At point={streets.waiting_place(game.chart, person)}>
     <button
       class="plain pin {standing.name}"
       class.picked={@is_picked}
-      aria-label="{@label} on {game.chart.bridge_name(person)}: {standing.words}"
+      aria-label="{@label} on {game.chart.bridge_name(person)}: {standing.words}{@of_plan}"
       on.pointerenter={game.hover(person)}
       on.pointerleave={game.hover(none)}
       on.click={if @is_picked { game.cross(person) } else { game.pick(person) }}
@@ -66,6 +69,7 @@ pub view Pin(person: Person, standing: Standing) {
           <span class="seal order">"{i + 1}"</span>
         }
         if standing == :out_of_reach { <span class="seal"><Icon name={icons.mail}/></span> }
+        if @keeps_plan { <span class="seal keeps"><Icon name={icons.flag}/></span> }
       </span>
     </button>
     if standing == :next { <Toll person={person}/> }

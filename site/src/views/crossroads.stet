@@ -1,8 +1,11 @@
 // Choosing the next bridge.
+import icons { Icon }
 import widgets/dialog
+import ../evening { Evening }
 import ../foresight { lost_by_crossing, more_room_elsewhere, out_of_reach }
 import ../game
 import ../people { Person }
+import ../planner
 import ../wording { cost_of_crossing, hour_after, names_of, room_after_crossing }
 import ./portrait { Portrait }
 
@@ -38,24 +41,34 @@ pub view Crossroads() {
       }
     </footer>
     if not @walk.met.is_empty() {
-      <button class="link give-up" on.click={ask_to_stop()}>"End the walk here"</button>
+      <button class="link give-up" on.click={@asked_about = game.evening}>
+        "End the walk here"
+      </button>
     }
   </article>
 }
 
-action ask_to_stop() {
-  skip if running
+var asked_about: Evening? = none
+live gives_up_plan = @asked_about is some(evening) and planner.plan.warns_of_stopping(evening)
 
-  asked_about = copy game.evening
+task ask_to_stop {
+  run while @asked_about is not none
+
+  // Another tab may change the plan while the question is open.
+  restart on @gives_up_plan
+
+  evening = copy @asked_about else return
+  warning = if @gives_up_plan { " This gives up your plan." } else { "" }
   is_sure = await dialog.confirm(
     "End the walk here?",
-    detail: "You would write to {names_of(asked_about.walk.missed())} instead.",
+    detail: "You would write to {names_of(evening.walk.missed())} instead.{warning}",
     accept: "Sit down and write",
     decline: "Keep walking",
   )
 
   // Another tab may have walked on while the question was open.
-  if is_sure and game.evening == asked_about { game.stop() }
+  if is_sure and game.evening == evening { game.stop() }
+  @asked_about = none
 }
 
 view Way(person: Person) {
@@ -80,6 +93,12 @@ view Way(person: Person) {
       <small class="room" class.dear={more_room_elsewhere(@walk, person) is not none}>
         {room_after_crossing(@walk, person)}
       </small>
+      if planner.plan.advice_on(game.evening, person) is some(advice) {
+        <small class="advice" class.dear={advice == :gives_up}>
+          <Icon name={if advice == :keeps { icons.flag } else { icons.flag_off }}/>
+          {advice.words}
+        </small>
+      }
     </span>
   </button>
 }

@@ -2,7 +2,9 @@
 .meeting :is(p, h2) { margin: 0 }
 .relation { color: var(--faded-ink); font-style: italic; line-height: 1.2 }
 .topics { padding-bottom: 1.25rem }
-.repeat { margin-left: auto; color: var(--faded-ink); font-style: italic; white-space: nowrap }
+.marks { display: grid; justify-items: end; margin-left: auto }
+.marks:empty { display: none }
+.repeat { color: var(--faded-ink); font-style: italic; white-space: nowrap }
 .parting { padding-top: .8rem; border-top: 1px solid var(--rule) }
 
 .received {

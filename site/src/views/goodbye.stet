@@ -4,6 +4,7 @@ import ../people { Gift, Person }
 import ../script
 import ../wording { hour_after }
 import ./parts { GiftIcon, Prose }
+import ./planning { PlanMark }
 import ./portrait { Portrait }
 
 const silence = "Just stay a while"
@@ -41,17 +42,22 @@ view Greeting(person: Person) {
   </p>
   <div class="options topics" role="group" aria-label="What to bring up">
     for gift in @gathered {
-      <Topic gift={gift} is_repeat={game.things_said.has((person, gift))}/>
+      <Topic person={person} gift={gift}/>
     }
-    <Topic gift={none}/>
+    <Topic person={person} gift={none}/>
   </div>
 }
 
-view Topic(gift: Gift?, is_repeat: Bool = false) {
+view Topic(person: Person, gift: Gift?) {
   <button class="plain option" on.click={game.bring_up(gift)}>
     <GiftIcon gift={gift}/>
     <span class="prompt">{gift?.prompt else silence}</span>
-    if is_repeat { <small class="repeat">"said before"</small> }
+    if gift is some(topic) {
+      <span class="marks">
+        <PlanMark person={person} gift={topic}/>
+        if game.things_said.has((person, topic)) { <small class="repeat">"said before"</small> }
+      </span>
+    }
   </button>
 }
 

@@ -5,6 +5,7 @@ import ../people { Person }
 import ../script
 import ../wording { hour_after, names_of }
 import ./parts { Prose }
+import ./planning { PlanMark }
 import ./portrait { Portrait }
 
 fn label_of(to: Person, subject: Subject) -> Text {
@@ -51,6 +52,7 @@ view Draft(letter: Letter) {
             on.click={game.rewrite(Letter { ..letter, subject })}
           >
             {label_of(letter.to, subject)}
+            if subject == :tidings { <PlanMark person={letter.to} gift={letter.to.needs()}/> }
           </button>
         }
       </div>

@@ -10,11 +10,8 @@
 
 .replan:hover { border-color: currentColor }
 
-.chosen {
-  position: absolute;
-  top: -.6rem;
-  right: .5rem;
-  display: flex;
+.chosen, .planned {
+  display: inline-flex;
   align-items: center;
   gap: .3em;
   padding: .1rem .6rem;
@@ -24,8 +21,10 @@
   color: #fff;
   font-size: .82rem;
   line-height: 1.4;
-  pointer-events: none;
+  white-space: nowrap;
 }
+
+.chosen { position: absolute; top: -.6rem; right: .5rem; pointer-events: none }
 
 .plan {
   padding: .6rem 1.6rem .7rem;

@@ -1,5 +1,7 @@
 // Choosing the parts of a plan, and showing it beside the walk.
 import icons { Icon }
+import ../game
+import ../people { Gift, Person }
 import ../plan { Aim }
 import ../planner
 import ../wording { ending_title, names_of }
@@ -19,6 +21,13 @@ pub view PlanButton(aim: Aim, name: Str) {
   >
     {@verb}
   </button>
+}
+
+// Marks the topic or the letter that would give them this, if the plan calls for it.
+pub view PlanMark(person: Person, gift: Gift) {
+  if planner.plan.calls_for(game.evening, person, gift) {
+    <small class="planned"><Icon name={icons.flag}/>"in your plan"</small>
+  }
 }
 
 pub view PlanSummary() {

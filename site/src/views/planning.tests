@@ -1,4 +1,5 @@
 import test_tabs { BrowserTab, css, open_tab }
+import ../people { Person }
 import ../page_helpers {
   add_to_plan, cross_to, open_with_full_notebook, remove_from_plan, save_from_before_the_notebook,
   say_goodbye, walk_past,
@@ -115,4 +116,127 @@ test "a plan that outlives the walks doesn't give away a cure" {
   add_to_plan(tab, ["Tomas", "A letter to Tomas"])
   tab.store(:local, "seven-bridges", none)
   expect plan_of(tab) == ["Your plan is still possible", "Ending: A letter to Tomas"]
+}
+
+// The ways that keep to the plan, and those that give it up. The map has to flag just the first.
+fn advice(tab: BrowserTab) -> (List<Person>, List<Person>) {
+  keeps = ways_with(tab, ".advice:not(.dear)", "Keeps to your plan")
+  expect keeps == Person.all.filter(person => {
+    tab.count(css(".pin:has([data-person={person.name}]) .keeps svg")) == 1
+  })
+
+  (keeps, ways_with(tab, ".advice.dear", "Gives up your plan"))
+}
+
+fn ways_with(tab: BrowserTab, line: Str, words: Str) -> List<Person> {
+  Person.all.filter(person => tab.texts(css("[data-way={person.name}] {line}")) == [words])
+}
+
+fn is_warned_of_stopping(tab: BrowserTab) -> Bool {
+  tab.click("End the walk here")
+  is_warned = tab.has_text(css("dialog"), "instead. This gives up your plan.")
+  tab.click("Keep walking")
+  is_warned
+}
+
+test "each way says what it does to a planned ending, and stopping warns" {
+  tab = open_tab("/")
+  expect advice(tab) == ([], [])
+  add_to_plan(tab, ["Letters to Osip and Pia"])
+  expect advice(tab) == ([:kasimir], [:osip, :pia])
+  expect tab.is_visible("Kasimir on Laundry Bridge: you can cross from here, keeps to your plan")
+  say_goodbye(tab, "Kasimir")
+  expect advice(tab) == ([:tomas, :adler], [:osip, :runa])
+  expect is_warned_of_stopping(tab)
+
+  // Nothing is forbidden, and once the plan is lost there's no more advice.
+  say_goodbye(tab, "Osip")
+  expect plan_of(tab)[0] == "Your plan is out of reach tonight"
+  expect advice(tab) == ([], []) and not is_warned_of_stopping(tab)
+}
+
+test "the ways go by the whole plan, and by what has already been said" {
+  tab = open_with_full_notebook()
+  add_to_plan(tab, ["Pia", "Kasimir"])
+  expect advice(tab) == ([:osip], [:pia, :kasimir])
+  say_goodbye(tab, "Osip")
+  expect advice(tab) == ([:adler], [:tomas, :kasimir, :runa])
+  say_goodbye(tab, "Miss Adler")
+  cross_to(tab, "Pia")
+  expect tab.texts(css(".option:has(.planned) .prompt")) == ["Speak of Miss Adler’s sight"]
+  expect tab.texts(css(".planned")) == ["in your plan"]
+  expect plan_of(tab) == ["Your plan is still possible", "Put right: Pia and Kasimir"]
+  tab.click("Just stay a while")
+  expect plan_of(tab)[0] == "Your plan is out of reach tonight"
+  tab.click("Walk on to Ropewalk")
+  expect tab.texts(css(".way b")) == ["Kasimir"] and not tab.has_text(css(".way"), "plan")
+  remove_from_plan(tab, "Pia")
+  expect plan_of(tab)[0] == "Your plan is still possible" and advice(tab) == ([:kasimir], [])
+  add_to_plan(tab, ["Pia"])
+  expect plan_of(tab) == ["Your plan is out of reach tonight", "Put right: Pia and Kasimir"]
+
+  // Kasimir could still be put right, but the plan can't be done.
+  cross_to(tab, "Kasimir")
+  expect tab.is_visible("Unfold Pia’s drawing") and tab.count(css(".planned")) == 0
+}
+
+test "stopping is no loss if a letter can do the rest, and the letter is marked but not chosen" {
+  tab = open_with_full_notebook()
+  add_to_plan(tab, ["Tomas"])
+  say_goodbye(tab, "Osip")
+  expect not is_warned_of_stopping(tab)
+  tab.click("End the walk here")
+  tab.click("Sit down and write")
+  expect tab.texts(css("[aria-label='Letter to Tomas'] [aria-pressed=true]")) == ["Apologize"]
+  expect tab.has_text(css(".subject:has(.planned)"), "Pass on: Father’s watch")
+  expect plan_of(tab)[0] == "Your plan is still possible"
+  is_passed_on = each(false, true)
+  if is_passed_on { tab.click(css(".subject:has(.planned)")) }
+  tab.click("Post all 6 letters")
+  expect plan_of(tab)[0]
+    == (if is_passed_on {
+      "You did all that you planned"
+    } else {
+      "Your plan will keep for another evening"
+    })
+}
+
+test "following the marks puts right the most that an evening can" {
+  tab = open_with_full_notebook()
+  add_to_plan(tab, ["Mam", "Tomas", "Miss Adler", "Kasimir", "Runa"])
+  for person in [Person.osip, :tomas, :pia, :kasimir, :runa, :mam] {
+    expect advice(tab).0 == [person]
+    cross_to(tab, person.called)
+    is_marked = tab.count(css(".planned")) == 1
+    expect is_marked == (person is not :osip | :pia)
+    tab.click(if is_marked { css(".option:has(.planned)") } else { "Just stay a while" })
+    tab.click(css(".actions .primary"))
+  }
+
+  tab.click(css(".subject:has(.planned)"))
+  tab.click("Post the letter")
+  expect tab.texts(css(".tally")) == ["6 goodbyes, 1 letter, 5 things put right"]
+  expect plan_of(tab)[0] == "You did all that you planned"
+}
+
+test "a flagged way still shows whom it loses, and that it would be lost itself" {
+  tab = open_tab("/")
+  add_to_plan(tab, ["Letters to Mam and Runa"])
+  walk_past(tab, ["Osip", "Tomas", "Miss Adler"])
+  expect tab.count(css(".at:has(.keeps) .toll .portrait")) == 2
+  tab.hover(css("[data-way=runa]"))
+  expect tab.texts(css(".pin.at_stake .name")) == ["Pia", "Kasimir"]
+  expect advice(tab) == ([:kasimir], [:runa])
+}
+
+test "the question about stopping follows a plan that's changed in another tab" {
+  (one, other) = (open_tab("/"), open_tab("/"))
+  say_goodbye(one, "Kasimir")
+  one.click("End the walk here")
+  add_to_plan(other, ["Letters to Osip and Pia"])
+  expect one.has_text(css("dialog"), "This gives up your plan.")
+  remove_from_plan(other, "Letters to Osip and Pia")
+  expect not one.has_text(css("dialog"), "This gives up your plan.")
+  one.click("Sit down and write")
+  expect other.texts(css(".scene h2")) == ["You go no further"]
 }
