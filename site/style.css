@@ -215,6 +215,7 @@
   .evening { grid-template: min(80vw + 4.8rem, 50dvh + .8rem) minmax(0, 1fr) / minmax(0, 1fr) }
   .scene { gap: .6rem; padding: 1rem 1rem 0 }
   .scene h2 { font-size: 1.35rem }
+  .actions.pinned { padding-block: .6rem .4rem }
 }
 
 @media (prefers-reduced-motion: reduce) {

@@ -87,18 +87,18 @@ view Way(person: Person) {
     <span class="option-text">
       <span><b>{person.called}</b>", {person.relation}"</span>
       <small class="route">"{game.chart.bridge_name(person)} to {@far_end}"</small>
-      <small class="cost" class.dear={not lost_by_crossing(@walk, person).is_empty()}>
-        {cost_of_crossing(@walk, person)}
-      </small>
-      <small class="room" class.dear={more_room_elsewhere(@walk, person) is not none}>
-        {room_after_crossing(@walk, person)}
-      </small>
       if planner.plan.advice_on(game.evening, person) is some(advice) {
         <small class="advice" class.dear={advice == :gives_up}>
           <Icon name={if advice == :keeps { icons.flag } else { icons.flag_off }}/>
           {advice.words}
         </small>
       }
+      <small class="cost" class.dear={not lost_by_crossing(@walk, person).is_empty()}>
+        {cost_of_crossing(@walk, person)}
+      </small>
+      <small class="room" class.dear={more_room_elsewhere(@walk, person) is not none}>
+        {room_after_crossing(@walk, person)}
+      </small>
     </span>
   </button>
 }

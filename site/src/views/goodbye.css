@@ -40,5 +40,11 @@
 
 @media (orientation: portrait), (max-height: 560px) {
   .meeting { --face: 3.8rem }
-  .pockets { display: none }
+
+  /* The scene needs the room, so the heading and the gifts run on as one paragraph. */
+  .pockets { padding: .25rem 1rem .3rem; font-size: .78rem; line-height: 1.25 }
+  .pockets :is(h2, ul, li, p) { display: inline }
+  .pockets h2 { margin-right: .5em; font-size: .68rem; line-height: 1 }
+  .pockets li:not(:last-child)::after { content: "\a0· " / "" }
+  .pockets :global(.gift-icon), .pockets p span { display: none }
 }

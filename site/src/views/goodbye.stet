@@ -95,7 +95,7 @@ pub view Pockets() {
       }
     </ul>
     if @gathered.is_empty() {
-      <p>"Nothing yet. Each goodbye leaves you news or a keepsake."</p>
+      <p>"Nothing yet." <span>" Each goodbye leaves you news or a keepsake."</span></p>
     }
   </section>
 }

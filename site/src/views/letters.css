@@ -18,7 +18,7 @@
 .signature { text-align: end }
 
 .subjects { display: flex; flex-wrap: wrap; gap: .3rem; margin-top: .35rem }
-.subject { flex-wrap: wrap; gap: .1rem .4rem }
+.subject:has(small) { display: flex; flex-wrap: wrap; align-items: center; gap: .1rem .4rem }
 
 textarea {
   min-height: 2.3rem;

@@ -1,11 +1,11 @@
 .replan {
-  justify-content: center;
   min-height: 2.4rem;
   margin-top: auto;
   border: 1px solid color-mix(in srgb, currentColor 45%, transparent);
   border-radius: 4px;
   color: light-dark(var(--plan), var(--plan-light));
   font-size: .88rem;
+  text-align: center;
 }
 
 .replan:hover { border-color: currentColor }
@@ -38,3 +38,10 @@
 .prospect { display: flex; align-items: center; gap: .35em; color: var(--plan); font-weight: bold }
 .out_of_reach .prospect { color: #a3212f }
 .put_off .prospect { color: var(--faded-ink) }
+
+@media (orientation: portrait), (max-height: 560px) {
+  .plan { padding: .25rem 1rem .3rem; font-size: .78rem; line-height: 1.25 }
+  .plan :is(ul, li), .prospect { display: inline }
+  .prospect :global(svg) { margin-right: .25em }
+  .plan li::before { content: "\a0· " / "" }
+}

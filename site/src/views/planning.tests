@@ -240,3 +240,47 @@ test "the question about stopping follows a plan that's changed in another tab" 
   one.click("Sit down and write")
   expect other.texts(css(".scene h2")) == ["You go no further"]
 }
+
+fn expect_fit(tab: BrowserTab, across: Int, down: Int) {
+  for part in ["html", ".paper", ".scene", ".plan"] {
+    expect not tab.overflows_horizontally(css(part))
+  }
+
+  scene = tab.bounding_box(css(".scene"))
+  for words in tab.bounding_boxes(css(".plan :is(p, li), .pockets :is(h2, li)")) {
+    expect words.x >= 0.0 and words.x + words.width <= F64(across)
+    expect words.y >= scene.y + scene.height and words.y + words.height <= F64(down)
+  }
+
+  // That's room for a way, and the button under it.
+  expect scene.height >= 160.0
+}
+
+test "on a phone, the plan and what you carry can be read all evening, and leave room to play" {
+  set_time_limit(5m)
+  (across, down) = each((360, 640), (640, 360))
+  tab = open_with_full_notebook()
+  tab.set_reduced_motion(true)
+  tab.resize(across, down)
+  add_to_plan(tab, ["Mam", "Tomas", "Miss Adler", "Kasimir", "Runa", "A letter to Miss Adler"])
+  for screen in ["Atlas", "Notebook"] {
+    tab.click(screen)
+    expect not tab.overflows_horizontally(css("html"))
+    expect not tab.overflows_horizontally(css(".album"))
+  }
+
+  tab.click("Walk")
+  var carried = List<Text>()
+  for person in [Person.osip, :tomas, :pia, :kasimir, :runa, :mam] {
+    expect_fit(tab, across, down)
+    cross_to(tab, person.called)
+    expect_fit(tab, across, down)
+    tab.click(if person is :osip | :pia { "Just stay a while" } else { css(".planned") })
+    carried.push(person.gives().title)
+    expect tab.is_visible("You carry") and tab.texts(css(".pockets li")) == carried
+    expect_fit(tab, across, down)
+    tab.click(css(".actions .primary"))
+  }
+
+  expect_fit(tab, across, down)
+}
