@@ -1,5 +1,5 @@
-// The room that the pins take up on the map, and what that leaves for the walker and for the
-// districts' names. Sizes here follow the views' style sheets, and views/trail.tests tries them
+// The room that the pins take up on the map, and what that leaves for the walker, the tolls and
+// the districts' names. Sizes here follow the views' style sheets, and views/trail.tests tries them
 // there.
 import ../foresight { lost_by_crossing }
 import ../people { Person }
@@ -13,10 +13,16 @@ import ./streets
 // Pins keep a readable size, so they cover more of a smaller map. Room is worked out for a drawing
 // that's this many pixels wide, and the style sheets go by that until they reach the next.
 pub table Scale | pixels: F64 {
+  tiny          | 245.0
   small         | 265.0
+  phone         | 290.0
+  tall_phone    | 360.0
   medium        | 480.0
   large         | 640.0
 }
+
+// The tolls need every scale, so that few are left off. The walker makes do with these.
+pub const walker_scales: List<Scale> = [:small, :medium, :large]
 
 // The walker would go this far, in the map's units, to get from wholly hidden to wholly clear.
 const worth_of_being_seen = 1500.0
@@ -55,6 +61,33 @@ pub fn clear_names(chart: Chart, walk: Walk, is_on_bridge: Bool, scale: Scale) -
   taken = pin_patches(chart, walk, is_on_bridge, scale) + [walker_patch(scale, spot)]
   chart.layout.land.districts()
     .filter(district => name_patch(chart, district, scale).share_under(taken) == 0.0)
+}
+
+// The smallest scale from which this person's toll is always clear. It's left off below that.
+pub fn toll_shows_from(chart: Chart, walk: Walk, person: Person) -> Scale? {
+  var smallest: Scale? = none
+  for scale in reverse Scale.all {
+    if not clear_tolls(chart, walk, scale).has(person) { break }
+    smallest = scale
+  }
+
+  smallest
+}
+
+// Those whose tolls would touch nobody else's name or face. Of two tolls that touch, one stays.
+fn clear_tolls(chart: Chart, walk: Walk, scale: Scale) -> List<Person> {
+  var taken = Person.all.map(person => pin_patch(chart, walk, false, scale, person).with_lean())
+  var clear = List<Person>()
+  for person in walk.choices() {
+    lost = lost_by_crossing(walk, person).size
+    if lost == 0 { continue }
+    toll = toll_patch(scale, streets.waiting_place(chart, person), lost)
+    if toll.share_under(taken) > 0.0 { continue }
+    taken.push(toll)
+    clear.push(person)
+  }
+
+  clear
 }
 
 fn end_of_trail(chart: Chart, walk: Walk, is_on_bridge: Bool) -> Point {
@@ -133,25 +166,34 @@ fn name_patch(chart: Chart, district: District, scale: Scale) -> Patch {
 // Wherever a pin or its toll may be drawn until the next move, so that picking one disturbs
 // nothing.
 fn pin_patches(chart: Chart, walk: Walk, is_on_bridge: Bool, scale: Scale) -> List<Patch> {
-  (face, font) = (scale.grown(28.0, 5.8), scale.grown(10.5, 1.65))
   var patches = List<Patch>()
   for person in Person.all {
-    at = streets.waiting_place(chart, person)
-    is_beside = is_on_bridge and walk.met.last() == person
-    can_pick = not is_on_bridge and walk.can_cross(person)
-    size = if can_pick { 1.15 } else if walk.met.has(person) and not is_beside { 0.85 } else { 1.0 }
-    label = font * (1.1 + ems_in(person.called))
-    picked = if can_pick { size * font * (1.1 + ems_in("Cross")) } else { 0.0 }
-    across = max(max(min(size, 1.0) * label, picked), size * (face + 6.0))
-    foot = 0.14 * face + (if is_beside { scale.grown(11.0, 2.3) } else { 0.0 })
-    top = foot + size * (face + 9.0 + 1.45 * font)
-    patches.push(scale.patch(at, across, -top, -foot))
-
-    lost = if can_pick { lost_by_crossing(walk, person).size } else { 0 }
-    if lost > 0 { patches.push(toll_patch(scale, at, lost)) }
+    patches.push(pin_patch(chart, walk, is_on_bridge, scale, person))
+    lost = if is_on_bridge { 0 } else { lost_by_crossing(walk, person).size }
+    if lost > 0 { patches.push(toll_patch(scale, streets.waiting_place(chart, person), lost)) }
   }
 
   patches
+}
+
+fn pin_patch(chart: Chart, walk: Walk, is_on_bridge: Bool, scale: Scale, person: Person) -> Patch {
+  (face, font) = (scale.grown(28.0, 5.8), scale.grown(10.5, 1.65))
+  is_beside = is_on_bridge and walk.met.last() == person
+  can_pick = not is_on_bridge and walk.can_cross(person)
+  size = if can_pick { 1.15 } else if walk.met.has(person) and not is_beside { 0.85 } else { 1.0 }
+  label = font * (1.1 + ems_in(person.called))
+  picked = if can_pick { size * font * (1.1 + ems_in("Cross")) } else { 0.0 }
+  across = max(max(min(size, 1.0) * label, picked), size * (face + 6.0))
+  foot = 0.14 * face + (if is_beside { scale.grown(11.0, 2.3) } else { 0.0 })
+  top = foot + size * (face + 9.0 + 1.45 * font)
+  scale.patch(streets.waiting_place(chart, person), across, -top, -foot)
+}
+
+// Near a side of the map, a pin's name leans toward the middle.
+fn Patch.with_lean(self) -> Patch {
+  share = (@left + @right) / 2.0 / width
+  lean = 2.0 * (min(max(share, 0.15), 0.85) - share) * (@right - @left)
+  Patch { ..self, left: @left + min(lean, 0.0), right: @right + max(lean, 0.0) }
 }
 
 fn toll_patch(scale: Scale, at: Point, faces: Size) -> Patch {

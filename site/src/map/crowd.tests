@@ -20,7 +20,7 @@ test "in every town, the pins leave the walker somewhere to be seen" {
   for number in 1 + part..=last_town by 4 {
     chart = Chart(number)
     for walk in scenes_from(chart.layout.start, is_on_bridge) {
-      for scale in Scale.all {
+      for scale in walker_scales {
         spot =
           end_of_trail(chart, walk, is_on_bridge).plus(step_aside(chart, walk, is_on_bridge, scale))
         hidden =
@@ -58,7 +58,7 @@ test "a walker who steps aside never sets foot in another district" {
 
 test "the walker stays put when nothing is in the way" {
   chart = Chart(1736)
-  expect step_aside(chart, chart.layout.start, false, each(Scale.all)) == Point { x: 0.0, y: 0.0 }
+  expect step_aside(chart, chart.layout.start, false, each(walker_scales)) == Point { x: 0.0, y: 0.0 }
 }
 
 test "a name that's shown is inside the drawing, and clear of the other names" {

@@ -4,6 +4,7 @@ import math { tau }
 import ../foresight { lost_by_crossing }
 import ../game
 import ../map/chart { Chart }
+import ../map/crowd { toll_shows_from }
 import ../map/land { height, width }
 import ../map/point { Point }
 import ../map/streets
@@ -76,13 +77,13 @@ pub view Pin(person: Person, standing: Standing) {
   </At>
 }
 
-// The faces of those who would be lost by crossing this bridge.
+// The faces of those who would be lost by crossing this bridge, if there's room for them.
 view Toll(person: Person) {
   live lost = lost_by_crossing(game.evening.walk, person)
 
-  if not @lost.is_empty() {
+  if toll_shows_from(game.chart, game.evening.walk, person) is some(scale) {
     <span
-      class="toll"
+      class="toll from-{scale.name}"
       class.behind={game.picked is some(picked) and picked != person}
       role="img"
       aria-label="Crossing to {person.called} loses {names_of(@lost)}"

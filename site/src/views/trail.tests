@@ -36,6 +36,12 @@ fn shared_by(one: BoundingBox, other: BoundingBox) -> BoundingBox? {
 
 fn area_of(box: BoundingBox) -> F64 { box.width * box.height }
 
+// Each overlaps nothing but itself.
+fn expect_clear_tolls(tab: BrowserTab) {
+  parts = boxes_of(tab, ".name, .head, .seal, .toll")
+  for toll in boxes_of(tab, ".toll") { expect parts.count(part => part.overlaps(toll)) == 1 }
+}
+
 fn expect_no_jumble(tab: BrowserTab) {
   (walker, pins) = (tab.bounding_box(css(".walker")), boxes_of(tab, ".name, .head, .toll"))
   (frame, caption) = (tab.bounding_box(css(".map")), tab.bounding_box(css(".caption")))
@@ -43,6 +49,7 @@ fn expect_no_jumble(tab: BrowserTab) {
   for part in pins.filter_map(pin => shared_by(pin, walker)) { hidden += area_of(part) }
   expect hidden < area_of(walker) / 3.0
 
+  expect_clear_tolls(tab)
   labels = boxes_of(tab, ".district")
   for label in labels {
     expect not (pins + [walker]).any(part => part.overlaps(label))
@@ -60,7 +67,7 @@ fn expect_no_jumble(tab: BrowserTab) {
 const windows = [(360, 640), (390, 844), (640, 360), (660, 910), (995, 768), (1920, 1080)]
 
 // These pass some of the most crowded squares and bridges in all the towns.
-test "the walker can be seen, and each district's name is clear or left off, on any screen" {
+test "the walker can be seen, and each toll and district's name is clear or left off, on any screen" {
   set_time_limit(5m)
   (town, route) = each(
     (1736, "Osip, Tomas, Miss Adler"),
@@ -93,6 +100,47 @@ fn look_around(tab: BrowserTab) {
       expect_no_jumble(tab)
     }
   }
+}
+
+test "on a phone, the tolls that covered Miss Adler and lay under Mam are left off" {
+  set_time_limit(120s)
+  tab = open_still(2273)
+  tab.resize(360, 640)
+  walk_past(tab, ["Osip", "Runa", "Kasimir"])
+  tab.click(css("[data-way=mam]"))
+  expect boxes_of(tab, ".toll") == [] and tab.count(css(".cost.dear")) == 2
+  expect tab.is_visible("You carry") and not tab.overflows_horizontally(css("html"))
+  expect tab.texts(css(".pockets li"))
+    == ["Father’s watch", "Runa’s unused ticket", "Kasimir pawned his fiddle"]
+  expect boxes_of(tab, ".pockets li").all(gift => gift.y + gift.height <= 640.0)
+  tab.resize(1280, 800)
+  expect boxes_of(tab, ".toll").size == 2
+}
+
+test "on a phone, a toll that has room is still shown" {
+  set_time_limit(120s)
+  tab = open_still(1736)
+  tab.resize(360, 640)
+  walk_past(tab, ["Osip"])
+  expect boxes_of(tab, ".toll").size == 1
+}
+
+// A toll is at its most cramped just as it appears. In a wide window, the height sets the scale.
+test "a toll is clear at each width from which it may be shown" {
+  set_time_limit(5m)
+  (town, first) = each((1736, "Osip"), (2, "Kasimir"))
+  tab = open_still(town)
+  walk_past(tab, [first])
+  for scale in crowd.Scale.all {
+    tab.resize(1280, 134 + (scale.pixels * 0.8).round().to_int_clamped(0, 1000))
+    expect tab.bounding_box(css(".sheet")).width.floor() == scale.pixels
+    for i in 0..tab.count(css(".way")) {
+      tab.press_in(css(".way:nth-child({i + 1})"), "enter")
+      expect_clear_tolls(tab)
+    }
+  }
+
+  expect boxes_of(tab, ".toll").size > 0
 }
 
 test "a wider map shows more of the districts' names" {
