@@ -226,9 +226,8 @@ pub spec fn leads_to(evening: Evening, later: Evening) -> Bool {
   later.stage == :posted and match evening.stage {
     :choosing | :parting =>
       goes_on(evening.walk, later.walk) and evening.topics.is_prefix_of(later.topics)
-    :greeting =>
-      goes_on(evening.walk, later.walk)
-        and evening.topics[..evening.topics.size - 1].is_prefix_of(later.topics)
+    :greeting => goes_on(evening.walk, later.walk)
+      and evening.topics[..evening.topics.size - 1].is_prefix_of(later.topics)
     :writing => later.walk == evening.walk and later.topics == evening.topics
     :posted => later == evening
   }

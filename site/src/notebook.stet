@@ -19,6 +19,12 @@ spec fn has_parted_from(evening: Evening, person: Person) -> Bool {
     and not (evening.stage == :greeting and evening.walk.met.last() == person)
 }
 
+proof fn a_gift_is_from_its_giver(evening: Evening, person: Person) {
+  claim evening.gathered().has(person.gives()) == has_parted_from(evening, person)
+
+  prove every giver: Person { (giver.gives() == person.gives()) == (giver == person) }
+}
+
 pub fn entry_for(journals: Journals, person: Person) -> Entry {
   spec has_met = any evening: Evening {
     is_saved(journals, evening) and evening.walk.met.has(person)
@@ -43,6 +49,12 @@ pub fn entry_for(journals: Journals, person: Person) -> Entry {
     }
   }
 
+  prove every evening: Evening {
+    evening.gathered().has(person.gives()) == has_parted_from(evening, person)
+  } by {
+    a_gift_is_from_its_giver(evening, person)
+  }
+
   is_met = on_any_evening(journals, evening => evening.walk.met.has(person))
   is_received = on_any_evening(journals, evening => evening.gathered().has(person.gives()))
   is_cured = on_any_evening(journals, evening => evening.has_put_right(person))
@@ -55,7 +67,9 @@ pub fn entry_for(journals: Journals, person: Person) -> Entry {
 
 // Those whose cures the notebook shows.
 pub fn curable(journals: Journals) -> List<Person> {
-  claim every person: Person { result.has(person) == (entry_for(journals, person).cure is not none) }
+  claim every person: Person {
+    result.has(person) == (entry_for(journals, person).cure is not none)
+  }
 
   Person.all.filter(person => entry_for(journals, person).cure is not none)
 }

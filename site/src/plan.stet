@@ -2,6 +2,7 @@
 import json { Json }
 import ./endings { Ending, ending_of, full_walks }
 import ./evening { Evening, leads_to }
+import ./foresight { goes_on }
 import ./people { Gift, Person }
 
 // An ending to reach, and some people to put right.
@@ -22,13 +23,16 @@ pub fn Plan.has(self, aim: Aim) -> Bool {
 // A second ending replaces the first.
 pub fn Plan.plus(self, aim: Aim) -> Plan {
   claim every other: Aim {
-    result.has(other) == (other == aim or (@has(other) and not (aim is :reach(_) and other is :reach(_))))
+    result.has(other)
+      == (other == aim or (@has(other) and not (aim is :reach(_) and other is :reach(_))))
   }
 
   match aim {
     :reach(ending) => Plan { ..self, ending }
-    :put_right(person) =>
-      Plan { ..self, people: Person.all.filter(other => other == person or @people.has(other)) }
+    :put_right(person) => Plan {
+      ..self,
+      people: Person.all.filter(other => other == person or @people.has(other)),
+    }
   }
 }
 
@@ -43,16 +47,71 @@ pub fn Plan.minus(self, aim: Aim) -> Plan {
 
 // A walk that's cut short reaches no ending, but it can put people right.
 pub fn Plan.is_done_by(self, evening: Evening) -> Bool {
+  claim result
+    == ((if @ending is some(ending) {
+      ending == ending_of(evening.walk)
+        and every person: Person { not evening.walk.can_cross(person) }
+    })
+      and every person: Person {
+        if @has(:put_right(person)) { evening.has_put_right(person) }
+      })
+
   (@ending is none or (@ending == ending_of(evening.walk) and evening.walk.choices().is_empty()))
     and @people.all(person => evening.has_put_right(person))
 }
 
-// Whether one way of going on does all of it together.
+// Some one way of going on does all of it together.
+pub spec fn can_be_done(plan: Plan, evening: Evening) -> Bool {
+  any later: Evening { leads_to(evening, later) and plan.is_done_by(later) }
+}
+
+spec fn can_be_done_by_crossing(plan: Plan, evening: Evening, next: Person) -> Bool {
+  evening.stage == :choosing and any later: Evening {
+    leads_to(evening, later)
+      and later.walk.met.get(evening.walk.met.size) == next
+      and plan.is_done_by(later)
+  }
+}
+
+spec fn can_be_done_by_stopping(plan: Plan, evening: Evening) -> Bool {
+  any later: Evening {
+    leads_to(evening, later) and later.walk == evening.walk and plan.is_done_by(later)
+  }
+}
+
 pub fn Plan.is_possible(self, evening: Evening) -> Bool {
-  claim result == any later: Evening { leads_to(evening, later) and @is_done_by(later) }
+  claim result == can_be_done(self, evening)
 
   if evening.is_over() { return @is_done_by(evening.at_best(evening.walk)) }
-  full_walks(evening.walk).any(route => @is_done_by(evening.at_best(route)))
+  routes = full_walks(evening.walk)
+  can_do = routes.any(route => @is_done_by(evening.at_best(route)))
+  prove every later: Evening {
+    if leads_to(evening, later) and @is_done_by(later) { can_do }
+  } by {
+    if routes.first_where(whole => goes_on(later.walk, whole)) is some(route) {
+      going_on_undoes_nothing(self, later, evening.at_best(route))
+    }
+  }
+
+  can_do
+}
+
+// This is why only whole routes need trying: a walk that has reached an ending can't go on.
+proof fn going_on_undoes_nothing(plan: Plan, shorter: Evening, longer: Evening) {
+  require plan.is_done_by(shorter) and goes_on(shorter.walk, longer.walk)
+  require every person: Person {
+    if shorter.has_put_right(person) { longer.has_put_right(person) }
+  }
+
+  claim plan.is_done_by(longer)
+
+  if plan.ending is not none {
+    if longer.walk.met.get(shorter.walk.met.size) is some(next) {
+      prove shorter.walk.can_cross(next)
+    }
+
+    prove longer.walk == shorter.walk
+  }
 }
 
 pub table Prospect | words: Str {
@@ -67,25 +126,23 @@ pub fn Plan.prospect(self, evening: Evening) -> Prospect? {
   claim (result is none) == (@ending is none and @people.size == 0)
   claim if result is some(prospect) {
     match prospect {
-      :possible => evening.stage != :posted and @is_possible(evening)
-      :out_of_reach => evening.stage != :posted and not @is_possible(evening)
+      :possible => evening.stage != :posted and can_be_done(self, evening)
+      :out_of_reach => evening.stage != :posted and not can_be_done(self, evening)
       :done => evening.stage == :posted and @is_done_by(evening)
       :put_off => evening.stage == :posted and not @is_done_by(evening)
     }
   }
 
   if @is_empty() { return none }
-  if evening.stage == :posted { return if @is_done_by(evening) { :done } else { :put_off } }
+  if evening.stage == :posted {
+    return if @is_done_by(evening) { :done } else { :put_off }
+  }
+
   if @is_possible(evening) { :possible } else { :out_of_reach }
 }
 
-pub fn Plan.is_kept_by_crossing(self, evening: Evening, next: Person) -> Bool {
-  claim result
-    == (evening.stage == :choosing and any later: Evening {
-      leads_to(evening, later)
-        and later.walk.met.get(evening.walk.met.size) == next
-        and @is_done_by(later)
-    })
+fn Plan.is_kept_by_crossing(self, evening: Evening, next: Person) -> Bool {
+  claim result == can_be_done_by_crossing(self, evening, next)
 
   if evening.stage != :choosing or not evening.walk.can_cross(next) { return false }
   var onward = copy evening
@@ -93,18 +150,22 @@ pub fn Plan.is_kept_by_crossing(self, evening: Evening, next: Person) -> Bool {
   @is_possible(onward)
 }
 
-pub fn Plan.is_kept_by_stopping(self, evening: Evening) -> Bool {
-  claim if evening.stage == :choosing {
-    result == any later: Evening {
-      leads_to(evening, later) and later.walk == evening.walk and @is_done_by(later)
-    }
-  }
+fn Plan.is_kept_by_stopping(self, evening: Evening) -> Bool {
+  claim result == can_be_done_by_stopping(self, evening)
 
   @is_done_by(evening.at_best(evening.walk))
 }
 
 // The player is guided, by the three answers below, only while the plan is said to be possible.
-fn Plan.is_guiding(self, evening: Evening) -> Bool { @prospect(evening) == some(:possible) }
+fn Plan.is_guiding(self, evening: Evening) -> Bool {
+  claim result == is_still_possible(self, evening)
+
+  @prospect(evening) == some(:possible)
+}
+
+spec fn is_still_possible(plan: Plan, evening: Evening) -> Bool {
+  not plan.is_empty() and evening.stage != :posted and can_be_done(plan, evening)
+}
 
 pub table Advice | words: Str {
   keeps          | "Keeps to your plan"
@@ -112,9 +173,12 @@ pub table Advice | words: Str {
 }
 
 pub fn Plan.advice_on(self, evening: Evening, next: Person) -> Advice? {
-  claim (result == some(:keeps)) == (not @is_empty() and @is_kept_by_crossing(evening, next))
+  claim (result == some(:keeps))
+    == (not @is_empty() and can_be_done_by_crossing(self, evening, next))
   claim (result is not none)
-    == (@is_guiding(evening) and evening.stage == :choosing and evening.walk.can_cross(next))
+    == (is_still_possible(self, evening)
+      and evening.stage == :choosing
+      and evening.walk.can_cross(next))
 
   if evening.stage != :choosing or not evening.walk.can_cross(next) { return none }
   if not @is_guiding(evening) { return none }
@@ -122,14 +186,29 @@ pub fn Plan.advice_on(self, evening: Evening, next: Person) -> Advice? {
 }
 
 pub fn Plan.warns_of_stopping(self, evening: Evening) -> Bool {
-  claim result == (@is_guiding(evening) and not @is_kept_by_stopping(evening))
+  claim result == (is_still_possible(self, evening) and not can_be_done_by_stopping(self, evening))
 
   @is_guiding(evening) and not @is_kept_by_stopping(evening)
 }
 
 // Whether to mark the topic, or the letter, that would give them this.
 pub fn Plan.calls_for(self, evening: Evening, person: Person, gift: Gift) -> Bool {
-  claim result == (@is_guiding(evening) and @has(:put_right(person)) and gift == person.needs())
+  claim result
+    == (is_still_possible(self, evening) and @has(:put_right(person)) and gift == person.needs())
 
   @people.has(person) and gift == person.needs() and @is_guiding(evening)
+}
+
+// The harm that advice must never do: call a plan possible, and warn against every move there is.
+pub proof fn some_move_keeps_to_it(plan: Plan, evening: Evening, later: Evening) {
+  require evening.stage == :choosing and leads_to(evening, later) and plan.is_done_by(later)
+  claim can_be_done_by_stopping(plan, evening) or any next: Person {
+    evening.walk.can_cross(next) and can_be_done_by_crossing(plan, evening, next)
+  }
+
+  if later.walk.met.get(evening.walk.met.size) is some(next) {
+    prove evening.walk.can_cross(next) and can_be_done_by_crossing(plan, evening, next)
+  } else {
+    prove later.walk == evening.walk
+  }
 }

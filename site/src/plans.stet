@@ -3,7 +3,7 @@ import json { Json }
 import ./evening { Evening }
 import ./map/chart { TownNumber }
 import ./people { Person }
-import ./plan { Aim, Plan }
+import ./plan { Aim, Plan, can_be_done }
 import ./walk { Walk }
 
 pub data Plans { by_town: Map<TownNumber, Plan> = Map() }
@@ -12,16 +12,24 @@ pub Plans is Json
 // All that a plan depends on. `curable` is those whose cures the notebook shows.
 pub data Setting { town: TownNumber, start: Walk, curable: List<Person> } where start.met.is_empty()
 
+// The notebook shows each of its cures, and some evening from home does all of it.
+spec fn is_allowed(plan: Plan, setting: Setting) -> Bool {
+  (every person in plan.people { setting.curable.has(person) })
+    and can_be_done(plan, Evening(setting.start))
+}
+
 fn Setting.allows(self, plan: Plan) -> Bool {
+  claim result == is_allowed(plan, self)
+
   plan.people.all(person => @curable.has(person)) and plan.is_possible(Evening(@start))
 }
 
 // Damage can take a cure out of the notebook, and the plan mustn't then give it away. It can also
 // leave a plan that no evening could do, which is passed over.
 pub fn Plans.open(self, setting: Setting) -> Plan {
-  claim result.is_empty() or setting.allows(result)
+  claim result.is_empty() or is_allowed(result, setting)
   claim if @by_town.get(setting.town) is some(kept) {
-    if setting.allows(kept) { result == kept }
+    if is_allowed(kept, setting) { result == kept }
   } else {
     result.is_empty()
   }
@@ -34,7 +42,7 @@ pub fn Plans.open(self, setting: Setting) -> Plan {
 // Returns false if the addition is refused. How tonight's walk is going makes no difference.
 pub fn Plans.add(edit self, setting: Setting, aim: Aim) -> Bool {
   spec wanted = (old self).open(setting).plus(aim)
-  claim result == setting.allows(wanted)
+  claim result == is_allowed(wanted, setting)
   claim if result { @open(setting) == wanted } else { identical(self, old self) }
   claim every other: TownNumber {
     other == setting.town or @by_town.get(other) == (old @by_town).get(other)
@@ -55,5 +63,12 @@ pub fn Plans.remove(edit self, setting: Setting, aim: Aim) {
     other == setting.town or @by_town.get(other) == (old @by_town).get(other)
   }
 
-  @by_town[setting.town] = @open(setting).minus(aim)
+  larger = @open(setting)
+  smaller = larger.minus(aim)
+  prove every later: Evening {
+    if larger.is_done_by(later) { smaller.is_done_by(later) }
+  }
+
+  prove smaller.is_empty() or is_allowed(smaller, setting)
+  @by_town[setting.town] = smaller
 }

@@ -170,7 +170,9 @@ fn pin_patches(chart: Chart, walk: Walk, is_on_bridge: Bool, scale: Scale) -> Li
   for person in Person.all {
     patches.push(pin_patch(chart, walk, is_on_bridge, scale, person))
     lost = if is_on_bridge { 0 } else { lost_by_crossing(walk, person).size }
-    if lost > 0 { patches.push(toll_patch(scale, streets.waiting_place(chart, person), lost)) }
+    if lost > 0 {
+      patches.push(toll_patch(scale, streets.waiting_place(chart, person), lost))
+    }
   }
 
   patches

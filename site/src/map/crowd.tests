@@ -58,7 +58,8 @@ test "a walker who steps aside never sets foot in another district" {
 
 test "the walker stays put when nothing is in the way" {
   chart = Chart(1736)
-  expect step_aside(chart, chart.layout.start, false, each(walker_scales)) == Point { x: 0.0, y: 0.0 }
+  expect step_aside(chart, chart.layout.start, false, each(walker_scales))
+    == Point { x: 0.0, y: 0.0 }
 }
 
 test "a name that's shown is inside the drawing, and clear of the other names" {
