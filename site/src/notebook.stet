@@ -21,8 +21,6 @@ spec fn has_parted_from(evening: Evening, person: Person) -> Bool {
 
 proof fn a_gift_is_from_its_giver(evening: Evening, person: Person) {
   claim evening.gathered().has(person.gives()) == has_parted_from(evening, person)
-
-  prove every giver: Person { (giver.gives() == person.gives()) == (giver == person) }
 }
 
 pub fn entry_for(journals: Journals, person: Person) -> Entry {

@@ -109,8 +109,6 @@ proof fn going_on_undoes_nothing(plan: Plan, shorter: Evening, longer: Evening) 
     if longer.walk.met.get(shorter.walk.met.size) is some(next) {
       prove shorter.walk.can_cross(next)
     }
-
-    prove longer.walk == shorter.walk
   }
 }
 
@@ -208,7 +206,5 @@ pub proof fn some_move_keeps_to_it(plan: Plan, evening: Evening, later: Evening)
 
   if later.walk.met.get(evening.walk.met.size) is some(next) {
     prove evening.walk.can_cross(next) and can_be_done_by_crossing(plan, evening, next)
-  } else {
-    prove later.walk == evening.walk
   }
 }
