@@ -284,3 +284,16 @@ test "on a phone, the plan and what you carry can be read all evening, and leave
 
   expect_fit(tab, across, down)
 }
+
+test "on a phone, the longest letter button fits with its mark" {
+  set_time_limit(120s)
+  tab = open_with_full_notebook()
+  tab.resize(360, 640)
+  add_to_plan(tab, ["Pia"])
+  walk_past(tab, ["Osip", "Miss Adler"])
+  tab.click("End the walk here")
+  tab.click("Sit down and write")
+  expect tab.has_text(css(".subject:has(.planned)"), "Pass on: Miss Adler is losing her sight")
+  expect not tab.overflows_horizontally(css("[aria-label='Letter to Pia']"))
+  expect_fit(tab, 360, 640)
+}
