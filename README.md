@@ -22,13 +22,14 @@ town. You may cross a bridge only once, and you can't cross them all.
   the plan, the map flags those that do, the words that you need are marked, and you're warned if
   ending the walk would give it up. A plan never chooses or forbids anything.
 
-There are 9,999 towns, and an address such as `?town=1736` always leads to the same one. Walks are
-kept in your browser, and nothing is sent anywhere. It works by mouse, touch or keyboard.
+There are 9,999 towns, and an address such as `?town=1736` always leads to the same one. Walks and
+plans are kept in your browser, and nothing is sent anywhere. It works by mouse, touch or keyboard.
 
 Where pins crowd the map, the walker steps aside to open ground nearby, or into the river if a small
 island has none. A district's name is left off where something would cover it, and on a phone they
 all are. The panel says where you are. A "loses" badge is left off where it might touch someone
-else's name or face, since the way and the caption say the same.
+else's name, face or badge, since the way and the caption say the same. That's about six in ten of
+them at 360 by 640, and one in fifty on a laptop.
 
 It's a page of HTML and SVG, written in Stet. **Stet's pages are experimental,** and this one has
 only been tried in Chromium.
@@ -48,7 +49,9 @@ only been tried in Chromium.
   lose its move.
 - **A damaged plan is dropped without a warning.** Plans are saved apart from the walks, so it costs
   none of those. If damage to the walks takes a cure out of the notebook, that person is left out of
-  every plan too.
+  every plan too. One whose aims are damaged into others that could be done isn't noticed.
+- **A plan alone doesn't put a town on the Towns screen.** Until you've crossed a bridge there, the
+  way back to it is its address.
 
 ## The rules that it keeps
 
@@ -60,19 +63,24 @@ only been tried in Chromium.
 | The drawing agrees with the town. | | In all 9,999 towns, at points along each line: a street keeps to its district, a bridge spans only its own river, and no two bridges or shores touch. That the SVG holds those lines is read back in a few towns. |
 | The map shows who would become unreachable. | The people listed for a crossing are exactly those, apart from the one it meets, whom some walk could still meet before it and none could afterward. The same people get the map's "would be out of reach" mark. While you're choosing, the lit bridges are exactly those that you can cross, less any with that mark. | Drawing the marks, faces and captions from those answers. That a bridge is crossed only while the map shows its cost: if the mouse is on someone else, the first press just brings the map back. That on a phone, each face takes its own taps and no label is cut off, in a few of the most cramped towns. |
 | The walker hides no name and can be found, and a district's name is readable or left off. | | That the walker passes behind names. That in all 9,999 towns, at rest, more than half of the walker is clear of the pins, by an estimate of their sizes. The real sizes are read back in a few crowded towns, at six sizes of window from a phone's up, with the districts' names too. A much wider font could outgrow the estimate. |
+| A "loses" badge is clear of other people's names and faces, or left off. | | It goes by the same estimate. The real sizes are read back in those crowded towns, and in two towns at each width where more badges appear. |
 | A way says how many goodbyes it leaves room for. | Some walk that takes that crossing next has that many in all, and none has more. There's a greater number to warn of just when another way from here has one, and it's the greatest. A crossing with none never costs a goodbye. | Putting those numbers into words, on each way and in the map's caption, and marking the warning. That the longest caption shows whole on a phone, and covers no pin. |
 | A move acts on what you were shown. | A move that's allowed has its effect, and any other changes nothing. If the saved evening isn't the one that was shown, as when another tab has got there first, the save stays as it is. | That the page passes in the evening that it shows, and then catches up. |
 | Conversations use only what you gathered earlier. | Only a gift from an earlier goodbye can be brought up. Any such gift can be, and you can always stay silent. The reply is one that's labeled with that gift. | That every topic has a reply, and that the prose itself gives nothing else away. That test looks for each gift's telltale words, so it would miss a hint in other words. |
 | A letter uses only your shared past and what you gathered that evening. | A letter can only pass on a gift that was gathered. | That no letter, under any subject, speaks of another gift, or of the trouble of anyone who may have been missed. That test looks for a list of words for each. It can't see a hint in other words, a letter that only takes a trouble for granted, or some other detail from the bridge, and it can't tell whether a memory is really shared. So a new letter still needs a reader. The spring's news comes later, and may tell you what you never learned. |
 | The letters go to exactly the people you missed. | When a walk is over, each missed person has one letter and nobody else has any. Rewriting one leaves the others alone, they're posted as written, and nothing changes afterward. | That the page shows those letters, and passes on a postscript whole. |
 | The spring's news follows from the evening. | Someone is put right just when what they need was brought up on their bridge, or passed on in a posted letter. That decides which of their two pieces of news is told. | That the page shows that news, and the tally. |
-| The atlas records your walks. | No move loses a finished walk or records it twice, or touches another town's journal, and only a move writes to the save. A town opens on its saved journal if that has the town's bridges and home, and afresh if not. A journal's past walks are finished ones in that town, and every walk in it starts at home. | That the page passes in the right town, and that the browser keeps the save, with two tabs too. The "said before" marks. |
+| The atlas records your walks. | No move loses a finished walk or records it twice, or touches another town's journal, and nothing is saved but a move or a change of plan. A town opens on its saved journal if that has the town's bridges and home, and afresh if not. A journal's past walks are finished ones in that town, and every walk in it starts at home. | That the page passes in the right town, and that the browser keeps the save, with two tabs too. The "said before" marks. |
 | The atlas's figures are right. | The endings listed are exactly those that some walk can reach, once each. Each walk is under its own ending, or else counts as cut short. "Most put right" is that of your best evening, and no evening can beat the number that it's out of. | That some evening does reach that number, in all 9,999 towns. The count of endings found, and showing the figures. |
+| The notebook shows all that you've learned, and nothing else. | An entry has a trouble just when some saved evening, in any town and finished or not, reached that bridge. It has a gift just when one got past the greeting there, and a cure just when one put them right. | That the page shows the entries. That each trouble is one sentence which names no gift, by the same lists of words, so a hint in other words needs a reader. |
+| A way keeps to your plan exactly when some evening that takes it next does all of it. | The plan is possible just when some one way of finishing the evening does all of it, keeping what has been said. Only then is there advice: a way keeps to the plan just when such an evening takes it next, and stopping is warned of just when none stops here. Some way, or stopping, always keeps to it. Only the cure of someone in the plan is marked. The spring's line says whether the evening did it all. | Putting those answers on the ways, the map, the buttons and the question, and that they fit a phone. That the evenings which the claims speak of are those that can be played, against a model that plays out three towns. |
+| A plan holds only what could be done, and gives nothing away. | An addition is accepted just when the notebook shows every cure in the resulting plan, and some evening from home does all of it. A refusal changes nothing, a removal takes out just that part, and neither touches another town's plan. Whatever was saved, the plan that's opened is empty or passes the same check, and one that passes is opened as it was saved. | That the page passes in the right town and notebook. That plans last through reloads and two tabs, and that damage to one leaves the others. |
+| A plan never changes what you may do, or what the atlas records. | Changing a plan makes no move. | That it leaves the saved walks as they were, even another tab's, and that a way which gives up the plan can still be taken. The rules of a walk and of the atlas are never given the plan. |
 | A damaged save keeps the evenings that can be read. | Whatever the page saves reads back whole. Of the evenings that can be read from a damaged one, a town keeps exactly those that belong in its journal. | Picking those evenings out of the text, and putting the towns back together. That the player is warned of damage, and not of a sound save. |
 
 The proofs are about calls that return, and they stop at the views: no claim says what's drawn. Where
-a claim about the plates, the map's marks or a way's warning calls a search, it assumes that the
-search returns.
+a claim about the plates, the map's marks, a way's warning or a change of plan calls a search, it
+assumes that the search returns.
 
 A save is checked at run time, as it's read, against the rules of a town, a walk, an evening and a
 journal. An evening that breaks one is dropped, and if it was tonight's, that town starts a new
@@ -94,8 +102,9 @@ Everything is in site/src.
 | `people`, `town`, `walk`, `euler`, `foresight`, `outlook` | Who waits where, who can be reached, and how many goodbyes are left |
 | `evening`, `script`, `story/` | The goodbyes and letters, and their words |
 | `endings`, `atlas`, `journal`, `save` | The endings, and what's saved |
+| `notebook`, `plan`, `plans` | What has been learned, whether a plan can be done, and each town's plan |
 | `map/` | Making a town from its number, its geometry, and the room that the pins leave |
-| `game`, `wording`, `app`, `views/` | The page's state, and what it draws |
+| `game`, `planner`, `wording`, `app`, `views/` | The page's state, and what it draws |
 
 The page uses Stet's look, tabs, dialogs, toasts and icons. It leaves out extra/zoomable, since the
 whole map has to stay in view to show what a crossing costs, and tooltips, since the map's caption
