@@ -19,7 +19,13 @@
 
 .subjects { display: flex; flex-wrap: wrap; gap: .3rem; margin-top: .35rem }
 /* A button with the plan's mark may need a second line. */
-.subject { display: flex; flex-wrap: wrap; align-items: center; gap: .1rem .4rem; max-width: 100% }
+.subject:has(:global(.planned)) {
+  display: flex;
+  flex-wrap: wrap;
+  align-items: center;
+  gap: .1rem .4rem;
+  max-width: 100%;
+}
 
 textarea {
   min-height: 2.3rem;
