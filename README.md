@@ -21,9 +21,17 @@ town. You may cross a bridge only once, and you can't cross them all.
   from home could do the whole plan. While tonight still could, each way says whether it keeps to
   the plan, the map flags those that do, the words that you need are marked, and you're warned if
   ending the walk would give it up. A plan never chooses or forbids anything.
+- **Plan the best evening.** That button in the atlas replaces the people in this town's plan with
+  the largest group that one evening from home can put right, and a notice names them. If the plan
+  has an ending, it stays, and only evenings with that ending count. Of two groups of one size, it
+  takes the one with the first person on whom they differ, in the notebook's order. Tonight's walk
+  makes no difference. Like any plan, it holds only people whose cures the notebook shows, so until
+  that has all seven, the group may fall short of the atlas's figure, or be empty. A line under the
+  button says so.
 
 There are 9,999 towns, and an address such as `?town=1736` always leads to the same one. Walks and
 plans are kept in your browser, and nothing is sent anywhere. It works by mouse, touch or keyboard.
+Picking a face on the map scrolls the panel to that person's way, clear of the Cross button.
 
 Where pins crowd the map, the walker steps aside to open ground nearby, or into the river if a small
 island has none. A district's name is left off where something would cover it, and on a phone they
@@ -38,6 +46,13 @@ only been tried in Chromium.
     stet test           # runs the tests, some of them in Chromium
     stet prove          # proves the claims
     stet release        # writes the site to site/dist
+
+## Open question
+
+Should "Plan the best evening" name people whose cures you haven't learned? Its ticket asks for the
+largest group, and all its cases have a full notebook. But a plan marks the words that put each of
+its people right, and it must never give away a cure. So that rule is kept, and the button chooses
+the largest group among those whose cures the notebook shows.
 
 ## Limits
 
