@@ -4,6 +4,7 @@ import ./endings { Ending, ending_of, full_walks }
 import ./evening { Evening, leads_to }
 import ./foresight { goes_on }
 import ./people { Gift, Person }
+import ./walk { Walk }
 
 // An ending to reach, and some people to put right.
 pub data Plan { ending: Ending? = none, people: List<Person> = [] }
@@ -110,6 +111,31 @@ proof fn going_on_undoes_nothing(plan: Plan, shorter: Evening, longer: Evening) 
       prove shorter.walk.can_cross(next)
     }
   }
+}
+
+spec fn size_of(group: [Person]) -> Int { Person.all.count(person => group.has(person)) }
+
+// It's larger, or else it's as large and has the first person on whom the two differ.
+pub spec fn beats(group: [Person], rival: [Person]) -> Bool {
+  size_of(group) > size_of(rival) or (size_of(group) == size_of(rival) and any first: Person {
+    group.has(first) and not rival.has(first) and every earlier: Person {
+      if Int(earlier) < Int(first) { group.has(earlier) == rival.has(earlier) }
+    }
+  })
+}
+
+// The same ending, with the best group of these candidates that one evening can put right.
+pub fn Plan.with_best_group(self, start: Walk, candidates: [Person]) -> Plan {
+  require start.met.is_empty()
+
+  ending_alone = Plan { ending: @ending }
+  groups = full_walks(start)
+    .map(route => Evening(start).at_best(route))
+    .filter(evening => ending_alone.is_done_by(evening))
+    .map(evening => evening.put_right().filter(person => candidates.has(person)))
+  people = groups.max_by(group => (group.size, Person.all.map(person => group.has(person))))
+    else panic("a plan's ending can be reached")
+  Plan { ..self, people }
 }
 
 pub table Prospect | words: Str {

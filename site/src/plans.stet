@@ -3,7 +3,7 @@ import json { Json }
 import ./evening { Evening }
 import ./map/chart { TownNumber }
 import ./people { Person }
-import ./plan { Aim, Plan, can_be_done }
+import ./plan { Aim, Plan, beats, can_be_done }
 import ./walk { Walk }
 
 pub data Plans { by_town: Map<TownNumber, Plan> = Map() }
@@ -71,4 +71,24 @@ pub fn Plans.remove(edit self, setting: Setting, aim: Aim) {
 
   prove smaller.is_empty() or is_allowed(smaller, setting)
   @by_town[setting.town] = smaller
+}
+
+// Returns the new plan. It's chosen among those whose cures are known, since a plan marks the words
+// that would put its people right.
+pub fn Plans.choose_best(edit self, setting: Setting) -> Plan {
+  claim is_allowed(result, setting) and @open(setting) == result
+  claim result.ending == (old self).open(setting).ending
+  claim every rival: Plan {
+    if rival.ending == result.ending and is_allowed(rival, setting) {
+      not beats(rival.people, result.people)
+    }
+  }
+
+  claim every other: TownNumber {
+    other == setting.town or @by_town.get(other) == (old @by_town).get(other)
+  }
+
+  best = @open(setting).with_best_group(setting.start, setting.curable)
+  @by_town[setting.town] = best
+  best
 }
