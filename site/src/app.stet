@@ -14,7 +14,7 @@ import ./views/town_map { TownMap }
 import ./views/towns_page { TownsPage }
 
 // Nothing is saved but a move or a change of plan, so what's proved of those holds on every screen.
-claim never uses Storage.set except [game.play, planner.replan]
+claim never uses Storage.set except [game.play, planner.replan, planner.plan_the_best]
 
 table Screen | label: Str {
   walk       | "Walk"

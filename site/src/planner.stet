@@ -4,9 +4,11 @@ import storage
 import widgets/toasts
 import ./game
 import ./notebook { curable }
+import ./people { Person }
 import ./plan { Aim }
 import ./plans { Plans, Setting }
 import ./save { read_plans }
+import ./wording { names_of }
 
 live saved = storage.slot("seven-bridges-plans", Plans {}, from_text: read_plans)
 
@@ -18,6 +20,7 @@ live setting = Setting {
 
 pub live plan = @saved.value.open(@setting)
 pub live prospect = @plan.prospect(game.evening)
+pub live knows_every_cure = @setting.curable == Person.all
 
 // The change is made to the newest plan, which another tab may have added to.
 pub fn replan(aim: Aim, is_wanted: Bool) {
@@ -28,5 +31,17 @@ pub fn replan(aim: Aim, is_wanted: Bool) {
     @saved.change(newest => newest.remove(here, aim))
   } else if not @saved.change(newest => newest.add(here, aim)) {
     toasts.show("No evening in this town can do all of that", kind: :warning)
+  }
+}
+
+pub fn plan_the_best() {
+  claim never uses game.play
+
+  here = @setting
+  best = @saved.change(newest => newest.choose_best(here))
+  if best.people.is_empty() {
+    toasts.show("Planned: nobody, as your notebook has no cure that fits", kind: :warning)
+  } else {
+    toasts.show("Planned: {names_of(best.people)}", kind: :success)
   }
 }

@@ -1,3 +1,4 @@
+.progress { display: grid; gap: .6rem }
 .figures { display: flex; gap: clamp(1rem, 3vw, 2rem); margin: 0 }
 .figures dt { color: #c3b9d4; font-size: .8rem; font-weight: normal }
 .figures dd { margin: 0; color: var(--lantern); font-size: 1.6rem; line-height: 1.2 }

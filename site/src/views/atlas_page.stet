@@ -4,7 +4,7 @@ import ../endings { ending_of }
 import ../evening { Evening }
 import ../game
 import ../wording { ending_title }
-import ./planning { PlanButton }
+import ./planning { BestPlanButton, PlanButton }
 import ./portrait { Portrait }
 import ./recollection { Recollection }
 import ./sketch { Sketch }
@@ -24,11 +24,14 @@ pub view AtlasPage() {
           "Red bridges are the ones left uncrossed, and the large dot is where you stop."
         </p>
       </hgroup>
-      <dl class="figures">
-        <div><dt>"Endings found"</dt><dd>"{found(@all)} of {@all.size}"</dd></div>
-        <div><dt>"Walks taken"</dt><dd>"{game.finished.size}"</dd></div>
-        <div><dt>"Most put right"</dt><dd>"{@best} of {most_to_put_right(@start)}"</dd></div>
-      </dl>
+      <div class="progress">
+        <dl class="figures">
+          <div><dt>"Endings found"</dt><dd>"{found(@all)} of {@all.size}"</dd></div>
+          <div><dt>"Walks taken"</dt><dd>"{game.finished.size}"</dd></div>
+          <div><dt>"Most put right"</dt><dd>"{@best} of {most_to_put_right(@start)}"</dd></div>
+        </dl>
+        <BestPlanButton/>
+      </div>
     </header>
     <div class="plates endings">
       for i, plate in @all key i {

@@ -1,4 +1,4 @@
-.replan {
+.replan, .best button {
   min-height: 2.4rem;
   margin-top: auto;
   border: 1px solid color-mix(in srgb, currentColor 45%, transparent);
@@ -8,7 +8,10 @@
   text-align: center;
 }
 
-.replan:hover { border-color: currentColor }
+:is(.replan, .best button):hover { border-color: currentColor }
+
+.best { display: grid; gap: .25rem }
+.best small { color: #c3b9d4; font-size: .78rem; text-align: center }
 
 .chosen, .planned {
   display: inline-flex;

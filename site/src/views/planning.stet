@@ -23,6 +23,15 @@ pub view PlanButton(aim: Aim, name: Str) {
   </button>
 }
 
+pub view BestPlanButton() {
+  <div class="best">
+    <button class="plain" on.click={planner.plan_the_best()}>"Plan the best evening"</button>
+    if not planner.knows_every_cure {
+      <small>"Among those whose cures are in your notebook"</small>
+    }
+  </div>
+}
+
 // Marks the topic or the letter that would give them this, if the plan calls for it.
 pub view PlanMark(person: Person, gift: Gift) {
   if planner.plan.calls_for(game.evening, person, gift) {

@@ -1,8 +1,8 @@
-import test_tabs { BrowserTab, css, open_tab }
+import test_tabs { BrowserTab, css, open_tab, wait }
 import ../people { Person }
 import ../page_helpers {
-  add_to_plan, cross_to, open_with_full_notebook, remove_from_plan, save_from_before_the_notebook,
-  say_goodbye, walk_past,
+  add_to_plan, cross_to, open_with_full_notebook, post_and_begin_again, remove_from_plan,
+  save_from_before_the_notebook, say_goodbye, walk_past,
 }
 
 with test_tabs
@@ -296,4 +296,135 @@ test "on a phone, the longest letter button fits with its mark" {
   expect tab.has_text(css(".subject:has(.planned)"), "Pass on: Miss Adler is losing her sight")
   expect not tab.overflows_horizontally(css("[aria-label='Letter to Pia']"))
   expect_fit(tab, 360, 640)
+}
+
+const best_in_lindenwick = "Mam, Tomas, Miss Adler, Kasimir and Runa"
+
+// Presses the button, and returns the notice without its "×". Earlier ones are given time to go.
+fn plan_the_best(tab: BrowserTab) -> Text {
+  if tab.count(css(".toast")) > 0 { wait(10s) }
+  tab.click("Atlas")
+  tab.click("Plan the best evening")
+  expect tab.is_visible("An atlas of endings")
+  notice = tab.texts(css(".toast")).join(" / ").replace(" ×", "")
+  tab.click("Walk")
+  notice
+}
+
+test "the best evening is an ordinary plan, and Miss Adler wins a tie with Pia" {
+  tab = open_with_full_notebook()
+  expect plan_the_best(tab) == "Planned: {best_in_lindenwick}"
+  expect advice(tab) == ([:osip], [:pia, :kasimir])
+  tab.click("Notebook")
+  expect tab.texts(css(".entry:has(.chosen) h3 b"))
+    == ["Mam", "Tomas", "Miss Adler", "Kasimir", "Runa"]
+  tab.click("Atlas")
+  expect tab.count(css(".chosen")) == 0 and not tab.is_visible(among_known)
+  expect plan_the_best(tab) == "Planned: {best_in_lindenwick}"
+  tab.reload()
+  expect plan_of(tab) == ["Your plan is still possible", "Put right: {best_in_lindenwick}"]
+  tab.visit("/?town=2")
+  expect plan_of(tab) == []
+}
+
+test "in town 8 the best evening drops Mam, though it begins with her, and it can be walked" {
+  tab = open_with_full_notebook(town: 8)
+  add_to_plan(tab, ["Mam"])
+  expect plan_the_best(tab) == "Planned: Tomas, Osip, Miss Adler, Pia and Runa"
+  expect plan_of(tab)[1] == "Put right: Tomas, Osip, Miss Adler, Pia and Runa"
+  expect advice(tab).0 == [:mam]
+  for name in ["Mam", "Osip", "Kasimir", "Runa", "Miss Adler", "Tomas"] {
+    cross_to(tab, name)
+    is_marked = tab.count(css(".planned")) == 1
+    tab.click(if is_marked { css(".option:has(.planned)") } else { "Just stay a while" })
+    tab.click(css(".actions .primary"))
+  }
+
+  tab.click(css(".subject:has(.planned)"))
+  tab.click("Post the letter")
+  expect tab.texts(css(".tally")) == ["6 goodbyes, 1 letter, 5 things put right"]
+  expect plan_of(tab)[0] == "You did all that you planned"
+}
+
+test "in town 2 two ways keep to the best evening, and one of its people can be removed" {
+  tab = open_with_full_notebook(town: 2)
+  expect plan_the_best(tab) == "Planned: Tomas, Osip, Miss Adler, Pia and Kasimir"
+  (keeps, gives_up) = advice(tab)
+  expect keeps == [:mam, :runa] and gives_up.size == 3
+  remove_from_plan(tab, "Osip")
+  expect plan_of(tab)[1] == "Put right: Tomas, Miss Adler, Pia and Kasimir"
+}
+
+test "a planned ending stays, and only evenings with that ending count" {
+  tab = open_with_full_notebook()
+  add_to_plan(tab, ["Letters to Pia and Kasimir"])
+  expect plan_the_best(tab) == "Planned: Mam, Tomas and Pia"
+  expect plan_of(tab)[1..]
+    == ["Ending: Letters to Pia and Kasimir", "Put right: Mam, Tomas and Pia"]
+  add_to_plan(tab, ["Letters to Mam and Runa"])
+  expect plan_the_best(tab) == "Planned: Mam, Tomas, Pia, Kasimir and Runa"
+  remove_from_plan(tab, "Letters to Mam and Runa")
+  expect plan_the_best(tab) == "Planned: {best_in_lindenwick}"
+  expect plan_of(tab)[1..] == ["Put right: {best_in_lindenwick}"]
+}
+
+test "the best evening takes no notice of tonight's walk, and leaves it as it was" {
+  tab = open_with_full_notebook()
+  say_goodbye(tab, "Kasimir")
+  walked = tab.stored(:local, "seven-bridges")
+  expect plan_the_best(tab) == "Planned: {best_in_lindenwick}"
+  expect plan_of(tab)[0] == "Your plan is out of reach tonight"
+  expect tab.texts(css(".scene .eyebrow")) == ["Seven o’clock · Lantern Isle"]
+  expect tab.texts(css(".pin.met .name")) == ["Kasimir"]
+  expect tab.stored(:local, "seven-bridges") == walked
+  tab.click("End the walk here")
+  tab.click("Sit down and write")
+  post_and_begin_again(tab)
+  expect plan_of(tab)[0] == "Your plan is still possible"
+}
+
+const among_known = "Among those whose cures are in your notebook"
+
+test "the best evening gives away no cure that the notebook lacks" {
+  tab = open_tab("/")
+  add_to_plan(tab, ["A letter to Tomas"])
+  expect plan_the_best(tab) == "Planned: nobody, as your notebook has no cure that fits"
+  expect plan_of(tab)[1..] == ["Ending: A letter to Tomas"]
+  remove_from_plan(tab, "A letter to Tomas")
+  say_goodbye(tab, "Osip")
+  say_goodbye(tab, "Tomas", topic: "Show Father’s watch")
+  expect plan_the_best(tab) == "Planned: Tomas"
+  expect plan_of(tab) == ["Your plan is still possible", "Put right: Tomas"]
+  tab.click("Atlas")
+  expect tab.is_visible(among_known)
+}
+
+test "a tab that has fallen behind plans for the newest ending, and undoes nothing" {
+  (one, other) = (open_with_full_notebook(), open_tab("/?town=2"))
+  add_to_plan(other, ["Osip"])
+  cross_to(other, "Mam")
+  add_to_plan(one, ["Letters to Pia and Kasimir"])
+  (walked, planned) =
+    (one.stored(:local, "seven-bridges"), one.stored(:local, "seven-bridges-plans"))
+  one.store(:local, "seven-bridges", save_from_before_the_notebook())
+  one.store(:local, "seven-bridges-plans", none)
+  one.store(:local, "seven-bridges", walked, is_heard: false)
+  one.store(:local, "seven-bridges-plans", planned, is_heard: false)
+  expect plan_of(one) == []
+  expect plan_the_best(one) == "Planned: Mam, Tomas and Pia"
+  expect one.stored(:local, "seven-bridges") == walked
+  expect plan_of(other)[1..] == ["Put right: Osip"]
+}
+
+test "on a phone, the button for the best evening shows whole, under the atlas's figures" {
+  set_time_limit(120s)
+  tab = if each(true, false) { open_with_full_notebook() } else { open_tab("/") }
+  tab.resize(360, 640)
+  tab.click("Atlas")
+  (button, figures) = (tab.bounding_box("Plan the best evening"), tab.bounding_box(css(".figures")))
+  expect button.x >= 0.0 and button.x + button.width <= 360.0 and button.y + button.height <= 640.0
+  expect 0.0 <= button.y - (figures.y + figures.height) <= 20.0
+  for part in ["html", ".album", ".best button"] {
+    expect not tab.overflows_horizontally(css(part))
+  }
 }
