@@ -94,6 +94,9 @@
   background: linear-gradient(transparent, var(--paper) .8rem);
 }
 
+/* A way is scrolled clear of the pinned button, which is this tall with its padding. */
+.way { scroll-margin-bottom: 4.5rem }
+
 .actions button:not(.primary) {
   border: 1px dashed #bfa87c;
   background: none;
@@ -216,6 +219,7 @@
   .scene { gap: .6rem; padding: 1rem 1rem 0 }
   .scene h2 { font-size: 1.35rem }
   .actions.pinned { padding-block: .6rem .4rem }
+  .way { scroll-margin-bottom: 3.7rem }
 }
 
 @media (prefers-reduced-motion: reduce) {

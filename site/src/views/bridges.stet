@@ -12,6 +12,7 @@ import ../outlook { Standing }
 import ../people { Person }
 import ../planner
 import ../wording { names_of }
+import ./crossroads { scroll_to_way }
 import ./portrait { Portrait }
 
 pub view BridgeDeck(chart: Chart, person: Person, standing: Standing) {
@@ -59,7 +60,7 @@ pub view Pin(person: Person, standing: Standing) {
       aria-label="{@label} on {game.chart.bridge_name(person)}: {standing.words}{@of_plan}"
       on.pointerenter={game.hover(person)}
       on.pointerleave={game.hover(none)}
-      on.click={if @is_picked { game.cross(person) } else { game.pick(person) }}
+      on.click={if @is_picked { game.cross(person) } else { pick(person) }}
     >
       <span class="name">
         if @is_picked { "Cross" } else { {person.called} }
@@ -75,6 +76,11 @@ pub view Pin(person: Person, standing: Standing) {
     </button>
     if standing == :next { <Toll person={person}/> }
   </At>
+}
+
+fn pick(person: Person) {
+  game.pick(person)
+  if game.considered == person { scroll_to_way(person) }
 }
 
 // The faces of those who would be lost by crossing this bridge, if there's room for them.

@@ -1,6 +1,6 @@
 import test_tabs { BrowserTab, css, open_blank_tab, wait }
 import ../endings { full_walks }
-import ../page_helpers { say_goodbye }
+import ../page_helpers { add_to_plan, save_from_before_the_notebook, say_goodbye }
 
 with test_tabs
 
@@ -92,5 +92,66 @@ fn expect_labels_in_frame(tab: BrowserTab) {
   for label in tab.bounding_boxes(css(".name, .toll")) {
     expect label.x >= frame.x and label.x + label.width <= frame.x + frame.width
     expect label.y >= frame.y and label.y + label.height <= caption.y
+  }
+}
+
+fn open_phone_with_plan(town: Int, across: Int, down: Int, aims: [Str]) -> BrowserTab {
+  tab = open_phone(town, across, down)
+  tab.store(:local, "seven-bridges", save_from_before_the_notebook())
+  tab.reload()
+  add_to_plan(tab, aims)
+  tab
+}
+
+// Their name and their line about the plan show above the button, with nobody else's line between.
+fn expect_way_in_view(tab: BrowserTab, person: Person) {
+  (scene, footer) = (tab.bounding_box(css(".scene")), tab.bounding_box(css(".actions")))
+  expect footer.y + footer.height <= scene.y + scene.height + 0.5
+  name = tab.bounding_box(css("[data-way={person.name}] b"))
+  line = tab.bounding_box(css("[data-way={person.name}] .advice"))
+  expect scene.y <= name.y and line.y + line.height <= footer.y
+  expect not tab.bounding_boxes(css(".advice")).any(other => line.y < other.y < footer.y)
+}
+
+test "a tap on a face brings that person's way into view, from below or from above" {
+  set_time_limit(120s)
+  tab = open_phone_with_plan(1736, 360, 640, ["Pia", "Kasimir"])
+  say_goodbye(tab, "Osip")
+  map = tab.bounding_box(css(".map"))
+  tap_face(tab, :kasimir)
+  expect tab.is_visible("Cross Laundry Bridge")
+  expect tab.texts(css("[data-way=kasimir] .advice")) == ["Gives up your plan"]
+  expect_way_in_view(tab, :kasimir)
+  tap_face(tab, :adler)
+  expect tab.texts(css("[data-way=adler] .advice")) == ["Keeps to your plan"]
+  expect_way_in_view(tab, :adler)
+
+  // Runa's crossing would lose Tomas, so his pin isn't lit when it's tapped.
+  tap_face(tab, :runa)
+  tap_face(tab, :tomas)
+  expect_way_in_view(tab, :tomas)
+
+  // Mam has no way from here.
+  ways = tab.bounding_box(css(".options"))
+  tap_face(tab, :mam)
+  expect tab.bounding_box(css(".options")) == ways and tab.bounding_box(css(".map")) == map
+}
+
+test "a tapped way comes into view even when a long plan and full pockets leave little room" {
+  set_time_limit(5m)
+  (across, down) = each((360, 640), (640, 360))
+  aims: List<Str> = ["Mam", "Tomas", "Miss Adler", "Kasimir", "Runa", "A letter to Miss Adler"]
+  tab = open_phone_with_plan(1736, across, down, aims)
+  tab.set_reduced_motion(true)
+  var walk = Chart(1736).layout.start
+  for next in [Person.osip, :tomas, :pia, :kasimir, :runa] {
+    for person in walk.choices().reversed() {
+      tap_face(tab, person)
+      expect_way_in_view(tab, person)
+    }
+
+    topic = if next is :osip | :pia { "Just stay a while" } else { next.needs().prompt }
+    say_goodbye(tab, next.called, topic: topic)
+    walk = walk.across(next) else panic("the route is open")
   }
 }

@@ -13,7 +13,7 @@ pub view Crossroads() {
   live walk = game.evening.walk
   live lost = out_of_reach(@walk)
 
-  <article class="scene">
+  <article id="crossroads" class="scene">
     <p class="eyebrow">"{hour_after(@walk.met.size)} · {game.chart.district_name(@walk.here())}"</p>
     if @walk.met.is_empty() {
       <h2 tabindex="-1" autofocus>"Your steamer leaves at dawn"</h2>
@@ -71,11 +71,19 @@ task ask_to_stop {
   @asked_about = none
 }
 
+// Coming to the way from the top leaves it as near to the Cross button as it can be. If there isn't
+// room for all of it, its first lines show.
+pub fn scroll_to_way(person: Person) {
+  Window.scroll("crossroads", 0, 0)
+  Window.scroll_into_view("way-{person.name}")
+}
+
 view Way(person: Person) {
   live walk = game.evening.walk
   live far_end = game.chart.district_name(@walk.town.bridge(person).far_end(@walk.here()))
 
   <button
+    id="way-{person.name}"
     class="plain option way"
     data-way={person.name}
     aria-pressed={game.picked == person}
