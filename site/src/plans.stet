@@ -76,7 +76,7 @@ pub fn Plans.remove(edit self, setting: Setting, aim: Aim) {
 // Returns the new plan. It's chosen among those whose cures are known, since a plan marks the words
 // that would put its people right.
 pub fn Plans.choose_best(edit self, setting: Setting) -> Plan {
-  claim is_allowed(result, setting) and @open(setting) == result
+  claim is_allowed(result, setting) and @by_town.get(setting.town) == result
   claim result.ending == (old self).open(setting).ending
   claim every rival: Plan {
     if rival.ending == result.ending and is_allowed(rival, setting) {
