@@ -160,8 +160,6 @@ pub fn Plan.with_best_group(self, start: Walk, candidates: [Person]) -> Plan {
       prove fitting.has(longer)
       whole = helped_by(longer, candidates)
       prove rank(whole) <= rank(plan.people)
-      prove every person in rival.people { longer.has_put_right(person) }
-      prove every person in rival.people { whole.has(person) }
       no_part_beats_a_higher_rank(rival.people, whole, plan.people)
     }
   }
