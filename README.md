@@ -92,7 +92,7 @@ the largest group among those whose cures the notebook shows.
 | The notebook shows all that you've learned, and nothing else. | An entry has a trouble just when some saved evening, in any town and finished or not, reached that bridge. It has a gift just when one got past the greeting there, and a cure just when one put them right. | That the page shows the entries. That each trouble is one sentence which names no gift, by the same lists of words, so a hint in other words needs a reader. |
 | A way keeps to your plan exactly when some evening that takes it next does all of it. | The plan is possible just when some one way of finishing the evening does all of it, keeping what has been said. Only then is there advice: a way keeps to the plan just when such an evening takes it next, and stopping is warned of just when none stops here. Some way, or stopping, always keeps to it. Only the cure of someone in the plan is marked. The spring's line says whether the evening did it all. | Putting those answers on the ways, the map, the buttons and the question, and that they fit a phone. That the evenings which the claims speak of are those that can be played, against a model that plays out three towns. |
 | A plan holds only what could be done, and gives nothing away. | An addition is accepted just when the notebook shows every cure in the resulting plan, and some evening from home does all of it. A refusal changes nothing, a removal takes out just that part, and neither touches another town's plan. Whatever was saved, the plan that's opened is empty or passes the same check, and one that passes is opened as it was saved. | That the page passes in the right town and notebook. That plans last through reloads and two tabs, and that damage to one leaves the others. |
-| "Plan the best evening" makes the best plan that one evening can do. | Some one evening from home does all of the plan that it makes, and the notebook shows each of its cures. Its ending is the one that the plan had, or none. No other plan of which all that is true has more people, or as many and the first on whom they differ. No other town's plan is touched, and no move is made. | That it always finds a plan, and that with a full notebook and no ending, the group is as large as the atlas's figure, in 300 towns. That the page passes in the right town and notebook, and leaves the saved walks as they were. The notice, and that the button fits a phone. |
+| "Plan the best evening" makes the best plan that one evening can do. | Some one evening from home does all of the plan that it makes, and the notebook shows each of its cures. Its ending is the one that the plan had, or none. No other plan of which all that is true has more people, or as many and the first on whom they differ. No other town's plan is touched, and no move is made. | That it always finds a plan, and that with a full notebook and no ending, the group is as large as the atlas's figure, in all 9,999 towns. That the page passes in the right town and notebook, and leaves the saved walks as they were. The notice, and that the button fits a phone. |
 | Picking a face brings its way into view. | | That the way's name and its line about the plan show above the Cross button, and the map stays put. It's read back in one town, at 360 by 640 and 640 by 360. |
 | A plan never changes what you may do, or what the atlas records. | Changing a plan makes no move. | That it leaves the saved walks as they were, even another tab's, and that a way which gives up the plan can still be taken. The rules of a walk and of the atlas are never given the plan. |
 | A damaged save keeps the evenings that can be read. | Whatever the page saves reads back whole. Of the evenings that can be read from a damaged one, a town keeps exactly those that belong in its journal. | Picking those evenings out of the text, and putting the towns back together. That the player is warned of damage, and not of a sound save. |

@@ -1,6 +1,6 @@
 import ./atlas { most_to_put_right }
 import ./endings { Ending, endings_from }
-import ./map/chart { Chart }
+import ./map/chart { Chart, last_town }
 import ./save { read_plans }
 
 fn setting_in(town: TownNumber, curable: [Person] = Person.all) -> Setting {
@@ -81,8 +81,8 @@ test "the best group is the first that's allowed, whatever the ending and the no
 }
 
 test "with a full notebook and no ending, the best group is as large as the atlas says" {
-  set_time_limit(120s)
-  for town in 1..=300 {
+  set_time_limit(10m)
+  for town in 1..=last_town {
     here = setting_in(town)
     var plans = Plans {}
     expect plans.choose_best(here).people.size == most_to_put_right(here.start)
