@@ -64,7 +64,8 @@ the largest group among those whose cures the notebook shows.
   lose its move.
 - **A damaged plan is dropped without a warning.** Plans are saved apart from the walks, so it costs
   none of those. If damage to the walks takes a cure out of the notebook, that person is left out of
-  every plan too. One whose aims are damaged into others that could be done isn't noticed.
+  every plan too. One whose aims are damaged into others that could be done isn't noticed. If the
+  plans' text stops being JSON, every town's plan is lost (a bug, in REVIEWS.md).
 - **A plan alone doesn't put a town on the Towns screen.** Until you've crossed a bridge there, the
   way back to it is its address.
 - **A screen smaller than 360 by 640 may have no room for a picked way's line about the plan.** At
@@ -72,34 +73,38 @@ the largest group among those whose cures the notebook shows.
 
 ## The rules that it keeps
 
+The proofs cover the answers that the rules work out, and not the page around them. So for every
+rule here, it's only tested that the page asks about the right town, evening and notebook, that it
+shows the answer, and that each button does what it says. The proofs also assume that the code
+finishes: it's only tested that it doesn't crash or hang.
+
+Below, a *move* is a step of an evening, such as crossing a bridge or posting the letters. A town's
+*journal* is its saved evenings, tonight's included.
+
 | Rule | Proved | Only tested |
 |-|-|-|
-| No bridge is crossed twice. | A walk never repeats a bridge, each crossing starts where the last ended, and no move takes one back until the letters are posted and you begin again. A bridge can be taken just when it's unused and has an end where you stand. | That the buttons make the moves that they name. |
+| No bridge is crossed twice. | A walk never repeats a bridge, each crossing starts where the last ended, and no move takes one back until the letters are posted and you begin again. A bridge can be taken just when it's unused and has an end where you stand. | |
 | The bridges can't all be crossed. | In any town, and from any start, every walk misses somebody. This is Euler's argument, in `euler.stet`. | That each of the 9,999 numbers makes a town, in which six goodbyes are possible and everyone can be met. |
 | An address always leads to the same town. | | The bridges, home, names and layout of all 9,999 towns, against fingerprints taken as they were first published. |
 | The drawing agrees with the town. | | In all 9,999 towns, at points along each line: a street keeps to its district, a bridge spans only its own river, and no two bridges or shores touch. That the SVG holds those lines is read back in a few towns. |
-| The map shows who would become unreachable. | The people listed for a crossing are exactly those, apart from the one it meets, whom some walk could still meet before it and none could afterward. The same people get the map's "would be out of reach" mark. While you're choosing, the lit bridges are exactly those that you can cross, less any with that mark. | Drawing the marks, faces and captions from those answers. That a bridge is crossed only while the map shows its cost: if the mouse is on someone else, the first press just brings the map back. That on a phone, each face takes its own taps and no label is cut off, in a few of the most cramped towns. |
+| The map shows who would become unreachable. | A crossing lists, and the map marks, exactly those whom you could still reach before it and couldn't after it, apart from the person it meets. While you're choosing, a bridge is lit just when you can cross it and it has no such mark. | That a bridge is crossed only while the map shows its cost: if the mouse is on someone else, the first press just brings the map back. That on a phone, each face takes its own taps and no label is cut off, in a few of the most cramped towns. A tap on a name can go to a neighbor, and cross to them (a bug, in REVIEWS.md). |
 | The walker hides no name and can be found, and a district's name is readable or left off. | | That the walker passes behind names. That in all 9,999 towns, at rest, more than half of the walker is clear of the pins, by an estimate of their sizes. The real sizes are read back in a few crowded towns, at six sizes of window from a phone's up, with the districts' names too. A much wider font could outgrow the estimate. |
 | A "loses" badge is clear of other people's names and faces, or left off. | | It goes by the same estimate. The real sizes are read back in those crowded towns, and in two towns at each width where more badges appear. |
-| A way says how many goodbyes it leaves room for. | Some walk that takes that crossing next has that many in all, and none has more. There's a greater number to warn of just when another way from here has one, and it's the greatest. A crossing with none never costs a goodbye. | Putting those numbers into words, on each way and in the map's caption, and marking the warning. That the longest caption shows whole on a phone, and covers no pin. |
-| A move acts on what you were shown. | A move that's allowed has its effect, and any other changes nothing. If the saved evening isn't the one that was shown, as when another tab has got there first, the save stays as it is. | That the page passes in the evening that it shows, and then catches up. |
-| Conversations use only what you gathered earlier. | Only a gift from an earlier goodbye can be brought up. Any such gift can be, and you can always stay silent. The reply is one that's labeled with that gift. | That every topic has a reply, and that the prose itself gives nothing else away. That test looks for each gift's telltale words, so it would miss a hint in other words. |
+| A way says how many goodbyes it leaves room for. | The number is the most goodbyes in any walk that goes that way next. You're warned just when another way from here leaves more, and told the most that any leaves. So a crossing with no warning never costs a goodbye. | That the longest caption shows whole on a phone, and covers no pin. |
+| A move acts on what you were shown. | A move that's allowed has its effect, and any other changes nothing. If the saved evening isn't the one that was shown, as when another tab has got there first, the save stays as it is. | That a tab which has fallen behind then catches up. |
+| Conversations use only what you gathered earlier. | Only a gift from an earlier goodbye can be brought up. Any such gift can be, and you can always stay silent. The reply is one that was written for that gift. | That every topic has a reply, that it's the right person's, and that the prose itself gives nothing else away. That test looks for each gift's telltale words, so it would miss a hint in other words. |
 | A letter uses only your shared past and what you gathered that evening. | A letter can only pass on a gift that was gathered. | That no letter, under any subject, speaks of another gift, or of the trouble of anyone who may have been missed. That test looks for a list of words for each. It can't see a hint in other words, a letter that only takes a trouble for granted, or some other detail from the bridge, and it can't tell whether a memory is really shared. So a new letter still needs a reader. The spring's news comes later, and may tell you what you never learned. |
-| The letters go to exactly the people you missed. | When a walk is over, each missed person has one letter and nobody else has any. Rewriting one leaves the others alone, they're posted as written, and nothing changes afterward. | That the page shows those letters, and passes on a postscript whole. |
-| The spring's news follows from the evening. | Someone is put right just when what they need was brought up on their bridge, or passed on in a posted letter. That decides which of their two pieces of news is told. | That the page shows that news, and the tally. |
-| The atlas records your walks. | No move loses a finished walk or records it twice, or touches another town's journal, and nothing is saved but a move or a change of plan. A town opens on its saved journal if that has the town's bridges and home, and afresh if not. A journal's past walks are finished ones in that town, and every walk in it starts at home. | That the page passes in the right town, and that the browser keeps the save, with two tabs too. The "said before" marks. |
-| The atlas's figures are right. | The endings listed are exactly those that some walk can reach, once each. Each walk is under its own ending, or else counts as cut short. "Most put right" is that of your best evening, and no evening can beat the number that it's out of. | That some evening does reach that number, in all 9,999 towns. The count of endings found, and showing the figures. |
-| The notebook shows all that you've learned, and nothing else. | An entry has a trouble just when some saved evening, in any town and finished or not, reached that bridge. It has a gift just when one got past the greeting there, and a cure just when one put them right. | That the page shows the entries. That each trouble is one sentence which names no gift, by the same lists of words, so a hint in other words needs a reader. |
-| A way keeps to your plan exactly when some evening that takes it next does all of it. | The plan is possible just when some one way of finishing the evening does all of it, keeping what has been said. Only then is there advice: a way keeps to the plan just when such an evening takes it next, and stopping is warned of just when none stops here. Some way, or stopping, always keeps to it. Only the cure of someone in the plan is marked. The spring's line says whether the evening did it all. | Putting those answers on the ways, the map, the buttons and the question, and that they fit a phone. That the evenings which the claims speak of are those that can be played, against a model that plays out three towns. |
-| A plan holds only what could be done, and gives nothing away. | An addition is accepted just when the notebook shows every cure in the resulting plan, and some evening from home does all of it. A refusal changes nothing, a removal takes out just that part, and neither touches another town's plan. Whatever was saved, the plan that's opened is empty or passes the same check, and one that passes is opened as it was saved. | That the page passes in the right town and notebook. That plans last through reloads and two tabs, and that damage to one leaves the others. |
-| "Plan the best evening" makes the best plan that one evening can do. | Some one evening from home does all of the plan that it makes, and the notebook shows each of its cures. Its ending is the one that the plan had, or none. No other plan of which all that is true has more people, or as many and the first on whom they differ. No other town's plan is touched, and no move is made. | That it always finds a plan, and that with a full notebook and no ending, the group is as large as the atlas's figure, in all 9,999 towns. That the page passes in the right town and notebook, and leaves the saved walks as they were. The notice, and that the button fits a phone. |
+| The letters go to exactly the people you missed. | When a walk is over, each missed person has one letter and nobody else has any. Rewriting one leaves the others alone, they're posted as written, and nothing changes afterward. | That a postscript is kept whole as it's typed or pasted. |
+| The spring's news follows from the evening. | Someone is put right just when what they need was brought up on their bridge, or passed on in a posted letter. That decides which of their two pieces of news is told. | That the news is the right person's, and the tally of the evening. |
+| The atlas records your walks. | No move loses a finished walk from the atlas, records it twice, or touches another town's journal. Only a move or a change of plan saves anything. A town opens on its saved journal if that fits its bridges and home. If not, it starts afresh, and the next move replaces that journal (see Limits). Every past walk in a journal is a finished one, from that town's home. | That the browser keeps the save, with two tabs too. The "said before" marks. |
+| The atlas's figures are right. | The endings listed are exactly those that some walk can reach, once each. Each walk is under its own ending, or else counts as cut short. "Most put right" is that of your best evening, and no evening can beat the number that it's out of. | That some evening does reach that number, in all 9,999 towns. The count of endings found. |
+| The notebook shows all that you've learned, and nothing else. | An entry has a trouble just when some saved evening, in any town and finished or not, reached that bridge. It has a gift just when one got past the greeting there, and a cure just when one put them right. | That each trouble is one sentence which names no gift, by the same lists of words, so a hint in other words needs a reader. |
+| A way keeps to your plan exactly when some evening that takes it next does all of it. | The plan is called possible just when tonight could still do all of it, given what has been said. There's advice only while it's possible. A way then keeps to the plan just when you could take it and still do it all, and you're warned of stopping just when that would give it up. At least one way, or stopping, keeps to it. The marked words are the cures of the people in the plan. The spring's line says whether you did it all. | That the advice fits a phone. That the evenings which the proofs count as possible can really be played, in three towns. |
+| A plan holds only what could be done, and gives nothing away. | An addition is accepted just when the notebook shows every cure in the new plan, and some evening from home does all of it. A refusal changes nothing, a removal takes out just that part, and neither touches another town's plan. Once a saved plan has been read, it opens unchanged if it passes that check. No plan that fails the check is opened. | Saving plans and reading them back, through reloads and with two tabs. That a wrong name in one town's plan leaves the others. Worse damage loses them all (see Limits). |
+| "Plan the best evening" picks the largest group among those whose cures you know. | The notebook shows each one's cure, and one evening from home can do the whole plan. The plan's ending stays, and none is added. With that ending, no larger group of those people can be put right. A tie goes to the group with the first person on whom they differ. No other town's plan is touched, and no move is made. | That it always finds a plan, and that with a full notebook and no ending, the group is as large as the atlas's figure, in all 9,999 towns. That the saved walks stay as they were. The notice, and that the button fits a phone. |
 | Picking a face brings its way into view. | | That the way's name and its line about the plan show above the Cross button, and the map stays put. It's read back in one town, at 360 by 640 and 640 by 360. |
 | A plan never changes what you may do, or what the atlas records. | Changing a plan makes no move. | That it leaves the saved walks as they were, even another tab's, and that a way which gives up the plan can still be taken. The rules of a walk and of the atlas are never given the plan. |
-| A damaged save keeps the evenings that can be read. | Whatever the page saves reads back whole. Of the evenings that can be read from a damaged one, a town keeps exactly those that belong in its journal. | Picking those evenings out of the text, and putting the towns back together. That the player is warned of damage, and not of a sound save. |
-
-The proofs are about calls that return, and they stop at the views: no claim says what's drawn. Where
-a claim about the plates, the map's marks, a way's warning or a change of plan calls a search, it
-assumes that the search returns.
+| A damaged save keeps the evenings that can be read. | Saved walks read back whole if they're undamaged. Of the evenings that can be read from a damaged save, a town keeps exactly those that belong in its journal. | Picking those evenings out of the text, and putting the towns back together. That the player is warned of damage, and not of a sound save. |
 
 A save is checked at run time, as it's read, against the rules of a town, a walk, an evening and a
 journal. An evening that breaks one is dropped, and if it was tonight's, that town starts a new
