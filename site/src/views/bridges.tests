@@ -1,6 +1,6 @@
-import test_tabs { BrowserTab, css, open_blank_tab, wait }
+import test_tabs { BoundingBox, BrowserTab, css, open_blank_tab, wait }
 import ../endings { full_walks }
-import ../page_helpers { add_to_plan, save_from_before_the_notebook, say_goodbye }
+import ../page_helpers { add_to_plan, cross_to, save_from_before_the_notebook, say_goodbye }
 
 with test_tabs
 
@@ -12,14 +12,68 @@ fn open_phone(town: Int, across: Int, down: Int) -> BrowserTab {
   tab
 }
 
-// Taps where the face is drawn, whatever may be lying over it.
-fn tap_face(tab: BrowserTab, person: Person) {
-  sheet = tab.bounding_box(css(".sheet"))
-  face = tab.bounding_box(css(".pin [data-person={person.name}]"))
-  middle = Point { x: face.x + face.width / 2.0 - sheet.x, y: face.y + face.height / 2.0 - sheet.y }
-  tab.finger_down(css(".sheet"), middle.x, middle.y)
-  tab.finger_up()
+type Pointer = finger | mouse
+
+// Presses a point of the window, whatever may be lying there.
+fn press_at(tab: BrowserTab, pointer: Pointer, point: Point) {
+  map = tab.bounding_box(css(".map"))
+  match pointer {
+    :finger => {
+      tab.finger_down(css(".map"), point.x - map.x, point.y - map.y)
+      tab.finger_up()
+    }
+    :mouse => {
+      tab.point_at(css(".map"), point.x - map.x, point.y - map.y)
+      tab.pointer_down()
+      tab.pointer_up()
+    }
+  }
+
   wait(500ms)
+}
+
+fn middle_of(box: BoundingBox) -> Point {
+  Point { x: box.x + box.width / 2.0, y: box.y + box.height / 2.0 }
+}
+
+fn press_part(tab: BrowserTab, pointer: Pointer, person: Person, part: Str) {
+  box = tab.bounding_box(css(".pin:has([data-person={person.name}]) {part}"))
+  press_at(tab, pointer, middle_of(box))
+}
+
+fn tap_face(tab: BrowserTab, person: Person) { press_part(tab, :finger, person, ".head") }
+
+test "the name below a picked face picks its own person" {
+  set_time_limit(120s)
+  pointer = each(Pointer.all)
+  tab = open_phone(698, 360, 640)
+  press_part(tab, pointer, :kasimir, ".head")
+  press_part(tab, pointer, :pia, ".name")
+  expect tab.texts(css(".scene h2")) == ["Your steamer leaves at dawn"]
+  expect tab.is_visible("Cross Wooden Bridge")
+  tab.press("escape")
+  press_part(tab, pointer, :pia, ".name")
+  expect tab.is_visible("Cross Wooden Bridge")
+  press_part(tab, pointer, :pia, ".head")
+  expect tab.texts(css(".scene h2")) == ["Pia"]
+}
+
+test "a neighbor's name or face never crosses to the picked person, but the panel can" {
+  set_time_limit(120s)
+  (town, across, down, picked, neighbor, part) = each(
+    (1673, 360, 640, Person.runa, Person.pia, ".name"),
+    (49, 640, 360, Person.runa, Person.kasimir, ".name"),
+    (65, 568, 260, Person.pia, Person.mam, ".head"),
+  )
+  tab = open_phone(town, across, down)
+  tap_face(tab, picked)
+  press_part(tab, :finger, neighbor, part)
+  expect tab.texts(css(".scene h2")) == ["Your steamer leaves at dawn"]
+  for person in Chart(town).layout.start.choices() {
+    cross_to(tab, person.called)
+    expect tab.texts(css(".scene h2")) == [person.called]
+    tab.store(:local, "seven-bridges", none)
+  }
 }
 
 test "a tap on the face next to a picked pin picks that person, and crosses nothing" {
