@@ -76,6 +76,69 @@ test "a neighbor's name or face never crosses to the picked person, but the pane
   }
 }
 
+// How far a point lies outside a name or a face, each of which has round ends. Inside, it's
+// negative.
+fn distance_outside(part: BoundingBox, point: Point) -> F64 {
+  radius = part.height / 2.0
+  x = point.x.clamp(part.x + radius, part.x + max(radius, part.width - radius))
+  point.distance_to(Point { x, y: part.y + radius }) - radius
+}
+
+// The points on and around the picked pin, each with those who are drawn there. One that's within a
+// pixel of an edge is left out.
+fn survey(tab: BrowserTab) -> List<(Point, List<Person>)> {
+  (names, faces) = (tab.bounding_boxes(css(".name")), tab.bounding_boxes(css(".head")))
+  pin = tab.bounding_box(css(".picked"))
+  var found = List<(Point, List<Person>)>()
+  for across in -7..=7 {
+    for down in -10..=8 {
+      point = middle_of(pin).plus(Point { x: F64(across), y: F64(down) }.times(4.0))
+      if (names + faces).any(part => distance_outside(part, point).abs() < 1.0) { continue }
+      drawn = Person.all.filter(person => {
+        [names[Int(person)], faces[Int(person)]].any(part => distance_outside(part, point) < 0.0)
+      })
+
+      if not drawn.is_empty() { found.push((point, drawn)) }
+    }
+  }
+
+  found
+}
+
+test "a press picks someone who is drawn there, and crosses just when that's the picked person alone" {
+  set_time_limit(5m)
+  (town, across, down, picked) =
+    each((698, 360, 640, Person.kasimir), (49, 640, 360, Person.runa), (65, 568, 260, Person.pia))
+  pointer = each(Pointer.all)
+  chart = Chart(town)
+  tab = open_phone(town, across, down)
+  tab.set_reduced_motion(true)
+  tab.set_frame_rate(4)
+  way = css("[data-way={picked.name}]")
+  tab.press_in(way, "enter")
+  points = survey(tab)
+  expect points.any(((_, drawn)) => drawn.size > 1)
+  for i, (point, drawn) in points {
+    // A crossing is slow to take back, so only some of those are tried.
+    if drawn == [picked] and i % 8 != 0 { continue }
+    tab.press_in(way, "enter")
+    press_at(tab, pointer, point)
+    if drawn == [picked] {
+      expect tab.texts(css(".pin.beside .name")) == [picked.called]
+      tab.store(:local, "seven-bridges", none)
+    } else {
+      expect tab.count(css(".pin.beside")) == 0
+      expect drawn.any(person => {
+        if chart.layout.start.can_cross(person) {
+          tab.attribute(css("[data-way={person.name}]"), "aria-pressed") == "true"
+        } else {
+          tab.has_text(css(".caption"), chart.bridge_name(person))
+        }
+      })
+    }
+  }
+}
+
 test "a tap on the face next to a picked pin picks that person, and crosses nothing" {
   set_time_limit(120s)
   tab = open_phone(2, 360, 640)
