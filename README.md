@@ -56,6 +56,8 @@ the largest group among those whose cures the notebook shows.
 
 ## Limits
 
+- **Where two people's names or faces overlap, a tap or a click may pick either, and never crosses.**
+  To cross, press a part of the picked person that's clear of anyone else, or use the panel.
 - **A journal that no longer fits its town is passed over.** If its number is damaged into another
   town's, or the generator changes, there's no warning, and the next move in that town replaces it
   with no copy.
@@ -87,7 +89,8 @@ Below, a *move* is a step of an evening, such as crossing a bridge or posting th
 | The bridges can't all be crossed. | In any town, and from any start, every walk misses somebody. This is Euler's argument, in `euler.stet`. | That each of the 9,999 numbers makes a town, in which six goodbyes are possible and everyone can be met. |
 | An address always leads to the same town. | | The bridges, home, names and layout of all 9,999 towns, against fingerprints taken as they were first published. |
 | The drawing agrees with the town. | | In all 9,999 towns, at points along each line: a street keeps to its district, a bridge spans only its own river, and no two bridges or shores touch. That the SVG holds those lines is read back in a few towns. |
-| The map shows who would become unreachable. | A crossing lists, and the map marks, exactly those whom you could still reach before it and couldn't after it, apart from the person it meets. While you're choosing, a bridge is lit just when you can cross it and it has no such mark. | That a bridge is crossed only while the map shows its cost: if the mouse is on someone else, the first press just brings the map back. That on a phone, each face takes its own taps and no label is cut off, in a few of the most cramped towns. A tap on a name can go to a neighbor, and cross to them (a bug, in REVIEWS.md). |
+| The map shows who would become unreachable. | A crossing lists, and the map marks, exactly those whom you could still reach before it and couldn't after it, apart from the person it meets. While you're choosing, a bridge is lit just when you can cross it and it has no such mark. | That a bridge is crossed only while the map shows its cost: if the mouse is on someone else, the first press just brings the map back. That on a phone no label is cut off, in a few of the most cramped towns. |
+| You cross only to the person whom you chose. | | That a tap or a click picks someone who is drawn there, and crosses just when that's the picked person alone. It's tried at points all around a picked pin in three crowded towns, down to 568 by 260, and on each face in five more. |
 | The walker hides no name and can be found, and a district's name is readable or left off. | | That the walker passes behind names. That in all 9,999 towns, at rest, more than half of the walker is clear of the pins, by an estimate of their sizes. The real sizes are read back in a few crowded towns, at six sizes of window from a phone's up, with the districts' names too. A much wider font could outgrow the estimate. |
 | A "loses" badge is clear of other people's names and faces, or left off. | | It goes by the same estimate. The real sizes are read back in those crowded towns, and in two towns at each width where more badges appear. |
 | A way says how many goodbyes it leaves room for. | The number is the most goodbyes in any walk that goes that way next. You're warned just when another way from here leaves more, and told the most that any leaves. So a crossing with no warning never costs a goodbye. | That the longest caption shows whole on a phone, and covers no pin. |

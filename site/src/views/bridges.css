@@ -24,8 +24,9 @@
 }
 
 /* On a phone the pins crowd together, and a stray tap on a picked one can't be undone. So a pin is
-   only as wide as its face, and every face lies above every name. A transform or a z-index on the
-   pin itself would lift its name with it, which is why its two parts are scaled one by one. */
+   only as wide as its face, every face lies above every name, and every name above the pins' empty
+   corners. A transform or a z-index on the pin itself would lift all of it together, which is why its
+   two parts are scaled one by one. */
 .pin {
   --face: clamp(28px, 5.8cqw, 68px);
   --ring: #2b2846;
@@ -62,9 +63,11 @@
   border: calc(var(--face) * .13) solid transparent;
   border-top-color: var(--ring);
   translate: -50% 0;
+  pointer-events: none;
 }
 
 .name {
+  z-index: 1;
   padding: 0 .55em;
   border-radius: 1em;
   background: #1b1934e0;

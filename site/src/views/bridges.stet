@@ -1,4 +1,5 @@
 // A bridge, and the pin that shows who is waiting on it.
+import browser
 import icons { Icon }
 import math { tau }
 import ../foresight { lost_by_crossing }
@@ -48,6 +49,9 @@ pub view At(point: Point, children: view()) {
 }
 
 pub view Pin(person: Person, standing: Standing) {
+  // A browser moves a finger's click onto whatever it takes to be meant, so this is noted earlier.
+  var under_pointer: List<Person> = []
+
   live is_picked = standing == :next and game.picked == person
   live label = if @is_picked { "Cross to {person.called}" } else { "{person.called}" }
   live keeps_plan = planner.plan.advice_on(game.evening, person) == some(:keeps)
@@ -60,12 +64,18 @@ pub view Pin(person: Person, standing: Standing) {
       aria-label="{@label} on {game.chart.bridge_name(person)}: {standing.words}{@of_plan}"
       on.pointerenter={game.hover(person)}
       on.pointerleave={game.hover(none)}
-      on.click={if @is_picked { game.cross(person) } else { pick(person) }}
+      on.pointerdown={@under_pointer = people_at(event.client_x, event.client_y)}
+      on.pointercancel={@under_pointer = []}
+      on.click={
+        is_by_key = event.click_count == 0
+        press(person, if is_by_key { [person] } else { @under_pointer })
+        @under_pointer = []
+      }
     >
-      <span class="name">
+      <span class="name" data-part-of={person.name}>
         if @is_picked { "Cross" } else { {person.called} }
       </span>
-      <span class="head">
+      <span class="head" data-part-of={person.name}>
         <Portrait person={person}/>
         if game.evening.walk.met.find(person) is some(i) {
           <span class="seal order">"{i + 1}"</span>
@@ -78,7 +88,23 @@ pub view Pin(person: Person, standing: Standing) {
   </At>
 }
 
-fn pick(person: Person) {
+// Those whose names or faces are drawn at this point of the window, from the top down.
+fn people_at(x: F64, y: F64) -> List<Person> {
+  document.elements_from_point(x, y).filter_map(element => {
+    part = try element.closest("[data-part-of]")
+    Person.from_name(try part.get_attribute("data-part-of"))
+  })
+}
+
+// A press is about whoever is seen there, whichever pin heard it. It crosses only if that's the
+// picked person, with nobody else beneath.
+fn press(heard_by: Person, drawn: [Person]) {
+  person = drawn.first() else heard_by
+  if game.picked == person and not drawn.is_empty() and drawn.all(other => other == person) {
+    game.cross(person)
+    return
+  }
+
   game.pick(person)
   if game.considered == person { scroll_to_way(person) }
 }
