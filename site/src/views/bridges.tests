@@ -16,14 +16,13 @@ type Pointer = finger | mouse
 
 // Presses a point of the window, whatever may be lying there.
 fn press_at(tab: BrowserTab, pointer: Pointer, point: Point) {
-  map = tab.bounding_box(css(".map"))
   match pointer {
     :finger => {
-      tab.finger_down(css(".map"), point.x - map.x, point.y - map.y)
+      tab.finger_down(css(".game"), point.x, point.y)
       tab.finger_up()
     }
     :mouse => {
-      tab.point_at(css(".map"), point.x - map.x, point.y - map.y)
+      tab.point_at(css(".game"), point.x, point.y)
       tab.pointer_down()
       tab.pointer_up()
     }
@@ -271,4 +270,31 @@ test "a tapped way comes into view even when a long plan and full pockets leave 
     say_goodbye(tab, next.called, topic: topic)
     walk = walk.across(next) else panic("the route is open")
   }
+}
+
+// Scrolls the panel until this person's name is so far above its foot.
+fn scroll_name_to(tab: BrowserTab, person: Person, above_foot: F64) {
+  scene = tab.bounding_box(css(".scene"))
+  name = tab.bounding_box(css("[data-way={person.name}] b"))
+  tab.scroll_by(css(".scene"), 0.0, name.y + name.height + above_foot - scene.y - scene.height)
+  wait(500ms)
+}
+
+test "a tap on a way at the foot of the panel leaves it in view, and one in view stays put" {
+  set_time_limit(120s)
+  tab = open_phone_with_plan(1736, 360, 640, ["Pia", "Kasimir"])
+  say_goodbye(tab, "Osip")
+  scroll_name_to(tab, :kasimir, 2.0)
+  map = tab.bounding_box(css(".map"))
+  press_at(tab, :finger, middle_of(tab.bounding_box(css("[data-way=kasimir] b"))))
+  expect tab.is_visible("Cross Laundry Bridge")
+  expect tab.texts(css("[data-way=kasimir] .advice")) == ["Gives up your plan"]
+  expect_way_in_view(tab, :kasimir)
+  expect tab.bounding_box(css(".map")) == map
+
+  tab.resize(1280, 900)
+  tab.reload()
+  ways = tab.bounding_box(css(".options"))
+  tab.click(css("[data-way=tomas]"))
+  expect tab.is_visible("Cross High Bridge") and tab.bounding_box(css(".options")) == ways
 }
