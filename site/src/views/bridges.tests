@@ -298,3 +298,47 @@ test "a tap on a way at the foot of the panel leaves it in view, and one in view
   tab.click(css("[data-way=tomas]"))
   expect tab.is_visible("Cross High Bridge") and tab.bounding_box(css(".options")) == ways
 }
+
+// Picks a way by the middle of what shows of it, or by the keyboard if there's no pointer.
+fn pick_in_panel(tab: BrowserTab, pointer: Pointer?, way: BoundingBox, scene: BoundingBox) {
+  (top, bottom) = (max(way.y, scene.y), min(way.y + way.height, scene.y + scene.height))
+  if pointer is some(device) {
+    press_at(tab, device, Point { x: middle_of(way).x, y: (top + bottom) / 2.0 })
+  } else {
+    tab.press("enter")
+  }
+}
+
+// With the longer plan, a way on a phone is taller than the room above the button.
+test "wherever the panel is scrolled to, a picked way can be read, and moves only if it must" {
+  set_time_limit(5m)
+  long_plan: List<Str> = ["Mam", "Tomas", "Miss Adler", "Kasimir", "Runa", "A letter to Miss Adler"]
+  short_plan: List<Str> = ["Pia", "Kasimir"]
+  (across, down, aims) = each((360, 640, short_plan), (640, 360, long_plan), (1280, 700, long_plan))
+  pointer: Pointer? = each(some(Pointer.finger), some(Pointer.mouse), none)
+  tab = open_phone_with_plan(1736, across, down, aims)
+  tab.set_reduced_motion(true)
+  tab.set_frame_rate(4)
+  say_goodbye(tab, "Osip")
+  scene = tab.bounding_box(css(".scene"))
+  for person in [Person.tomas, :kasimir, :runa] {
+    target = "[data-way={person.name}]"
+    for above_foot in [-15.0, 30.0, 110.0, 150.0, scene.height, scene.height + 50.0] {
+      tab.press("escape")
+      tab.focus(css(target))
+      scroll_name_to(tab, person, above_foot)
+      way = tab.bounding_box(css(target))
+      if not way.overlaps(scene) { continue }
+      pick_in_panel(tab, pointer, way, scene)
+      expect tab.attribute(css(target), "aria-pressed") == "true"
+      footer = tab.bounding_box(css(".actions"))
+      for line in tab.bounding_boxes(css("{target} :is(b, .advice)")) {
+        expect scene.y <= line.y and line.y + line.height <= footer.y
+      }
+
+      if scene.y <= way.y and way.y + way.height <= footer.y {
+        expect tab.bounding_box(css(target)) == way
+      }
+    }
+  }
+}
