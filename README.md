@@ -31,7 +31,8 @@ town. You may cross a bridge only once, and you can't cross them all.
 
 There are 9,999 towns, and an address such as `?town=1736` always leads to the same one. Walks and
 plans are kept in your browser, and nothing is sent anywhere. It works by mouse, touch or keyboard.
-Picking a face on the map scrolls the panel to that person's way, clear of the Cross button.
+Picking someone, on the map or in the panel, leaves their way in view, clear of the Cross button. A
+way that's picked in the panel moves only as far as that takes.
 
 Where pins crowd the map, the walker steps aside to open ground nearby, or into the river if a small
 island has none. A district's name is left off where something would cover it, and on a phone they
@@ -105,7 +106,7 @@ Below, a *move* is a step of an evening, such as crossing a bridge or posting th
 | A way keeps to your plan exactly when some evening that takes it next does all of it. | The plan is called possible just when tonight could still do all of it, given what has been said. There's advice only while it's possible. A way then keeps to the plan just when you could take it and still do it all, and you're warned of stopping just when that would give it up. At least one way, or stopping, keeps to it. The marked words are the cures of the people in the plan. The spring's line says whether you did it all. | That the advice fits a phone. That the evenings which the proofs count as possible can really be played, in three towns. |
 | A plan holds only what could be done, and gives nothing away. | An addition is accepted just when the notebook shows every cure in the new plan, and some evening from home does all of it. A refusal changes nothing, a removal takes out just that part, and neither touches another town's plan. Once a saved plan has been read, it opens unchanged if it passes that check. No plan that fails the check is opened. | Saving plans and reading them back, through reloads and with two tabs. That a wrong name in one town's plan leaves the others. Worse damage loses them all (see Limits). |
 | "Plan the best evening" picks the largest group among those whose cures you know. | The notebook shows each one's cure, and one evening from home can do the whole plan. The plan's ending stays, and none is added. With that ending, no larger group of those people can be put right. A tie goes to the group with the first person on whom they differ. No other town's plan is touched, and no move is made. | That it always finds a plan, and that with a full notebook and no ending, the group is as large as the atlas's figure, in all 9,999 towns. That the saved walks stay as they were. The notice, and that the button fits a phone. |
-| Picking a face brings its way into view. | | That the way's name and its line about the plan show above the Cross button, and the map stays put. It's read back in one town, at 360 by 640 and 640 by 360. |
+| You can read a way before you take it. | | That once a face or a way is picked, the way's name and its line about the plan show above the Cross button, and the map stays put. That a way in clear view doesn't move when it's picked in the panel, by finger, mouse or key. It's read back in one town, at up to three sizes of window. |
 | A plan never changes what you may do, or what the atlas records. | Changing a plan makes no move. | That it leaves the saved walks as they were, even another tab's, and that a way which gives up the plan can still be taken. The rules of a walk and of the atlas are never given the plan. |
 | A damaged save keeps the evenings that can be read. | Saved walks read back whole if they're undamaged. Of the evenings that can be read from a damaged save, a town keeps exactly those that belong in its journal. | Picking those evenings out of the text, and putting the towns back together. That the player is warned of damage, and not of a sound save. |
 

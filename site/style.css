@@ -95,7 +95,10 @@
 }
 
 /* A way is scrolled clear of the pinned button, which is this tall with its padding. */
-.way { scroll-margin-bottom: 4.5rem }
+.way, .way .option-text { scroll-margin-bottom: 4.5rem }
+
+/* Pinning it takes no height from the panel, which would move the ways if it's scrolled to its end. */
+#crossroads .pinned { margin-bottom: .3rem }
 
 .actions button:not(.primary) {
   border: 1px dashed #bfa87c;
@@ -219,7 +222,8 @@
   .scene { gap: .6rem; padding: 1rem 1rem 0 }
   .scene h2 { font-size: 1.35rem }
   .actions.pinned { padding-block: .6rem .4rem }
-  .way { scroll-margin-bottom: 3.7rem }
+  .way, .way .option-text { scroll-margin-bottom: 3.7rem }
+  #crossroads .pinned { margin-bottom: 1.1rem }
 }
 
 @media (prefers-reduced-motion: reduce) {

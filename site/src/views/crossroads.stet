@@ -78,6 +78,14 @@ pub fn scroll_to_way(person: Person) {
   Window.scroll_into_view("way-{person.name}")
 }
 
+// This scrolls as little as it can, since the way is under the pointer. If there isn't room for all
+// of its words, the first ones show.
+fn pick_way(person: Person) {
+  game.pick(person)
+  Window.scroll_into_view("way-{person.name}-words")
+  Window.scroll_into_view("way-{person.name}-name")
+}
+
 view Way(person: Person) {
   live walk = game.evening.walk
   live far_end = game.chart.district_name(@walk.town.bridge(person).far_end(@walk.here()))
@@ -89,11 +97,11 @@ view Way(person: Person) {
     aria-pressed={game.picked == person}
     on.pointerenter={game.hover(person)}
     on.pointerleave={game.hover(none)}
-    on.click={game.pick(person)}
+    on.click={pick_way(person)}
   >
     <Portrait person={person}/>
-    <span class="option-text">
-      <span><b>{person.called}</b>", {person.relation}"</span>
+    <span id="way-{person.name}-words" class="option-text">
+      <span id="way-{person.name}-name"><b>{person.called}</b>", {person.relation}"</span>
       <small class="route">"{game.chart.bridge_name(person)} to {@far_end}"</small>
       if planner.plan.advice_on(game.evening, person) is some(advice) {
         <small class="advice" class.dear={advice == :gives_up}>
