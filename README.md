@@ -44,7 +44,7 @@ It's a page of HTML and SVG, written in Stet. **Stet's pages are experimental,**
 only been tried in Chromium.
 
     stet run --watch    # serves it at http://127.0.0.1:8080, and needs Node 22.15 or later
-    stet test           # runs the tests, some of them in Chromium
+    stet test           # runs the tests, some of them in Chromium. Add --scripts for high contrast
     stet prove          # proves the claims
     stet release        # writes the site to site/dist
 
@@ -107,6 +107,7 @@ Below, a *move* is a step of an evening, such as crossing a bridge or posting th
 | A plan holds only what could be done, and gives nothing away. | An addition is accepted just when the notebook shows every cure in the new plan, and some evening from home does all of it. A refusal changes nothing, a removal takes out just that part, and neither touches another town's plan. Once a saved plan has been read, it opens unchanged if it passes that check. No plan that fails the check is opened. | Saving plans and reading them back, through reloads and with two tabs. That a wrong name in one town's plan leaves the others. Worse damage loses them all (see Limits). |
 | "Plan the best evening" picks the largest group among those whose cures you know. | The notebook shows each one's cure, and one evening from home can do the whole plan. The plan's ending stays, and none is added. With that ending, no larger group of those people can be put right. A tie goes to the group with the first person on whom they differ. No other town's plan is touched, and no move is made. | That it always finds a plan, and that with a full notebook and no ending, the group is as large as the atlas's figure, in all 9,999 towns. That the saved walks stay as they were. The notice, and that the button fits a phone. |
 | You can read a way before you take it. | | That once a face or a way is picked, the way's name and its line about the plan show above the Cross button, and the map stays put. That a way in clear view doesn't move when it's picked in the panel, by finger, mouse or key. It's read back in one town, at up to three sizes of window. |
+| In high contrast, whatever is chosen can be read, and looks chosen. | | Pictures of each screen, in Chromium's imitation of a dark theme and a light one. It hasn't been tried on Windows itself. |
 | A plan never changes what you may do, or what the atlas records. | Changing a plan makes no move. | That it leaves the saved walks as they were, even another tab's, and that a way which gives up the plan can still be taken. The rules of a walk and of the atlas are never given the plan. |
 | A damaged save keeps the evenings that can be read. | Saved walks read back whole if they're undamaged. Of the evenings that can be read from a damaged save, a town keeps exactly those that belong in its journal. | Picking those evenings out of the text, and putting the towns back together. That the player is warned of damage, and not of a sound save. |
 
@@ -123,7 +124,7 @@ test pins every town.
 
 ## Where things are
 
-Everything is in site/src.
+Everything is in site/src, apart from the script in test/ that tries high contrast.
 
 | Files | What they have |
 |-|-|

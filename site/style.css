@@ -226,6 +226,27 @@
   #crossroads .pinned { margin-bottom: 1.1rem }
 }
 
+/* Stet's look exempts a chosen thing from high contrast, which would mix our colors with the theme's.
+   Here it takes the theme's like the rest, and is framed. An outline would give way to the focus's. */
+@media (forced-colors: active) {
+  [aria-pressed="true"], [aria-selected="true"], [aria-current] {
+    position: relative;
+    background: Canvas;
+    color: CanvasText;
+    border-color: Highlight;
+    forced-color-adjust: auto;
+
+    &::before {
+      content: "";
+      position: absolute;
+      inset: 0;
+      border: 3px solid Highlight;
+      border-radius: inherit;
+      pointer-events: none;
+    }
+  }
+}
+
 @media (prefers-reduced-motion: reduce) {
   *, ::before, ::after { animation: none !important; transition: none !important }
 }
