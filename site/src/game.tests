@@ -32,3 +32,46 @@ test "an evening that follows a failed save is either kept, or said not to be" {
     expect open_tab("/?town=2").texts(css(".scene h2")) == ["Mam"]
   }
 }
+
+type Deed = move | replan
+
+fn perform(tab: BrowserTab, deed: Deed) {
+  match deed {
+    :move => {
+      if tab.count(css(".way")) > 0 { tab.click(css(".way:first-child")) }
+      tab.click(css(".actions .primary, .topics .option:last-child"))
+    }
+    :replan => {
+      tab.click("Atlas")
+      tab.click(css(".leaf:nth-child({tab.count(css(".leaf:first-child .chosen")) + 1}) .replan"))
+      tab.click("Walk")
+    }
+  }
+}
+
+// The walk and the plan, as the panel shows them.
+fn progress_in(tab: BrowserTab) -> List<Text> { tab.texts(css(".paper")) }
+
+fn would_survive_reload(tab: BrowserTab) -> Bool {
+  fresh = open_tab(tab.address())
+  is_same = progress_in(fresh) == progress_in(tab)
+  fresh.close()
+  is_same
+}
+
+test "a tab warns just while a reload would lose something, and never erases another's save" {
+  set_time_limit(120s)
+  (unsaved, next) = (each(Deed.all), each(Deed.all))
+  elsewhere: Deed? = each(none, some(Deed.move), some(Deed.replan))
+  (tab, other) = (open_tab("/?town=1736"), open_tab("/?town=2"))
+  tab.set_storage_full(true)
+  perform(tab, unsaved)
+  expect warns_of_saving(tab) and not would_survive_reload(tab)
+  dismiss_notices(tab)
+  tab.set_storage_full(false)
+  if elsewhere is some(deed) { perform(other, deed) }
+  tab.set_storage_full(each(true, false))
+  perform(tab, next)
+  expect warns_of_saving(tab) != would_survive_reload(tab)
+  expect would_survive_reload(other) and not warns_of_saving(other)
+}
