@@ -30,7 +30,10 @@ town. You may cross a bridge only once, and you can't cross them all.
   button says so.
 
 There are 9,999 towns, and an address such as `?town=1736` always leads to the same one. Walks and
-plans are kept in your browser, and nothing is sent anywhere. It works by mouse, touch or keyboard.
+plans are kept in your browser, and nothing is sent anywhere. While a move or a change of plan is
+unsaved, a warning that can't be dismissed stands in place of the title.
+
+It works by mouse, touch or keyboard.
 Picking someone, on the map or in the panel, leaves their way in view, clear of the Cross button. A
 way that's picked in the panel moves only as far as that takes.
 
@@ -65,6 +68,10 @@ the largest group among those whose cures the notebook shows.
 - **A browser that's killed may lose its last minute of saves.** They're kept in its local storage,
   which it writes out when it chooses. And of two tabs that save within a few milliseconds, one may
   lose its move.
+- **Two tabs' walks aren't merged.** If a tab's save fails and another tab then saves, the first
+  can't save again without erasing that. So it goes on warning until it's reloaded, which loses what
+  it hadn't saved. The same goes for plans. Otherwise, the next move saves the unsaved moves too, and
+  the next change of plan saves the plans.
 - **A damaged plan is dropped without a warning.** Plans are saved apart from the walks, so it costs
   none of those. If damage to the walks takes a cure out of the notebook, that person is left out of
   every plan too. One whose aims are damaged into others that could be done isn't noticed. If the
@@ -101,6 +108,7 @@ Below, a *move* is a step of an evening, such as crossing a bridge or posting th
 | The letters go to exactly the people you missed. | When a walk is over, each missed person has one letter and nobody else has any. Rewriting one leaves the others alone, they're posted as written, and nothing changes afterward. | That a postscript is kept whole as it's typed or pasted. |
 | The spring's news follows from the evening. | Someone is put right just when what they need was brought up on their bridge, or passed on in a posted letter. That decides which of their two pieces of news is told. | That the news is the right person's, and the tally of the evening. |
 | The atlas records your walks. | No move loses a finished walk from the atlas, records it twice, or touches another town's journal. Only a move or a change of plan saves anything. A town opens on its saved journal if that fits its bridges and home. If not, it starts afresh, and the next move replaces that journal (see Limits). Every past walk in a journal is a finished one, from that town's home. | That the browser keeps the save, with two tabs too. The "said before" marks. |
+| If something that you did isn't saved, the page tells you. | | That after a failed save, a tab warns just while a reload would lose something, and never erases what another tab saved. It's tried for moves and plans, with storage full and freed. A killed browser, or two tabs that save at the same instant, get no warning (see Limits). |
 | The atlas's figures are right. | The endings listed are exactly those that some walk can reach, once each. Each walk is under its own ending, or else counts as cut short. "Most put right" is that of your best evening, and no evening can beat the number that it's out of. | That some evening does reach that number, in all 9,999 towns. The count of endings found. |
 | The notebook shows all that you've learned, and nothing else. | An entry has a trouble just when some saved evening, in any town and finished or not, reached that bridge. It has a gift just when one got past the greeting there, and a cure just when one put them right. | That each trouble is one sentence which names no gift, by the same lists of words, so a hint in other words needs a reader. |
 | A way keeps to your plan exactly when some evening that takes it next does all of it. | The plan is called possible just when tonight could still do all of it, given what has been said. There's advice only while it's possible. A way then keeps to the plan just when you could take it and still do it all, and you're warned of stopping just when that would give it up. At least one way, or stopping, keeps to it. The marked words are the cures of the people in the plan. The spring's line says whether you did it all. | That the advice fits a phone. That the evenings which the proofs count as possible can really be played, in three towns. |

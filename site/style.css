@@ -35,6 +35,18 @@
 .masthead [role="tablist"] { align-self: stretch; margin: 0; border: 0; box-shadow: none }
 .masthead [role="tab"] { color: #c3b9d4; font-size: 1rem }
 .masthead [role="tab"][aria-selected="true"] { border-color: var(--lantern); color: var(--lantern) }
+
+.unsaved {
+  margin: 0 auto 0 0;
+  padding: .2em .5em;
+  border: 1px solid;
+  border-radius: var(--radius);
+  background: var(--loss);
+  color: #2b0d14;
+  font-size: clamp(.7rem, 3vw, .9rem);
+  line-height: 1.15;
+}
+
 .game [role="tabpanel"] { height: 100%; margin: 0; padding: 0 }
 
 .evening {

@@ -28,7 +28,7 @@ var screen = Screen.walk
 view Page() {
   <div class="game dark" on.keydown.escape={game.pick(none)}>
     <header class="masthead">
-      <h1>"Seven Bridges, " <i>"Last Evening"</i></h1>
+      <Title/>
       <tabs.Tabs
         id="screens"
         aria-label="Screens"
@@ -52,6 +52,25 @@ view Page() {
     <dialog.ConfirmDialog/>
     <toasts.ToastList/>
   </div>
+}
+
+// While anything is unsaved, a warning stands in the title's place, where it covers nothing and takes
+// no room from the ways. Stet's own notice wouldn't do, since once it's dismissed it stays away.
+view Title() {
+  live unsaved: Str? = match (game.is_unsaved, planner.is_unsaved) {
+    (true, true) => "moves and plan"
+    (true, false) => "moves"
+    (false, true) => "plan"
+    (false, false) => none
+  }
+
+  <h1 class.sr-only={@unsaved is not none}>"Seven Bridges, " <i>"Last Evening"</i></h1>
+  if @unsaved is some(what) {
+    <p class="unsaved" role="alert">
+      <b>"Not saved: your latest {what}."</b>
+      <span class="wide-only">" Storage is full or blocked, or another tab has saved since."</span>
+    </p>
+  }
 }
 
 fn show(chosen: Screen) {

@@ -13,10 +13,16 @@ const first_town = 1736
 
 const save_key = "seven-bridges"
 
-live saved =
-  storage.slot(save_key, Journals(), from_text: read_save, on.outside_change: warn_of_damage())
+live saved = storage.slot(
+  save_key,
+  Journals(),
+  from_text: read_save,
+  shows_notice: false,
+  on.outside_change: warn_of_damage(),
+)
 
 pub live journals = @saved.value
+pub live is_unsaved = @saved.has_failed
 
 live town = asked_town() else (@journals.latest else first_town)
 pub live chart = Chart(@town)

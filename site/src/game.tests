@@ -1,5 +1,5 @@
 import test_tabs { BrowserTab, css, open_tab }
-import ./page_helpers { cross_to, walk_past }
+import ./page_helpers { add_to_plan, cross_to, open_with_full_notebook, walk_past }
 
 with test_tabs
 
@@ -74,4 +74,33 @@ test "a tab warns just while a reload would lose something, and never erases ano
   perform(tab, next)
   expect warns_of_saving(tab) != would_survive_reload(tab)
   expect would_survive_reload(other) and not warns_of_saving(other)
+}
+
+test "an addition that's refused doesn't end the warning of an unsaved plan" {
+  tab = open_with_full_notebook()
+  tab.set_storage_full(true)
+  add_to_plan(tab, ["Tomas", "A letter to Tomas"])
+  if each(false, true) {
+    tab.set_storage_full(false)
+    perform(open_tab("/?town=2"), :replan)
+  }
+
+  add_to_plan(tab, ["Osip"])
+  expect tab.is_visible("No evening in this town can do all of that")
+  expect tab.texts(css(".unsaved b")) == ["Not saved: your latest plan."]
+}
+
+test "on a phone, the warning shows whole and takes no room from the evening" {
+  set_time_limit(120s)
+  tab = open_tab("/")
+  (across, down) = each((360, 640), (640, 360), (844, 390))
+  tab.resize(across, down)
+  room = tab.bounding_box(css(".evening"))
+  tab.set_storage_full(true)
+  cross_to(tab, "Osip")
+  expect tab.texts(css(".unsaved b")) == ["Not saved: your latest moves."]
+  perform(tab, :replan)
+  expect tab.texts(css(".unsaved b")) == ["Not saved: your latest moves and plan."]
+  expect tab.bounding_box(css(".evening")) == room
+  expect not tab.overflows_horizontally(css("html, .unsaved"))
 }

@@ -10,7 +10,7 @@ import ./plans { Plans, Setting }
 import ./save { read_plans }
 import ./wording { names_of }
 
-live saved = storage.slot("seven-bridges-plans", Plans {}, from_text: read_plans)
+live saved = storage.slot("seven-bridges-plans", Plans {}, from_text: read_plans, shows_notice: false)
 
 live setting = Setting {
   town: game.chart.number,
@@ -19,6 +19,7 @@ live setting = Setting {
 }
 
 pub live plan = @saved.value.open(@setting)
+pub live is_unsaved = @saved.has_failed
 pub live prospect = @plan.prospect(game.evening)
 pub live knows_every_cure = @setting.curable == Person.all
 
