@@ -1,8 +1,8 @@
-import test_tabs { css, open_tab }
+import test_tabs { BrowserTab, css, open_tab }
 import ./evening { Letter }
 import ./helpers { play_all }
 import ./journal { Move }
-import ./page_helpers { cross_to }
+import ./page_helpers { cross_to, post_and_begin_again, walk_past }
 import ./people { Person }
 
 fn play(edit journals: Journals, town: TownNumber, moves: [Move]) {
@@ -162,4 +162,57 @@ test "whichever word of a save is damaged, the page says so" with test_tabs {
   cross_to(tab, "Osip")
   tab.reload()
   expect not tab.has_text(css("body"), warning)
+}
+
+fn post_the_ticket(tab: BrowserTab, postscript: Str) {
+  walk_past(tab, ["Osip", "Tomas", "Pia", "Kasimir", "Runa", "Mam"])
+  tab.click(css(".subject", showing: "Pass on"))
+  tab.type("Postscript to Miss Adler", postscript)
+  post_and_begin_again(tab)
+}
+
+fn reload_with(tab: BrowserTab, part: Str, damage: Str) {
+  text = tab.stored(:local, "seven-bridges") else panic("the walks were saved")
+  tab.store(:local, "seven-bridges", text.replace(part, damage))
+  tab.reload()
+}
+
+// All that each walk in the atlas shows, once it's opened.
+fn recollections(tab: BrowserTab) -> List<Text> {
+  tab.click("Atlas")
+  var shown = List<Text>()
+  for title in tab.texts(css(".found b")) {
+    tab.click(css(".found b", text: title))
+    shown.push(tab.texts(css(".recollection > :is(header, .spread, .letter)")).join(" "))
+    tab.click("Close")
+  }
+
+  shown
+}
+
+test "a damaged letter doesn't come back changed" with test_tabs {
+  (part, damage) = each((`cat"`, "cat"), (`"subject"`, `"ubject"`), (`"postscript"`, `"ostscript"`))
+  tab = open_tab("/")
+  post_the_ticket(tab, "Feed the cat")
+  expect recollections(tab).size == 1
+  reload_with(tab, part, damage)
+  expect tab.has_text(css("body"), warning)
+  expect recollections(tab) == []
+}
+
+test "a postscript that looks like an evening's end outlasts damage to a later one" with test_tabs {
+  tab = open_tab("/")
+  post_the_ticket(tab, `Mind the "]}" stairs`)
+  walk_past(tab, ["Osip", "Runa", "Mam"])
+  tab.type("Postscript to Pia", "Feed the cat")
+  post_and_begin_again(tab)
+  tab.reload()
+  expect not tab.has_text(css("body"), warning)
+  posted = recollections(tab)
+  expect posted.size == 2
+  expect posted[0].ends_with(`P.S. Mind the "]}" stairs`)
+    and posted[1].contains("P.S. Feed the cat ")
+  reload_with(tab, `cat"`, "cat")
+  expect tab.has_text(css("body"), warning)
+  expect recollections(tab) == [posted[0]]
 }
