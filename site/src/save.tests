@@ -216,3 +216,66 @@ test "a postscript that looks like an evening's end outlasts damage to a later o
   expect tab.has_text(css("body"), warning)
   expect recollections(tab) == [posted[0]]
 }
+
+// An evening that's posted, and one whose letters are being written, and then another town's. The
+// postscript is in the last letter of each, where it's nearest to the evening's end.
+fn with_postscript(postscript: Str) -> Journals {
+  letter = Letter { to: :runa, subject: :memory, postscript }
+  var journals = Journals()
+  for (person, ending) in [(Person.osip, [Move.post, :begin_again].list()), (:pia, [])] {
+    play(edit journals, 1736, [:cross(person), :bring_up(none), :walk_on, :stop, :rewrite(letter)])
+    play(edit journals, 1736, ending)
+  }
+
+  play(edit journals, 2, [:cross(Chart(2).layout.start.choices()[0])])
+  journals
+}
+
+// Loses the character at this place, or all from there on, or has a quote there.
+fn expect_exact_or_dropped(whole: Journals, text: Str, at: Size) {
+  played = evenings_in(whole)
+  (before, rest) = (text[..at], text[at + 1..])
+  earlier = played.filter(evening => before.contains(json.encode(evening)))
+  for i, damaged in [before + rest, "{before}", "{before}\"{rest}", "{before}\"{text[at..]}"] {
+    is_sound = json.try_decode<Journals>(damaged).map(found => json.encode(found)) == damaged
+    if is_sound { continue }
+    kept = evenings_in(read_save(damaged) else Journals())
+    expect is_damaged(damaged)
+    expect kept.all(evening => played.has(evening))
+
+    // A stray quote just after an evening can make it look cut short, but a loss never does.
+    if i < 2 { expect earlier.all(evening => kept.has(evening)) }
+  }
+}
+
+test "wherever a save is damaged, each evening comes back as it was played or not at all" {
+  set_time_limit(120s)
+  whole = with_postscript(each("Feed the cat", `a"}]} b"}]},{"walk":\`))
+  text = json.encode(whole)
+  for at in 0..text.size { expect_exact_or_dropped(whole, text, at) }
+}
+
+table Scrap    | text: Str {
+  word         | "cat"
+  quote        | `"`
+  backslash    | `\`
+  list_end     | "]}"
+  letters_end  | `"}]}`
+  next_evening | `,{"walk":`
+  journal_end  | `}],[2,{`
+}
+
+type Scraps = List<Scrap> where it.size <= 4
+
+test "nor can damage to any postscript pass for the end of its evening" (scraps: Scraps) {
+  postscript = "<{scraps.map(scrap => scrap.text).join("")}>"
+  whole = with_postscript(postscript)
+  text = json.encode(whole)
+  expect read_save(text) == whole and not is_damaged(text)
+  for from in [text.find('<'), text.find_last('<')] {
+    start = from else panic("the postscript is saved")
+    for at in start - 1..start + json.quote(postscript).size + 3 {
+      expect_exact_or_dropped(whole, text, at)
+    }
+  }
+}
