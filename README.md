@@ -62,6 +62,8 @@ the largest group among those whose cures the notebook shows.
 
 - **Where two people's names or faces overlap, a tap or a click may pick either, and never crosses.**
   To cross, press a part of the picked person that's clear of anyone else, or use the panel.
+- **Damage that leaves a sound save isn't noticed,** such as "bat" for "cat" in a postscript. If the
+  save is damaged elsewhere too, the page warns, but an evening whose own text is sound is kept.
 - **A journal that no longer fits its town is passed over.** If its number is damaged into another
   town's, or the generator changes, there's no warning, and the next move in that town replaces it
   with no copy.
@@ -117,15 +119,15 @@ Below, a *move* is a step of an evening, such as crossing a bridge or posting th
 | You can read a way before you take it. | | That once a face or a way is picked, the way's name and its line about the plan show above the Cross button, and the map stays put. That a way in clear view doesn't move when it's picked in the panel, by finger, mouse or key. It's read back in one town, at up to three sizes of window. |
 | In high contrast, whatever is chosen can be read, and looks chosen. | | Pictures of each screen, in Chromium's imitation of a dark theme and a light one. It hasn't been tried on Windows itself. |
 | A plan never changes what you may do, or what the atlas records. | Changing a plan makes no move. | That it leaves the saved walks as they were, even another tab's, and that a way which gives up the plan can still be taken. The rules of a walk and of the atlas are never given the plan. |
-| A damaged save keeps the evenings that can be read. | Saved walks read back whole if they're undamaged. Of the evenings that can be read from a damaged save, a town keeps exactly those that belong in its journal. | Picking those evenings out of the text, and putting the towns back together. That the player is warned of damage, and not of a sound save. |
+| A damaged save gives back each evening as it was played, or drops it. | Saved walks read back whole if they're undamaged. Of the evenings that can be read from a damaged save, a town keeps exactly those that belong in its journal. | Picking those evenings out of the text, and putting the towns back together. That none comes back changed: each character of a save is lost, replaced by a quote or has one put before it, and the text is cut at each, with postscripts that look like JSON too. That the player is warned of damage, and not of a sound save. |
 
 A save is checked at run time, as it's read, against the rules of a town, a walk, an evening and a
-journal. An evening that breaks one is dropped, and if it was tonight's, that town starts a new
-walk. A journal whose town number can't be read is dropped whole, as is a list whose name is
-damaged. If the text stops being JSON, everything from that evening on is lost. In each case the
-page warns the player. If anything was lost, the next move copies the damaged text to
-`seven-bridges.replaced` or `seven-bridges.unread` in the browser's storage, if there's room. Damage
-that leaves a well-formed save and breaks no rule isn't noticed.
+journal. An evening is dropped if it breaks one, lacks a field or has one that's unknown, and if it
+was tonight's, that town starts a new walk. A journal whose town number can't be read is dropped
+whole, as is a list whose name is damaged. If the text stops being JSON, everything from that evening
+on is lost. In each case the page warns the player. If anything was lost, the next move copies the
+damaged text to `seven-bridges.replaced` or `seven-bridges.unread` in the browser's storage, if
+there's room.
 
 The generator can't change without changing the towns, and so emptying their atlases. That's why a
 test pins every town.

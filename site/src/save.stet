@@ -8,15 +8,21 @@ import ./plans { Plans }
 
 // Returns none if there's nothing to go on, as when the text doesn't begin like a save.
 pub fn read_save(text: Str) -> Journals? {
-  claim if json.try_decode<Journals>(text) is some(whole) { result == whole }
+  claim if json.try_decode<Journals>(text) is some(whole) and json.encode(whole) == text {
+    result == whole
+  }
 
-  json.try_decode<Journals>(text) else salvage(text)
+  read_exactly<Journals>(text) else salvage(text)
 }
 
-// Stricter than `read_save`, to which a save with a misspelled "past" is one with an empty atlas.
-pub fn is_damaged(text: Str) -> Bool {
-  _ = json.decode_strict<Journals>(text) catch _ { return true }
-  false
+pub fn is_damaged(text: Str) -> Bool { read_exactly<Journals>(text) is none }
+
+// The page saves every field, so one that's missing or unknown is damage, and mustn't be made up
+// from its default. If a field is ever added, this has to allow for the saves from before it.
+fn read_exactly<T: Json + Owned>(text: Str) -> T? {
+  value = try json.try_decode<T>(text)
+  written = json.encode(value)
+  if written == text or json.equals(written, text) { value } else { none }
 }
 
 // Whatever the page saves can be read whole, so it never needs salvaging.
@@ -32,11 +38,13 @@ fn salvage(text: Str) -> Journals? {
   save = try json.try_decode<SaveParts>(try as_json(text))
   var by_town = Map<TownNumber, Journal>()
   for entry in save.by_town {
-    (number, parts) = read_part<(TownNumber, JournalParts)>(entry) else continue
-    past =
-      (read_part<List<RawJson>>(parts.past) else []).filter_map(part => read_part<Evening>(part))
+    // An entry that has lost its closing bracket runs on into the next.
+    items = read_part<List<RawJson>>(entry) else continue
+    number = read_part<TownNumber>(items.get(0)) else continue
+    parts = read_part<JournalParts>(items.get(1)) else continue
+    past = (read_part<List<RawJson>>(parts.past) else []).filter_map(part => read_evening(part))
     start = Chart(number).layout.start
-    journal = Journal.from_remains(start, past, read_part<Evening>(parts.tonight))
+    journal = Journal.from_remains(start, past, read_evening(parts.tonight))
 
     // An entry whose number is wrong comes out blank, and mustn't replace that town's real one.
     if not journal.past.is_empty() or journal.tonight != Evening(start) {
@@ -47,12 +55,34 @@ fn salvage(text: Str) -> Journals? {
   Journals(by_town: by_town, latest: read_part<TownNumber>(save.latest))
 }
 
-// If the text stops being JSON, this closes it after the last evening that's whole. An evening ends
-// with its list of letters. Closing it any later would give the unread fields their defaults.
+fn read_evening(part: RawJson?) -> Evening? { read_exactly<Evening>((try part).text()) }
+
+// If the text stops being JSON, this closes it after the last evening that's whole.
 fn as_json(text: Str) -> Text? {
   error = json.find_error(text, false) else return text
-  sound = text.first_bytes(try error.offset)
-  json.complete_partial(sound[..(try sound.find_last_bytes("]}")) + 2])
+  json.complete_partial(text[..try last_end_before(text, try error.offset)])
+}
+
+// An evening ends with "]}". So do its walk and its town, but what's cut there isn't an evening.
+fn last_end_before(text: Str, limit: Size) -> Size? {
+  // With the escapes blanked out, every other piece is outside the quotes.
+  blanked = text.replace(`\\`, "__").replace(`\"`, "__")
+  pieces = blanked.split('"').list()
+  var end: Size? = none, start = 0
+  for i, piece in pieces {
+    if start >= limit { break }
+
+    // A stray quote can end a postscript early, and leave the rest of it outside. Its real closing
+    // quote then comes next, with the letter's brace after it, where a name should have begun.
+    is_quoted = i % 2 == 1 or pieces.get(i + 1) is some(next) and next.starts_with("}")
+    if not is_quoted and piece.first_bytes(limit - start).find_last_bytes("]}") is some(at) {
+      end = start + at + 2
+    }
+
+    start += piece.size + 1
+  }
+
+  end
 }
 
 data PlansParts is Json { by_town: List<RawJson> }

@@ -40,6 +40,14 @@ test "a sound save is read whole, and salvaging it would lose nothing either" {
   expect read_save(text) == two_towns() and salvage(text) == two_towns()
 }
 
+test "a save that's only laid out differently is sound, but one that lacks a field isn't" {
+  text = json.encode(two_towns())
+  expect read_save(json.pretty(text)) == two_towns() and not is_damaged(json.pretty(text))
+  lacking = text.replace(each(`"subject":"apology",`, `,"postscript":""`), "")
+  expect is_damaged(lacking)
+  expect routes(read_save(lacking) else Journals(), 1736) == [[:kasimir]]
+}
+
 test "a bad evening in one town leaves the other towns alone" {
   found = read_with(`"greeting"`, `"posted"`)
   expect found.by_town.get(1736) == two_towns().by_town.get(1736)
@@ -134,6 +142,7 @@ test "when damage loses an evening, the next move keeps a copy of the text" with
     text.replace(`"tonight":`, `"tonight"?`),
     text.replace("past", "pest"),
     text.replace("kasimir", "nobody"),
+    text.replace(`,"postscript":""`, ""),
   )
   tab = open_tab("/?town=5")
   tab.store(:local, "seven-bridges", damaged)
