@@ -33,9 +33,9 @@ There are 9,999 towns, and an address such as `?town=1736` always leads to the s
 plans are kept in your browser, and nothing is sent anywhere. While a move or a change of plan is
 unsaved, a warning that can't be dismissed stands in place of the title.
 
-It works by mouse, touch or keyboard.
-Picking someone, on the map or in the panel, leaves their way in view, clear of the Cross button. A
-way that's picked in the panel moves only as far as that takes.
+It works by mouse, touch or keyboard, and in high contrast. Picking someone, on the map or in the
+panel, leaves their way in view, clear of the Cross button. A way that's picked in the panel moves
+only as far as that takes.
 
 Where pins crowd the map, the walker steps aside to open ground nearby, or into the river if a small
 island has none. A district's name is left off where something would cover it, and on a phone they
@@ -50,13 +50,6 @@ only been tried in Chromium.
     stet test           # runs the tests, some of them in Chromium. Add --scripts for high contrast
     stet prove          # proves the claims
     stet release        # writes the site to site/dist
-
-## Open question
-
-Should "Plan the best evening" name people whose cures you haven't learned? Its ticket asks for the
-largest group, and all its cases have a full notebook. But a plan marks the words that put each of
-its people right, and it must never give away a cure. So that rule is kept, and the button chooses
-the largest group among those whose cures the notebook shows.
 
 ## Limits
 
@@ -77,7 +70,7 @@ the largest group among those whose cures the notebook shows.
 - **A damaged plan is dropped without a warning.** Plans are saved apart from the walks, so it costs
   none of those. If damage to the walks takes a cure out of the notebook, that person is left out of
   every plan too. One whose aims are damaged into others that could be done isn't noticed. If the
-  plans' text stops being JSON, every town's plan is lost (a bug, in REVIEWS.md).
+  plans' text stops being JSON, every town's plan is lost, and has to be made again.
 - **A plan alone doesn't put a town on the Towns screen.** Until you've crossed a bridge there, the
   way back to it is its address.
 - **A screen smaller than 360 by 640 may have no room for a picked way's line about the plan.** At
@@ -148,3 +141,5 @@ Everything is in site/src, apart from the script in test/ that tries high contra
 The page uses Stet's look, tabs, dialogs, toasts and icons. It leaves out extra/zoomable, since the
 whole map has to stay in view to show what a crossing costs, and tooltips, since the map's caption
 has to work by touch too. It has no table for extra/data_table, and no keys but Escape for shortcuts.
+The warning of a failed save isn't a toast, since that could be dismissed, and would cover the Cross
+button on a phone.

@@ -1,5 +1,9 @@
 # Reviews
 
+None of the bugs below is still open. Bugs 1, 3 and 4 have been fixed, as have the way that the Cross
+button hid when it was tapped in the panel, and the tab that lost walks silently. The owner has
+accepted bug 2 as a limit, and has settled that "Plan the best evening" is right as it is.
+
 ## 2027-01-09, at 57db279
 
 Two bugs were found. Neither is in a proved rule.
