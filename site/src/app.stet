@@ -54,8 +54,9 @@ view Page() {
   </div>
 }
 
-// While anything is unsaved, a warning stands in the title's place, where it covers nothing and takes
-// no room from the ways. Stet's own notice wouldn't do, since once it's dismissed it stays away.
+// While anything is unsaved, a warning stands in the title's place, where it covers nothing and
+// takes no room from the ways. Stet's own notice wouldn't do, since once it's dismissed it stays
+// away.
 view Title() {
   live unsaved: Str? = match (game.is_unsaved, planner.is_unsaved) {
     (true, true) => "moves and plan"

@@ -10,7 +10,8 @@ import ./plans { Plans, Setting }
 import ./save { read_plans }
 import ./wording { names_of }
 
-live saved = storage.slot("seven-bridges-plans", Plans {}, from_text: read_plans, shows_notice: false)
+live saved =
+  storage.slot("seven-bridges-plans", Plans {}, from_text: read_plans, shows_notice: false)
 
 live setting = Setting {
   town: game.chart.number,
