@@ -75,6 +75,14 @@ only been tried in Chromium.
   way back to it is its address.
 - **A screen smaller than 360 by 640 may have no room for a picked way's line about the plan.** At
   320 by 568, with a long plan and full pockets, the name shows and the line can need a scroll.
+- **Damage early in the saved walks can lose all the later ones,** in other towns too. The page warns
+  and keeps a copy of the damaged text, but it can't restore that copy.
+- **A small wide window heaps the pins, or has no map.** They're a heap at 480 by 470, and at 320 by
+  256 there's no map or caption. The ways in the panel still give the cost.
+- **On a tall phone, other ways may lie between the picked one and the Cross button.**
+- **Ctrl-click on a town also leaves the Towns screen** in the tab that you clicked in.
+- **Miss Adler's letter takes it for granted that she has never seen the sea,** though she tells you
+  that only on her bridge.
 
 ## The rules that it keeps
 
