@@ -59,8 +59,8 @@ test "a double click takes one step, and not the one that lands under it" {
   set_time_limit(120s)
   tab = open_tab("/")
   tab.resize(1280, 900)
-  walk_past(tab, ["Osip", "Tomas", "Miss Adler", "Kasimir"])
-  cross_to(tab, "Pia")
+  walk_past(tab, [:osip, :tomas, :adler, :kasimir])
+  cross_to(tab, :pia)
 
   topic = "Tell how your fare was paid"
   clicked_at = tab.bounding_box(topic).y + 4.0
@@ -76,34 +76,34 @@ test "a double click takes one step, and not the one that lands under it" {
 test "two tabs share one walk, so neither can cross a bridge that the other has used" {
   (one, other) = (open_tab("/"), open_tab("/"))
   other.click(css("[data-way=osip]"))
-  say_goodbye(one, "Osip")
+  say_goodbye(one, :osip)
   expect other.is_disabled("Choose a bridge")
-  say_goodbye(other, "Kasimir")
+  say_goodbye(other, :kasimir)
   expect one.texts(css(".way b")) == ["Pia"]
 }
 
 test "a question about ending the walk doesn't apply once another tab has walked on" {
   (one, other) = (open_tab("/"), open_tab("/"))
-  say_goodbye(one, "Osip")
+  say_goodbye(one, :osip)
   one.click("End the walk here")
-  say_goodbye(other, "Kasimir")
+  say_goodbye(other, :kasimir)
   one.click("Sit down and write")
   expect one.texts(css(".scene h2")) == ["Which way now?"]
 }
 
 test "a damaged save gives a fresh evening" {
   tab = open_tab("/")
-  walk_past(tab, ["Osip", "Kasimir"])
+  walk_past(tab, [:osip, :kasimir])
   saved = tab.stored(:local, "seven-bridges") else panic("the walk was saved")
   tab.store(:local, "seven-bridges", each("[", saved.replace("kasimir", "osip")))
   tab.reload()
   expect tab.texts(css(".scene h2")) == ["Your steamer leaves at dawn"]
-  say_goodbye(tab, "Pia")
+  say_goodbye(tab, :pia)
 }
 
 test "a damaged evening in one town leaves another's atlas, and the damaged text is kept" {
   tab = open_tab("/")
-  walk_past(tab, ["Osip", "Runa", "Mam"])
+  walk_past(tab, [:osip, :runa, :mam])
   tab.visit("/?town=2")
   tab.click(css(".way:first-child"))
   tab.click(css(".actions .primary"))
@@ -125,7 +125,7 @@ test "a damaged evening in one town leaves another's atlas, and the damaged text
 test "the walk goes on when nothing can be saved" {
   tab = open_tab("/")
   tab.set_storage_full(true)
-  walk_past(tab, ["Osip", "Runa", "Mam"])
+  walk_past(tab, [:osip, :runa, :mam])
   expect tab.count(css(".letter")) == 4
 }
 
@@ -152,7 +152,7 @@ test "in other towns too, every screen keeps the rules" {
     }
 
     next = choices[(number + walk.met.size) % choices.size]
-    cross_to(tab, next.called)
+    cross_to(tab, next)
     expect secrets_in(tab.screen()).all(gift => gathered.has(gift))
     tab.click(css(".topics .option:first-child"))
     gathered.push(next.gives())
@@ -181,7 +181,7 @@ fn fall_behind(tab: BrowserTab, earlier: Str?) {
 
 test "a tab that has fallen behind doesn't cross at a cost that it never showed" {
   tab = open_tab("/")
-  walk_past(tab, ["Osip", "Tomas", "Miss Adler"])
+  walk_past(tab, [:osip, :tomas, :adler])
   fall_behind(tab, none)
   tab.click(css("[data-way=kasimir]"))
   expect tab.texts(css(".caption"))
@@ -192,7 +192,7 @@ test "a tab that has fallen behind doesn't cross at a cost that it never showed"
 
 test "a tab that has fallen behind doesn't erase a postscript that it never showed" {
   tab = open_tab("/")
-  walk_past(tab, ["Osip", "Runa", "Mam"])
+  walk_past(tab, [:osip, :runa, :mam])
   unwritten = tab.stored(:local, "seven-bridges")
   tab.type("Postscript to Pia", "Mind the stairs.")
   fall_behind(tab, unwritten)
@@ -202,7 +202,7 @@ test "a tab that has fallen behind doesn't erase a postscript that it never show
 
 test "the player is told when a damaged save has cost them a walk" {
   tab = open_tab("/")
-  walk_past(tab, ["Osip", "Runa", "Mam"])
+  walk_past(tab, [:osip, :runa, :mam])
   saved = tab.stored(:local, "seven-bridges") else panic("the walk was saved")
   tab.store(:local, "seven-bridges", saved.replace("runa", "rune"))
   if each(true, false) { tab.reload() }

@@ -15,14 +15,14 @@ test "an evening that follows a failed save is either kept, or said not to be" {
   has_second_tab = each(true, false)
   tab = open_tab("/?town=1736")
   tab.set_storage_full(true)
-  cross_to(tab, "Osip")
+  cross_to(tab, :osip)
   expect warns_of_saving(tab)
   dismiss_notices(tab)
   tab.set_storage_full(false)
-  if has_second_tab { cross_to(open_tab("/?town=2"), "Mam") }
+  if has_second_tab { cross_to(open_tab("/?town=2"), :mam) }
   tab.click("Just stay a while")
   tab.click(css(".actions .primary"))
-  walk_past(tab, ["Runa", "Mam"])
+  walk_past(tab, [:runa, :mam])
   tab.click("Post all 4 letters")
   expect warns_of_saving(tab) == has_second_tab
   tab.reload()
@@ -79,13 +79,13 @@ test "a tab warns just while a reload would lose something, and never erases ano
 test "an addition that's refused doesn't end the warning of an unsaved plan" {
   tab = open_with_full_notebook()
   tab.set_storage_full(true)
-  add_to_plan(tab, ["Tomas", "A letter to Tomas"])
+  add_to_plan(tab, people: [:tomas], ending: "A letter to Tomas")
   if each(false, true) {
     tab.set_storage_full(false)
     perform(open_tab("/?town=2"), :replan)
   }
 
-  add_to_plan(tab, ["Osip"])
+  add_to_plan(tab, people: [:osip])
   expect tab.is_visible("No evening in this town can do all of that")
   expect tab.texts(css(".unsaved b")) == ["Not saved: your latest plan."]
 }
@@ -97,7 +97,7 @@ test "on a phone, the warning shows whole and takes no room from the evening" {
   tab.resize(across, down)
   room = tab.bounding_box(css(".evening"))
   tab.set_storage_full(true)
-  cross_to(tab, "Osip")
+  cross_to(tab, :osip)
   expect tab.texts(css(".unsaved b")) == ["Not saved: your latest moves."]
   perform(tab, :replan)
   expect tab.texts(css(".unsaved b")) == ["Not saved: your latest moves and plan."]

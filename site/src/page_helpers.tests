@@ -6,20 +6,21 @@
 //   Lantern Isle to Old Market          Runa
 //   Old Market to Millgate              Mam
 import test_tabs { BrowserTab, css, open_tab }
+import ./people { Person }
 
-pub fn cross_to(tab: BrowserTab, name: Str) {
-  tab.click(css(".way b", text: name))
+pub fn cross_to(tab: BrowserTab, person: Person) {
+  tab.click(css(".way b", text: person.called))
   tab.click(css(".actions .primary"))
 }
 
-pub fn say_goodbye(tab: BrowserTab, name: Str, topic: Str = "Just stay a while") {
-  cross_to(tab, name)
+pub fn say_goodbye(tab: BrowserTab, person: Person, topic: Str = "Just stay a while") {
+  cross_to(tab, person)
   tab.click(css(".topics .prompt", text: topic))
   tab.click(css(".actions .primary"))
 }
 
-pub fn walk_past(tab: BrowserTab, names: [Str]) {
-  for name in names { say_goodbye(tab, name) }
+pub fn walk_past(tab: BrowserTab, people: [Person]) {
+  for person in people { say_goodbye(tab, person) }
 }
 
 pub fn post_and_begin_again(tab: BrowserTab) {
@@ -27,17 +28,30 @@ pub fn post_and_begin_again(tab: BrowserTab) {
   tab.click("Walk it again")
 }
 
-// Each is a person's name or an ending's title.
-pub fn add_to_plan(tab: BrowserTab, names: [Str]) {
-  for name in names { replan(tab, "Add to plan", name) }
+// An ending goes by its title in the atlas.
+pub fn add_to_plan(tab: BrowserTab, people: [Person] = [], ending: Str? = none) {
+  replan(tab, "Add to plan", people, ending)
 }
 
-pub fn remove_from_plan(tab: BrowserTab, name: Str) { replan(tab, "Remove from plan", name) }
+pub fn remove_from_plan(tab: BrowserTab, people: [Person] = [], ending: Str? = none) {
+  replan(tab, "Remove from plan", people, ending)
+}
 
-fn replan(tab: BrowserTab, verb: Str, name: Str) {
-  tab.click(if name.contains(" to ") { "Atlas" } else { "Notebook" })
-  tab.click("{verb}: {name}")
+fn replan(tab: BrowserTab, verb: Str, people: [Person], ending: Str?) {
+  for person in people { click_on_screen(tab, "Notebook", "{verb}: {person.called}") }
+  if ending is some(title) { click_on_screen(tab, "Atlas", "{verb}: {title}") }
+}
+
+fn click_on_screen(tab: BrowserTab, screen: Str, button: Str) {
+  tab.click(screen)
+  tab.click(button)
   tab.click("Walk")
+}
+
+// As many people as one evening can put right, and an ending. It takes a full notebook.
+pub fn make_long_plan(tab: BrowserTab) {
+  people = [Person.mam, :tomas, :adler, :kasimir, :runa]
+  add_to_plan(tab, people: people, ending: "A letter to Miss Adler")
 }
 
 // Two evenings that fill the notebook, as the page saved them before it had one.

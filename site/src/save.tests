@@ -168,13 +168,13 @@ test "whichever word of a save is damaged, the page says so" with test_tabs {
   }
 
   // The next move writes a sound save, and then there's nothing more to say.
-  cross_to(tab, "Osip")
+  cross_to(tab, :osip)
   tab.reload()
   expect not tab.has_text(css("body"), warning)
 }
 
 fn post_the_ticket(tab: BrowserTab, postscript: Str) {
-  walk_past(tab, ["Osip", "Tomas", "Pia", "Kasimir", "Runa", "Mam"])
+  walk_past(tab, [:osip, :tomas, :pia, :kasimir, :runa, :mam])
   tab.click(css(".subject", showing: "Pass on"))
   tab.type("Postscript to Miss Adler", postscript)
   post_and_begin_again(tab)
@@ -212,7 +212,7 @@ test "a damaged letter doesn't come back changed" with test_tabs {
 test "a postscript that looks like an evening's end outlasts damage to a later one" with test_tabs {
   tab = open_tab("/")
   post_the_ticket(tab, `Mind the "]}" stairs`)
-  walk_past(tab, ["Osip", "Runa", "Mam"])
+  walk_past(tab, [:osip, :runa, :mam])
   tab.type("Postscript to Pia", "Feed the cat")
   post_and_begin_again(tab)
   tab.reload()

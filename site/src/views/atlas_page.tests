@@ -31,13 +31,13 @@ test "an empty atlas lists the endings that there are to find" {
 
 test "the atlas records each walk under its ending, and keeps them after a reload" {
   tab = open_tab("/")
-  walk_past(tab, ["Osip", "Runa", "Mam"])
+  walk_past(tab, [:osip, :runa, :mam])
   post_and_begin_again(tab)
-  say_goodbye(tab, "Kasimir")
-  say_goodbye(tab, "Runa", topic: "Tell how your fare was paid")
-  say_goodbye(tab, "Mam")
+  say_goodbye(tab, :kasimir)
+  say_goodbye(tab, :runa, topic: "Tell how your fare was paid")
+  say_goodbye(tab, :mam)
   post_and_begin_again(tab)
-  walk_past(tab, ["Pia", "Tomas", "Runa", "Mam"])
+  walk_past(tab, [:pia, :tomas, :runa, :mam])
   tab.reload()
   tab.click("Atlas")
   expect figures(tab) == ["3 of 10", "3", "1 of 5"]
@@ -53,7 +53,7 @@ test "the atlas records each walk under its ending, and keeps them after a reloa
 
 test "a walk that's cut short is recorded, but finds no ending" {
   tab = open_tab("/")
-  say_goodbye(tab, "Pia")
+  say_goodbye(tab, :pia)
   tab.click("Atlas")
   expect figures(tab) == ["0 of 10", "0", "0 of 5"]
   tab.click("Walk")
@@ -68,13 +68,13 @@ test "a walk that's cut short is recorded, but finds no ending" {
 
 test "the most put right is that of the best single evening, even one that was cut short" {
   tab = open_tab("/")
-  say_goodbye(tab, "Kasimir")
-  say_goodbye(tab, "Runa", topic: "Tell how your fare was paid")
-  say_goodbye(tab, "Mam")
+  say_goodbye(tab, :kasimir)
+  say_goodbye(tab, :runa, topic: "Tell how your fare was paid")
+  say_goodbye(tab, :mam)
   post_and_begin_again(tab)
-  say_goodbye(tab, "Pia")
-  say_goodbye(tab, "Tomas")
-  say_goodbye(tab, "Kasimir", topic: "Unfold Pia’s drawing")
+  say_goodbye(tab, :pia)
+  say_goodbye(tab, :tomas)
+  say_goodbye(tab, :kasimir, topic: "Unfold Pia’s drawing")
   tab.click("End the walk here")
   tab.click("Sit down and write")
   tab.click(css("[aria-label='Letter to Mam'] .subject", text: "Pass on: Tomas is staying"))
@@ -93,7 +93,7 @@ test "a plate draws the route, the bridge that was left and the last stop" {
   var walk = chart.layout.start
   for person in route { walk = walk.across(person) else panic("the route is open") }
   tab = open_tab("/")
-  walk_past(tab, route.map(person => person.called))
+  walk_past(tab, route)
   tab.click("Atlas")
   (from, to) = streets.deck(chart, :adler)
   millgate = streets.square(chart, 4)

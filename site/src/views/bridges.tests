@@ -1,6 +1,8 @@
 import test_tabs { BoundingBox, BrowserTab, css, open_blank_tab, wait }
 import ../endings { full_walks }
-import ../page_helpers { add_to_plan, cross_to, save_from_before_the_notebook, say_goodbye }
+import ../page_helpers {
+  add_to_plan, cross_to, make_long_plan, save_from_before_the_notebook, say_goodbye,
+}
 
 with test_tabs
 
@@ -69,7 +71,7 @@ test "a neighbor's name or face never crosses to the picked person, but the pane
   press_part(tab, :finger, neighbor, part)
   expect tab.texts(css(".scene h2")) == ["Your steamer leaves at dawn"]
   for person in Chart(town).layout.start.choices() {
-    cross_to(tab, person.called)
+    cross_to(tab, person)
     expect tab.texts(css(".scene h2")) == [person.called]
     tab.store(:local, "seven-bridges", none)
   }
@@ -183,7 +185,7 @@ test "no label or toll is cut off, whatever state its pin is in" {
   tab = open_phone(town, 390, 844)
   tab.set_reduced_motion(true)
   for earlier in route.min_by(people => people.size) else panic("everyone can be met") {
-    say_goodbye(tab, earlier.called)
+    say_goodbye(tab, earlier)
   }
 
   for (across, down) in [(360, 640), (390, 844), (667, 375), (1024, 768)] {
@@ -211,11 +213,10 @@ fn expect_labels_in_frame(tab: BrowserTab) {
   }
 }
 
-fn open_phone_with_plan(town: Int, across: Int, down: Int, aims: [Str]) -> BrowserTab {
+fn open_with_notebook(town: Int, across: Int, down: Int) -> BrowserTab {
   tab = open_phone(town, across, down)
   tab.store(:local, "seven-bridges", save_from_before_the_notebook())
   tab.reload()
-  add_to_plan(tab, aims)
   tab
 }
 
@@ -231,8 +232,9 @@ fn expect_way_in_view(tab: BrowserTab, person: Person) {
 
 test "a tap on a face brings that person's way into view, from below or from above" {
   set_time_limit(120s)
-  tab = open_phone_with_plan(1736, 360, 640, ["Pia", "Kasimir"])
-  say_goodbye(tab, "Osip")
+  tab = open_with_notebook(1736, 360, 640)
+  add_to_plan(tab, people: [:pia, :kasimir])
+  say_goodbye(tab, :osip)
   map = tab.bounding_box(css(".map"))
   tap_face(tab, :kasimir)
   expect tab.is_visible("Cross Laundry Bridge")
@@ -256,8 +258,8 @@ test "a tap on a face brings that person's way into view, from below or from abo
 test "a tapped way comes into view even when a long plan and full pockets leave little room" {
   set_time_limit(5m)
   (across, down) = each((360, 640), (640, 360))
-  aims: List<Str> = ["Mam", "Tomas", "Miss Adler", "Kasimir", "Runa", "A letter to Miss Adler"]
-  tab = open_phone_with_plan(1736, across, down, aims)
+  tab = open_with_notebook(1736, across, down)
+  make_long_plan(tab)
   tab.set_reduced_motion(true)
   var walk = Chart(1736).layout.start
   for next in [Person.osip, :tomas, :pia, :kasimir, :runa] {
@@ -267,7 +269,7 @@ test "a tapped way comes into view even when a long plan and full pockets leave 
     }
 
     topic = if next is :osip | :pia { "Just stay a while" } else { next.needs().prompt }
-    say_goodbye(tab, next.called, topic: topic)
+    say_goodbye(tab, next, topic: topic)
     walk = walk.across(next) else panic("the route is open")
   }
 }
@@ -282,8 +284,9 @@ fn scroll_name_to(tab: BrowserTab, person: Person, above_foot: F64) {
 
 test "a tap on a way at the foot of the panel leaves it in view, and one in view stays put" {
   set_time_limit(120s)
-  tab = open_phone_with_plan(1736, 360, 640, ["Pia", "Kasimir"])
-  say_goodbye(tab, "Osip")
+  tab = open_with_notebook(1736, 360, 640)
+  add_to_plan(tab, people: [:pia, :kasimir])
+  say_goodbye(tab, :osip)
   scroll_name_to(tab, :kasimir, 2.0)
   map = tab.bounding_box(css(".map"))
   press_at(tab, :finger, middle_of(tab.bounding_box(css("[data-way=kasimir] b"))))
@@ -312,14 +315,13 @@ fn pick_in_panel(tab: BrowserTab, pointer: Pointer?, way: BoundingBox, scene: Bo
 // With the longer plan, a way on a phone is taller than the room above the button.
 test "wherever the panel is scrolled to, a picked way can be read, and moves only if it must" {
   set_time_limit(5m)
-  long_plan: List<Str> = ["Mam", "Tomas", "Miss Adler", "Kasimir", "Runa", "A letter to Miss Adler"]
-  short_plan: List<Str> = ["Pia", "Kasimir"]
-  (across, down, aims) = each((360, 640, short_plan), (640, 360, long_plan), (1280, 700, long_plan))
+  (across, down, has_long_plan) = each((360, 640, false), (640, 360, true), (1280, 700, true))
   pointer: Pointer? = each(some(Pointer.finger), some(Pointer.mouse), none)
-  tab = open_phone_with_plan(1736, across, down, aims)
+  tab = open_with_notebook(1736, across, down)
+  if has_long_plan { make_long_plan(tab) } else { add_to_plan(tab, people: [:pia, :kasimir]) }
   tab.set_reduced_motion(true)
   tab.set_frame_rate(4)
-  say_goodbye(tab, "Osip")
+  say_goodbye(tab, :osip)
   scene = tab.bounding_box(css(".scene"))
   for person in [Person.tomas, :kasimir, :runa] {
     target = "[data-way={person.name}]"

@@ -13,7 +13,7 @@ fn warned_of_room(tab: BrowserTab) -> List<Person> {
 
 test "a crossing that puts nobody out of reach still warns that it costs a goodbye" {
   tab = open_tab("/")
-  walk_past(tab, ["Osip", "Tomas"])
+  walk_past(tab, [:osip, :tomas])
   expect lines_of(tab, :pia) == ["Puts nobody out of reach", "Leaves room for 6 goodbyes in all"]
   expect lines_of(tab, :adler)
     == ["Puts nobody out of reach", "Leaves room for 5 goodbyes in all, where another way leaves 6"]
@@ -22,7 +22,7 @@ test "a crossing that puts nobody out of reach still warns that it costs a goodb
 
 test "ways that leave the same room don't warn of it, though six is no longer possible" {
   tab = open_tab("/")
-  walk_past(tab, ["Osip", "Tomas", "Miss Adler"])
+  walk_past(tab, [:osip, :tomas, :adler])
   expect lines_of(tab, :kasimir)
     == ["Puts Mam and Runa out of reach", "Leaves room for 5 goodbyes in all"]
   expect lines_of(tab, :runa)
@@ -32,7 +32,7 @@ test "ways that leave the same room don't warn of it, though six is no longer po
 
 test "a crossing that loses someone can still leave the most room" {
   tab = open_tab("/?town=2")
-  say_goodbye(tab, "Kasimir")
+  say_goodbye(tab, :kasimir)
   expect lines_of(tab, :pia) == ["Puts Tomas out of reach", "Leaves room for 6 goodbyes in all"]
   expect lines_of(tab, :tomas)[1] == "Leaves room for 2 goodbyes in all, where another way leaves 6"
   expect warned_of_room(tab) == [:tomas]

@@ -6,7 +6,7 @@ with test_tabs
 
 test "the first goodbye has nothing to bring up, and leaves a keepsake" {
   tab = open_tab("/")
-  cross_to(tab, "Osip")
+  cross_to(tab, :osip)
   expect tab.texts(css(".scene h2")) == ["Osip"] and tab.is_focused(css(".scene h2"))
   expect tab.texts(css(".prompt")) == ["Just stay a while"]
   expect tab.count(css(".pockets li")) == 0 and secrets_in(tab.screen()) == []
@@ -20,8 +20,8 @@ test "the first goodbye has nothing to bring up, and leaves a keepsake" {
 
 test "what was gathered earlier can be brought up, and the right thing puts something right" {
   tab = open_tab("/")
-  walk_past(tab, ["Osip", "Kasimir", "Pia"])
-  cross_to(tab, "Tomas")
+  walk_past(tab, [:osip, :kasimir, :pia])
+  cross_to(tab, :tomas)
   expect tab.texts(css(".prompt")) == [
     "Show Father’s watch",
     "Tell how your fare was paid",
@@ -32,7 +32,7 @@ test "what was gathered earlier can be brought up, and the right thing puts some
   expect tab.has_text(css(".reply"), "He timed me")
   expect tab.is_visible("You have put something right.")
   tab.click("Walk on to Lantern Isle")
-  cross_to(tab, "Miss Adler")
+  cross_to(tab, :adler)
   tab.click("Show Father’s watch")
   expect tab.has_text(css(".reply"), "I confiscated this")
   expect not tab.is_visible("You have put something right.")
@@ -40,7 +40,7 @@ test "what was gathered earlier can be brought up, and the right thing puts some
 
 test "the map can't be used to leave in the middle of a goodbye" {
   tab = open_tab("/")
-  cross_to(tab, "Osip")
+  cross_to(tab, :osip)
   tab.click(css(".pin", text: "Runa"))
   tab.click(css(".pin", text: "Runa"))
   expect tab.texts(css(".scene h2")) == ["Osip"]
@@ -49,8 +49,8 @@ test "the map can't be used to leave in the middle of a goodbye" {
 
 test "a reload comes back to the same moment" {
   tab = open_tab("/")
-  say_goodbye(tab, "Osip")
-  cross_to(tab, "Tomas")
+  say_goodbye(tab, :osip)
+  cross_to(tab, :tomas)
   tab.click("Show Father’s watch")
   tab.reload()
   expect tab.has_text(css(".reply"), "He timed me")
@@ -59,12 +59,12 @@ test "a reload comes back to the same moment" {
 
 test "a later walk marks what was said to this person before, but starts with empty pockets" {
   tab = open_tab("/")
-  say_goodbye(tab, "Osip")
-  say_goodbye(tab, "Runa", topic: "Show Father’s watch")
-  say_goodbye(tab, "Mam", topic: "Show Runa’s ticket")
+  say_goodbye(tab, :osip)
+  say_goodbye(tab, :runa, topic: "Show Father’s watch")
+  say_goodbye(tab, :mam, topic: "Show Runa’s ticket")
   post_and_begin_again(tab)
   expect tab.count(css(".pockets li")) == 0 and secrets_in(tab.screen()) == []
-  walk_past(tab, ["Osip", "Runa"])
-  cross_to(tab, "Mam")
+  walk_past(tab, [:osip, :runa])
+  cross_to(tab, :mam)
   expect tab.texts(css(".option:has(.repeat) .prompt")) == ["Show Runa’s ticket"]
 }

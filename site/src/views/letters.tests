@@ -7,11 +7,13 @@ with test_tabs
 // This misses Tomas, Miss Adler, Pia and Kasimir, with what Tomas and Miss Adler need in hand.
 fn at_the_desk() -> BrowserTab {
   tab = open_tab("/")
-  walk_past(tab, ["Osip", "Runa", "Mam"])
+  walk_past(tab, [:osip, :runa, :mam])
   tab
 }
 
-fn in_letter(name: Str, selector: Str) -> Text { "[aria-label='Letter to {name}'] {selector}" }
+fn in_letter(to: Person, selector: Str) -> Text {
+  "[aria-label='Letter to {to.called}'] {selector}"
+}
 
 test "the letters go to exactly those who were missed" {
   tab = at_the_desk()
@@ -27,7 +29,7 @@ test "the letters go to exactly those who were missed" {
 
 test "the longest walk leaves one letter, at midnight" {
   tab = open_tab("/")
-  walk_past(tab, ["Osip", "Kasimir", "Pia", "Tomas", "Runa", "Mam"])
+  walk_past(tab, [:osip, :kasimir, :pia, :tomas, :runa, :mam])
   expect tab.texts(css(".scene > .eyebrow")) == ["Midnight · Millgate"]
   expect tab.texts(css(".address")) == ["To Miss Adler, on Merchants’ Bridge"]
   expect tab.is_visible("Post the letter")
@@ -35,41 +37,41 @@ test "the longest walk leaves one letter, at midnight" {
 
 test "a letter can only pass on what was gathered" {
   tab = at_the_desk()
-  expect tab.texts(css(in_letter("Tomas", ".subject")))
+  expect tab.texts(css(in_letter(:tomas, ".subject")))
     == ["Apologize", "Remember", "Pass on: Father’s watch"]
-  expect tab.texts(css(in_letter("Miss Adler", ".subject")))
+  expect tab.texts(css(in_letter(:adler, ".subject")))
     == ["Apologize", "Remember", "Pass on: Runa’s unused ticket"]
-  for name in ["Pia", "Kasimir"] {
-    expect tab.texts(css(in_letter(name, ".subject"))) == ["Apologize", "Remember"]
+  for to in [Person.pia, :kasimir] {
+    expect tab.texts(css(in_letter(to, ".subject"))) == ["Apologize", "Remember"]
   }
 }
 
 test "each subject writes a different letter" {
   tab = at_the_desk()
-  expect tab.has_text(css(in_letter("Tomas", ".handwriting")), "I took a wrong turn")
+  expect tab.has_text(css(in_letter(:tomas, ".handwriting")), "I took a wrong turn")
   for (subject, words) in [
     ("Remember", "the bread crock"),
     ("Pass on: Father’s watch", "Tomas said boat"),
   ] {
-    tab.click(css(in_letter("Tomas", ".subject"), text: subject))
-    expect tab.has_text(css(in_letter("Tomas", ".handwriting")), words)
+    tab.click(css(in_letter(:tomas, ".subject"), text: subject))
+    expect tab.has_text(css(in_letter(:tomas, ".handwriting")), words)
   }
 }
 
 test "a half-written letter outlasts a change of subject and a reload" {
   tab = at_the_desk()
   tab.type("Postscript to Pia", "Mind <the> stairs.")
-  tab.click(css(in_letter("Pia", ".subject"), text: "Remember"))
+  tab.click(css(in_letter(:pia, ".subject"), text: "Remember"))
   tab.reload()
   expect tab.value("Postscript to Pia") == "Mind <the> stairs."
   expect tab.value("Postscript to Tomas") == ""
-  expect tab.has_text(css(in_letter("Pia", ".handwriting")), "EELS")
+  expect tab.has_text(css(in_letter(:pia, ".handwriting")), "EELS")
 }
 
 test "ending the walk early asks first, and then writes to everyone who's left" {
   tab = open_tab("/")
   expect not tab.is_visible("End the walk here")
-  walk_past(tab, ["Pia", "Tomas"])
+  walk_past(tab, [:pia, :tomas])
   tab.click("End the walk here")
   expect tab.is_visible("You would write to Mam, Osip, Miss Adler, Kasimir and Runa instead.")
   tab.click("Keep walking")
@@ -82,10 +84,10 @@ test "ending the walk early asks first, and then writes to everyone who's left" 
 
 test "the spring's news follows from what was said and what was posted" {
   tab = open_tab("/")
-  walk_past(tab, ["Osip", "Kasimir", "Pia"])
-  say_goodbye(tab, "Miss Adler", topic: "Show Father’s watch")
-  say_goodbye(tab, "Runa", topic: "Tell how your fare was paid")
-  say_goodbye(tab, "Mam")
+  walk_past(tab, [:osip, :kasimir, :pia])
+  say_goodbye(tab, :adler, topic: "Show Father’s watch")
+  say_goodbye(tab, :runa, topic: "Tell how your fare was paid")
+  say_goodbye(tab, :mam)
   tab.click("Pass on: Father’s watch")
   tab.click("Post the letter")
   expect tab.texts(css(".tally")) == ["6 goodbyes, 1 letter, 2 things put right"]
@@ -118,18 +120,18 @@ test "whatever is written in a postscript is what the atlas keeps" {
 
 test "a letter to Runa doesn't know of the tin that she shows only on her bridge" {
   tab = open_tab("/")
-  walk_past(tab, ["Osip", "Tomas", "Miss Adler", "Kasimir", "Pia"])
-  tab.click(css(in_letter("Runa", ".subject:last-child")))
-  expect tab.has_text(css(in_letter("Runa", ".handwriting")), "pawned his fiddle")
-  expect not tab.has_text(css(in_letter("Runa", ".handwriting")), "tea tin")
+  walk_past(tab, [:osip, :tomas, :adler, :kasimir, :pia])
+  tab.click(css(in_letter(:runa, ".subject:last-child")))
+  expect tab.has_text(css(in_letter(:runa, ".handwriting")), "pawned his fiddle")
+  expect not tab.has_text(css(in_letter(:runa, ".handwriting")), "tea tin")
 }
 
 // Chooses each subject that's offered, and leaves the letter on the last.
-fn troubles_written_to(tab: BrowserTab, name: Str) -> List<Person> {
+fn troubles_written_to(tab: BrowserTab, to: Person) -> List<Person> {
   var troubles = List<Person>()
-  for subject in tab.texts(css(in_letter(name, ".subject"))) {
-    tab.click(css(in_letter(name, ".subject"), text: subject))
-    troubles.append(troubles_in(tab.texts(css(in_letter(name, ".handwriting"))).join(" ")))
+  for subject in tab.texts(css(in_letter(to, ".subject"))) {
+    tab.click(css(in_letter(to, ".subject"), text: subject))
+    troubles.append(troubles_in(tab.texts(css(in_letter(to, ".handwriting"))).join(" ")))
   }
 
   troubles
@@ -137,33 +139,33 @@ fn troubles_written_to(tab: BrowserTab, name: Str) -> List<Person> {
 
 test "news that's passed on puts Mam and Runa right, without knowing what troubles them" {
   tab = open_tab("/")
-  walk_past(tab, ["Osip", "Tomas", "Miss Adler", "Kasimir", "Pia"])
+  walk_past(tab, [:osip, :tomas, :adler, :kasimir, :pia])
   expect tab.texts(css(".address")) == ["To Mam, on Crooked Bridge", "To Runa, on Iron Bridge"]
   expect tab.texts(css(".subject:last-child"))
     == ["Pass on: Tomas is staying", "Pass on: Kasimir pawned his fiddle"]
-  for name in ["Mam", "Runa"] { expect troubles_written_to(tab, name) == [] }
+  for to in [Person.mam, :runa] { expect troubles_written_to(tab, to) == [] }
   tab.click("Post both letters")
   expect tab.texts(css(".put-right b")) == ["Mam", "Runa"]
 }
 
 test "Tomas is sent the list in the watch, by someone who never heard his doubts" {
   tab = at_the_desk()
-  expect troubles_written_to(tab, "Tomas") == []
-  expect tab.has_text(css(in_letter("Tomas", ".handwriting")), "Tomas, first tooth.")
+  expect troubles_written_to(tab, :tomas) == []
+  expect tab.has_text(css(in_letter(:tomas, ".handwriting")), "Tomas, first tooth.")
 }
 
 test "the longest gift's name fits a phone, and Pia's letter knows nothing of the laundry" {
   set_time_limit(120s)
   tab = open_tab("/")
   tab.resize(each(360, 320), 640)
-  walk_past(tab, ["Osip", "Tomas", "Miss Adler", "Runa", "Mam"])
+  walk_past(tab, [:osip, :tomas, :adler, :runa, :mam])
   label = "Pass on: Miss Adler is losing her sight"
   (button, letter) =
     (tab.bounding_box(label), tab.bounding_box(css("[aria-label='Letter to Pia']")))
   expect button.x >= letter.x and button.x + button.width <= letter.x + letter.width
   expect not tab.overflows_horizontally(label) and not tab.overflows_horizontally(css(".scene"))
-  stamp = tab.bounding_box(css(in_letter("Pia", ".stamp")))
+  stamp = tab.bounding_box(css(in_letter(:pia, ".stamp")))
   expect stamp.x + stamp.width <= letter.x + letter.width and not button.overlaps(stamp)
   expect button.y + button.height <= 640.0
-  expect troubles_written_to(tab, "Pia") == []
+  expect troubles_written_to(tab, :pia) == []
 }

@@ -33,21 +33,21 @@ test "an empty notebook has seven faces, and gives nothing away" {
 
 test "an entry grows with the walk, and reads the same in a town where nothing is carried" {
   tab = open_tab("/")
-  cross_to(tab, "Osip")
+  cross_to(tab, :osip)
   expect read_notebook(tab)[2]
     == ["He has not been past your mother’s door since the night your father drowned."]
   tab.click("Just stay a while")
   osip: List<Text> = [trouble(:osip), "Gives: Father’s watch"]
   expect read_notebook(tab)[2] == osip
   tab.click("Walk on to Lantern Isle")
-  cross_to(tab, "Tomas")
+  cross_to(tab, :tomas)
   tab.click("Show Father’s watch")
   tomas: List<Text> = [trouble(:tomas), "Gives: Tomas is staying", "Put right by: Father’s watch"]
   expect read_notebook(tab) == [unmet, tomas, osip, unmet, unmet, unmet, unmet]
 
   tab.visit("/?town=2")
   expect read_notebook(tab) == [unmet, tomas, osip, unmet, unmet, unmet, unmet]
-  cross_to(tab, "Kasimir")
+  cross_to(tab, :kasimir)
   expect tab.texts(css(".prompt")) == ["Just stay a while"]
 }
 
@@ -59,7 +59,7 @@ fn whole_notebook() -> List<List<Text>> {
 
 test "a posted letter adds a cure for someone never met, and two evenings fill the notebook" {
   tab = open_tab("/")
-  walk_past(tab, ["Kasimir", "Tomas", "Miss Adler", "Runa", "Mam"])
+  walk_past(tab, [:kasimir, :tomas, :adler, :runa, :mam])
   tab.click("Pass on: Mam’s plum cake")
   tab.click("Pass on: Miss Adler is losing her sight")
   expect read_notebook(tab).map(lines => lines.size) == [2, 2, 1, 2, 1, 2, 2]
@@ -68,12 +68,12 @@ test "a posted letter adds a cure for someone never met, and two evenings fill t
   expect entries[2] == ["Not met yet", "Put right by: Mam’s plum cake"]
   expect entries[4] == ["Not met yet", "Put right by: Miss Adler is losing her sight"]
 
-  say_goodbye(tab, "Osip")
-  say_goodbye(tab, "Tomas", topic: "Show Father’s watch")
-  say_goodbye(tab, "Pia")
-  say_goodbye(tab, "Kasimir", topic: "Unfold Pia’s drawing")
-  say_goodbye(tab, "Runa", topic: "Tell how your fare was paid")
-  say_goodbye(tab, "Mam", topic: "Say that Tomas is staying")
+  say_goodbye(tab, :osip)
+  say_goodbye(tab, :tomas, topic: "Show Father’s watch")
+  say_goodbye(tab, :pia)
+  say_goodbye(tab, :kasimir, topic: "Unfold Pia’s drawing")
+  say_goodbye(tab, :runa, topic: "Tell how your fare was paid")
+  say_goodbye(tab, :mam, topic: "Say that Tomas is staying")
   tab.click("Pass on: Runa’s unused ticket")
   post_and_begin_again(tab)
   expect read_notebook(tab) == whole_notebook()

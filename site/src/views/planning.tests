@@ -1,9 +1,9 @@
 import test_tabs { BrowserTab, css, open_tab, wait }
-import ../people { Person }
 import ../page_helpers {
-  add_to_plan, cross_to, open_with_full_notebook, post_and_begin_again, remove_from_plan,
-  save_from_before_the_notebook, say_goodbye, walk_past,
+  add_to_plan, cross_to, make_long_plan, open_with_full_notebook, post_and_begin_again,
+  remove_from_plan, save_from_before_the_notebook, say_goodbye, walk_past,
 }
+import ../people { Person }
 
 with test_tabs
 
@@ -16,8 +16,8 @@ test "only someone whose cure is in the notebook can be added" {
   tab.click("Notebook")
   expect tab.count(css(".replan")) == 0
   tab.click("Walk")
-  say_goodbye(tab, "Osip")
-  say_goodbye(tab, "Tomas", topic: "Show Father’s watch")
+  say_goodbye(tab, :osip)
+  say_goodbye(tab, :tomas, topic: "Show Father’s watch")
   expect plan_of(tab) == []
   tab.click("Notebook")
   expect tab.attribute(css(".replan"), "aria-label") == "Add to plan: Tomas"
@@ -25,9 +25,14 @@ test "only someone whose cure is in the notebook can be added" {
 
 test "what no evening could do is refused, and another ending replaces the first" {
   tab = open_with_full_notebook()
-  add_to_plan(tab, ["Tomas", "A letter to Tomas"])
+  add_to_plan(tab, people: [:tomas], ending: "A letter to Tomas")
   expect not tab.is_visible(refusal)
-  add_to_plan(tab, [each("Osip", "Letters to Osip and Pia")])
+  if each(true, false) {
+    add_to_plan(tab, people: [:osip])
+  } else {
+    add_to_plan(tab, ending: "Letters to Osip and Pia")
+  }
+
   expect tab.is_visible(refusal)
   expect plan_of(tab)
     == ["Your plan is still possible", "Ending: A letter to Tomas", "Put right: Tomas"]
@@ -38,21 +43,21 @@ test "what no evening could do is refused, and another ending replaces the first
   expect tab.count(css(".leaf:has(.chosen) .found")) == 1
   tab.click("Notebook")
   expect tab.texts(css(".entry:has(.chosen) h3 b")) == ["Tomas"]
-  remove_from_plan(tab, "Tomas")
+  remove_from_plan(tab, people: [:tomas])
   expect plan_of(tab) == ["Your plan is still possible", "Ending: A letter to Miss Adler"]
-  remove_from_plan(tab, "A letter to Miss Adler")
+  remove_from_plan(tab, ending: "A letter to Miss Adler")
   expect plan_of(tab) == []
 }
 
 test "in town 91, Kasimir is refused even with an empty plan" {
   tab = open_with_full_notebook(town: 91)
-  add_to_plan(tab, ["Kasimir"])
+  add_to_plan(tab, people: [:kasimir])
   expect tab.is_visible(refusal) and plan_of(tab) == []
 }
 
 test "a walk that was cut short can't be planned" {
   tab = open_tab("/")
-  say_goodbye(tab, "Pia")
+  say_goodbye(tab, :pia)
   tab.click("End the walk here")
   tab.click("Sit down and write")
   tab.click("Atlas")
@@ -62,8 +67,8 @@ test "a walk that was cut short can't be planned" {
 
 test "a plan lasts through walking again, a reload and travel, and each town has its own" {
   tab = open_tab("/")
-  add_to_plan(tab, ["Letters to Osip and Pia"])
-  walk_past(tab, ["Kasimir", "Tomas", "Miss Adler", "Runa", "Mam"])
+  add_to_plan(tab, ending: "Letters to Osip and Pia")
+  walk_past(tab, [:kasimir, :tomas, :adler, :runa, :mam])
   tab.click("Post both letters")
   expect plan_of(tab) == ["You did all that you planned", "Ending: Letters to Osip and Pia"]
   tab.click("Walk it again")
@@ -78,9 +83,9 @@ test "a plan lasts through walking again, a reload and travel, and each town has
 
 test "two tabs plan and walk at once, and neither undoes the other" {
   (one, other) = (open_with_full_notebook(), open_tab("/"))
-  add_to_plan(one, ["Tomas", "A letter to Tomas"])
+  add_to_plan(one, people: [:tomas], ending: "A letter to Tomas")
   expect other.stored(:local, "seven-bridges") == save_from_before_the_notebook()
-  cross_to(other, "Osip")
+  cross_to(other, :osip)
   walked = other.stored(:local, "seven-bridges")
 
   // The first tab is put back to before any of that, and isn't told what has happened since.
@@ -90,9 +95,9 @@ test "two tabs plan and walk at once, and neither undoes the other" {
   one.store(:local, "seven-bridges", walked, is_heard: false)
   one.store(:local, "seven-bridges-plans", planned, is_heard: false)
   expect plan_of(one) == []
-  add_to_plan(one, ["Osip"])
+  add_to_plan(one, people: [:osip])
   expect one.is_visible(refusal)
-  remove_from_plan(one, "A letter to Tomas")
+  remove_from_plan(one, ending: "A letter to Tomas")
   expect one.stored(:local, "seven-bridges") == walked
   expect plan_of(other) == ["Your plan is still possible", "Put right: Tomas"]
   expect other.texts(css(".scene h2")) == ["Osip"]
@@ -100,20 +105,20 @@ test "two tabs plan and walk at once, and neither undoes the other" {
 
 test "a damaged plan costs no walks, and a new one can be made" {
   tab = open_with_full_notebook()
-  add_to_plan(tab, ["Tomas", "A letter to Tomas"])
+  add_to_plan(tab, people: [:tomas], ending: "A letter to Tomas")
   text = tab.stored(:local, "seven-bridges-plans") else panic("the plan was saved")
   damaged = each("[", text.replace("tomas", "nobody"), text.replace(`"district":4`, `"district":0`))
   tab.store(:local, "seven-bridges-plans", damaged)
   tab.reload()
   expect plan_of(tab) == [] and tab.count(css(".toast")) == 0
-  add_to_plan(tab, ["Osip"])
+  add_to_plan(tab, people: [:osip])
   expect plan_of(tab) == ["Your plan is still possible", "Put right: Osip"]
   expect tab.stored(:local, "seven-bridges") == save_from_before_the_notebook()
 }
 
 test "a plan that outlives the walks doesn't give away a cure" {
   tab = open_with_full_notebook()
-  add_to_plan(tab, ["Tomas", "A letter to Tomas"])
+  add_to_plan(tab, people: [:tomas], ending: "A letter to Tomas")
   tab.store(:local, "seven-bridges", none)
   expect plan_of(tab) == ["Your plan is still possible", "Ending: A letter to Tomas"]
 }
@@ -142,27 +147,27 @@ fn is_warned_of_stopping(tab: BrowserTab) -> Bool {
 test "each way says what it does to a planned ending, and stopping warns" {
   tab = open_tab("/")
   expect advice(tab) == ([], [])
-  add_to_plan(tab, ["Letters to Osip and Pia"])
+  add_to_plan(tab, ending: "Letters to Osip and Pia")
   expect advice(tab) == ([:kasimir], [:osip, :pia])
   expect tab.is_visible("Kasimir on Laundry Bridge: you can cross from here, keeps to your plan")
-  say_goodbye(tab, "Kasimir")
+  say_goodbye(tab, :kasimir)
   expect advice(tab) == ([:tomas, :adler], [:osip, :runa])
   expect is_warned_of_stopping(tab)
 
   // Nothing is forbidden, and once the plan is lost there's no more advice.
-  say_goodbye(tab, "Osip")
+  say_goodbye(tab, :osip)
   expect plan_of(tab)[0] == "Your plan is out of reach tonight"
   expect advice(tab) == ([], []) and not is_warned_of_stopping(tab)
 }
 
 test "the ways go by the whole plan, and by what has already been said" {
   tab = open_with_full_notebook()
-  add_to_plan(tab, ["Pia", "Kasimir"])
+  add_to_plan(tab, people: [:pia, :kasimir])
   expect advice(tab) == ([:osip], [:pia, :kasimir])
-  say_goodbye(tab, "Osip")
+  say_goodbye(tab, :osip)
   expect advice(tab) == ([:adler], [:tomas, :kasimir, :runa])
-  say_goodbye(tab, "Miss Adler")
-  cross_to(tab, "Pia")
+  say_goodbye(tab, :adler)
+  cross_to(tab, :pia)
   expect tab.texts(css(".option:has(.planned) .prompt")) == ["Speak of Miss Adler’s sight"]
   expect tab.texts(css(".planned")) == ["in your plan"]
   expect plan_of(tab) == ["Your plan is still possible", "Put right: Pia and Kasimir"]
@@ -170,20 +175,20 @@ test "the ways go by the whole plan, and by what has already been said" {
   expect plan_of(tab)[0] == "Your plan is out of reach tonight"
   tab.click("Walk on to Ropewalk")
   expect tab.texts(css(".way b")) == ["Kasimir"] and not tab.has_text(css(".way"), "plan")
-  remove_from_plan(tab, "Pia")
+  remove_from_plan(tab, people: [:pia])
   expect plan_of(tab)[0] == "Your plan is still possible" and advice(tab) == ([:kasimir], [])
-  add_to_plan(tab, ["Pia"])
+  add_to_plan(tab, people: [:pia])
   expect plan_of(tab) == ["Your plan is out of reach tonight", "Put right: Pia and Kasimir"]
 
   // Kasimir could still be put right, but the plan can't be done.
-  cross_to(tab, "Kasimir")
+  cross_to(tab, :kasimir)
   expect tab.is_visible("Unfold Pia’s drawing") and tab.count(css(".planned")) == 0
 }
 
 test "stopping is no loss if a letter can do the rest, and the letter is marked but not chosen" {
   tab = open_with_full_notebook()
-  add_to_plan(tab, ["Tomas"])
-  say_goodbye(tab, "Osip")
+  add_to_plan(tab, people: [:tomas])
+  say_goodbye(tab, :osip)
   expect not is_warned_of_stopping(tab)
   tab.click("End the walk here")
   tab.click("Sit down and write")
@@ -203,10 +208,10 @@ test "stopping is no loss if a letter can do the rest, and the letter is marked 
 
 test "following the marks puts right the most that an evening can" {
   tab = open_with_full_notebook()
-  add_to_plan(tab, ["Mam", "Tomas", "Miss Adler", "Kasimir", "Runa"])
+  add_to_plan(tab, people: [:mam, :tomas, :adler, :kasimir, :runa])
   for person in [Person.osip, :tomas, :pia, :kasimir, :runa, :mam] {
     expect advice(tab).0 == [person]
-    cross_to(tab, person.called)
+    cross_to(tab, person)
     is_marked = tab.count(css(".planned")) == 1
     expect is_marked == (person is not :osip | :pia)
     tab.click(if is_marked { css(".option:has(.planned)") } else { "Just stay a while" })
@@ -221,8 +226,8 @@ test "following the marks puts right the most that an evening can" {
 
 test "a flagged way still shows whom it loses, and that it would be lost itself" {
   tab = open_tab("/")
-  add_to_plan(tab, ["Letters to Mam and Runa"])
-  walk_past(tab, ["Osip", "Tomas", "Miss Adler"])
+  add_to_plan(tab, ending: "Letters to Mam and Runa")
+  walk_past(tab, [:osip, :tomas, :adler])
   expect tab.count(css(".at:has(.keeps) .toll .portrait")) == 2
   tab.hover(css("[data-way=runa]"))
   expect tab.texts(css(".pin.at_stake .name")) == ["Pia", "Kasimir"]
@@ -231,11 +236,11 @@ test "a flagged way still shows whom it loses, and that it would be lost itself"
 
 test "the question about stopping follows a plan that's changed in another tab" {
   (one, other) = (open_tab("/"), open_tab("/"))
-  say_goodbye(one, "Kasimir")
+  say_goodbye(one, :kasimir)
   one.click("End the walk here")
-  add_to_plan(other, ["Letters to Osip and Pia"])
+  add_to_plan(other, ending: "Letters to Osip and Pia")
   expect one.has_text(css("dialog"), "This gives up your plan.")
-  remove_from_plan(other, "Letters to Osip and Pia")
+  remove_from_plan(other, ending: "Letters to Osip and Pia")
   expect not one.has_text(css("dialog"), "This gives up your plan.")
   one.click("Sit down and write")
   expect other.texts(css(".scene h2")) == ["You go no further"]
@@ -262,7 +267,7 @@ test "on a phone, the plan and what you carry can be read all evening, and leave
   tab = open_with_full_notebook()
   tab.set_reduced_motion(true)
   tab.resize(across, down)
-  add_to_plan(tab, ["Mam", "Tomas", "Miss Adler", "Kasimir", "Runa", "A letter to Miss Adler"])
+  make_long_plan(tab)
   for screen in ["Atlas", "Notebook"] {
     tab.click(screen)
     expect not tab.overflows_horizontally(css("html"))
@@ -273,7 +278,7 @@ test "on a phone, the plan and what you carry can be read all evening, and leave
   var carried = List<Text>()
   for person in [Person.osip, :tomas, :pia, :kasimir, :runa, :mam] {
     expect_fit(tab, across, down)
-    cross_to(tab, person.called)
+    cross_to(tab, person)
     expect_fit(tab, across, down)
     tab.click(if person is :osip | :pia { "Just stay a while" } else { css(".planned") })
     carried.push(person.gives().title)
@@ -289,8 +294,8 @@ test "on a phone, the longest letter button fits with its mark" {
   set_time_limit(120s)
   tab = open_with_full_notebook()
   tab.resize(360, 640)
-  add_to_plan(tab, ["Pia"])
-  walk_past(tab, ["Osip", "Miss Adler"])
+  add_to_plan(tab, people: [:pia])
+  walk_past(tab, [:osip, :adler])
   tab.click("End the walk here")
   tab.click("Sit down and write")
   expect tab.has_text(css(".subject:has(.planned)"), "Pass on: Miss Adler is losing her sight")
@@ -329,12 +334,12 @@ test "the best evening is an ordinary plan, and Miss Adler wins a tie with Pia" 
 
 test "in town 8 the best evening drops Mam, though it begins with her, and it can be walked" {
   tab = open_with_full_notebook(town: 8)
-  add_to_plan(tab, ["Mam"])
+  add_to_plan(tab, people: [:mam])
   expect plan_the_best(tab) == "Planned: Tomas, Osip, Miss Adler, Pia and Runa"
   expect plan_of(tab)[1] == "Put right: Tomas, Osip, Miss Adler, Pia and Runa"
   expect advice(tab).0 == [:mam]
-  for name in ["Mam", "Osip", "Kasimir", "Runa", "Miss Adler", "Tomas"] {
-    cross_to(tab, name)
+  for person in [Person.mam, :osip, :kasimir, :runa, :adler, :tomas] {
+    cross_to(tab, person)
     is_marked = tab.count(css(".planned")) == 1
     tab.click(if is_marked { css(".option:has(.planned)") } else { "Just stay a while" })
     tab.click(css(".actions .primary"))
@@ -351,26 +356,26 @@ test "in town 2 two ways keep to the best evening, and one of its people can be 
   expect plan_the_best(tab) == "Planned: Tomas, Osip, Miss Adler, Pia and Kasimir"
   (keeps, gives_up) = advice(tab)
   expect keeps == [:mam, :runa] and gives_up.size == 3
-  remove_from_plan(tab, "Osip")
+  remove_from_plan(tab, people: [:osip])
   expect plan_of(tab)[1] == "Put right: Tomas, Miss Adler, Pia and Kasimir"
 }
 
 test "a planned ending stays, and only evenings with that ending count" {
   tab = open_with_full_notebook()
-  add_to_plan(tab, ["Letters to Pia and Kasimir"])
+  add_to_plan(tab, ending: "Letters to Pia and Kasimir")
   expect plan_the_best(tab) == "Planned: Mam, Tomas and Pia"
   expect plan_of(tab)[1..]
     == ["Ending: Letters to Pia and Kasimir", "Put right: Mam, Tomas and Pia"]
-  add_to_plan(tab, ["Letters to Mam and Runa"])
+  add_to_plan(tab, ending: "Letters to Mam and Runa")
   expect plan_the_best(tab) == "Planned: Mam, Tomas, Pia, Kasimir and Runa"
-  remove_from_plan(tab, "Letters to Mam and Runa")
+  remove_from_plan(tab, ending: "Letters to Mam and Runa")
   expect plan_the_best(tab) == "Planned: {best_in_lindenwick}"
   expect plan_of(tab)[1..] == ["Put right: {best_in_lindenwick}"]
 }
 
 test "the best evening takes no notice of tonight's walk, and leaves it as it was" {
   tab = open_with_full_notebook()
-  say_goodbye(tab, "Kasimir")
+  say_goodbye(tab, :kasimir)
   walked = tab.stored(:local, "seven-bridges")
   expect plan_the_best(tab) == "Planned: {best_in_lindenwick}"
   expect plan_of(tab)[0] == "Your plan is out of reach tonight"
@@ -387,12 +392,12 @@ const among_known = "Among those whose cures are in your notebook"
 
 test "the best evening gives away no cure that the notebook lacks" {
   tab = open_tab("/")
-  add_to_plan(tab, ["A letter to Tomas"])
+  add_to_plan(tab, ending: "A letter to Tomas")
   expect plan_the_best(tab) == "Planned: nobody, as your notebook has no cure that fits"
   expect plan_of(tab)[1..] == ["Ending: A letter to Tomas"]
-  remove_from_plan(tab, "A letter to Tomas")
-  say_goodbye(tab, "Osip")
-  say_goodbye(tab, "Tomas", topic: "Show Father’s watch")
+  remove_from_plan(tab, ending: "A letter to Tomas")
+  say_goodbye(tab, :osip)
+  say_goodbye(tab, :tomas, topic: "Show Father’s watch")
   expect plan_the_best(tab) == "Planned: Tomas"
   expect plan_of(tab) == ["Your plan is still possible", "Put right: Tomas"]
   tab.click("Atlas")
@@ -401,9 +406,9 @@ test "the best evening gives away no cure that the notebook lacks" {
 
 test "a tab that has fallen behind plans for the newest ending, and undoes nothing" {
   (one, other) = (open_with_full_notebook(), open_tab("/?town=2"))
-  add_to_plan(other, ["Osip"])
-  cross_to(other, "Mam")
-  add_to_plan(one, ["Letters to Pia and Kasimir"])
+  add_to_plan(other, people: [:osip])
+  cross_to(other, :mam)
+  add_to_plan(one, ending: "Letters to Pia and Kasimir")
   (walked, planned) =
     (one.stored(:local, "seven-bridges"), one.stored(:local, "seven-bridges-plans"))
   one.store(:local, "seven-bridges", save_from_before_the_notebook())

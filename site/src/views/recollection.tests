@@ -5,12 +5,12 @@ with test_tabs
 
 test "a plate opens on the latest walk to its ending, and keeps the earlier one's words" {
   tab = open_tab("/")
-  say_goodbye(tab, "Pia")
-  say_goodbye(tab, "Tomas", topic: "Unfold Pia’s drawing")
-  say_goodbye(tab, "Miss Adler")
+  say_goodbye(tab, :pia)
+  say_goodbye(tab, :tomas, topic: "Unfold Pia’s drawing")
+  say_goodbye(tab, :adler)
   tab.type("Postscript to Runa", "Feed the cat.")
   post_and_begin_again(tab)
-  walk_past(tab, ["Pia", "Miss Adler", "Tomas"])
+  walk_past(tab, [:pia, :adler, :tomas])
   tab.click("Atlas")
   expect tab.texts(css(".found small")) == ["Coopers’ Yard · 2 walks"]
   tab.click(css(".found"))

@@ -7,12 +7,12 @@ with test_tabs
 
 test "the map shows who each crossing would cost, before anything is chosen" {
   tab = open_tab("/")
-  say_goodbye(tab, "Osip")
+  say_goodbye(tab, :osip)
   expect tab.attribute(css(".toll"), "aria-label")
     == "Crossing to Runa loses Tomas, Miss Adler, Pia and Kasimir"
   expect tab.count(css(".toll .portrait")) == 4
-  for name in ["tomas", "adler", "pia", "kasimir"] {
-    expect tab.count(css(".toll [data-person={name}]")) == 1
+  for person in [Person.tomas, :adler, :pia, :kasimir] {
+    expect tab.count(css(".toll [data-person={person.name}]")) == 1
   }
 
   expect tab.texts(css(".cost")) == [
@@ -25,10 +25,10 @@ test "the map shows who each crossing would cost, before anything is chosen" {
 
 test "thinking of a crossing marks those it would cost, and making it loses just those" {
   tab = open_tab("/")
-  walk_past(tab, ["Osip", "Tomas"])
+  walk_past(tab, [:osip, :tomas])
   tab.hover(css(".pin", text: "Pia"))
   expect tab.count(css(".pin.at_stake")) == 0
-  say_goodbye(tab, "Miss Adler")
+  say_goodbye(tab, :adler)
   tab.hover(css(".pin", text: "Kasimir"))
   expect tab.texts(css(".pin.at_stake .name")) == ["Mam", "Runa"]
   expect tab.count(css(".bridge.at_stake")) == 2
@@ -36,14 +36,14 @@ test "thinking of a crossing marks those it would cost, and making it loses just
     == ["Crossing Laundry Bridge to Kasimir would put Mam and Runa out of reach."]
   tab.hover(css("h1"))
   expect tab.count(css(".pin.at_stake")) == 0
-  say_goodbye(tab, "Kasimir")
+  say_goodbye(tab, :kasimir)
   expect tab.texts(css(".pin.out_of_reach .name")) == ["Mam", "Runa"]
   expect tab.is_visible("There is no way left to reach Mam and Runa.")
 }
 
 test "the caption speaks of room only when another way leaves more" {
   tab = open_tab("/")
-  walk_past(tab, ["Osip", "Tomas"])
+  walk_past(tab, [:osip, :tomas])
   tab.hover(css("[data-way=pia]"))
   expect tab.texts(css(".caption"))
     == ["Crossing Smiths’ Bridge to Pia would put nobody out of reach."]
@@ -58,10 +58,14 @@ test "the caption speaks of room only when another way leaves more" {
 test "a long caption shows whole on a phone, and neither covers nor moves a pin" {
   set_time_limit(120s)
   (town, person, words) = each(
-    (6, "osip", "Green Bridge to Osip would put Mam, Tomas, Miss Adler, Pia, Kasimir and Runa"),
+    (
+      6,
+      Person.osip,
+      "Green Bridge to Osip would put Mam, Tomas, Miss Adler, Pia, Kasimir and Runa",
+    ),
     (
       248,
-      "adler",
+      Person.adler,
       "Merchants’ Bridge to Miss Adler would put Mam, Tomas, Osip, Pia, Kasimir and Runa",
     ),
   )
@@ -72,7 +76,7 @@ test "a long caption shows whole on a phone, and neither covers nor moves a pin"
     tab.hover(css("h1"))
     tab.press("escape")
     (sheet, band) = (tab.bounding_box(css(".sheet")), tab.bounding_box(css(".caption")))
-    tab.click(css("[data-way={person}]"))
+    tab.click(css("[data-way={person.name}]"))
     expect tab.texts(css(".caption"))
       == ["Crossing {words} out of reach. It leaves room for only 1 goodbye."]
     expect (tab.bounding_box(css(".sheet")), tab.bounding_box(css(".caption"))) == (sheet, band)
@@ -85,7 +89,7 @@ test "a long caption shows whole on a phone, and neither covers nor moves a pin"
 
 test "on a touch screen, the first tap shows the cost and the second crosses" {
   tab = open_tab("/")
-  say_goodbye(tab, "Osip")
+  say_goodbye(tab, :osip)
   tab.tap(css(".pin", text: "Runa"))
   expect tab.texts(css(".pin.at_stake .name")) == ["Tomas", "Miss Adler", "Pia", "Kasimir"]
   tab.tap("Cross to Runa on Iron Bridge: you can cross from here")
@@ -100,15 +104,15 @@ fn lit_bridges(tab: BrowserTab) -> List<Person> {
 test "the lit bridges are the ones that can be crossed, and none is lit during a goodbye" {
   tab = open_tab("/")
   expect lit_bridges(tab) == [:osip, :pia, :kasimir]
-  say_goodbye(tab, "Osip")
+  say_goodbye(tab, :osip)
   expect lit_bridges(tab) == [:tomas, :adler, :kasimir, :runa]
-  cross_to(tab, "Runa")
+  cross_to(tab, :runa)
   expect lit_bridges(tab) == []
 }
 
 test "the caption says when there's no way left to someone" {
   tab = open_tab("/")
-  walk_past(tab, ["Osip", "Runa"])
+  walk_past(tab, [:osip, :runa])
   tab.hover(css(".pin", text: "Pia"))
   expect tab.texts(css(".caption"))
     == ["Pia is waiting on Smiths’ Bridge, and no way there is left."]
@@ -131,7 +135,7 @@ test "the map draws every shore and street, and each district's name at its squa
 
 test "a bridge that has been crossed can't be crossed back" {
   tab = open_tab("/")
-  say_goodbye(tab, "Osip")
+  say_goodbye(tab, :osip)
   tab.click(css(".name", text: "Osip"))
   tab.click(css(".name", text: "Osip"))
   expect tab.texts(css(".caption"))
@@ -143,7 +147,7 @@ test "a bridge that has been crossed can't be crossed back" {
 test "the trail follows the walker over each bridge, and the pins are numbered in order" {
   chart = Chart(1736)
   tab = open_tab("/")
-  walk_past(tab, ["Pia", "Tomas"])
+  walk_past(tab, [:pia, :tomas])
   wait(3s)
   line = streets.crossing(chart, 1, :pia) + streets.crossing(chart, 2, :tomas)[1..]
   expect tab.attribute(css(".trail"), "d") == path_through(line)
@@ -191,7 +195,7 @@ test "each pin points at its own bridge, which lies from bank to bank" {
 
 test "Enter doesn't cross to Runa while the map tells of the bridge under the mouse" {
   tab = open_tab("/")
-  say_goodbye(tab, "Osip")
+  say_goodbye(tab, :osip)
   tab.press_in(css("[data-way=runa]"), "enter")
   tab.press("tab")
   tab.hover(css("[data-way=tomas]"))
@@ -211,7 +215,7 @@ test "wherever the mouse is, a crossing loses just those whom the map had marked
   (picked, under_mouse) = (each(Person.kasimir, Person.runa), each(Person.all))
   control = css(each(".actions .primary", ".pin:has([data-person={picked.name}])"))
   tab = open_tab("/")
-  walk_past(tab, ["Osip", "Tomas", "Miss Adler"])
+  walk_past(tab, [:osip, :tomas, :adler])
   tab.click(css("[data-way={picked.name}]"))
   tab.focus(control)
   tab.hover(css(".pin [data-person={under_mouse.name}]"))

@@ -5,7 +5,7 @@ with test_tabs
 
 test "each town keeps its own walk and its own atlas" {
   tab = open_tab("/")
-  walk_past(tab, ["Osip", "Runa", "Mam"])
+  walk_past(tab, [:osip, :runa, :mam])
   tab.click("Towns")
   tab.click(css(".unvisited a:first-child"))
   expect tab.address() != "/?town=1736"
@@ -41,7 +41,7 @@ test "two tabs in different towns leave each other alone" {
   (one, other) = (open_tab("/"), open_tab("/?town=5"))
   other.click(css(".way:first-child"))
   other.click(css(".actions .primary"))
-  say_goodbye(one, "Osip")
+  say_goodbye(one, :osip)
   expect one.texts(css(".district.here")) == ["Lantern Isle"]
   expect other.count(css(".pin.beside")) == 1 and other.address() == "/?town=5"
 }

@@ -1,5 +1,6 @@
 import test_tabs { BoundingBox, BrowserTab, css, open_tab, wait }
 import ../page_helpers { cross_to, walk_past }
+import ../people { Person }
 
 with test_tabs
 
@@ -18,7 +19,7 @@ test "on a phone, the walker and the district's name are clear of the pins and o
   town = each(1736, 2)
   tab = open_still(town)
   tab.resize(360, 640)
-  if town == 1736 { walk_past(tab, ["Osip", "Tomas", "Miss Adler"]) }
+  if town == 1736 { walk_past(tab, [:osip, :tomas, :adler]) }
   wait(1s)
   (walker, pins) = (tab.bounding_box(css(".walker")), boxes_of(tab, ".name, .head, .toll"))
   expect not pins.any(part => part.overlaps(walker))
@@ -69,19 +70,18 @@ const windows = [(360, 640), (390, 844), (640, 360), (660, 910), (995, 768), (19
 // These pass some of the most crowded squares and bridges in all the towns.
 test "the walker can be seen, and each toll and district's name is clear or left off, on any screen" {
   set_time_limit(5m)
-  (town, route) = each(
-    (1736, "Osip, Tomas, Miss Adler"),
-    (990, "Kasimir"),
-    (2273, "Osip, Runa, Kasimir"),
-    (4327, "Tomas, Mam, Runa, Pia, Miss Adler"),
-    (7583, "Kasimir, Pia, Miss Adler"),
-    (601, "Miss Adler, Runa"),
+  (town, route): (Int, List<Person>) = each(
+    (1736, [:osip, :tomas, :adler]),
+    (990, [:kasimir]),
+    (2273, [:osip, :runa, :kasimir]),
+    (4327, [:tomas, :mam, :runa, :pia, :adler]),
+    (7583, [:kasimir, :pia, :adler]),
+    (601, [:adler, :runa]),
   )
   tab = open_still(town)
   look_around(tab)
-  names = route.split_text(", ").list()
-  walk_past(tab, names[..names.size - 1])
-  cross_to(tab, names[names.size - 1])
+  walk_past(tab, route[..route.size - 1])
+  cross_to(tab, route[route.size - 1])
   look_around(tab)
   tab.click("Just stay a while")
   tab.click(css(".actions .primary"))
@@ -106,7 +106,7 @@ test "on a phone, the tolls that covered Miss Adler and lay under Mam are left o
   set_time_limit(120s)
   tab = open_still(2273)
   tab.resize(360, 640)
-  walk_past(tab, ["Osip", "Runa", "Kasimir"])
+  walk_past(tab, [:osip, :runa, :kasimir])
   tab.click(css("[data-way=mam]"))
   expect boxes_of(tab, ".toll") == [] and tab.count(css(".cost.dear")) == 2
   expect tab.is_visible("You carry") and not tab.overflows_horizontally(css("html"))
@@ -121,14 +121,14 @@ test "on a phone, a toll that has room is still shown" {
   set_time_limit(120s)
   tab = open_still(1736)
   tab.resize(360, 640)
-  walk_past(tab, ["Osip"])
+  walk_past(tab, [:osip])
   expect boxes_of(tab, ".toll").size == 1
 }
 
 // A toll is at its most cramped just as it appears. In a wide window, the height sets the scale.
 test "a toll is clear at each width from which it may be shown" {
   set_time_limit(5m)
-  (town, first) = each((1736, "Osip"), (2, "Kasimir"))
+  (town, first) = each((1736, Person.osip), (2, Person.kasimir))
   tab = open_still(town)
   walk_past(tab, [first])
   for scale in crowd.Scale.all {
@@ -158,10 +158,10 @@ test "the walker passes behind a name, and never over it" {
   set_time_limit(120s)
   tab = open_tab("/")
   tab.resize(360, 640)
-  walk_past(tab, ["Osip", "Tomas", "Miss Adler"])
+  walk_past(tab, [:osip, :tomas, :adler])
   wait(3s)
   tab.hover(css(".walker"))
-  cross_to(tab, "Kasimir")
+  cross_to(tab, :kasimir)
   target = css(".name", text: "Kasimir")
   var passed = 0
   for _ in 0..10 {
