@@ -1,9 +1,10 @@
-import test_tabs { BrowserTab, css, open_tab }
+import test_tabs { css, open_tab }
 import ./endings { full_walks }
 import ./helpers { secrets_in }
 import ./map/chart { Chart }
 import ./page_helpers { cross_to, say_goodbye, walk_past }
 import ./people { Gift, Person }
+import ./storage_helpers { copy_of_walks, fall_behind, overwrite, reload_with, saved }
 import ./walk { Walk }
 
 with test_tabs
@@ -94,9 +95,7 @@ test "a question about ending the walk doesn't apply once another tab has walked
 test "a damaged save gives a fresh evening" {
   tab = open_tab("/")
   walk_past(tab, [:osip, :kasimir])
-  saved = tab.stored(:local, "seven-bridges") else panic("the walk was saved")
-  tab.store(:local, "seven-bridges", each("[", saved.replace("kasimir", "osip")))
-  tab.reload()
+  reload_with(tab, :walks, each("[", saved(tab, :walks).replace("kasimir", "osip")))
   expect tab.texts(css(".scene h2")) == ["Your steamer leaves at dawn"]
   say_goodbye(tab, :pia)
 }
@@ -107,10 +106,8 @@ test "a damaged evening in one town leaves another's atlas, and the damaged text
   tab.visit("/?town=2")
   tab.click(css(".way:first-child"))
   tab.click(css(".actions .primary"))
-  saved = tab.stored(:local, "seven-bridges") else panic("the walks were saved")
-  damaged = saved.replace("greeting", "posted")
-  tab.store(:local, "seven-bridges", damaged)
-  tab.reload()
+  damaged = saved(tab, :walks).replace("greeting", "posted")
+  reload_with(tab, :walks, damaged)
   expect tab.texts(css(".scene h2")) == ["Your steamer leaves at dawn"]
 
   // The next move writes the save anew, and mustn't lose the other town then either.
@@ -119,7 +116,7 @@ test "a damaged evening in one town leaves another's atlas, and the damaged text
   tab.visit("/?town=1736")
   tab.click("Atlas")
   expect tab.texts(css(".figures dd")) == ["1 of 10", "1", "0 of 5"]
-  expect tab.stored(:local, "seven-bridges.replaced") == damaged
+  expect copy_of_walks(tab, "replaced") == damaged
 }
 
 test "the walk goes on when nothing can be saved" {
@@ -172,13 +169,6 @@ test "clicking about at random breaks nothing" {
   tab.run_random_steps(150)
 }
 
-// Puts the tab back on an earlier save, and then brings in the later one without telling it.
-fn fall_behind(tab: BrowserTab, earlier: Str?) {
-  later = tab.stored(:local, "seven-bridges")
-  tab.store(:local, "seven-bridges", earlier)
-  tab.store(:local, "seven-bridges", later, is_heard: false)
-}
-
 test "a tab that has fallen behind doesn't cross at a cost that it never showed" {
   tab = open_tab("/")
   walk_past(tab, [:osip, :tomas, :adler])
@@ -193,7 +183,7 @@ test "a tab that has fallen behind doesn't cross at a cost that it never showed"
 test "a tab that has fallen behind doesn't erase a postscript that it never showed" {
   tab = open_tab("/")
   walk_past(tab, [:osip, :runa, :mam])
-  unwritten = tab.stored(:local, "seven-bridges")
+  unwritten = saved(tab, :walks)
   tab.type("Postscript to Pia", "Mind the stairs.")
   fall_behind(tab, unwritten)
   tab.click(css("[aria-label='Letter to Pia'] .subject", text: "Remember"))
@@ -203,8 +193,7 @@ test "a tab that has fallen behind doesn't erase a postscript that it never show
 test "the player is told when a damaged save has cost them a walk" {
   tab = open_tab("/")
   walk_past(tab, [:osip, :runa, :mam])
-  saved = tab.stored(:local, "seven-bridges") else panic("the walk was saved")
-  tab.store(:local, "seven-bridges", saved.replace("runa", "rune"))
+  overwrite(tab, :walks, saved(tab, :walks).replace("runa", "rune"))
   if each(true, false) { tab.reload() }
   expect tab.has_text(css("body"), "Some of your saved walks couldn’t be read")
 }

@@ -7,6 +7,7 @@
 //   Old Market to Millgate              Mam
 import test_tabs { BrowserTab, css, open_tab }
 import ./people { Person }
+import ./storage_helpers { reload_with, save_from_before_the_notebook }
 
 pub fn cross_to(tab: BrowserTab, person: Person) {
   tab.click(css(".way b", text: person.called))
@@ -54,26 +55,8 @@ pub fn make_long_plan(tab: BrowserTab) {
   add_to_plan(tab, people: people, ending: "A letter to Miss Adler")
 }
 
-// Two evenings that fill the notebook, as the page saved them before it had one.
-pub fn save_from_before_the_notebook() -> Text {
-  town = `"town":{"bridges":[{"one_end":3,"other_end":4},{"one_end":0,"other_end":2},`
-    + `{"one_end":0,"other_end":1},{"one_end":0,"other_end":2},{"one_end":1,"other_end":2},`
-    + `{"one_end":0,"other_end":1},{"one_end":0,"other_end":3}]}`
-  [
-    `{"by_town":[[1736,{"past":[{"walk":{`,
-    `,"met":["kasimir","tomas","adler","runa","mam"],"stops":[1,0,2,0,3,4]},"stage":"posted",`
-      + `"topics":[null,null,null,null,null],"letters":[{"to":"osip","subject":"tidings",`
-      + `"postscript":""},{"to":"pia","subject":"tidings","postscript":""}]},{"walk":{`,
-    `,"met":["osip","tomas","pia","kasimir","runa","mam"],"stops":[1,0,2,1,0,3,4]},`
-      + `"stage":"posted","topics":[null,"watch",null,"drawing","pawnshop","boatyard"],`
-      + `"letters":[{"to":"adler","subject":"tidings","postscript":""}]}],"tonight":{"walk":{`,
-    `,"met":[],"stops":[1]},"stage":"choosing","topics":[],"letters":[]}}]],"latest":1736}`,
-  ].join(town)
-}
-
 pub fn open_with_full_notebook(town: Int = 1736) -> BrowserTab {
   tab = open_tab("/?town={town}")
-  tab.store(:local, "seven-bridges", save_from_before_the_notebook())
-  tab.reload()
+  reload_with(tab, :walks, save_from_before_the_notebook())
   tab
 }

@@ -4,6 +4,7 @@ import ./helpers { play_all }
 import ./journal { Move }
 import ./page_helpers { cross_to, post_and_begin_again, walk_past }
 import ./people { Person }
+import ./storage_helpers { copy_of_walks, reload_with, reload_with_damage, saved }
 
 fn play(edit journals: Journals, town: TownNumber, moves: [Move]) {
   play_all(edit journals, town, Chart(town).layout.start, moves)
@@ -145,25 +146,22 @@ test "when damage loses an evening, the next move keeps a copy of the text" with
     text.replace(`,"postscript":""`, ""),
   )
   tab = open_tab("/?town=5")
-  tab.store(:local, "seven-bridges", damaged)
-  tab.reload()
+  reload_with(tab, :walks, damaged)
   tab.click(css(".way:first-child"))
   tab.click(css(".actions .primary"))
-  expect tab.stored(:local, "seven-bridges") != damaged
-  expect ["unread", "replaced"].any(name => tab.stored(:local, "seven-bridges.{name}") == damaged)
+  expect saved(tab, :walks) != damaged
+  expect ["unread", "replaced"].any(name => copy_of_walks(tab, name) == damaged)
 }
 
 test "whichever word of a save is damaged, the page says so" with test_tabs {
   set_time_limit(120s)
   text = json.encode(two_towns())
   tab = open_tab("/")
-  tab.store(:local, "seven-bridges", text)
-  tab.reload()
+  reload_with(tab, :walks, text)
   expect not tab.has_text(css("body"), warning)
   misspelled = words_in(text).map(word => text.replace(word, word.upper_ascii()))
   for damaged in misspelled + ["[", "7", text[..text.size / 2]] {
-    tab.store(:local, "seven-bridges", damaged)
-    tab.reload()
+    reload_with(tab, :walks, damaged)
     expect tab.has_text(css("body"), warning)
   }
 
@@ -178,12 +176,6 @@ fn post_the_ticket(tab: BrowserTab, postscript: Str) {
   tab.click(css(".subject", showing: "Pass on"))
   tab.type("Postscript to Miss Adler", postscript)
   post_and_begin_again(tab)
-}
-
-fn reload_with(tab: BrowserTab, part: Str, damage: Str) {
-  text = tab.stored(:local, "seven-bridges") else panic("the walks were saved")
-  tab.store(:local, "seven-bridges", text.replace(part, damage))
-  tab.reload()
 }
 
 // All that each walk in the atlas shows, once it's opened.
@@ -204,7 +196,7 @@ test "a damaged letter doesn't come back changed" with test_tabs {
   tab = open_tab("/")
   post_the_ticket(tab, "Feed the cat")
   expect recollections(tab).size == 1
-  reload_with(tab, part, damage)
+  reload_with_damage(tab, part, damage)
   expect tab.has_text(css("body"), warning)
   expect recollections(tab) == []
 }
@@ -221,7 +213,7 @@ test "a postscript that looks like an evening's end outlasts damage to a later o
   expect posted.size == 2
   expect posted[0].ends_with(`P.S. Mind the "]}" stairs`)
     and posted[1].contains("P.S. Feed the cat ")
-  reload_with(tab, `cat"`, "cat")
+  reload_with_damage(tab, `cat"`, "cat")
   expect tab.has_text(css("body"), warning)
   expect recollections(tab) == [posted[0]]
 }

@@ -1,8 +1,7 @@
 import test_tabs { BoundingBox, BrowserTab, css, open_blank_tab, wait }
 import ../endings { full_walks }
-import ../page_helpers {
-  add_to_plan, cross_to, make_long_plan, save_from_before_the_notebook, say_goodbye,
-}
+import ../page_helpers { add_to_plan, cross_to, make_long_plan, say_goodbye }
+import ../storage_helpers { overwrite, reload_with, save_from_before_the_notebook }
 
 with test_tabs
 
@@ -73,7 +72,7 @@ test "a neighbor's name or face never crosses to the picked person, but the pane
   for person in Chart(town).layout.start.choices() {
     cross_to(tab, person)
     expect tab.texts(css(".scene h2")) == [person.called]
-    tab.store(:local, "seven-bridges", none)
+    overwrite(tab, :walks, none)
   }
 }
 
@@ -126,7 +125,7 @@ test "a press picks someone who is drawn there, and crosses just when that's the
     press_at(tab, pointer, point)
     if drawn == [picked] {
       expect tab.texts(css(".pin.beside .name")) == [picked.called]
-      tab.store(:local, "seven-bridges", none)
+      overwrite(tab, :walks, none)
     } else {
       expect tab.count(css(".pin.beside")) == 0
       expect drawn.any(person => {
@@ -215,8 +214,7 @@ fn expect_labels_in_frame(tab: BrowserTab) {
 
 fn open_with_notebook(town: Int, across: Int, down: Int) -> BrowserTab {
   tab = open_phone(town, across, down)
-  tab.store(:local, "seven-bridges", save_from_before_the_notebook())
-  tab.reload()
+  reload_with(tab, :walks, save_from_before_the_notebook())
   tab
 }
 

@@ -1,10 +1,10 @@
 import test_tabs { BrowserTab, css, open_tab, role }
 import ../helpers { secrets_in, troubles_in }
 import ../page_helpers {
-  cross_to, open_with_full_notebook, post_and_begin_again, save_from_before_the_notebook,
-  say_goodbye, walk_past,
+  cross_to, open_with_full_notebook, post_and_begin_again, say_goodbye, walk_past,
 }
 import ../script { trouble }
+import ../storage_helpers { save_from_before_the_notebook, saved }
 
 with test_tabs
 
@@ -77,7 +77,7 @@ test "a posted letter adds a cure for someone never met, and two evenings fill t
   tab.click("Pass on: Runa’s unused ticket")
   post_and_begin_again(tab)
   expect read_notebook(tab) == whole_notebook()
-  expect tab.stored(:local, "seven-bridges") == save_from_before_the_notebook()
+  expect saved(tab, :walks) == save_from_before_the_notebook()
 }
 
 test "a save from before the notebook fills it too, with no warning of damage" {

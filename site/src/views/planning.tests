@@ -1,9 +1,12 @@
 import test_tabs { BrowserTab, css, open_tab, wait }
 import ../page_helpers {
   add_to_plan, cross_to, make_long_plan, open_with_full_notebook, post_and_begin_again,
-  remove_from_plan, save_from_before_the_notebook, say_goodbye, walk_past,
+  remove_from_plan, say_goodbye, walk_past,
 }
 import ../people { Person }
+import ../storage_helpers {
+  fall_behind, overwrite, reload_with, save_from_before_the_notebook, saved,
+}
 
 with test_tabs
 
@@ -84,21 +87,17 @@ test "a plan lasts through walking again, a reload and travel, and each town has
 test "two tabs plan and walk at once, and neither undoes the other" {
   (one, other) = (open_with_full_notebook(), open_tab("/"))
   add_to_plan(one, people: [:tomas], ending: "A letter to Tomas")
-  expect other.stored(:local, "seven-bridges") == save_from_before_the_notebook()
+  expect saved(other, :walks) == save_from_before_the_notebook()
   cross_to(other, :osip)
-  walked = other.stored(:local, "seven-bridges")
+  walked = saved(other, :walks)
 
   // The first tab is put back to before any of that, and isn't told what has happened since.
-  planned = one.stored(:local, "seven-bridges-plans")
-  one.store(:local, "seven-bridges", save_from_before_the_notebook())
-  one.store(:local, "seven-bridges-plans", none)
-  one.store(:local, "seven-bridges", walked, is_heard: false)
-  one.store(:local, "seven-bridges-plans", planned, is_heard: false)
+  fall_behind(one, save_from_before_the_notebook())
   expect plan_of(one) == []
   add_to_plan(one, people: [:osip])
   expect one.is_visible(refusal)
   remove_from_plan(one, ending: "A letter to Tomas")
-  expect one.stored(:local, "seven-bridges") == walked
+  expect saved(one, :walks) == walked
   expect plan_of(other) == ["Your plan is still possible", "Put right: Tomas"]
   expect other.texts(css(".scene h2")) == ["Osip"]
 }
@@ -106,20 +105,19 @@ test "two tabs plan and walk at once, and neither undoes the other" {
 test "a damaged plan costs no walks, and a new one can be made" {
   tab = open_with_full_notebook()
   add_to_plan(tab, people: [:tomas], ending: "A letter to Tomas")
-  text = tab.stored(:local, "seven-bridges-plans") else panic("the plan was saved")
+  text = saved(tab, :plans)
   damaged = each("[", text.replace("tomas", "nobody"), text.replace(`"district":4`, `"district":0`))
-  tab.store(:local, "seven-bridges-plans", damaged)
-  tab.reload()
+  reload_with(tab, :plans, damaged)
   expect plan_of(tab) == [] and tab.count(css(".toast")) == 0
   add_to_plan(tab, people: [:osip])
   expect plan_of(tab) == ["Your plan is still possible", "Put right: Osip"]
-  expect tab.stored(:local, "seven-bridges") == save_from_before_the_notebook()
+  expect saved(tab, :walks) == save_from_before_the_notebook()
 }
 
 test "a plan that outlives the walks doesn't give away a cure" {
   tab = open_with_full_notebook()
   add_to_plan(tab, people: [:tomas], ending: "A letter to Tomas")
-  tab.store(:local, "seven-bridges", none)
+  overwrite(tab, :walks, none)
   expect plan_of(tab) == ["Your plan is still possible", "Ending: A letter to Tomas"]
 }
 
@@ -376,12 +374,12 @@ test "a planned ending stays, and only evenings with that ending count" {
 test "the best evening takes no notice of tonight's walk, and leaves it as it was" {
   tab = open_with_full_notebook()
   say_goodbye(tab, :kasimir)
-  walked = tab.stored(:local, "seven-bridges")
+  walked = saved(tab, :walks)
   expect plan_the_best(tab) == "Planned: {best_in_lindenwick}"
   expect plan_of(tab)[0] == "Your plan is out of reach tonight"
   expect tab.texts(css(".scene .eyebrow")) == ["Seven o’clock · Lantern Isle"]
   expect tab.texts(css(".pin.met .name")) == ["Kasimir"]
-  expect tab.stored(:local, "seven-bridges") == walked
+  expect saved(tab, :walks) == walked
   tab.click("End the walk here")
   tab.click("Sit down and write")
   post_and_begin_again(tab)
@@ -409,15 +407,11 @@ test "a tab that has fallen behind plans for the newest ending, and undoes nothi
   add_to_plan(other, people: [:osip])
   cross_to(other, :mam)
   add_to_plan(one, ending: "Letters to Pia and Kasimir")
-  (walked, planned) =
-    (one.stored(:local, "seven-bridges"), one.stored(:local, "seven-bridges-plans"))
-  one.store(:local, "seven-bridges", save_from_before_the_notebook())
-  one.store(:local, "seven-bridges-plans", none)
-  one.store(:local, "seven-bridges", walked, is_heard: false)
-  one.store(:local, "seven-bridges-plans", planned, is_heard: false)
+  walked = saved(one, :walks)
+  fall_behind(one, save_from_before_the_notebook())
   expect plan_of(one) == []
   expect plan_the_best(one) == "Planned: Mam, Tomas and Pia"
-  expect one.stored(:local, "seven-bridges") == walked
+  expect saved(one, :walks) == walked
   expect plan_of(other)[1..] == ["Put right: Osip"]
 }
 
