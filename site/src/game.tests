@@ -1,5 +1,5 @@
 import test_tabs { BrowserTab, css, open_tab }
-import ./page_helpers { add_to_plan, cross_to, open_with_full_notebook, walk_past }
+import ./page_helpers { add_to_plan, cross_to, open_town, walk_past }
 
 with test_tabs
 
@@ -77,7 +77,7 @@ test "a tab warns just while a reload would lose something, and never erases ano
 }
 
 test "an addition that's refused doesn't end the warning of an unsaved plan" {
-  tab = open_with_full_notebook()
+  tab = open_town(has_full_notebook: true)
   tab.set_storage_full(true)
   add_to_plan(tab, people: [:tomas], ending: "A letter to Tomas")
   if each(false, true) {

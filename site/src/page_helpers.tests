@@ -5,9 +5,27 @@
 //   Coopers’ Yard to Lantern Isle       Tomas and Miss Adler
 //   Lantern Isle to Old Market          Runa
 //   Old Market to Millgate              Mam
-import test_tabs { BrowserTab, css, open_tab }
+import test_tabs { BrowserTab, css, open_blank_tab }
 import ./people { Person }
-import ./storage_helpers { reload_with, save_from_before_the_notebook }
+import ./storage_helpers { overwrite, save_from_before_the_notebook }
+
+// For a test that needs more than open_tab gives. `window` is the width and height, and a still tab
+// asks for reduced motion.
+pub fn open_town(
+  town: Int = 1736,
+  window: (Int, Int)? = none,
+  has_touch: Bool = false,
+  is_still: Bool = false,
+  has_full_notebook: Bool = false,
+) -> BrowserTab {
+  tab = open_blank_tab()
+  if window is some((across, down)) { tab.resize(across, down) }
+  if has_touch { tab.add_touch_screen() }
+  if is_still { tab.set_reduced_motion(true) }
+  if has_full_notebook { overwrite(tab, :walks, save_from_before_the_notebook()) }
+  tab.visit("/?town={town}")
+  tab
+}
 
 pub fn cross_to(tab: BrowserTab, person: Person) {
   tab.click(css(".way b", text: person.called))
@@ -53,10 +71,4 @@ fn click_on_screen(tab: BrowserTab, screen: Str, button: Str) {
 pub fn make_long_plan(tab: BrowserTab) {
   people = [Person.mam, :tomas, :adler, :kasimir, :runa]
   add_to_plan(tab, people: people, ending: "A letter to Miss Adler")
-}
-
-pub fn open_with_full_notebook(town: Int = 1736) -> BrowserTab {
-  tab = open_tab("/?town={town}")
-  reload_with(tab, :walks, save_from_before_the_notebook())
-  tab
 }

@@ -2,9 +2,9 @@
 // tests fail if the page stops looking where players' saves are.
 import test_tabs { BrowserTab }
 
-pub table Save  | key: Str {
-  walks         | "seven-bridges"
-  plans         | "seven-bridges-plans"
+pub table Save | key: Str {
+  walks        | "seven-bridges"
+  plans        | "seven-bridges-plans"
 }
 
 pub fn saved(tab: BrowserTab, save: Save) -> Text {

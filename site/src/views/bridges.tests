@@ -1,17 +1,9 @@
-import test_tabs { BoundingBox, BrowserTab, css, open_blank_tab, wait }
+import test_tabs { BoundingBox, BrowserTab, css, wait }
 import ../endings { full_walks }
-import ../page_helpers { add_to_plan, cross_to, make_long_plan, say_goodbye }
-import ../storage_helpers { overwrite, reload_with, save_from_before_the_notebook }
+import ../page_helpers { add_to_plan, cross_to, make_long_plan, open_town, say_goodbye }
+import ../storage_helpers { overwrite }
 
 with test_tabs
-
-fn open_phone(town: Int, across: Int, down: Int) -> BrowserTab {
-  tab = open_blank_tab()
-  tab.add_touch_screen()
-  tab.resize(across, down)
-  tab.visit("/?town={town}")
-  tab
-}
 
 type Pointer = finger | mouse
 
@@ -46,7 +38,7 @@ fn tap_face(tab: BrowserTab, person: Person) { press_part(tab, :finger, person, 
 test "the name below a picked face picks its own person" {
   set_time_limit(120s)
   pointer = each(Pointer.all)
-  tab = open_phone(698, 360, 640)
+  tab = open_town(town: 698, window: (360, 640), has_touch: true)
   press_part(tab, pointer, :kasimir, ".head")
   press_part(tab, pointer, :pia, ".name")
   expect tab.texts(css(".scene h2")) == ["Your steamer leaves at dawn"]
@@ -65,7 +57,7 @@ test "a neighbor's name or face never crosses to the picked person, but the pane
     (49, 640, 360, Person.runa, Person.kasimir, ".name"),
     (65, 568, 260, Person.pia, Person.mam, ".head"),
   )
-  tab = open_phone(town, across, down)
+  tab = open_town(town: town, window: (across, down), has_touch: true)
   tap_face(tab, picked)
   press_part(tab, :finger, neighbor, part)
   expect tab.texts(css(".scene h2")) == ["Your steamer leaves at dawn"]
@@ -111,8 +103,7 @@ test "a press picks someone who is drawn there, and crosses just when that's the
     each((698, 360, 640, Person.kasimir), (49, 640, 360, Person.runa), (65, 568, 260, Person.pia))
   pointer = each(Pointer.all)
   chart = Chart(town)
-  tab = open_phone(town, across, down)
-  tab.set_reduced_motion(true)
+  tab = open_town(town: town, window: (across, down), has_touch: true, is_still: true)
   tab.set_frame_rate(4)
   way = css("[data-way={picked.name}]")
   tab.press_in(way, "enter")
@@ -141,7 +132,7 @@ test "a press picks someone who is drawn there, and crosses just when that's the
 
 test "a tap on the face next to a picked pin picks that person, and crosses nothing" {
   set_time_limit(120s)
-  tab = open_phone(2, 360, 640)
+  tab = open_town(town: 2, window: (360, 640), has_touch: true)
   tap_face(tab, :adler)
   tap_face(tab, :osip)
   expect tab.texts(css(".scene h2")) == ["Your steamer leaves at dawn"]
@@ -153,7 +144,7 @@ test "a tap on the face next to a picked pin picks that person, and crosses noth
 test "whoever is picked, a tap on another face is about that person alone" {
   set_time_limit(3m)
   chart = Chart(each(1166, 2, 5, 35, 64))
-  tab = open_phone(chart.number, 360, 640)
+  tab = open_town(town: chart.number, window: (360, 640), has_touch: true)
   for picked in chart.layout.start.choices() {
     for other in Person.all.filter(person => person != picked) {
       tab.press("escape")
@@ -168,7 +159,7 @@ test "whoever is picked, a tap on another face is about that person alone" {
 
 test "a picked pin at the edge of the map shows its whole label" {
   set_time_limit(120s)
-  tab = open_phone(3, 390, 844)
+  tab = open_town(town: 3, window: (390, 844), has_touch: true)
   tap_face(tab, :adler)
   label = tab.bounding_box(css(".picked .name"))
   expect label.x >= 0.0 and label.x + label.width <= 390.0
@@ -181,8 +172,7 @@ test "no label or toll is cut off, whatever state its pin is in" {
   (town, person) = each((8976, Person.tomas), (9283, Person.adler), (6831, Person.adler))
   route = full_walks(Chart(town).layout.start)
     .filter_map(walk => { walk.met.find(person).map(turn => walk.met[..turn].list()) })
-  tab = open_phone(town, 390, 844)
-  tab.set_reduced_motion(true)
+  tab = open_town(town: town, window: (390, 844), has_touch: true, is_still: true)
   for earlier in route.min_by(people => people.size) else panic("everyone can be met") {
     say_goodbye(tab, earlier)
   }
@@ -212,12 +202,6 @@ fn expect_labels_in_frame(tab: BrowserTab) {
   }
 }
 
-fn open_with_notebook(town: Int, across: Int, down: Int) -> BrowserTab {
-  tab = open_phone(town, across, down)
-  reload_with(tab, :walks, save_from_before_the_notebook())
-  tab
-}
-
 // Their name and their line about the plan show above the button, with nobody else's line between.
 fn expect_way_in_view(tab: BrowserTab, person: Person) {
   (scene, footer) = (tab.bounding_box(css(".scene")), tab.bounding_box(css(".actions")))
@@ -230,7 +214,7 @@ fn expect_way_in_view(tab: BrowserTab, person: Person) {
 
 test "a tap on a face brings that person's way into view, from below or from above" {
   set_time_limit(120s)
-  tab = open_with_notebook(1736, 360, 640)
+  tab = open_town(window: (360, 640), has_touch: true, has_full_notebook: true)
   add_to_plan(tab, people: [:pia, :kasimir])
   say_goodbye(tab, :osip)
   map = tab.bounding_box(css(".map"))
@@ -256,9 +240,8 @@ test "a tap on a face brings that person's way into view, from below or from abo
 test "a tapped way comes into view even when a long plan and full pockets leave little room" {
   set_time_limit(5m)
   (across, down) = each((360, 640), (640, 360))
-  tab = open_with_notebook(1736, across, down)
+  tab = open_town(window: (across, down), has_touch: true, is_still: true, has_full_notebook: true)
   make_long_plan(tab)
-  tab.set_reduced_motion(true)
   var walk = Chart(1736).layout.start
   for next in [Person.osip, :tomas, :pia, :kasimir, :runa] {
     for person in walk.choices().reversed() {
@@ -282,7 +265,7 @@ fn scroll_name_to(tab: BrowserTab, person: Person, above_foot: F64) {
 
 test "a tap on a way at the foot of the panel leaves it in view, and one in view stays put" {
   set_time_limit(120s)
-  tab = open_with_notebook(1736, 360, 640)
+  tab = open_town(window: (360, 640), has_touch: true, has_full_notebook: true)
   add_to_plan(tab, people: [:pia, :kasimir])
   say_goodbye(tab, :osip)
   scroll_name_to(tab, :kasimir, 2.0)
@@ -315,9 +298,8 @@ test "wherever the panel is scrolled to, a picked way can be read, and moves onl
   set_time_limit(5m)
   (across, down, has_long_plan) = each((360, 640, false), (640, 360, true), (1280, 700, true))
   pointer: Pointer? = each(some(Pointer.finger), some(Pointer.mouse), none)
-  tab = open_with_notebook(1736, across, down)
+  tab = open_town(window: (across, down), has_touch: true, is_still: true, has_full_notebook: true)
   if has_long_plan { make_long_plan(tab) } else { add_to_plan(tab, people: [:pia, :kasimir]) }
-  tab.set_reduced_motion(true)
   tab.set_frame_rate(4)
   say_goodbye(tab, :osip)
   scene = tab.bounding_box(css(".scene"))

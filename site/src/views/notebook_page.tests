@@ -1,8 +1,6 @@
 import test_tabs { BrowserTab, css, open_tab, role }
 import ../helpers { secrets_in, troubles_in }
-import ../page_helpers {
-  cross_to, open_with_full_notebook, post_and_begin_again, say_goodbye, walk_past,
-}
+import ../page_helpers { cross_to, open_town, post_and_begin_again, say_goodbye, walk_past }
 import ../script { trouble }
 import ../storage_helpers { save_from_before_the_notebook, saved }
 
@@ -81,14 +79,14 @@ test "a posted letter adds a cure for someone never met, and two evenings fill t
 }
 
 test "a save from before the notebook fills it too, with no warning of damage" {
-  tab = open_with_full_notebook()
+  tab = open_town(has_full_notebook: true)
   expect read_notebook(tab) == whole_notebook()
   expect tab.count(css(".toast")) == 0
 }
 
 test "on a phone, the four screens' names show whole, and the notebook doesn't scroll sideways" {
   set_time_limit(120s)
-  tab = open_with_full_notebook()
+  tab = open_town(has_full_notebook: true)
   tab.click("Notebook")
   expect tab.texts(role(:tab)) == ["Walk", "Atlas", "Notebook", "Towns"]
   for (across, down) in [(360, 640), (320, 568), (640, 360)] {

@@ -1,7 +1,7 @@
 import test_tabs { BrowserTab, css, open_tab, wait }
 import ../page_helpers {
-  add_to_plan, cross_to, make_long_plan, open_with_full_notebook, post_and_begin_again,
-  remove_from_plan, say_goodbye, walk_past,
+  add_to_plan, cross_to, make_long_plan, open_town, post_and_begin_again, remove_from_plan,
+  say_goodbye, walk_past,
 }
 import ../people { Person }
 import ../storage_helpers {
@@ -27,7 +27,7 @@ test "only someone whose cure is in the notebook can be added" {
 }
 
 test "what no evening could do is refused, and another ending replaces the first" {
-  tab = open_with_full_notebook()
+  tab = open_town(has_full_notebook: true)
   add_to_plan(tab, people: [:tomas], ending: "A letter to Tomas")
   expect not tab.is_visible(refusal)
   if each(true, false) {
@@ -53,7 +53,7 @@ test "what no evening could do is refused, and another ending replaces the first
 }
 
 test "in town 91, Kasimir is refused even with an empty plan" {
-  tab = open_with_full_notebook(town: 91)
+  tab = open_town(town: 91, has_full_notebook: true)
   add_to_plan(tab, people: [:kasimir])
   expect tab.is_visible(refusal) and plan_of(tab) == []
 }
@@ -85,7 +85,7 @@ test "a plan lasts through walking again, a reload and travel, and each town has
 }
 
 test "two tabs plan and walk at once, and neither undoes the other" {
-  (one, other) = (open_with_full_notebook(), open_tab("/"))
+  (one, other) = (open_town(has_full_notebook: true), open_tab("/"))
   add_to_plan(one, people: [:tomas], ending: "A letter to Tomas")
   expect saved(other, :walks) == save_from_before_the_notebook()
   cross_to(other, :osip)
@@ -103,7 +103,7 @@ test "two tabs plan and walk at once, and neither undoes the other" {
 }
 
 test "a damaged plan costs no walks, and a new one can be made" {
-  tab = open_with_full_notebook()
+  tab = open_town(has_full_notebook: true)
   add_to_plan(tab, people: [:tomas], ending: "A letter to Tomas")
   text = saved(tab, :plans)
   damaged = each("[", text.replace("tomas", "nobody"), text.replace(`"district":4`, `"district":0`))
@@ -115,7 +115,7 @@ test "a damaged plan costs no walks, and a new one can be made" {
 }
 
 test "a plan that outlives the walks doesn't give away a cure" {
-  tab = open_with_full_notebook()
+  tab = open_town(has_full_notebook: true)
   add_to_plan(tab, people: [:tomas], ending: "A letter to Tomas")
   overwrite(tab, :walks, none)
   expect plan_of(tab) == ["Your plan is still possible", "Ending: A letter to Tomas"]
@@ -159,7 +159,7 @@ test "each way says what it does to a planned ending, and stopping warns" {
 }
 
 test "the ways go by the whole plan, and by what has already been said" {
-  tab = open_with_full_notebook()
+  tab = open_town(has_full_notebook: true)
   add_to_plan(tab, people: [:pia, :kasimir])
   expect advice(tab) == ([:osip], [:pia, :kasimir])
   say_goodbye(tab, :osip)
@@ -184,7 +184,7 @@ test "the ways go by the whole plan, and by what has already been said" {
 }
 
 test "stopping is no loss if a letter can do the rest, and the letter is marked but not chosen" {
-  tab = open_with_full_notebook()
+  tab = open_town(has_full_notebook: true)
   add_to_plan(tab, people: [:tomas])
   say_goodbye(tab, :osip)
   expect not is_warned_of_stopping(tab)
@@ -205,7 +205,7 @@ test "stopping is no loss if a letter can do the rest, and the letter is marked 
 }
 
 test "following the marks puts right the most that an evening can" {
-  tab = open_with_full_notebook()
+  tab = open_town(has_full_notebook: true)
   add_to_plan(tab, people: [:mam, :tomas, :adler, :kasimir, :runa])
   for person in [Person.osip, :tomas, :pia, :kasimir, :runa, :mam] {
     expect advice(tab).0 == [person]
@@ -262,9 +262,7 @@ fn expect_fit(tab: BrowserTab, across: Int, down: Int) {
 test "on a phone, the plan and what you carry can be read all evening, and leave room to play" {
   set_time_limit(5m)
   (across, down) = each((360, 640), (640, 360))
-  tab = open_with_full_notebook()
-  tab.set_reduced_motion(true)
-  tab.resize(across, down)
+  tab = open_town(window: (across, down), is_still: true, has_full_notebook: true)
   make_long_plan(tab)
   for screen in ["Atlas", "Notebook"] {
     tab.click(screen)
@@ -290,8 +288,7 @@ test "on a phone, the plan and what you carry can be read all evening, and leave
 
 test "on a phone, the longest letter button fits with its mark" {
   set_time_limit(120s)
-  tab = open_with_full_notebook()
-  tab.resize(360, 640)
+  tab = open_town(window: (360, 640), has_full_notebook: true)
   add_to_plan(tab, people: [:pia])
   walk_past(tab, [:osip, :adler])
   tab.click("End the walk here")
@@ -315,7 +312,7 @@ fn plan_the_best(tab: BrowserTab) -> Text {
 }
 
 test "the best evening is an ordinary plan, and Miss Adler wins a tie with Pia" {
-  tab = open_with_full_notebook()
+  tab = open_town(has_full_notebook: true)
   expect plan_the_best(tab) == "Planned: {best_in_lindenwick}"
   expect advice(tab) == ([:osip], [:pia, :kasimir])
   tab.click("Notebook")
@@ -331,7 +328,7 @@ test "the best evening is an ordinary plan, and Miss Adler wins a tie with Pia" 
 }
 
 test "in town 8 the best evening drops Mam, though it begins with her, and it can be walked" {
-  tab = open_with_full_notebook(town: 8)
+  tab = open_town(town: 8, has_full_notebook: true)
   add_to_plan(tab, people: [:mam])
   expect plan_the_best(tab) == "Planned: Tomas, Osip, Miss Adler, Pia and Runa"
   expect plan_of(tab)[1] == "Put right: Tomas, Osip, Miss Adler, Pia and Runa"
@@ -350,7 +347,7 @@ test "in town 8 the best evening drops Mam, though it begins with her, and it ca
 }
 
 test "in town 2 two ways keep to the best evening, and one of its people can be removed" {
-  tab = open_with_full_notebook(town: 2)
+  tab = open_town(town: 2, has_full_notebook: true)
   expect plan_the_best(tab) == "Planned: Tomas, Osip, Miss Adler, Pia and Kasimir"
   (keeps, gives_up) = advice(tab)
   expect keeps == [:mam, :runa] and gives_up.size == 3
@@ -359,7 +356,7 @@ test "in town 2 two ways keep to the best evening, and one of its people can be 
 }
 
 test "a planned ending stays, and only evenings with that ending count" {
-  tab = open_with_full_notebook()
+  tab = open_town(has_full_notebook: true)
   add_to_plan(tab, ending: "Letters to Pia and Kasimir")
   expect plan_the_best(tab) == "Planned: Mam, Tomas and Pia"
   expect plan_of(tab)[1..]
@@ -372,7 +369,7 @@ test "a planned ending stays, and only evenings with that ending count" {
 }
 
 test "the best evening takes no notice of tonight's walk, and leaves it as it was" {
-  tab = open_with_full_notebook()
+  tab = open_town(has_full_notebook: true)
   say_goodbye(tab, :kasimir)
   walked = saved(tab, :walks)
   expect plan_the_best(tab) == "Planned: {best_in_lindenwick}"
@@ -403,7 +400,7 @@ test "the best evening gives away no cure that the notebook lacks" {
 }
 
 test "a tab that has fallen behind plans for the newest ending, and undoes nothing" {
-  (one, other) = (open_with_full_notebook(), open_tab("/?town=2"))
+  (one, other) = (open_town(has_full_notebook: true), open_tab("/?town=2"))
   add_to_plan(other, people: [:osip])
   cross_to(other, :mam)
   add_to_plan(one, ending: "Letters to Pia and Kasimir")
@@ -417,8 +414,7 @@ test "a tab that has fallen behind plans for the newest ending, and undoes nothi
 
 test "on a phone, the button for the best evening shows whole, under the atlas's figures" {
   set_time_limit(120s)
-  tab = if each(true, false) { open_with_full_notebook() } else { open_tab("/") }
-  tab.resize(360, 640)
+  tab = open_town(window: (360, 640), has_full_notebook: each(true, false))
   tab.click("Atlas")
   (button, figures) = (tab.bounding_box("Plan the best evening"), tab.bounding_box(css(".figures")))
   expect button.x >= 0.0 and button.x + button.width <= 360.0 and button.y + button.height <= 640.0

@@ -1,7 +1,7 @@
 import test_tabs { BrowserTab, css, open_tab, wait }
 import ../map/chart { Chart }
 import ../map/point { Point, path_through }
-import ../page_helpers { cross_to, say_goodbye, walk_past }
+import ../page_helpers { cross_to, open_town, say_goodbye, walk_past }
 
 with test_tabs
 
@@ -69,8 +69,7 @@ test "a long caption shows whole on a phone, and neither covers nor moves a pin"
       "Merchants’ Bridge to Miss Adler would put Mam, Tomas, Osip, Pia, Kasimir and Runa",
     ),
   )
-  tab = open_tab("/?town={town}")
-  tab.set_reduced_motion(true)
+  tab = open_town(town: town, is_still: true)
   for (across, down) in [(360, 640), (320, 568), (390, 844), (640, 360), (844, 390)] {
     tab.resize(across, down)
     tab.hover(css("h1"))

@@ -1,14 +1,8 @@
 import test_tabs { BoundingBox, BrowserTab, css, open_tab, wait }
-import ../page_helpers { cross_to, walk_past }
+import ../page_helpers { cross_to, open_town, walk_past }
 import ../people { Person }
 
 with test_tabs
-
-fn open_still(town: Int) -> BrowserTab {
-  tab = open_tab("/?town={town}")
-  tab.set_reduced_motion(true)
-  tab
-}
 
 fn boxes_of(tab: BrowserTab, selector: Str) -> List<BoundingBox> {
   if tab.is_visible(css(selector)) { tab.bounding_boxes(css(selector)) } else { [] }
@@ -17,8 +11,7 @@ fn boxes_of(tab: BrowserTab, selector: Str) -> List<BoundingBox> {
 test "on a phone, the walker and the district's name are clear of the pins and of each other" {
   set_time_limit(120s)
   town = each(1736, 2)
-  tab = open_still(town)
-  tab.resize(360, 640)
+  tab = open_town(town: town, window: (360, 640), is_still: true)
   if town == 1736 { walk_past(tab, [:osip, :tomas, :adler]) }
   wait(1s)
   (walker, pins) = (tab.bounding_box(css(".walker")), boxes_of(tab, ".name, .head, .toll"))
@@ -78,7 +71,7 @@ test "the walker can be seen, and each toll and district's name is clear or left
     (7583, [:kasimir, :pia, :adler]),
     (601, [:adler, :runa]),
   )
-  tab = open_still(town)
+  tab = open_town(town: town, is_still: true)
   look_around(tab)
   walk_past(tab, route[..route.size - 1])
   cross_to(tab, route[route.size - 1])
@@ -104,8 +97,7 @@ fn look_around(tab: BrowserTab) {
 
 test "on a phone, the tolls that covered Miss Adler and lay under Mam are left off" {
   set_time_limit(120s)
-  tab = open_still(2273)
-  tab.resize(360, 640)
+  tab = open_town(town: 2273, window: (360, 640), is_still: true)
   walk_past(tab, [:osip, :runa, :kasimir])
   tab.click(css("[data-way=mam]"))
   expect boxes_of(tab, ".toll") == [] and tab.count(css(".cost.dear")) == 2
@@ -119,8 +111,7 @@ test "on a phone, the tolls that covered Miss Adler and lay under Mam are left o
 
 test "on a phone, a toll that has room is still shown" {
   set_time_limit(120s)
-  tab = open_still(1736)
-  tab.resize(360, 640)
+  tab = open_town(window: (360, 640), is_still: true)
   walk_past(tab, [:osip])
   expect boxes_of(tab, ".toll").size == 1
 }
@@ -129,7 +120,7 @@ test "on a phone, a toll that has room is still shown" {
 test "a toll is clear at each width from which it may be shown" {
   set_time_limit(5m)
   (town, first) = each((1736, Person.osip), (2, Person.kasimir))
-  tab = open_still(town)
+  tab = open_town(town: town, is_still: true)
   walk_past(tab, [first])
   for scale in crowd.Scale.all {
     tab.resize(1280, 134 + (scale.pixels * 0.8).round().to_int_clamped(0, 1000))
@@ -145,8 +136,7 @@ test "a toll is clear at each width from which it may be shown" {
 
 test "a wider map shows more of the districts' names" {
   set_time_limit(120s)
-  tab = open_still(2)
-  tab.resize(660, 910)
+  tab = open_town(town: 2, window: (660, 910), is_still: true)
   expect tab.texts(css(".district"))
     == ["Candle Island", "Chapel Hill", "Nightingale", "Dyers’ Bank"]
   tab.resize(995, 768)
