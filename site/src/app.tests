@@ -2,7 +2,7 @@ import test_tabs { css, open_tab }
 import ./endings { full_walks }
 import ./helpers { secrets_in }
 import ./map/chart { Chart }
-import ./page_helpers { cross_to, say_goodbye, walk_past }
+import ./page_helpers { cross_first_way, cross_to, in_letter, say_goodbye, walk_past }
 import ./people { Gift, Person }
 import ./storage_helpers { copy_of_walks, fall_behind, overwrite, reload_with, saved }
 import ./walk { Walk }
@@ -104,15 +104,13 @@ test "a damaged evening in one town leaves another's atlas, and the damaged text
   tab = open_tab("/")
   walk_past(tab, [:osip, :runa, :mam])
   tab.visit("/?town=2")
-  tab.click(css(".way:first-child"))
-  tab.click(css(".actions .primary"))
+  cross_first_way(tab)
   damaged = saved(tab, :walks).replace("greeting", "posted")
   reload_with(tab, :walks, damaged)
   expect tab.texts(css(".scene h2")) == ["Your steamer leaves at dawn"]
 
   // The next move writes the save anew, and mustn't lose the other town then either.
-  tab.click(css(".way:first-child"))
-  tab.click(css(".actions .primary"))
+  cross_first_way(tab)
   tab.visit("/?town=1736")
   tab.click("Atlas")
   expect tab.texts(css(".figures dd")) == ["1 of 10", "1", "0 of 5"]
@@ -186,7 +184,7 @@ test "a tab that has fallen behind doesn't erase a postscript that it never show
   unwritten = saved(tab, :walks)
   tab.type("Postscript to Pia", "Mind the stairs.")
   fall_behind(tab, unwritten)
-  tab.click(css("[aria-label='Letter to Pia'] .subject", text: "Remember"))
+  tab.click(css(in_letter(:pia, ".subject"), text: "Remember"))
   expect tab.value("Postscript to Pia") == "Mind the stairs."
 }
 

@@ -39,8 +39,8 @@ pub fn walk_from(start: District, route: [Person]) -> Walk {
 }
 
 // Plays goodbyes from the start, each of which is a person and what's brought up with them.
-pub fn evening_from(start: District, goodbyes: [(Person, Gift?)]) -> Evening {
-  var evening = Evening(Walk(konigsberg(), start))
+pub fn evening_after(start: Walk, goodbyes: [(Person, Gift?)]) -> Evening {
+  var evening = Evening(start)
   for (person, topic) in goodbyes {
     evening.cross(person)
     evening.bring_up(topic)
@@ -48,6 +48,11 @@ pub fn evening_from(start: District, goodbyes: [(Person, Gift?)]) -> Evening {
   }
 
   evening
+}
+
+// The same, from a district of Königsberg.
+pub fn evening_from(start: District, goodbyes: [(Person, Gift?)]) -> Evening {
+  evening_after(walk_from(start, []), goodbyes)
 }
 
 // Makes each move as a tab would that's up to date.

@@ -32,6 +32,12 @@ pub fn cross_to(tab: BrowserTab, person: Person) {
   tab.click(css(".actions .primary"))
 }
 
+// For a town whose layout the test doesn't know.
+pub fn cross_first_way(tab: BrowserTab) {
+  tab.click(css(".way:first-child"))
+  tab.click(css(".actions .primary"))
+}
+
 pub fn say_goodbye(tab: BrowserTab, person: Person, topic: Str = "Just stay a while") {
   cross_to(tab, person)
   tab.click(css(".topics .prompt", text: topic))
@@ -40,6 +46,15 @@ pub fn say_goodbye(tab: BrowserTab, person: Person, topic: Str = "Just stay a wh
 
 pub fn walk_past(tab: BrowserTab, people: [Person]) {
   for person in people { say_goodbye(tab, person) }
+}
+
+pub fn end_walk_early(tab: BrowserTab) {
+  tab.click("End the walk here")
+  tab.click("Sit down and write")
+}
+
+pub fn in_letter(to: Person, selector: Str) -> Text {
+  "[aria-label='Letter to {to.called}'] {selector}"
 }
 
 pub fn post_and_begin_again(tab: BrowserTab) {

@@ -1,32 +1,23 @@
 import ./endings { endings_from }
 import ./evening { Letter }
+import ./helpers { evening_after }
 import ./map/chart { Chart }
-import ./people { Gift }
 
-fn after(goodbyes: [(Person, Gift?)], town: Int = 1736) -> Evening {
-  var evening = Evening(Chart(town).layout.start)
-  for (person, topic) in goodbyes {
-    evening.cross(person)
-    evening.bring_up(topic)
-    evening.walk_on()
-  }
-
-  evening
-}
+fn after_meeting_osip() -> Evening { evening_after(Chart(1736).layout.start, [(:osip, none)]) }
 
 fn ways_that_keep(plan: Plan, evening: Evening) -> List<Person> {
   Person.all.filter(next => plan.is_kept_by_crossing(evening, next))
 }
 
 test "a way can leave each part possible alone, and still give up the whole" {
-  evening = after([(:osip, none)])
+  evening = after_meeting_osip()
   expect ways_that_keep(Plan { people: [:pia, :kasimir] }, evening) == [:adler]
   expect Plan { people: [each(Person.pia, Person.kasimir)] }.is_kept_by_crossing(evening, :tomas)
 }
 
 test "a topic is open until it's chosen, and a letter until it's posted" {
   plan = Plan { people: [:tomas] }
-  var greeting = after([(:osip, none)]), writing = after([(:osip, none)])
+  var greeting = after_meeting_osip(), writing = after_meeting_osip()
   greeting.cross(:tomas)
   expect plan.is_possible(greeting)
   greeting.bring_up(none)
@@ -38,7 +29,7 @@ test "a topic is open until it's chosen, and a letter until it's posted" {
 }
 
 test "a walk that's cut short is no ending, even if it's planned as one" {
-  evening = after([(:osip, none)])
+  evening = after_meeting_osip()
   plan = Plan { ending: ending_of(evening.walk) }
   expect not plan.is_possible(evening) and not plan.is_kept_by_stopping(evening)
 }

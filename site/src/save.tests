@@ -2,7 +2,7 @@ import test_tabs { BrowserTab, css, open_tab }
 import ./evening { Letter }
 import ./helpers { play_all }
 import ./journal { Move }
-import ./page_helpers { cross_to, post_and_begin_again, walk_past }
+import ./page_helpers { cross_first_way, cross_to, post_and_begin_again, walk_past }
 import ./people { Person }
 import ./storage_helpers { copy_of_walks, reload_with, reload_with_damage, saved }
 
@@ -147,8 +147,7 @@ test "when damage loses an evening, the next move keeps a copy of the text" with
   )
   tab = open_tab("/?town=5")
   reload_with(tab, :walks, damaged)
-  tab.click(css(".way:first-child"))
-  tab.click(css(".actions .primary"))
+  cross_first_way(tab)
   expect saved(tab, :walks) != damaged
   expect ["unread", "replaced"].any(name => copy_of_walks(tab, name) == damaged)
 }

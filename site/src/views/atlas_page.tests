@@ -2,7 +2,7 @@ import test_tabs { BrowserTab, css, open_tab }
 import ../map/chart { Chart }
 import ../map/point { path_through }
 import ../map/streets
-import ../page_helpers { post_and_begin_again, say_goodbye, walk_past }
+import ../page_helpers { end_walk_early, in_letter, post_and_begin_again, say_goodbye, walk_past }
 import ../people { Person }
 
 with test_tabs
@@ -57,8 +57,7 @@ test "a walk that's cut short is recorded, but finds no ending" {
   tab.click("Atlas")
   expect figures(tab) == ["0 of 10", "0", "0 of 5"]
   tab.click("Walk")
-  tab.click("End the walk here")
-  tab.click("Sit down and write")
+  end_walk_early(tab)
   tab.click("Atlas")
   expect figures(tab) == ["0 of 10", "1", "0 of 5"]
   expect tab.texts(css(".cut-short b"))
@@ -75,9 +74,8 @@ test "the most put right is that of the best single evening, even one that was c
   say_goodbye(tab, :pia)
   say_goodbye(tab, :tomas)
   say_goodbye(tab, :kasimir, topic: "Unfold Pia’s drawing")
-  tab.click("End the walk here")
-  tab.click("Sit down and write")
-  tab.click(css("[aria-label='Letter to Mam'] .subject", text: "Pass on: Tomas is staying"))
+  end_walk_early(tab)
+  tab.click(css(in_letter(:mam, ".subject"), text: "Pass on: Tomas is staying"))
   post_and_begin_again(tab)
   tab.click("Atlas")
   expect figures(tab) == ["1 of 10", "2", "2 of 5"]

@@ -1,39 +1,12 @@
 import test_tabs { BoundingBox, BrowserTab, css, wait }
 import ../endings { full_walks }
+import ../layout_helpers {
+  Pointer, is_inside, map_above_caption, middle_of, press_at, press_part, tap_face,
+}
 import ../page_helpers { add_to_plan, cross_to, make_long_plan, open_town, say_goodbye }
 import ../storage_helpers { overwrite }
 
 with test_tabs
-
-type Pointer = finger | mouse
-
-// Presses a point of the window, whatever may be lying there.
-fn press_at(tab: BrowserTab, pointer: Pointer, point: Point) {
-  match pointer {
-    :finger => {
-      tab.finger_down(css(".game"), point.x, point.y)
-      tab.finger_up()
-    }
-    :mouse => {
-      tab.point_at(css(".game"), point.x, point.y)
-      tab.pointer_down()
-      tab.pointer_up()
-    }
-  }
-
-  wait(500ms)
-}
-
-fn middle_of(box: BoundingBox) -> Point {
-  Point { x: box.x + box.width / 2.0, y: box.y + box.height / 2.0 }
-}
-
-fn press_part(tab: BrowserTab, pointer: Pointer, person: Person, part: Str) {
-  box = tab.bounding_box(css(".pin:has([data-person={person.name}]) {part}"))
-  press_at(tab, pointer, middle_of(box))
-}
-
-fn tap_face(tab: BrowserTab, person: Person) { press_part(tab, :finger, person, ".head") }
 
 test "the name below a picked face picks its own person" {
   set_time_limit(120s)
@@ -194,12 +167,8 @@ test "no label or toll is cut off, whatever state its pin is in" {
 }
 
 fn expect_labels_in_frame(tab: BrowserTab) {
-  frame = tab.bounding_box(css(".map"))
-  caption = tab.bounding_box(css(".caption"))
-  for label in tab.bounding_boxes(css(".name, .toll")) {
-    expect label.x >= frame.x and label.x + label.width <= frame.x + frame.width
-    expect label.y >= frame.y and label.y + label.height <= caption.y
-  }
+  frame = map_above_caption(tab)
+  for label in tab.bounding_boxes(css(".name, .toll")) { expect is_inside(label, frame) }
 }
 
 // Their name and their line about the plan show above the button, with nobody else's line between.

@@ -1,6 +1,6 @@
 import test_tabs { BrowserTab, css, open_tab }
 import ../helpers { troubles_in }
-import ../page_helpers { say_goodbye, walk_past }
+import ../page_helpers { end_walk_early, in_letter, say_goodbye, walk_past }
 
 with test_tabs
 
@@ -9,10 +9,6 @@ fn at_the_desk() -> BrowserTab {
   tab = open_tab("/")
   walk_past(tab, [:osip, :runa, :mam])
   tab
-}
-
-fn in_letter(to: Person, selector: Str) -> Text {
-  "[aria-label='Letter to {to.called}'] {selector}"
 }
 
 test "the letters go to exactly those who were missed" {
@@ -76,8 +72,7 @@ test "ending the walk early asks first, and then writes to everyone who's left" 
   expect tab.is_visible("You would write to Mam, Osip, Miss Adler, Kasimir and Runa instead.")
   tab.click("Keep walking")
   expect tab.texts(css(".scene h2")) == ["Which way now?"]
-  tab.click("End the walk here")
-  tab.click("Sit down and write")
+  end_walk_early(tab)
   expect tab.texts(css(".scene h2")) == ["You go no further"]
   expect tab.count(css(".letter")) == 5
 }

@@ -1,7 +1,7 @@
 import test_tabs { BrowserTab, css, open_tab, wait }
 import ../page_helpers {
-  add_to_plan, cross_to, make_long_plan, open_town, post_and_begin_again, remove_from_plan,
-  say_goodbye, walk_past,
+  add_to_plan, cross_to, end_walk_early, in_letter, make_long_plan, open_town, post_and_begin_again,
+  remove_from_plan, say_goodbye, walk_past,
 }
 import ../people { Person }
 import ../storage_helpers {
@@ -61,8 +61,7 @@ test "in town 91, Kasimir is refused even with an empty plan" {
 test "a walk that was cut short can't be planned" {
   tab = open_tab("/")
   say_goodbye(tab, :pia)
-  tab.click("End the walk here")
-  tab.click("Sit down and write")
+  end_walk_early(tab)
   tab.click("Atlas")
   expect tab.count(css(".cut-short .plate")) == 1 and tab.count(css(".cut-short .replan")) == 0
   expect tab.count(css(".endings .replan")) == 10
@@ -188,9 +187,8 @@ test "stopping is no loss if a letter can do the rest, and the letter is marked 
   add_to_plan(tab, people: [:tomas])
   say_goodbye(tab, :osip)
   expect not is_warned_of_stopping(tab)
-  tab.click("End the walk here")
-  tab.click("Sit down and write")
-  expect tab.texts(css("[aria-label='Letter to Tomas'] [aria-pressed=true]")) == ["Apologize"]
+  end_walk_early(tab)
+  expect tab.texts(css(in_letter(:tomas, "[aria-pressed=true]"))) == ["Apologize"]
   expect tab.has_text(css(".subject:has(.planned)"), "Pass on: Father’s watch")
   expect plan_of(tab)[0] == "Your plan is still possible"
   is_passed_on = each(false, true)
@@ -291,8 +289,7 @@ test "on a phone, the longest letter button fits with its mark" {
   tab = open_town(window: (360, 640), has_full_notebook: true)
   add_to_plan(tab, people: [:pia])
   walk_past(tab, [:osip, :adler])
-  tab.click("End the walk here")
-  tab.click("Sit down and write")
+  end_walk_early(tab)
   expect tab.has_text(css(".subject:has(.planned)"), "Pass on: Miss Adler is losing her sight")
   expect not tab.overflows_horizontally(css("[aria-label='Letter to Pia']"))
   expect_fit(tab, 360, 640)
@@ -377,8 +374,7 @@ test "the best evening takes no notice of tonight's walk, and leaves it as it wa
   expect tab.texts(css(".scene .eyebrow")) == ["Seven o’clock · Lantern Isle"]
   expect tab.texts(css(".pin.met .name")) == ["Kasimir"]
   expect saved(tab, :walks) == walked
-  tab.click("End the walk here")
-  tab.click("Sit down and write")
+  end_walk_early(tab)
   post_and_begin_again(tab)
   expect plan_of(tab)[0] == "Your plan is still possible"
 }

@@ -1,5 +1,5 @@
 import test_tabs { css, open_tab }
-import ../page_helpers { post_and_begin_again, say_goodbye, walk_past }
+import ../page_helpers { in_letter, post_and_begin_again, say_goodbye, walk_past }
 
 with test_tabs
 
@@ -25,7 +25,7 @@ test "a plate opens on the latest walk to its ending, and keeps the earlier one'
   expect tab.attribute(css("dialog .ink"), "d") != latest_route
   expect tab.texts(css("figcaption")) == ["3 goodbyes, 4 letters, 0 things put right"]
   expect tab.count(css("dialog .letter")) == 4
-  expect tab.texts(css("[aria-label='Letter to Runa'] .postscript")) == ["P.S. Feed the cat."]
+  expect tab.texts(css(in_letter(:runa, ".postscript"))) == ["P.S. Feed the cat."]
   tab.click(css("summary b", text: "Tomas"))
   expect tab.has_text(css("details[open]"), "black crayon scribble")
   tab.press("escape")

@@ -1,4 +1,5 @@
 import test_tabs { BrowserTab, css, open_tab, wait }
+import ../layout_helpers { is_inside }
 import ../map/chart { Chart }
 import ../map/point { Point, path_through }
 import ../page_helpers { cross_to, open_town, say_goodbye, walk_past }
@@ -80,8 +81,7 @@ test "a long caption shows whole on a phone, and neither covers nor moves a pin"
       == ["Crossing {words} out of reach. It leaves room for only 1 goodbye."]
     expect (tab.bounding_box(css(".sheet")), tab.bounding_box(css(".caption"))) == (sheet, band)
     (text, frame) = (tab.bounding_box(css(".caption span")), tab.bounding_box(css(".map")))
-    expect text.x >= frame.x and text.x + text.width <= frame.x + frame.width
-    expect text.y >= band.y and text.y + text.height <= frame.y + frame.height
+    expect is_inside(text, frame) and text.y >= band.y
     expect not tab.bounding_boxes(css(".head, .name, .toll")).any(part => part.overlaps(band))
   }
 }
@@ -165,9 +165,7 @@ test "no pin is cut off, on a phone, a laptop or a large screen" {
     expect not tab.overflows_horizontally(css("html"))
     frame = tab.bounding_box(css(".map"))
     for person in Person.all {
-      name = tab.bounding_box(css(".name", text: person.called))
-      expect name.y >= frame.y
-      expect name.x >= frame.x and name.x + name.width <= frame.x + frame.width
+      expect is_inside(tab.bounding_box(css(".name", text: person.called)), frame)
     }
   }
 }

@@ -1,5 +1,5 @@
 import test_tabs { css, open_tab }
-import ../page_helpers { say_goodbye, walk_past }
+import ../page_helpers { cross_first_way, say_goodbye, walk_past }
 
 with test_tabs
 
@@ -20,8 +20,7 @@ test "each town keeps its own walk and its own atlas" {
 
 test "a later visit comes back to the town that was last walked in" {
   first = open_tab("/?town=5")
-  first.click(css(".way:first-child"))
-  first.click(css(".actions .primary"))
+  cross_first_way(first)
   first.close()
   tab = open_tab("/")
   expect tab.address() == "/?town=5" and tab.count(css(".pin.beside")) == 1
@@ -39,8 +38,7 @@ test "a bridge that was picked in one town isn't picked in the next" {
 
 test "two tabs in different towns leave each other alone" {
   (one, other) = (open_tab("/"), open_tab("/?town=5"))
-  other.click(css(".way:first-child"))
-  other.click(css(".actions .primary"))
+  cross_first_way(other)
   say_goodbye(one, :osip)
   expect one.texts(css(".district.here")) == ["Lantern Isle"]
   expect other.count(css(".pin.beside")) == 1 and other.address() == "/?town=5"

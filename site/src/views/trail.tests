@@ -1,12 +1,9 @@
 import test_tabs { BoundingBox, BrowserTab, css, open_tab, wait }
+import ../layout_helpers { boxes_of, is_inside, map_above_caption, shared_by }
 import ../page_helpers { cross_to, open_town, walk_past }
 import ../people { Person }
 
 with test_tabs
-
-fn boxes_of(tab: BrowserTab, selector: Str) -> List<BoundingBox> {
-  if tab.is_visible(css(selector)) { tab.bounding_boxes(css(selector)) } else { [] }
-}
 
 test "on a phone, the walker and the district's name are clear of the pins and of each other" {
   set_time_limit(120s)
@@ -20,14 +17,6 @@ test "on a phone, the walker and the district's name are clear of the pins and o
     .all(label => not (pins + [walker]).any(part => part.overlaps(label)))
 }
 
-fn shared_by(one: BoundingBox, other: BoundingBox) -> BoundingBox? {
-  if not one.overlaps(other) { return none }
-  (x, y) = (max(one.x, other.x), max(one.y, other.y))
-  right = min(one.x + one.width, other.x + other.width)
-  bottom = min(one.y + one.height, other.y + other.height)
-  BoundingBox { x, y, width: right - x, height: bottom - y }
-}
-
 fn area_of(box: BoundingBox) -> F64 { box.width * box.height }
 
 // Each overlaps nothing but itself.
@@ -38,7 +27,6 @@ fn expect_clear_tolls(tab: BrowserTab) {
 
 fn expect_no_jumble(tab: BrowserTab) {
   (walker, pins) = (tab.bounding_box(css(".walker")), boxes_of(tab, ".name, .head, .toll"))
-  (frame, caption) = (tab.bounding_box(css(".map")), tab.bounding_box(css(".caption")))
   var hidden = 0.0
   for part in pins.filter_map(pin => shared_by(pin, walker)) { hidden += area_of(part) }
   expect hidden < area_of(walker) / 3.0
@@ -50,10 +38,8 @@ fn expect_no_jumble(tab: BrowserTab) {
     expect labels.count(other => other.overlaps(label)) == 1
   }
 
-  for box in labels + [walker] {
-    expect box.x >= frame.x and box.x + box.width <= frame.x + frame.width
-    expect box.y >= frame.y and box.y + box.height <= caption.y
-  }
+  frame = map_above_caption(tab)
+  for box in labels + [walker] { expect is_inside(box, frame) }
 }
 
 // Pins are at their most crowded on a phone, and again at 660 by 910 and 995 by 768, where the
