@@ -1,10 +1,13 @@
 import test_tabs { css, open_tab }
 import ./endings { full_walks }
 import ./helpers { secrets_in }
+import ./layout_helpers { press_part }
 import ./map/chart { Chart }
-import ./page_helpers { cross_first_way, cross_to, in_letter, say_goodbye, walk_past }
+import ./page_helpers {
+  cross_first_way, cross_to, in_letter, laptop, open_town, say_goodbye, walk_past,
+}
 import ./people { Gift, Person }
-import ./storage_helpers { copy_of_walks, fall_behind, overwrite, reload_with, saved }
+import ./storage_helpers { copy_of_walks, fall_behind, has_saved, overwrite, reload_with, saved }
 import ./walk { Walk }
 
 with test_tabs
@@ -194,4 +197,17 @@ test "the player is told when a damaged save has cost them a walk" {
   overwrite(tab, :walks, saved(tab, :walks).replace("runa", "rune"))
   if each(true, false) { tab.reload() }
   expect tab.has_text(css("body"), "Some of your saved walks couldn’t be read")
+}
+
+test "leaving the Walk screen takes back a pick, so the next click doesn't cross" {
+  set_time_limit(120s)
+  tab = open_town(window: laptop)
+  tab.click(css("[data-way=kasimir]"))
+  expect tab.texts(css(".actions button")) == ["Cross Laundry Bridge"]
+  tab.click("Notebook")
+  tab.click("Walk")
+  expect tab.texts(css(".actions button")) == ["Choose a bridge"] and not has_saved(tab, :walks)
+  press_part(tab, :mouse, :kasimir, ".head")
+  expect tab.texts(css(".actions button")) == ["Cross Laundry Bridge"]
+  expect tab.texts(css(".scene h2")) == ["Your steamer leaves at dawn"]
 }

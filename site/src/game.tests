@@ -1,5 +1,5 @@
 import test_tabs { BrowserTab, css, open_tab }
-import ./page_helpers { add_to_plan, cross_to, open_town, walk_past }
+import ./page_helpers { add_to_plan, cross_to, laptop, open_town, walk_past }
 
 with test_tabs
 
@@ -103,4 +103,20 @@ test "on a phone, the warning shows whole and takes no room from the evening" {
   expect tab.texts(css(".unsaved b")) == ["Not saved: your latest moves and plan."]
   expect tab.bounding_box(css(".evening")) == room
   expect not tab.overflows_horizontally(css("html, .unsaved"))
+}
+
+test "the warning gives its reason if there's room, and goes once a save works" {
+  set_time_limit(120s)
+  tab = open_town(window: laptop)
+  tab.set_storage_full(true)
+  cross_to(tab, :osip)
+  expect tab.texts(css(".unsaved"))
+    == ["Not saved: your latest moves. Storage is full or blocked, or another tab has saved since."]
+  expect tab.count(css("h1.sr-only")) == 1
+  tab.resize(360, 640)
+  expect tab.texts(css(".unsaved")) == ["Not saved: your latest moves."]
+  tab.set_storage_full(false)
+  tab.click("Just stay a while")
+  expect tab.count(css(".unsaved")) == 0
+  expect tab.texts(css("h1:not(.sr-only)")) == ["Seven Bridges, Last Evening"]
 }

@@ -9,6 +9,8 @@ import test_tabs { BrowserTab, css, open_blank_tab }
 import ./people { Person }
 import ./storage_helpers { overwrite, save_from_before_the_notebook }
 
+pub const laptop = (1280, 900)
+
 // For a test that needs more than open_tab gives. `window` is the width and height, and a still tab
 // asks for reduced motion.
 pub fn open_town(

@@ -2,7 +2,9 @@ import test_tabs { BrowserTab, css, open_tab }
 import ./evening { Letter }
 import ./helpers { play_all }
 import ./journal { Move }
-import ./page_helpers { cross_first_way, cross_to, post_and_begin_again, walk_past }
+import ./page_helpers {
+  cross_first_way, cross_to, laptop, open_town, post_and_begin_again, walk_past,
+}
 import ./people { Person }
 import ./storage_helpers { copy_of_walks, reload_with, reload_with_damage, saved }
 
@@ -278,4 +280,17 @@ test "nor can damage to any postscript pass for the end of its evening" (scraps:
       expect_exact_or_dropped(whole, text, at)
     }
   }
+}
+
+test "a quote that's lost early in the walks loses the later towns too" with test_tabs {
+  tab = open_town(window: laptop)
+  walk_past(tab, [:osip, :runa, :mam])
+  tab.visit("/?town=2")
+  cross_to(tab, :mam)
+  (before, after) = saved(tab, :walks).cut_text(`osip"`)
+  reload_with(tab, :walks, before + "osip" + (after else panic("Osip was met")))
+  expect tab.has_text(css("body"), warning)
+  expect tab.texts(css(".scene h2")) == ["Your steamer leaves at dawn"]
+  tab.visit("/?town=1736")
+  expect tab.texts(css(".scene h2")) == ["Your steamer leaves at dawn"]
 }

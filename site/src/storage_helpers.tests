@@ -7,6 +7,8 @@ pub table Save | key: Str {
   plans        | "seven-bridges-plans"
 }
 
+pub fn has_saved(tab: BrowserTab, save: Save) -> Bool { tab.stored(:local, save.key) is not none }
+
 pub fn saved(tab: BrowserTab, save: Save) -> Text {
   tab.stored(:local, save.key) else panic("the {save.name} were saved")
 }

@@ -3,7 +3,7 @@ import ../endings { full_walks }
 import ../layout_helpers {
   Pointer, is_inside, map_above_caption, middle_of, press_at, press_part, tap_face,
 }
-import ../page_helpers { add_to_plan, cross_to, make_long_plan, open_town, say_goodbye }
+import ../page_helpers { add_to_plan, cross_to, laptop, make_long_plan, open_town, say_goodbye }
 import ../storage_helpers { overwrite }
 
 with test_tabs
@@ -292,4 +292,27 @@ test "wherever the panel is scrolled to, a picked way can be read, and moves onl
       }
     }
   }
+}
+
+test "a click on the picked pin's empty corner doesn't cross, and one on its face does" {
+  set_time_limit(120s)
+  tab = open_town(window: laptop)
+  press_part(tab, :mouse, :osip, ".head")
+  pin = tab.bounding_box(css(".picked"))
+  press_at(tab, :mouse, Point { x: pin.x + 1.0, y: pin.y + pin.height - 1.0 })
+  expect tab.texts(css(".scene h2")) == ["Your steamer leaves at dawn"]
+  expect tab.texts(css(".actions button")) == ["Cross Herring Bridge"]
+  press_part(tab, :mouse, :osip, ".head")
+  expect tab.texts(css(".scene h2")) == ["Osip"]
+}
+
+test "Space on a pin picks that person, and a second Space crosses" {
+  tab = open_town(window: laptop)
+  pin = ".pin:has([data-person=pia])"
+  tab.focus(css(pin))
+  tab.press("space")
+  expect tab.texts(css("{pin} .name")) == ["Cross"]
+  expect tab.texts(css(".actions button")) == ["Cross Smiths’ Bridge"]
+  tab.press("space")
+  expect tab.texts(css(".scene h2")) == ["Pia"] and tab.texts(css(".pin.beside .name")) == ["Pia"]
 }

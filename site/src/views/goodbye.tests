@@ -1,6 +1,6 @@
 import test_tabs { css, open_tab }
 import ../helpers { secrets_in }
-import ../page_helpers { cross_to, post_and_begin_again, say_goodbye, walk_past }
+import ../page_helpers { cross_to, laptop, open_town, post_and_begin_again, say_goodbye, walk_past }
 
 with test_tabs
 
@@ -67,4 +67,18 @@ test "a later walk marks what was said to this person before, but starts with em
   walk_past(tab, [:osip, :runa])
   cross_to(tab, :mam)
   expect tab.texts(css(".option:has(.repeat) .prompt")) == ["Show Runa’s ticket"]
+}
+
+test "on a bridge the caption gives the hour or the company, and a gift is a keepsake or news" {
+  tab = open_town(window: laptop)
+  cross_to(tab, :osip)
+  expect tab.texts(css(".caption")) == ["Seven o’clock in Lindenwick."]
+  tab.click(css(".head [data-person=osip]"))
+  expect tab.texts(css(".caption")) == ["You are with Osip on Herring Bridge."]
+  tab.click("Just stay a while")
+  expect tab.texts(css(".received :is(.eyebrow, b)")) == ["A keepsake", "Father’s watch"]
+  tab.click("Walk on to Lantern Isle")
+  cross_to(tab, :tomas)
+  tab.click("Just stay a while")
+  expect tab.texts(css(".received :is(.eyebrow, b)")) == ["News", "Tomas is staying"]
 }

@@ -1,0 +1,20 @@
+import test_tabs { css }
+import ../page_helpers { laptop, open_town, walk_past }
+
+with test_tabs
+
+test "once the letters are posted the steamer has gone, and the atlas has the evening" {
+  tab = open_town(window: laptop)
+  walk_past(tab, [:osip, :runa, :mam])
+  tab.click("Pass on: Father’s watch")
+  expect tab.count(css(".walker")) == 1
+  tab.click("Post all 4 letters")
+  expect tab.texts(css(".tally")) == ["3 goodbyes, 4 letters, 1 thing put right"]
+  expect tab.texts(css(".caption")) == ["Dawn in Lindenwick. The steamer has gone."]
+  expect tab.count(css(".walker")) == 0
+  tab.click("Open the atlas")
+  expect tab.texts(css("[role=tab][aria-selected=true]")) == ["Atlas"]
+  expect tab.texts(css(".figures dd")) == ["1 of 10", "1", "1 of 5"]
+  tab.click("Walk")
+  expect tab.texts(css(".scene h2")) == ["Word comes from Lindenwick"]
+}
