@@ -1,9 +1,8 @@
 // Sorts the evenings that have been spent in a town under its endings.
 import ./endings { Ending, ending_of, endings_from, full_walks }
 import ./evening { Evening, was_given }
-import ./foresight { goes_on }
 import ./people { Person }
-import ./walk { Walk }
+import ./walk { Walk, goes_on }
 
 // One page of the atlas. An ending hasn't been found while it has no evenings.
 pub data Plate { ending: Ending, evenings: List<Evening> }

@@ -1,9 +1,8 @@
 // The ways that a walk can end, if it goes on until there's no bridge left to take.
 import json { Json }
-import ./foresight { goes_on }
 import ./people { Person }
 import ./town { District }
-import ./walk { Walk }
+import ./walk { Walk, goes_on }
 
 // Two walks have the same ending if they miss the same people and stop in the same place.
 pub data Ending { missed: List<Person>, district: District }

@@ -1,8 +1,7 @@
 // One evening: the walk, what was said on each bridge, and the letters afterward.
 import json { Json }
-import ./foresight { goes_on }
 import ./people { Gift, Person }
-import ./walk { Walk }
+import ./walk { Walk, goes_on }
 
 // A crossing goes from `choosing` through `greeting` and `parting`, and then round again.
 pub type Stage = choosing | greeting | parting | writing | posted

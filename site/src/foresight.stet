@@ -1,17 +1,11 @@
 // Who can still be reached, and what a crossing would cost in people and in goodbyes.
 import ./endings { full_walks }
 import ./people { Person }
-import ./walk { Walk }
+import ./walk { Walk, goes_on }
 
 // What it means to be within reach: some way of going on with this walk meets them.
 spec fn could_meet(walk: Walk, person: Person) -> Bool {
   not walk.met.has(person) and any later: Walk { goes_on(walk, later) and later.met.has(person) }
-}
-
-pub spec fn goes_on(walk: Walk, later: Walk) -> Bool {
-  later.town == walk.town
-    and walk.met.is_prefix_of(later.met)
-    and walk.stops.is_prefix_of(later.stops)
 }
 
 // Finds a way of going on that meets them. A town has only a few hundred walks, so it tries all.

@@ -2,9 +2,8 @@
 import json { Json }
 import ./endings { Ending, ending_of, full_walks }
 import ./evening { Evening, leads_to }
-import ./foresight { goes_on }
 import ./people { Gift, Person }
-import ./walk { Walk }
+import ./walk { Walk, goes_on }
 
 // An ending to reach, and some people to put right.
 pub data Plan { ending: Ending? = none, people: List<Person> = [] }

@@ -68,6 +68,13 @@ pub fn Walk.across(self, person: Person) -> Walk? {
   next
 }
 
+// Whether `later` is this walk with some more crossings, or with none.
+pub spec fn goes_on(walk: Walk, later: Walk) -> Bool {
+  later.town == walk.town
+    and walk.met.is_prefix_of(later.met)
+    and walk.stops.is_prefix_of(later.stops)
+}
+
 // The harm of refusing too much: a crossing that some walk makes from here is never turned down.
 pub proof fn no_fair_crossing_is_refused(walk: Walk, person: Person, longer: Walk) {
   require longer.town == walk.town and longer.met == walk.met + [person]
