@@ -1,6 +1,6 @@
 import ./evening { Evening }
 import ./journal { Journals, Move }
-import ./map/chart { TownNumber }
+import ./map/chart { Chart, TownNumber }
 import ./people { Gift, Person }
 import ./town { Bridge, District, Town }
 import ./walk { Walk }
@@ -54,6 +54,9 @@ pub fn evening_after(start: Walk, goodbyes: [(Person, Gift?)]) -> Evening {
 pub fn evening_from(start: District, goodbyes: [(Person, Gift?)]) -> Evening {
   evening_after(walk_from(start, []), goodbyes)
 }
+
+// In the first town, as page_helpers.tests lays it out.
+pub fn after_meeting_osip() -> Evening { evening_after(Chart(1736).layout.start, [(:osip, none)]) }
 
 // Makes each move as a tab would that's up to date.
 pub fn play_all(edit journals: Journals, town: TownNumber, start: Walk, moves: [Move]) {

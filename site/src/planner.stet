@@ -2,6 +2,7 @@
 // game.stet, and so is out of this file's reach.
 import storage
 import widgets/toasts
+import ./advice { prospect_of }
 import ./game
 import ./notebook { curable }
 import ./people { Person }
@@ -21,7 +22,7 @@ live setting = Setting {
 
 pub live plan = @saved.value.open(@setting)
 pub live is_unsaved = @saved.has_failed
-pub live prospect = @plan.prospect(game.evening)
+pub live prospect = prospect_of(@plan, game.evening)
 pub live knows_every_cure = @setting.curable == Person.all
 
 // The change is made to the newest plan, which another tab may have added to.

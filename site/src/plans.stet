@@ -1,9 +1,10 @@
 // Each town's plan. They're saved apart from the journals, so nothing here can touch a walk.
 import json { Json }
+import ./best_group { beats, with_best_group }
 import ./evening { Evening }
 import ./map/chart { TownNumber }
 import ./people { Person }
-import ./plan { Aim, Plan, beats, can_be_done }
+import ./plan { Aim, Plan, can_be_done }
 import ./walk { Walk }
 
 pub data Plans { by_town: Map<TownNumber, Plan> = Map() }
@@ -88,7 +89,7 @@ pub fn Plans.choose_best(edit self, setting: Setting) -> Plan {
     other == setting.town or @by_town.get(other) == (old @by_town).get(other)
   }
 
-  best = @open(setting).with_best_group(setting.start, setting.curable)
+  best = with_best_group(@open(setting), setting.start, setting.curable)
   @by_town[setting.town] = best
   best
 }

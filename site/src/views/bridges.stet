@@ -2,6 +2,7 @@
 import browser
 import icons { Icon }
 import math { tau }
+import ../advice { advice_on }
 import ../foresight { lost_by_crossing }
 import ../game
 import ../map/chart { Chart }
@@ -54,7 +55,7 @@ pub view Pin(person: Person, standing: Standing) {
 
   live is_picked = standing == :next and game.picked == person
   live label = if @is_picked { "Cross to {person.called}" } else { "{person.called}" }
-  live keeps_plan = planner.plan.advice_on(game.evening, person) == some(:keeps)
+  live keeps_plan = advice_on(planner.plan, game.evening, person) == some(:keeps)
   live of_plan = if @keeps_plan { ", keeps to your plan" } else { "" }
 
   <At point={streets.waiting_place(game.chart, person)}>

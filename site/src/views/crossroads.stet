@@ -1,6 +1,7 @@
 // Choosing the next bridge.
 import icons { Icon }
 import widgets/dialog
+import ../advice { advice_on, warns_of_stopping }
 import ../evening { Evening }
 import ../foresight { lost_by_crossing, more_room_elsewhere, out_of_reach }
 import ../game
@@ -49,7 +50,7 @@ pub view Crossroads() {
 }
 
 var asked_about: Evening? = none
-live gives_up_plan = @asked_about is some(evening) and planner.plan.warns_of_stopping(evening)
+live gives_up_plan = @asked_about is some(evening) and warns_of_stopping(planner.plan, evening)
 
 task ask_to_stop {
   run while @asked_about is not none
@@ -103,7 +104,7 @@ view Way(person: Person) {
     <span id="way-{person.name}-words" class="option-text">
       <span id="way-{person.name}-name"><b>{person.called}</b>", {person.relation}"</span>
       <small class="route">"{game.chart.bridge_name(person)} to {@far_end}"</small>
-      if planner.plan.advice_on(game.evening, person) is some(advice) {
+      if advice_on(planner.plan, game.evening, person) is some(advice) {
         <small class="advice" class.dear={advice == :gives_up}>
           <Icon name={if advice == :keeps { icons.flag } else { icons.flag_off }}/>
           {advice.words}

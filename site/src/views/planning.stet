@@ -1,5 +1,6 @@
 // Choosing the parts of a plan, and showing it beside the walk.
 import icons { Icon }
+import ../advice { calls_for }
 import ../game
 import ../people { Gift, Person }
 import ../plan { Aim }
@@ -34,7 +35,7 @@ pub view BestPlanButton() {
 
 // Marks the topic or the letter that would give them this, if the plan calls for it.
 pub view PlanMark(person: Person, gift: Gift) {
-  if planner.plan.calls_for(game.evening, person, gift) {
+  if calls_for(planner.plan, game.evening, person, gift) {
     <small class="planned"><Icon name={icons.flag}/>"in your plan"</small>
   }
 }
