@@ -2,19 +2,19 @@ import widgets/dialog
 import widgets/tabs
 import widgets/toasts
 import ./game
-import ./planner
+import ./plan_state
 import ./views/atlas_page { AtlasPage }
 import ./views/crossroads { Crossroads }
 import ./views/epilogue { Epilogue }
 import ./views/goodbye { Goodbye, Pockets }
 import ./views/letters { WritingDesk }
 import ./views/notebook_page { NotebookPage }
-import ./views/planning { PlanSummary }
+import ./views/plan_widgets { PlanSummary }
 import ./views/town_map { TownMap }
 import ./views/towns_page { TownsPage }
 
 // Nothing is saved but a move or a change of plan, so what's proved of those holds on every screen.
-claim never uses Storage.set except [game.play, planner.replan, planner.plan_the_best]
+claim never uses Storage.set except [game.play, plan_state.replan, plan_state.plan_the_best]
 
 table Screen | label: Str {
   walk       | "Walk"
@@ -58,7 +58,7 @@ view Page() {
 // takes no room from the ways. Stet's own notice wouldn't do, since once it's dismissed it stays
 // away.
 view Title() {
-  live unsaved: Str? = match (game.is_unsaved, planner.is_unsaved) {
+  live unsaved: Str? = match (game.is_unsaved, plan_state.is_unsaved) {
     (true, true) => "moves and plan"
     (true, false) => "moves"
     (false, true) => "plan"

@@ -4,7 +4,7 @@ import ./evening { Evening }
 import ./journal { Journal, Journals }
 import ./map/chart { Chart, TownNumber }
 import ./plan { Plan }
-import ./plans { Plans }
+import ./town_plans { Plans }
 
 // Returns none if there's nothing to go on, as when the text doesn't begin like a save.
 pub fn read_save(text: Str) -> Journals? {

@@ -4,7 +4,7 @@ import ../endings { ending_of }
 import ../evening { Evening }
 import ../game
 import ../wording { ending_title }
-import ./planning { BestPlanButton, PlanButton }
+import ./plan_widgets { BestPlanButton, PlanButton }
 import ./portrait { Portrait }
 import ./recollection { Recollection }
 import ./sketch { Sketch }

@@ -12,7 +12,7 @@ import ../map/point { Point }
 import ../map/streets
 import ../outlook { Standing }
 import ../people { Person }
-import ../planner
+import ../plan_state
 import ../wording { names_of }
 import ./crossroads { scroll_to_way }
 import ./portrait { Portrait }
@@ -55,7 +55,7 @@ pub view Pin(person: Person, standing: Standing) {
 
   live is_picked = standing == :next and game.picked == person
   live label = if @is_picked { "Cross to {person.called}" } else { "{person.called}" }
-  live keeps_plan = advice_on(planner.plan, game.evening, person) == some(:keeps)
+  live keeps_plan = advice_on(plan_state.plan, game.evening, person) == some(:keeps)
   live of_plan = if @keeps_plan { ", keeps to your plan" } else { "" }
 
   <At point={streets.waiting_place(game.chart, person)}>

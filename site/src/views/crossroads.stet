@@ -6,7 +6,7 @@ import ../evening { Evening }
 import ../foresight { lost_by_crossing, more_room_elsewhere, out_of_reach }
 import ../game
 import ../people { Person }
-import ../planner
+import ../plan_state
 import ../wording { cost_of_crossing, hour_after, names_of, room_after_crossing }
 import ./portrait { Portrait }
 
@@ -50,7 +50,7 @@ pub view Crossroads() {
 }
 
 var asked_about: Evening? = none
-live gives_up_plan = @asked_about is some(evening) and warns_of_stopping(planner.plan, evening)
+live gives_up_plan = @asked_about is some(evening) and warns_of_stopping(plan_state.plan, evening)
 
 task ask_to_stop {
   run while @asked_about is not none
@@ -104,7 +104,7 @@ view Way(person: Person) {
     <span id="way-{person.name}-words" class="option-text">
       <span id="way-{person.name}-name"><b>{person.called}</b>", {person.relation}"</span>
       <small class="route">"{game.chart.bridge_name(person)} to {@far_end}"</small>
-      if advice_on(planner.plan, game.evening, person) is some(advice) {
+      if advice_on(plan_state.plan, game.evening, person) is some(advice) {
         <small class="advice" class.dear={advice == :gives_up}>
           <Icon name={if advice == :keeps { icons.flag } else { icons.flag_off }}/>
           {advice.words}

@@ -4,7 +4,7 @@ import ../people { Gift, Person }
 import ../script
 import ../wording { hour_after }
 import ./parts { GiftIcon, Prose }
-import ./planning { PlanMark }
+import ./plan_widgets { PlanMark }
 import ./portrait { Portrait }
 
 const silence = "Just stay a while"

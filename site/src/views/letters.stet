@@ -5,7 +5,7 @@ import ../people { Person }
 import ../script
 import ../wording { hour_after, names_of }
 import ./parts { Prose }
-import ./planning { PlanMark }
+import ./plan_widgets { PlanMark }
 import ./portrait { Portrait }
 
 fn label_of(to: Person, subject: Subject) -> Text {

@@ -3,7 +3,7 @@ import ../game
 import ../notebook { entry_for }
 import ../people { Gift, Person }
 import ./parts { GiftIcon }
-import ./planning { PlanButton }
+import ./plan_widgets { PlanButton }
 import ./portrait { Portrait }
 
 pub view NotebookPage() {

@@ -1,5 +1,5 @@
-// This town's plan, and what the player can do to it. The save of the walks is private to
-// game.stet, and so is out of this file's reach.
+// The page's state for this town's plan, and what the player can do to it. The save of the walks is
+// private to game.stet, and so is out of this file's reach.
 import storage
 import widgets/toasts
 import ./advice { prospect_of }
@@ -7,8 +7,8 @@ import ./game
 import ./notebook { curable }
 import ./people { Person }
 import ./plan { Aim }
-import ./plans { Plans, Setting }
 import ./save { read_plans }
+import ./town_plans { Plans, Setting }
 import ./wording { names_of }
 
 live saved =
