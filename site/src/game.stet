@@ -6,17 +6,17 @@ import ./evening { Letter }
 import ./journal { Journals, Move }
 import ./map/chart as charts { Chart, TownNumber }
 import ./people { Gift, Person }
-import ./save { is_damaged, read_save }
+import ./save/walks { are_walks_damaged, read_walks }
 
 // The year in which Euler wrote about the bridges of Königsberg.
 const first_town = 1736
 
-const save_key = "seven-bridges"
+const walks_key = "seven-bridges"
 
 live saved = storage.slot(
-  save_key,
+  walks_key,
   Journals(),
-  from_text: read_save,
+  from_text: read_walks,
   shows_notice: false,
   on.outside_change: warn_of_damage(),
 )
@@ -54,10 +54,10 @@ task arrive {
   if asked_town() is none { router.replace("?town={@town}") }
 }
 
-task check_save { warn_of_damage() }
+task check_saved_walks { warn_of_damage() }
 
 fn warn_of_damage() {
-  if Storage.get(:local, save_key) is some(text) and is_damaged(text) {
+  if Storage.get(:local, walks_key) is some(text) and are_walks_damaged(text) {
     toasts.show(
       "Some of your saved walks couldn’t be read, so they may be missing from the atlas.",
       kind: :warning,

@@ -7,7 +7,7 @@ import ./game
 import ./notebook { curable }
 import ./people { Person }
 import ./plan { Aim }
-import ./save { read_plans }
+import ./save/plans { read_plans }
 import ./town_plans { Plans, Setting }
 import ./wording { names_of }
 

@@ -1,7 +1,7 @@
 import ./atlas { most_to_put_right }
 import ./endings { Ending, endings_from }
 import ./map/chart { Chart, last_town }
-import ./save { read_plans }
+import ./save/plans { read_plans }
 
 fn setting_in(town: TownNumber, curable: [Person] = Person.all) -> Setting {
   Setting { town, start: Chart(town).layout.start, curable }

@@ -1,12 +1,12 @@
 import test_tabs { BrowserTab, css, open_tab }
-import ./evening { Letter }
-import ./helpers { play_all }
-import ./journal { Move }
-import ./page_helpers {
+import ../evening { Letter }
+import ../helpers { play_all }
+import ../journal { Move }
+import ../page_helpers {
   cross_first_way, cross_to, laptop, open_town, post_and_begin_again, walk_past,
 }
-import ./people { Person }
-import ./storage_helpers { copy_of_walks, reload_with, reload_with_damage, saved }
+import ../people { Person }
+import ../storage_helpers { copy_of_walks, reload_with, reload_with_damage, saved }
 
 fn play(edit journals: Journals, town: TownNumber, moves: [Move]) {
   play_all(edit journals, town, Chart(town).layout.start, moves)
@@ -30,7 +30,7 @@ fn read_with(part: Str, damage: Str) -> Journals {
   text = json.encode(two_towns())
   (before, after) = text.cut_text(part)
   damaged = before + damage + (after else panic("the save has that part"))
-  read_save(damaged) else panic("some of the save can be read")
+  read_walks(damaged) else panic("some of the save can be read")
 }
 
 fn routes(journals: Journals, town: TownNumber) -> List<List<Person>> {
@@ -40,15 +40,15 @@ fn routes(journals: Journals, town: TownNumber) -> List<List<Person>> {
 
 test "a sound save is read whole, and salvaging it would lose nothing either" {
   text = json.encode(two_towns())
-  expect read_save(text) == two_towns() and salvage(text) == two_towns()
+  expect read_walks(text) == two_towns() and salvage(text) == two_towns()
 }
 
 test "a save that's only laid out differently is sound, but one that lacks a field isn't" {
   text = json.encode(two_towns())
-  expect read_save(json.pretty(text)) == two_towns() and not is_damaged(json.pretty(text))
+  expect read_walks(json.pretty(text)) == two_towns() and not are_walks_damaged(json.pretty(text))
   lacking = text.replace(each(`"subject":"apology",`, `,"postscript":""`), "")
-  expect is_damaged(lacking)
-  expect routes(read_save(lacking) else Journals(), 1736) == [[:kasimir]]
+  expect are_walks_damaged(lacking)
+  expect routes(read_walks(lacking) else Journals(), 1736) == [[:kasimir]]
 }
 
 test "a bad evening in one town leaves the other towns alone" {
@@ -91,18 +91,18 @@ test "whichever character is damaged, at most one town is touched while the save
   for at in (text.find_bytes("1736") else panic("the town is saved"))..text.size {
     damaged = "{text[..at]}{if text[at] == '1' { 2 } else { 1 }}{text[at + 1..]}"
     if json.find_error(damaged, false) is not none { continue }
-    found = read_save(damaged) else panic("it's still JSON")
+    found = read_walks(damaged) else panic("it's still JSON")
     expect whole.by_town.count((town, journal) => found.by_town.get(town) != journal) <= 1
   }
 }
 
 test "text that isn't a save gives nothing" {
-  expect read_save(each("", "[", "[]", "7", `{"by_town": 3}`)) is none
+  expect read_walks(each("", "[", "[]", "7", `{"by_town": 3}`)) is none
 }
 
 test "a save that has lost its last few characters keeps its atlas" {
   text = json.encode(two_towns())
-  expect read_save(text[..text.size - 5])?.by_town == two_towns().by_town
+  expect read_walks(text[..text.size - 5])?.by_town == two_towns().by_town
 }
 
 test "wherever a save breaks off, it keeps the evenings before that, and invents none" {
@@ -116,7 +116,7 @@ test "wherever a save breaks off, it keeps the evenings before that, and invents
   garbage = each("", "\0\0\0", "\0\0\0\"latest\":2}")
   for size in 0..text.size {
     remains = text.first_bytes(size)
-    kept = evenings_in(read_save(remains + garbage) else Journals())
+    kept = evenings_in(read_walks(remains + garbage) else Journals())
     expect kept == evenings_in(whole).filter(evening => remains.contains(json.encode(evening)))
   }
 }
@@ -241,8 +241,8 @@ fn expect_exact_or_dropped(whole: Journals, text: Str, at: Size) {
   for i, damaged in [before + rest, "{before}", "{before}\"{rest}", "{before}\"{text[at..]}"] {
     is_sound = json.try_decode<Journals>(damaged).map(found => json.encode(found)) == damaged
     if is_sound { continue }
-    kept = evenings_in(read_save(damaged) else Journals())
-    expect is_damaged(damaged)
+    kept = evenings_in(read_walks(damaged) else Journals())
+    expect are_walks_damaged(damaged)
     expect kept.all(evening => played.has(evening))
 
     // A stray quote just after an evening can make it look cut short, but a loss never does.
@@ -273,7 +273,7 @@ test "nor can damage to any postscript pass for the end of its evening" (scraps:
   postscript = "<{scraps.map(scrap => scrap.text).join("")}>"
   whole = with_postscript(postscript)
   text = json.encode(whole)
-  expect read_save(text) == whole and not is_damaged(text)
+  expect read_walks(text) == whole and not are_walks_damaged(text)
   for from in [text.find('<'), text.find_last('<')] {
     start = from else panic("the postscript is saved")
     for at in start - 1..start + json.quote(postscript).size + 3 {
