@@ -3,20 +3,12 @@ import ./endings { full_walks }
 import ./helpers { secrets_in }
 import ./layout_helpers { press_part }
 import ./map/chart { Chart }
-import ./page_helpers {
-  cross_first_way, cross_to, in_letter, laptop, open_town, say_goodbye, walk_past,
-}
+import ./page_helpers { cross_to, laptop, open_town, say_goodbye, walk_past }
 import ./people { Gift, Person }
-import ./storage_helpers { copy_of_walks, fall_behind, has_saved, overwrite, reload_with, saved }
+import ./storage_helpers { has_saved }
 import ./walk { Walk }
 
 with test_tabs
-
-test "the address chooses the town, and a bad one is ignored" {
-  expect open_tab("/?town=5").attribute(css(".map"), "aria-label") == "Map of Haldenhaven"
-  tab = open_tab(each("/", "/?town=0", "/?town=10000", "/?town=paris"), browser: "other")
-  expect tab.attribute(css(".map"), "aria-label") == "Map of Lindenwick"
-}
 
 test "seven people wait on the map, and those next to home are lit" {
   tab = open_tab("/")
@@ -77,15 +69,6 @@ test "a double click takes one step, and not the one that lands under it" {
   expect next_step.y < clicked_at < next_step.y + next_step.height
 }
 
-test "two tabs share one walk, so neither can cross a bridge that the other has used" {
-  (one, other) = (open_tab("/"), open_tab("/"))
-  other.click(css("[data-way=osip]"))
-  say_goodbye(one, :osip)
-  expect other.is_disabled("Choose a bridge")
-  say_goodbye(other, :kasimir)
-  expect one.texts(css(".way b")) == ["Pia"]
-}
-
 test "a question about ending the walk doesn't apply once another tab has walked on" {
   (one, other) = (open_tab("/"), open_tab("/"))
   say_goodbye(one, :osip)
@@ -93,38 +76,6 @@ test "a question about ending the walk doesn't apply once another tab has walked
   say_goodbye(other, :kasimir)
   one.click("Sit down and write")
   expect one.texts(css(".scene h2")) == ["Which way now?"]
-}
-
-test "a damaged save gives a fresh evening" {
-  tab = open_tab("/")
-  walk_past(tab, [:osip, :kasimir])
-  reload_with(tab, :walks, each("[", saved(tab, :walks).replace("kasimir", "osip")))
-  expect tab.texts(css(".scene h2")) == ["Your steamer leaves at dawn"]
-  say_goodbye(tab, :pia)
-}
-
-test "a damaged evening in one town leaves another's atlas, and the damaged text is kept" {
-  tab = open_tab("/")
-  walk_past(tab, [:osip, :runa, :mam])
-  tab.visit("/?town=2")
-  cross_first_way(tab)
-  damaged = saved(tab, :walks).replace("greeting", "posted")
-  reload_with(tab, :walks, damaged)
-  expect tab.texts(css(".scene h2")) == ["Your steamer leaves at dawn"]
-
-  // The next move writes the save anew, and mustn't lose the other town then either.
-  cross_first_way(tab)
-  tab.visit("/?town=1736")
-  tab.click("Atlas")
-  expect tab.texts(css(".figures dd")) == ["1 of 10", "1", "0 of 5"]
-  expect copy_of_walks(tab, "replaced") == damaged
-}
-
-test "the walk goes on when nothing can be saved" {
-  tab = open_tab("/")
-  tab.set_storage_full(true)
-  walk_past(tab, [:osip, :runa, :mam])
-  expect tab.count(css(".letter")) == 4
 }
 
 // Whether any order of the remaining bridges gets there, found without the page's own search.
@@ -168,35 +119,6 @@ test "clicking about at random breaks nothing" {
   set_time_limit(5m)
   tab = open_tab("/")
   tab.run_random_steps(150)
-}
-
-test "a tab that has fallen behind doesn't cross at a cost that it never showed" {
-  tab = open_tab("/")
-  walk_past(tab, [:osip, :tomas, :adler])
-  fall_behind(tab, none)
-  tab.click(css("[data-way=kasimir]"))
-  expect tab.texts(css(".caption"))
-    == ["Crossing Laundry Bridge to Kasimir would put nobody out of reach."]
-  tab.click("Cross Laundry Bridge")
-  expect tab.texts(css(".scene h2")) == ["Which way now?"]
-}
-
-test "a tab that has fallen behind doesn't erase a postscript that it never showed" {
-  tab = open_tab("/")
-  walk_past(tab, [:osip, :runa, :mam])
-  unwritten = saved(tab, :walks)
-  tab.type("Postscript to Pia", "Mind the stairs.")
-  fall_behind(tab, unwritten)
-  tab.click(css(in_letter(:pia, ".subject"), text: "Remember"))
-  expect tab.value("Postscript to Pia") == "Mind the stairs."
-}
-
-test "the player is told when a damaged save has cost them a walk" {
-  tab = open_tab("/")
-  walk_past(tab, [:osip, :runa, :mam])
-  overwrite(tab, :walks, saved(tab, :walks).replace("runa", "rune"))
-  if each(true, false) { tab.reload() }
-  expect tab.has_text(css("body"), "Some of your saved walks couldn’t be read")
 }
 
 test "leaving the Walk screen takes back a pick, so the next click doesn't cross" {

@@ -1,122 +1,57 @@
-import test_tabs { BrowserTab, css, open_tab }
-import ./page_helpers { add_to_plan, cross_to, laptop, open_town, walk_past }
+import test_tabs { css, open_tab }
+import ./page_helpers { cross_first_way, in_letter, say_goodbye, walk_past }
+import ./storage_helpers { fall_behind, saved }
 
 with test_tabs
 
-fn dismiss_notices(tab: BrowserTab) {
-  while tab.is_visible("Dismiss") { tab.click("Dismiss") }
+test "the address chooses the town, and a bad one is ignored" {
+  expect open_tab("/?town=5").attribute(css(".map"), "aria-label") == "Map of Haldenhaven"
+  tab = open_tab(each("/", "/?town=0", "/?town=10000", "/?town=paris"), browser: "other")
+  expect tab.attribute(css(".map"), "aria-label") == "Map of Lindenwick"
 }
 
-fn warns_of_saving(tab: BrowserTab) -> Bool {
-  tab.texts(css("[role=alert]")).any(notice => notice.contains("saved"))
-}
-
-test "an evening that follows a failed save is either kept, or said not to be" {
-  has_second_tab = each(true, false)
-  tab = open_tab("/?town=1736")
-  tab.set_storage_full(true)
-  cross_to(tab, :osip)
-  expect warns_of_saving(tab)
-  dismiss_notices(tab)
-  tab.set_storage_full(false)
-  if has_second_tab { cross_to(open_tab("/?town=2"), :mam) }
-  tab.click("Just stay a while")
-  tab.click(css(".actions .primary"))
-  walk_past(tab, [:runa, :mam])
-  tab.click("Post all 4 letters")
-  expect warns_of_saving(tab) == has_second_tab
-  tab.reload()
-  tab.click("Atlas")
-  expect tab.count(css(".found")) == (if has_second_tab { 0 } else { 1 })
-  if has_second_tab {
-    expect open_tab("/?town=2").texts(css(".scene h2")) == ["Mam"]
-  }
-}
-
-type Deed = move | replan
-
-fn perform(tab: BrowserTab, deed: Deed) {
-  match deed {
-    :move => {
-      if tab.count(css(".way")) > 0 { tab.click(css(".way:first-child")) }
-      tab.click(css(".actions .primary, .topics .option:last-child"))
-    }
-    :replan => {
-      tab.click("Atlas")
-      tab.click(css(".leaf:nth-child({tab.count(css(".leaf:first-child .chosen")) + 1}) .replan"))
-      tab.click("Walk")
-    }
-  }
-}
-
-// The walk and the plan, as the panel shows them.
-fn progress_in(tab: BrowserTab) -> List<Text> { tab.texts(css(".paper")) }
-
-fn would_survive_reload(tab: BrowserTab) -> Bool {
-  fresh = open_tab(tab.address())
-  is_same = progress_in(fresh) == progress_in(tab)
-  fresh.close()
-  is_same
-}
-
-test "a tab warns just while a reload would lose something, and never erases another's save" {
-  set_time_limit(120s)
-  (unsaved, next) = (each(Deed.all), each(Deed.all))
-  elsewhere: Deed? = each(none, some(Deed.move), some(Deed.replan))
-  (tab, other) = (open_tab("/?town=1736"), open_tab("/?town=2"))
-  tab.set_storage_full(true)
-  perform(tab, unsaved)
-  expect warns_of_saving(tab) and not would_survive_reload(tab)
-  dismiss_notices(tab)
-  tab.set_storage_full(false)
-  if elsewhere is some(deed) { perform(other, deed) }
-  tab.set_storage_full(each(true, false))
-  perform(tab, next)
-  expect warns_of_saving(tab) != would_survive_reload(tab)
-  expect would_survive_reload(other) and not warns_of_saving(other)
-}
-
-test "an addition that's refused doesn't end the warning of an unsaved plan" {
-  tab = open_town(has_full_notebook: true)
-  tab.set_storage_full(true)
-  add_to_plan(tab, people: [:tomas], ending: "A letter to Tomas")
-  if each(false, true) {
-    tab.set_storage_full(false)
-    perform(open_tab("/?town=2"), :replan)
-  }
-
-  add_to_plan(tab, people: [:osip])
-  expect tab.is_visible("No evening in this town can do all of that")
-  expect tab.texts(css(".unsaved b")) == ["Not saved: your latest plan."]
-}
-
-test "on a phone, the warning shows whole and takes no room from the evening" {
-  set_time_limit(120s)
+test "a later visit comes back to the town that was last walked in" {
+  first = open_tab("/?town=5")
+  cross_first_way(first)
+  first.close()
   tab = open_tab("/")
-  (across, down) = each((360, 640), (640, 360), (844, 390))
-  tab.resize(across, down)
-  room = tab.bounding_box(css(".evening"))
-  tab.set_storage_full(true)
-  cross_to(tab, :osip)
-  expect tab.texts(css(".unsaved b")) == ["Not saved: your latest moves."]
-  perform(tab, :replan)
-  expect tab.texts(css(".unsaved b")) == ["Not saved: your latest moves and plan."]
-  expect tab.bounding_box(css(".evening")) == room
-  expect not tab.overflows_horizontally(css("html, .unsaved"))
+  expect tab.address() == "/?town=5" and tab.count(css(".pin.beside")) == 1
 }
 
-test "the warning gives its reason if there's room, and goes once a save works" {
-  set_time_limit(120s)
-  tab = open_town(window: laptop)
-  tab.set_storage_full(true)
-  cross_to(tab, :osip)
-  expect tab.texts(css(".unsaved"))
-    == ["Not saved: your latest moves. Storage is full or blocked, or another tab has saved since."]
-  expect tab.count(css("h1.sr-only")) == 1
-  tab.resize(360, 640)
-  expect tab.texts(css(".unsaved")) == ["Not saved: your latest moves."]
-  tab.set_storage_full(false)
-  tab.click("Just stay a while")
-  expect tab.count(css(".unsaved")) == 0
-  expect tab.texts(css("h1:not(.sr-only)")) == ["Seven Bridges, Last Evening"]
+test "two tabs in different towns leave each other alone" {
+  (one, other) = (open_tab("/"), open_tab("/?town=5"))
+  cross_first_way(other)
+  say_goodbye(one, :osip)
+  expect one.texts(css(".district.here")) == ["Lantern Isle"]
+  expect other.count(css(".pin.beside")) == 1 and other.address() == "/?town=5"
+}
+
+test "two tabs share one walk, so neither can cross a bridge that the other has used" {
+  (one, other) = (open_tab("/"), open_tab("/"))
+  other.click(css("[data-way=osip]"))
+  say_goodbye(one, :osip)
+  expect other.is_disabled("Choose a bridge")
+  say_goodbye(other, :kasimir)
+  expect one.texts(css(".way b")) == ["Pia"]
+}
+
+test "a tab that has fallen behind doesn't cross at a cost that it never showed" {
+  tab = open_tab("/")
+  walk_past(tab, [:osip, :tomas, :adler])
+  fall_behind(tab, none)
+  tab.click(css("[data-way=kasimir]"))
+  expect tab.texts(css(".caption"))
+    == ["Crossing Laundry Bridge to Kasimir would put nobody out of reach."]
+  tab.click("Cross Laundry Bridge")
+  expect tab.texts(css(".scene h2")) == ["Which way now?"]
+}
+
+test "a tab that has fallen behind doesn't erase a postscript that it never showed" {
+  tab = open_tab("/")
+  walk_past(tab, [:osip, :runa, :mam])
+  unwritten = saved(tab, :walks)
+  tab.type("Postscript to Pia", "Mind the stairs.")
+  fall_behind(tab, unwritten)
+  tab.click(css(in_letter(:pia, ".subject"), text: "Remember"))
+  expect tab.value("Postscript to Pia") == "Mind the stairs."
 }

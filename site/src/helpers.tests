@@ -65,6 +65,23 @@ pub fn play_all(edit journals: Journals, town: TownNumber, start: Walk, moves: [
   }
 }
 
+pub fn play_in_town(edit journals: Journals, town: TownNumber, moves: [Move]) {
+  play_all(edit journals, town, Chart(town).layout.start, moves)
+}
+
+fn short_evening(person: Person) -> List<Move> {
+  [:cross(person), :bring_up(none), :walk_on, :stop, :post, :begin_again]
+}
+
+// Town 1736 has two evenings behind it and a third under way. Town 2 has a first goodbye begun.
+pub fn two_towns() -> Journals {
+  var journals = Journals()
+  play_in_town(edit journals, 1736, short_evening(:osip) + short_evening(:pia))
+  play_in_town(edit journals, 1736, [:cross(:kasimir), :bring_up(none)])
+  play_in_town(edit journals, 2, [:cross(Chart(2).layout.start.choices()[0])])
+  journals
+}
+
 table telltales(gift: Gift) -> List<Text> {
   :cake     => ["cake", "plum", "almond"]
   :boatyard => ["boatyard", "is staying"]

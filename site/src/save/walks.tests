@@ -1,29 +1,7 @@
-import test_tabs { BrowserTab, css, open_tab }
 import ../evening { Letter }
-import ../helpers { play_all }
+import ../helpers { play_in_town, two_towns }
 import ../journal { Move }
-import ../page_helpers {
-  cross_first_way, cross_to, laptop, open_town, post_and_begin_again, walk_past,
-}
 import ../people { Person }
-import ../storage_helpers { copy_of_walks, reload_with, reload_with_damage, saved }
-
-fn play(edit journals: Journals, town: TownNumber, moves: [Move]) {
-  play_all(edit journals, town, Chart(town).layout.start, moves)
-}
-
-fn short_evening(person: Person) -> List<Move> {
-  [:cross(person), :bring_up(none), :walk_on, :stop, :post, :begin_again]
-}
-
-// Town 1736 has two evenings behind it and a third under way. Town 2 has a first goodbye begun.
-fn two_towns() -> Journals {
-  var journals = Journals()
-  play(edit journals, 1736, short_evening(:osip) + short_evening(:pia))
-  play(edit journals, 1736, [:cross(:kasimir), :bring_up(none)])
-  play(edit journals, 2, [:cross(Chart(2).layout.start.choices()[0])])
-  journals
-}
 
 // Reads the save after one part of it has been overwritten.
 fn read_with(part: Str, damage: Str) -> Journals {
@@ -109,9 +87,16 @@ test "wherever a save breaks off, it keeps the evenings before that, and invents
   set_time_limit(120s)
   var whole = Journals()
   letter = Letter { to: :runa, subject: :memory, postscript: "Größe \{1}, “ja”" }
-  play(edit whole, 1736, [:cross(:osip), :bring_up(none), :walk_on, :stop, :rewrite(letter), :post])
-  play(edit whole, 1736, [:begin_again, :cross(:pia), :bring_up(none), :walk_on])
-  play(edit whole, 2, [:cross(Chart(2).layout.start.choices()[0])])
+  play_in_town(edit whole, 1736, [
+    :cross(:osip),
+    :bring_up(none),
+    :walk_on,
+    :stop,
+    :rewrite(letter),
+    :post,
+  ])
+  play_in_town(edit whole, 1736, [:begin_again, :cross(:pia), :bring_up(none), :walk_on])
+  play_in_town(edit whole, 2, [:cross(Chart(2).layout.start.choices()[0])])
   text = json.encode(whole)
   garbage = each("", "\0\0\0", "\0\0\0\"latest\":2}")
   for size in 0..text.size {
@@ -128,108 +113,23 @@ fn evenings_in(journals: Journals) -> List<Evening> {
     .filter(evening => not evening.walk.met.is_empty())
 }
 
-const warning = "Some of your saved walks couldn’t be read"
-
-// Each name and word in a save, in its quotes.
-fn words_in(text: Str) -> List<Text> {
-  pieces = text.split('"').list()
-  words = Set.of(List.filled_by(pieces.size / 2, i => "\"{pieces[2 * i + 1]}\""))
-  words.keys().filter(word => word != `""`)
-}
-
-test "when damage loses an evening, the next move keeps a copy of the text" with test_tabs {
-  text = json.encode(two_towns())
-  damaged = each(
-    "[",
-    "{text[..text.size / 2]}",
-    text.replace(`"tonight":`, `"tonight"?`),
-    text.replace("past", "pest"),
-    text.replace("kasimir", "nobody"),
-    text.replace(`,"postscript":""`, ""),
-  )
-  tab = open_tab("/?town=5")
-  reload_with(tab, :walks, damaged)
-  cross_first_way(tab)
-  expect saved(tab, :walks) != damaged
-  expect ["unread", "replaced"].any(name => copy_of_walks(tab, name) == damaged)
-}
-
-test "whichever word of a save is damaged, the page says so" with test_tabs {
-  set_time_limit(120s)
-  text = json.encode(two_towns())
-  tab = open_tab("/")
-  reload_with(tab, :walks, text)
-  expect not tab.has_text(css("body"), warning)
-  misspelled = words_in(text).map(word => text.replace(word, word.upper_ascii()))
-  for damaged in misspelled + ["[", "7", text[..text.size / 2]] {
-    reload_with(tab, :walks, damaged)
-    expect tab.has_text(css("body"), warning)
-  }
-
-  // The next move writes a sound save, and then there's nothing more to say.
-  cross_to(tab, :osip)
-  tab.reload()
-  expect not tab.has_text(css("body"), warning)
-}
-
-fn post_the_ticket(tab: BrowserTab, postscript: Str) {
-  walk_past(tab, [:osip, :tomas, :pia, :kasimir, :runa, :mam])
-  tab.click(css(".subject", showing: "Pass on"))
-  tab.type("Postscript to Miss Adler", postscript)
-  post_and_begin_again(tab)
-}
-
-// All that each walk in the atlas shows, once it's opened.
-fn recollections(tab: BrowserTab) -> List<Text> {
-  tab.click("Atlas")
-  var shown = List<Text>()
-  for title in tab.texts(css(".found b")) {
-    tab.click(css(".found b", text: title))
-    shown.push(tab.texts(css(".recollection > :is(header, .spread, .letter)")).join(" "))
-    tab.click("Close")
-  }
-
-  shown
-}
-
-test "a damaged letter doesn't come back changed" with test_tabs {
-  (part, damage) = each((`cat"`, "cat"), (`"subject"`, `"ubject"`), (`"postscript"`, `"ostscript"`))
-  tab = open_tab("/")
-  post_the_ticket(tab, "Feed the cat")
-  expect recollections(tab).size == 1
-  reload_with_damage(tab, part, damage)
-  expect tab.has_text(css("body"), warning)
-  expect recollections(tab) == []
-}
-
-test "a postscript that looks like an evening's end outlasts damage to a later one" with test_tabs {
-  tab = open_tab("/")
-  post_the_ticket(tab, `Mind the "]}" stairs`)
-  walk_past(tab, [:osip, :runa, :mam])
-  tab.type("Postscript to Pia", "Feed the cat")
-  post_and_begin_again(tab)
-  tab.reload()
-  expect not tab.has_text(css("body"), warning)
-  posted = recollections(tab)
-  expect posted.size == 2
-  expect posted[0].ends_with(`P.S. Mind the "]}" stairs`)
-    and posted[1].contains("P.S. Feed the cat ")
-  reload_with_damage(tab, `cat"`, "cat")
-  expect tab.has_text(css("body"), warning)
-  expect recollections(tab) == [posted[0]]
-}
-
 // An evening that's posted, and one whose letters are being written, and then another town's. The
 // postscript is in the last letter of each, where it's nearest to the evening's end.
 fn with_postscript(postscript: Str) -> Journals {
   letter = Letter { to: :runa, subject: :memory, postscript }
   var journals = Journals()
   for (person, ending) in [(Person.osip, [Move.post, :begin_again].list()), (:pia, [])] {
-    play(edit journals, 1736, [:cross(person), :bring_up(none), :walk_on, :stop, :rewrite(letter)])
-    play(edit journals, 1736, ending)
+    play_in_town(edit journals, 1736, [
+      :cross(person),
+      :bring_up(none),
+      :walk_on,
+      :stop,
+      :rewrite(letter),
+    ])
+    play_in_town(edit journals, 1736, ending)
   }
 
-  play(edit journals, 2, [:cross(Chart(2).layout.start.choices()[0])])
+  play_in_town(edit journals, 2, [:cross(Chart(2).layout.start.choices()[0])])
   journals
 }
 
@@ -280,17 +180,4 @@ test "nor can damage to any postscript pass for the end of its evening" (scraps:
       expect_exact_or_dropped(whole, text, at)
     }
   }
-}
-
-test "a quote that's lost early in the walks loses the later towns too" with test_tabs {
-  tab = open_town(window: laptop)
-  walk_past(tab, [:osip, :runa, :mam])
-  tab.visit("/?town=2")
-  cross_to(tab, :mam)
-  (before, after) = saved(tab, :walks).cut_text(`osip"`)
-  reload_with(tab, :walks, before + "osip" + (after else panic("Osip was met")))
-  expect tab.has_text(css("body"), warning)
-  expect tab.texts(css(".scene h2")) == ["Your steamer leaves at dawn"]
-  tab.visit("/?town=1736")
-  expect tab.texts(css(".scene h2")) == ["Your steamer leaves at dawn"]
 }

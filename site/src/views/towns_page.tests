@@ -1,5 +1,5 @@
 import test_tabs { BrowserTab, css, open_tab }
-import ../page_helpers { cross_first_way, laptop, open_town, say_goodbye, walk_past }
+import ../page_helpers { cross_first_way, laptop, open_town, walk_past }
 import ../storage_helpers { has_saved }
 
 test "each town keeps its own walk and its own atlas" with test_tabs {
@@ -17,14 +17,6 @@ test "each town keeps its own walk and its own atlas" with test_tabs {
   expect tab.texts(css(".scene h2")) == ["There are no more bridges"]
 }
 
-test "a later visit comes back to the town that was last walked in" with test_tabs {
-  first = open_tab("/?town=5")
-  cross_first_way(first)
-  first.close()
-  tab = open_tab("/")
-  expect tab.address() == "/?town=5" and tab.count(css(".pin.beside")) == 1
-}
-
 test "a bridge that was picked in one town isn't picked in the next" with test_tabs {
   tab = open_tab("/")
   tab.click("Towns")
@@ -33,14 +25,6 @@ test "a bridge that was picked in one town isn't picked in the next" with test_t
   tab.back()
   expect tab.texts(css(".caption"))
     == ["Choose someone on a lit bridge, to see what the crossing would cost."]
-}
-
-test "two tabs in different towns leave each other alone" with test_tabs {
-  (one, other) = (open_tab("/"), open_tab("/?town=5"))
-  cross_first_way(other)
-  say_goodbye(one, :osip)
-  expect one.texts(css(".district.here")) == ["Lantern Isle"]
-  expect other.count(css(".pin.beside")) == 1 and other.address() == "/?town=5"
 }
 
 fn numbers_in(tab: BrowserTab, list: Str) -> List<Int> {
