@@ -1,7 +1,10 @@
+import test_tabs { BrowserTab, css, open_tab }
 import ./endings { ending_of, endings_from }
 import ./evening { Letter }
 import ./helpers { after_meeting_osip }
 import ./map/chart { Chart }
+import ./page_helpers { cross_to, end_walk_early, in_letter, open_town, say_goodbye, walk_past }
+import ./plan_helpers { add_to_plan, advice_of, plan_of, remove_from_plan }
 
 fn ways_that_keep(plan: Plan, evening: Evening) -> List<Person> {
   Person.all.filter(next => is_kept_by_crossing(plan, evening, next))
@@ -66,4 +69,113 @@ test "at every turn of every evening, the answers agree with playing it out" {
   for ending in [none, some(endings[0]), some(endings[3])] {
     _ = check_all_play(Plan { ending, people }, Evening(start))
   }
+}
+
+fn is_warned_of_stopping(tab: BrowserTab) -> Bool {
+  tab.click("End the walk here")
+  is_warned = tab.has_text(css("dialog"), "instead. This gives up your plan.")
+  tab.click("Keep walking")
+  is_warned
+}
+
+test "each way says what it does to a planned ending, and stopping warns" with test_tabs {
+  tab = open_tab("/")
+  expect advice_of(tab) == ([], [])
+  add_to_plan(tab, ending: "Letters to Osip and Pia")
+  expect advice_of(tab) == ([:kasimir], [:osip, :pia])
+  expect tab.is_visible("Kasimir on Laundry Bridge: you can cross from here, keeps to your plan")
+  say_goodbye(tab, :kasimir)
+  expect advice_of(tab) == ([:tomas, :adler], [:osip, :runa])
+  expect is_warned_of_stopping(tab)
+
+  // Nothing is forbidden, and once the plan is lost there's no more advice.
+  say_goodbye(tab, :osip)
+  expect plan_of(tab)[0] == "Your plan is out of reach tonight"
+  expect advice_of(tab) == ([], []) and not is_warned_of_stopping(tab)
+}
+
+test "the ways go by the whole plan, and by what has already been said" with test_tabs {
+  tab = open_town(has_full_notebook: true)
+  add_to_plan(tab, people: [:pia, :kasimir])
+  expect advice_of(tab) == ([:osip], [:pia, :kasimir])
+  say_goodbye(tab, :osip)
+  expect advice_of(tab) == ([:adler], [:tomas, :kasimir, :runa])
+  say_goodbye(tab, :adler)
+  cross_to(tab, :pia)
+  expect tab.texts(css(".option:has(.planned) .prompt")) == ["Speak of Miss Adler’s sight"]
+  expect tab.texts(css(".planned")) == ["in your plan"]
+  expect plan_of(tab) == ["Your plan is still possible", "Put right: Pia and Kasimir"]
+  tab.click("Just stay a while")
+  expect plan_of(tab)[0] == "Your plan is out of reach tonight"
+  tab.click("Walk on to Ropewalk")
+  expect tab.texts(css(".way b")) == ["Kasimir"] and not tab.has_text(css(".way"), "plan")
+  remove_from_plan(tab, people: [:pia])
+  expect plan_of(tab)[0] == "Your plan is still possible" and advice_of(tab) == ([:kasimir], [])
+  add_to_plan(tab, people: [:pia])
+  expect plan_of(tab) == ["Your plan is out of reach tonight", "Put right: Pia and Kasimir"]
+
+  // Kasimir could still be put right, but the plan can't be done.
+  cross_to(tab, :kasimir)
+  expect tab.is_visible("Unfold Pia’s drawing") and tab.count(css(".planned")) == 0
+}
+
+test "stopping is no loss if a letter can do the rest, and the letter is marked but not chosen"
+    with test_tabs {
+  tab = open_town(has_full_notebook: true)
+  add_to_plan(tab, people: [:tomas])
+  say_goodbye(tab, :osip)
+  expect not is_warned_of_stopping(tab)
+  end_walk_early(tab)
+  expect tab.texts(css(in_letter(:tomas, "[aria-pressed=true]"))) == ["Apologize"]
+  expect tab.has_text(css(".subject:has(.planned)"), "Pass on: Father’s watch")
+  expect plan_of(tab)[0] == "Your plan is still possible"
+  is_passed_on = each(false, true)
+  if is_passed_on { tab.click(css(".subject:has(.planned)")) }
+  tab.click("Post all 6 letters")
+  expect plan_of(tab)[0]
+    == (if is_passed_on {
+      "You did all that you planned"
+    } else {
+      "Your plan will keep for another evening"
+    })
+}
+
+test "following the marks puts right the most that an evening can" with test_tabs {
+  tab = open_town(has_full_notebook: true)
+  add_to_plan(tab, people: [:mam, :tomas, :adler, :kasimir, :runa])
+  for person in [Person.osip, :tomas, :pia, :kasimir, :runa, :mam] {
+    expect advice_of(tab).0 == [person]
+    cross_to(tab, person)
+    is_marked = tab.count(css(".planned")) == 1
+    expect is_marked == (person is not :osip | :pia)
+    tab.click(if is_marked { css(".option:has(.planned)") } else { "Just stay a while" })
+    tab.click(css(".actions .primary"))
+  }
+
+  tab.click(css(".subject:has(.planned)"))
+  tab.click("Post the letter")
+  expect tab.texts(css(".tally")) == ["6 goodbyes, 1 letter, 5 things put right"]
+  expect plan_of(tab)[0] == "You did all that you planned"
+}
+
+test "a flagged way still shows whom it loses, and that it would be lost itself" with test_tabs {
+  tab = open_tab("/")
+  add_to_plan(tab, ending: "Letters to Mam and Runa")
+  walk_past(tab, [:osip, :tomas, :adler])
+  expect tab.count(css(".at:has(.keeps) .toll .portrait")) == 2
+  tab.hover(css("[data-way=runa]"))
+  expect tab.texts(css(".pin.at_stake .name")) == ["Pia", "Kasimir"]
+  expect advice_of(tab) == ([:kasimir], [:runa])
+}
+
+test "the question about stopping follows a plan that's changed in another tab" with test_tabs {
+  (one, other) = (open_tab("/"), open_tab("/"))
+  say_goodbye(one, :kasimir)
+  one.click("End the walk here")
+  add_to_plan(other, ending: "Letters to Osip and Pia")
+  expect one.has_text(css("dialog"), "This gives up your plan.")
+  remove_from_plan(other, ending: "Letters to Osip and Pia")
+  expect not one.has_text(css("dialog"), "This gives up your plan.")
+  one.click("Sit down and write")
+  expect other.texts(css(".scene h2")) == ["You go no further"]
 }

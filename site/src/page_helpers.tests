@@ -63,29 +63,3 @@ pub fn post_and_begin_again(tab: BrowserTab) {
   tab.click(css(".actions .primary"))
   tab.click("Walk it again")
 }
-
-// An ending goes by its title in the atlas.
-pub fn add_to_plan(tab: BrowserTab, people: [Person] = [], ending: Str? = none) {
-  replan(tab, "Add to plan", people, ending)
-}
-
-pub fn remove_from_plan(tab: BrowserTab, people: [Person] = [], ending: Str? = none) {
-  replan(tab, "Remove from plan", people, ending)
-}
-
-fn replan(tab: BrowserTab, verb: Str, people: [Person], ending: Str?) {
-  for person in people { click_on_screen(tab, "Notebook", "{verb}: {person.called}") }
-  if ending is some(title) { click_on_screen(tab, "Atlas", "{verb}: {title}") }
-}
-
-fn click_on_screen(tab: BrowserTab, screen: Str, button: Str) {
-  tab.click(screen)
-  tab.click(button)
-  tab.click("Walk")
-}
-
-// As many people as one evening can put right, and an ending. It takes a full notebook.
-pub fn make_long_plan(tab: BrowserTab) {
-  people = [Person.mam, :tomas, :adler, :kasimir, :runa]
-  add_to_plan(tab, people: people, ending: "A letter to Miss Adler")
-}

@@ -1,6 +1,7 @@
 // What the player sees when a move or a plan can't be saved.
 import test_tabs { BrowserTab, css, open_tab }
-import ../page_helpers { add_to_plan, cross_to, laptop, open_town, walk_past }
+import ../page_helpers { cross_to, laptop, open_town, walk_past }
+import ../plan_helpers { add_to_plan }
 
 with test_tabs
 

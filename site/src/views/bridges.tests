@@ -3,7 +3,8 @@ import ../endings { full_walks }
 import ../layout_helpers {
   Pointer, is_inside, map_above_caption, middle_of, press_at, press_part, tap_face,
 }
-import ../page_helpers { add_to_plan, cross_to, laptop, make_long_plan, open_town, say_goodbye }
+import ../page_helpers { cross_to, laptop, open_town, say_goodbye }
+import ../plan_helpers { add_to_plan, make_long_plan }
 import ../storage_helpers { overwrite }
 
 with test_tabs
