@@ -96,6 +96,7 @@
 .mended { color: #8a5a00; font-style: italic }
 .mended::before { content: "✦ " / "" }
 
+/* views/crossroads.css works from these paddings and margins, and from the button's height. */
 .actions { display: grid; padding: .4rem 0 1.2rem }
 
 .actions.pinned {
@@ -105,12 +106,6 @@
   padding: .9rem .5rem;
   background: linear-gradient(transparent, var(--paper) .8rem);
 }
-
-/* A way is scrolled clear of the pinned button, which is this tall with its padding. */
-.way, .way .option-text { scroll-margin-bottom: 4.5rem }
-
-/* Pinning it takes no height from the panel, which would move the ways if it's scrolled to its end. */
-#crossroads .pinned { margin-bottom: .3rem }
 
 .actions button:not(.primary) {
   border: 1px dashed #bfa87c;
@@ -234,8 +229,6 @@
   .scene { gap: .6rem; padding: 1rem 1rem 0 }
   .scene h2 { font-size: 1.35rem }
   .actions.pinned { padding-block: .6rem .4rem }
-  .way, .way .option-text { scroll-margin-bottom: 3.7rem }
-  #crossroads .pinned { margin-bottom: 1.1rem }
 }
 
 /* Stet's look exempts a chosen thing from high contrast, which would mix our colors with the theme's.

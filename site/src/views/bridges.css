@@ -23,10 +23,12 @@
   height: 0;
 }
 
-/* On a phone the pins crowd together, and a stray tap on a picked one can't be undone. So a pin is
-   only as wide as its face, every face lies above every name, and every name above the pins' empty
-   corners. A transform or a z-index on the pin itself would lift all of it together, which is why its
-   two parts are scaled one by one. */
+/* On a phone the pins crowd together. So a pin is only as wide as its face, every face lies above
+   every name, and every name above the pins' empty corners. A transform or a z-index on the pin itself
+   would lift all of it together, which is why its two parts are scaled one by one.
+
+   That decides who is seen, and so who is picked. Parts can still overlap, and it's press_by_pointer
+   in bridges.stet that keeps a stray tap from crossing. */
 .pin {
   --face: clamp(28px, 5.8cqw, 68px);
   --ring: #2b2846;

@@ -14,7 +14,7 @@ import ../outlook { Standing }
 import ../people { Person }
 import ../plan_state
 import ../wording { names_of }
-import ./crossroads { scroll_to_way }
+import ./crossroads { bring_way_to_button }
 import ./portrait { Portrait }
 
 pub view BridgeDeck(chart: Chart, person: Person, standing: Standing) {
@@ -51,7 +51,7 @@ pub view At(point: Point, children: view()) {
 
 pub view Pin(person: Person, standing: Standing) {
   // A browser moves a finger's click onto whatever it takes to be meant, so this is noted earlier.
-  var under_pointer: List<Person> = []
+  var hit = Hit.nobody
 
   live is_picked = standing == :next and game.picked == person
   live label = if @is_picked { "Cross to {person.called}" } else { "{person.called}" }
@@ -65,12 +65,12 @@ pub view Pin(person: Person, standing: Standing) {
       aria-label="{@label} on {game.chart.bridge_name(person)}: {standing.words}{@of_plan}"
       on.pointerenter={game.hover(person)}
       on.pointerleave={game.hover(none)}
-      on.pointerdown={@under_pointer = people_at(event.client_x, event.client_y)}
-      on.pointercancel={@under_pointer = []}
+      on.pointerdown={@hit = hit_at(event.client_x, event.client_y)}
+      on.pointercancel={@hit = :nobody}
       on.click={
         is_by_key = event.click_count == 0
-        press(person, if is_by_key { [person] } else { @under_pointer })
-        @under_pointer = []
+        if is_by_key { pick_or_cross(person) } else { press_by_pointer(@hit, person) }
+        @hit = :nobody
       }
     >
       <span class="name" data-part-of={person.name}>
@@ -89,25 +89,36 @@ pub view Pin(person: Person, standing: Standing) {
   </At>
 }
 
-// Those whose names or faces are drawn at this point of the window, from the top down.
-fn people_at(x: F64, y: F64) -> List<Person> {
-  document.elements_from_point(x, y).filter_map(element => {
+// Whose names or faces are drawn where a finger or the mouse went down.
+type Hit = nobody | one(Person) | several(topmost: Person)
+
+fn hit_at(x: F64, y: F64) -> Hit {
+  drawn = document.elements_from_point(x, y).filter_map(element => {
     part = try element.closest("[data-part-of]")
     Person.from_name(try part.get_attribute("data-part-of"))
   })
+
+  topmost = drawn.first() else return :nobody
+  if drawn.all(person => person == topmost) { :one(topmost) } else { :several(topmost) }
 }
 
-// A press is about whoever is seen there, whichever pin heard it. It crosses only if that's the
-// picked person, with nobody else beneath.
-fn press(heard_by: Person, drawn: [Person]) {
-  person = drawn.first() else heard_by
-  if game.picked == person and not drawn.is_empty() and drawn.all(other => other == person) {
-    game.cross(person)
-    return
+// A press is about whoever is seen there, whichever pin heard it. A crossing can't be undone, so
+// where there's any doubt, the press only picks.
+fn press_by_pointer(hit: Hit, heard_by: Person) {
+  match hit {
+    :one(person) => pick_or_cross(person)
+    :several(topmost) => pick_on_map(topmost)
+    :nobody => pick_on_map(heard_by)
   }
+}
 
+fn pick_or_cross(person: Person) {
+  if game.picked == person { game.cross(person) } else { pick_on_map(person) }
+}
+
+fn pick_on_map(person: Person) {
   game.pick(person)
-  if game.considered == person { scroll_to_way(person) }
+  if game.considered == person { bring_way_to_button(person) }
 }
 
 // The faces of those who would be lost by crossing this bridge, if there's room for them.

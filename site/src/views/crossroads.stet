@@ -72,17 +72,16 @@ task ask_to_stop {
   @asked_about = none
 }
 
-// Coming to the way from the top leaves it as near to the Cross button as it can be. If there isn't
-// room for all of it, its first lines show.
-pub fn scroll_to_way(person: Person) {
+// For a pick on the map. Coming to the way from the top leaves it as near to the Cross button as it
+// can be. If there isn't room for all of it, its first lines show.
+pub fn bring_way_to_button(person: Person) {
   Window.scroll("crossroads", 0, 0)
   Window.scroll_into_view("way-{person.name}")
 }
 
-// This scrolls as little as it can, since the way is under the pointer. If there isn't room for all
-// of its words, the first ones show.
-fn pick_way(person: Person) {
-  game.pick(person)
+// For a pick in the panel. This scrolls as little as it can, since the way is under the pointer. If
+// there isn't room for all of its words, the first ones show.
+fn nudge_way_into_view(person: Person) {
   Window.scroll_into_view("way-{person.name}-words")
   Window.scroll_into_view("way-{person.name}-name")
 }
@@ -98,7 +97,10 @@ view Way(person: Person) {
     aria-pressed={game.picked == person}
     on.pointerenter={game.hover(person)}
     on.pointerleave={game.hover(none)}
-    on.click={pick_way(person)}
+    on.click={
+      game.pick(person)
+      nudge_way_into_view(person)
+    }
   >
     <Portrait person={person}/>
     <span id="way-{person.name}-words" class="option-text">
