@@ -5,6 +5,7 @@ import widgets/toasts
 import ./evening { Letter }
 import ./journal { Journals, Move }
 import ./map/chart as charts { Chart, TownNumber }
+import ./map/crowd as crowds { Crowd }
 import ./people { Gift, Person }
 import ./save/walks { are_walks_damaged, read_walks }
 
@@ -31,7 +32,10 @@ pub live evening = @kept.tonight
 pub live finished = @kept.finished()
 pub live things_said = @journals.things_said()
 pub live is_choosing = @evening.stage == :choosing
-pub live is_on_bridge = @evening.companion() is not none
+live walk = @evening.walk
+live companion = @evening.companion()
+pub live is_on_bridge = @companion is not none
+pub live crowd = Crowd { chart: @chart, walk: @walk, companion: @companion }
 pub live has_sailed = @evening.stage == :posted
 
 pub var picked: Person? = none

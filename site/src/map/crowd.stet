@@ -1,6 +1,6 @@
 // The room that the pins take up on the map, and what that leaves for the walker, the tolls and
-// the districts' names. Sizes here follow the views' style sheets, and views/trail.tests tries them
-// there.
+// the districts' names. Sizes here follow the views' style sheets, and views/trail.tests tries
+// them there.
 import ../foresight { lost_by_crossing }
 import ../people { Person }
 import ../town { District }
@@ -35,17 +35,21 @@ const deepest_wade = 60.0
 // The figure is drawn around its point, and it's the feet that stand on the ground.
 const to_the_feet = Point { x: 0.0, y: 25.0 }
 
+// All that decides where the pins are and how large. `companion` is the person on whose bridge the
+// walker is standing, if any.
+pub data Crowd { chart: Chart, walk: Walk, companion: Person? }
+
 // How far the walker stands from the end of their trail, to be seen among the pins.
-pub fn step_aside(chart: Chart, walk: Walk, is_on_bridge: Bool, scale: Scale) -> Point {
-  pins = pin_patches(chart, walk, is_on_bridge, scale)
-  end = end_of_trail(chart, walk, is_on_bridge)
+pub fn Crowd.step_aside(self, scale: Scale) -> Point {
+  pins = @pin_patches(scale)
+  end = @end_of_trail()
   if walker_patch(scale, end).share_under(pins) == 0.0 { return Point { x: 0.0, y: 0.0 } }
-  ashore = best_spot(end, footholds(chart, walk, is_on_bridge, 0.0), pins, scale)
+  ashore = best_spot(end, @footholds(0.0), pins, scale)
   if walker_patch(scale, ashore).share_under(pins) <= most_hidden_ashore {
     return ashore.minus(end)
   }
 
-  best_spot(end, footholds(chart, walk, is_on_bridge, deepest_wade), pins, scale).minus(end)
+  best_spot(end, @footholds(deepest_wade), pins, scale).minus(end)
 }
 
 fn best_spot(end: Point, others: [Point], pins: [Patch], scale: Scale) -> Point {
@@ -56,18 +60,18 @@ fn best_spot(end: Point, others: [Point], pins: [Patch], scale: Scale) -> Point 
 }
 
 // The districts whose names would have nothing over them.
-pub fn clear_names(chart: Chart, walk: Walk, is_on_bridge: Bool, scale: Scale) -> List<District> {
-  spot = end_of_trail(chart, walk, is_on_bridge).plus(step_aside(chart, walk, is_on_bridge, scale))
-  taken = pin_patches(chart, walk, is_on_bridge, scale) + [walker_patch(scale, spot)]
-  chart.layout.land.districts()
-    .filter(district => name_patch(chart, district, scale).share_under(taken) == 0.0)
+pub fn Crowd.clear_names(self, scale: Scale) -> List<District> {
+  spot = @end_of_trail().plus(@step_aside(scale))
+  taken = @pin_patches(scale) + [walker_patch(scale, spot)]
+  @chart.layout.land.districts()
+    .filter(district => name_patch(@chart, district, scale).share_under(taken) == 0.0)
 }
 
 // The smallest scale from which this person's toll is always clear. It's left off below that.
-pub fn toll_shows_from(chart: Chart, walk: Walk, person: Person) -> Scale? {
+pub fn Crowd.toll_shows_from(self, person: Person) -> Scale? {
   var smallest: Scale? = none
   for scale in reverse Scale.all {
-    if not clear_tolls(chart, walk, scale).has(person) { break }
+    if not @clear_tolls(scale).has(person) { break }
     smallest = scale
   }
 
@@ -75,13 +79,11 @@ pub fn toll_shows_from(chart: Chart, walk: Walk, person: Person) -> Scale? {
 }
 
 // Those whose tolls would touch nobody else's name or face. Of two tolls that touch, one stays.
-fn clear_tolls(chart: Chart, walk: Walk, scale: Scale) -> List<Person> {
-  var taken = Person.all.map(person => pin_patch(chart, walk, false, scale, person).with_lean())
+fn Crowd.clear_tolls(self, scale: Scale) -> List<Person> {
+  var taken = Person.all.map(person => @pin_patch(scale, person).with_lean())
   var clear = List<Person>()
-  for person in walk.choices() {
-    lost = lost_by_crossing(walk, person).size
-    if lost == 0 { continue }
-    toll = toll_patch(scale, streets.waiting_place(chart, person), lost)
+  for person in @walk.choices() {
+    toll = @toll_patch(scale, person) else continue
     if toll.share_under(taken) > 0.0 { continue }
     taken.push(toll)
     clear.push(person)
@@ -90,30 +92,30 @@ fn clear_tolls(chart: Chart, walk: Walk, scale: Scale) -> List<Person> {
   clear
 }
 
-fn end_of_trail(chart: Chart, walk: Walk, is_on_bridge: Bool) -> Point {
-  if is_on_bridge and walk.met.last() is some(person) {
-    streets.waiting_place(chart, person)
+fn Crowd.end_of_trail(self) -> Point {
+  if @companion is some(person) {
+    streets.waiting_place(@chart, person)
   } else {
-    streets.square(chart, walk.here())
+    streets.square(@chart, @walk.here())
   }
 }
 
 // Where else the walker could stand: in the same district, or by either end of the same bridge.
-fn footholds(chart: Chart, walk: Walk, is_on_bridge: Bool, wade: F64) -> List<Point> {
-  layout = chart.layout
-  (middle, paces) = if is_on_bridge and walk.met.last() is some(person) {
-    (layout.sites[Int(person)].middle(), 8)
+fn Crowd.footholds(self, wade: F64) -> List<Point> {
+  layout = @chart.layout
+  (middle, paces, banks) = if @companion is some(person) {
+    (layout.sites[Int(person)].middle(), 8, 2)
   } else {
-    (layout.squares[walk.here()], 16)
+    (layout.squares[@walk.here()], 16, 1)
   }
 
-  districts = walk.stops[walk.stops.size - (if is_on_bridge { 2 } else { 1 })..]
+  districts = @walk.stops[@walk.stops.size - banks..]
   var spots = List<Point>()
   for across in -paces..=paces {
     for down in -paces..=paces {
       ground = middle.plus(Point { x: F64(across), y: F64(down) }.times(15.0))
       if not districts.any(district => layout.land.is_inland(ground, district, -wade)) { continue }
-      spot = streets.bend(chart, ground).minus(to_the_feet)
+      spot = streets.bend(@chart, ground).minus(to_the_feet)
 
       // The map keeps some room above the drawing, for the pins.
       if 40.0 <= spot.x <= width - 40.0 and -35.0 <= spot.y <= height - 40.0 { spots.push(spot) }
@@ -165,30 +167,27 @@ fn name_patch(chart: Chart, district: District, scale: Scale) -> Patch {
 
 // Wherever a pin or its toll may be drawn until the next move, so that picking one disturbs
 // nothing.
-fn pin_patches(chart: Chart, walk: Walk, is_on_bridge: Bool, scale: Scale) -> List<Patch> {
+fn Crowd.pin_patches(self, scale: Scale) -> List<Patch> {
   var patches = List<Patch>()
   for person in Person.all {
-    patches.push(pin_patch(chart, walk, is_on_bridge, scale, person))
-    lost = if is_on_bridge { 0 } else { lost_by_crossing(walk, person).size }
-    if lost > 0 {
-      patches.push(toll_patch(scale, streets.waiting_place(chart, person), lost))
-    }
+    patches.push(@pin_patch(scale, person))
+    if @toll_patch(scale, person) is some(toll) { patches.push(toll) }
   }
 
   patches
 }
 
-fn pin_patch(chart: Chart, walk: Walk, is_on_bridge: Bool, scale: Scale, person: Person) -> Patch {
+fn Crowd.pin_patch(self, scale: Scale, person: Person) -> Patch {
   (face, font) = (scale.grown(28.0, 5.8), scale.grown(10.5, 1.65))
-  is_beside = is_on_bridge and walk.met.last() == person
-  can_pick = not is_on_bridge and walk.can_cross(person)
-  size = if can_pick { 1.15 } else if walk.met.has(person) and not is_beside { 0.85 } else { 1.0 }
+  is_beside = @companion == person
+  can_pick = @companion is none and @walk.can_cross(person)
+  size = if can_pick { 1.15 } else if @walk.met.has(person) and not is_beside { 0.85 } else { 1.0 }
   label = font * (1.1 + ems_in(person.called))
   picked = if can_pick { size * font * (1.1 + ems_in("Cross")) } else { 0.0 }
   across = max(max(min(size, 1.0) * label, picked), size * (face + 6.0))
   foot = 0.14 * face + (if is_beside { scale.grown(11.0, 2.3) } else { 0.0 })
   top = foot + size * (face + 9.0 + 1.45 * font)
-  scale.patch(streets.waiting_place(chart, person), across, -top, -foot)
+  scale.patch(streets.waiting_place(@chart, person), across, -top, -foot)
 }
 
 // Near a side of the map, a pin's name leans toward the middle.
@@ -198,7 +197,12 @@ fn Patch.with_lean(self) -> Patch {
   Patch { ..self, left: @left + min(lean, 0.0), right: @right + max(lean, 0.0) }
 }
 
-fn toll_patch(scale: Scale, at: Point, faces: Size) -> Patch {
+// There's a toll only where a crossing could be made now, and would lose someone.
+fn Crowd.toll_patch(self, scale: Scale, person: Person) -> Patch? {
+  if @companion is not none { return none }
+  faces = lost_by_crossing(@walk, person).size
+  if faces == 0 { return none }
+  at = streets.waiting_place(@chart, person)
   (face, top) = (scale.grown(14.0, 2.5), scale.grown(0.0, 1.6))
   step = face + 2.0 + min(0.0, scale.grown(0.0, 1.0) - 8.0)
   across = scale.grown(10.0, 1.5) * 3.3 + 9.0 + face + step * F64(faces - 1)

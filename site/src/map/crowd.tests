@@ -1,8 +1,9 @@
 import ./chart as charts { last_town }
 
-// One walk for each different way that the map can look, on a bridge or off it.
-fn scenes_from(start: Walk, is_on_bridge: Bool) -> List<Walk> {
-  var scenes = Map<(List<Person>, District, Person?), Walk>(), open: List<Walk> = [start]
+// One for each different way that the map can look, on a bridge or off it.
+fn crowds_in(chart: Chart, is_on_bridge: Bool) -> List<Crowd> {
+  var scenes = Map<(List<Person>, District, Person?), Walk>()
+  var open: List<Walk> = [chart.layout.start]
   while open.pop() is some(walk) {
     open.append(walk.choices().filter_map(next => walk.across(next)))
     companion = if is_on_bridge { walk.met.last() } else { none }
@@ -10,7 +11,7 @@ fn scenes_from(start: Walk, is_on_bridge: Bool) -> List<Walk> {
     scenes[(walk.missed(), walk.here(), companion)] = walk
   }
 
-  scenes.values()
+  scenes.map(((_, _, companion), walk) => Crowd { chart, walk, companion })
 }
 
 // The patches are roomier than what's drawn, and views/trail.tests looks at the worst of these.
@@ -18,13 +19,10 @@ test "in every town, the pins leave the walker somewhere to be seen" {
   set_time_limit(10m)
   (part, is_on_bridge) = (each(0..4), each(false, true))
   for number in 1 + part..=last_town by 4 {
-    chart = Chart(number)
-    for walk in scenes_from(chart.layout.start, is_on_bridge) {
+    for crowd in crowds_in(Chart(number), is_on_bridge) {
       for scale in walker_scales {
-        spot =
-          end_of_trail(chart, walk, is_on_bridge).plus(step_aside(chart, walk, is_on_bridge, scale))
-        hidden =
-          walker_patch(scale, spot).share_under(pin_patches(chart, walk, is_on_bridge, scale))
+        spot = crowd.end_of_trail().plus(crowd.step_aside(scale))
+        hidden = walker_patch(scale, spot).share_under(crowd.pin_patches(scale))
         expect (number, hidden < (if scale == :small { 0.5 } else { 0.1 })) == (number, true)
       }
     }
@@ -48,18 +46,18 @@ fn is_ashore(chart: Chart, district: District, point: Point) -> Bool {
 
 test "a walker who steps aside never sets foot in another district" {
   chart = Chart(each(2, 41, 742, 990, 1736, 2273, 2285, 5698))
-  for walk in scenes_from(chart.layout.start, false) {
-    square = streets.square(chart, walk.here())
-    feet = square.plus(step_aside(chart, walk, false, :small)).plus(to_the_feet)
+  for crowd in crowds_in(chart, is_on_bridge: false) {
+    here = crowd.walk.here()
+    feet = streets.square(chart, here).plus(crowd.step_aside(:small)).plus(to_the_feet)
     ground = chart.layout.land.districts().filter(district => is_ashore(chart, district, feet))
-    expect ground == [walk.here()] or (ground == [] and chart.number != 1736)
+    expect ground == [here] or (ground == [] and chart.number != 1736)
   }
 }
 
 test "the walker stays put when nothing is in the way" {
   chart = Chart(1736)
-  expect step_aside(chart, chart.layout.start, false, each(walker_scales))
-    == Point { x: 0.0, y: 0.0 }
+  at_home = Crowd { chart, walk: chart.layout.start, companion: none }
+  expect at_home.step_aside(each(walker_scales)) == Point { x: 0.0, y: 0.0 }
 }
 
 test "a name that's shown is inside the drawing, and clear of the other names" {

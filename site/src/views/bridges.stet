@@ -6,7 +6,6 @@ import ../advice { advice_on }
 import ../foresight { lost_by_crossing }
 import ../game
 import ../map/chart { Chart }
-import ../map/crowd { toll_shows_from }
 import ../map/land { height, width }
 import ../map/point { Point }
 import ../map/streets
@@ -125,7 +124,7 @@ fn pick_on_map(person: Person) {
 view Toll(person: Person) {
   live lost = lost_by_crossing(game.evening.walk, person)
 
-  if toll_shows_from(game.chart, game.evening.walk, person) is some(scale) {
+  if game.crowd.toll_shows_from(person) is some(scale) {
     <span
       class="toll from-{scale.name}"
       class.behind={game.picked is some(picked) and picked != person}

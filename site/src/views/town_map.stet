@@ -1,6 +1,5 @@
 // The map. The drawing keeps its shape in the middle, and the land runs on to fill the rest.
 import ../game
-import ../map/crowd { clear_names }
 import ../map/land { height, width }
 import ../map/streets
 import ../outlook { standing_of }
@@ -13,8 +12,8 @@ import ./trail { Trail }
 pub view TownMap() {
   live walk = game.evening.walk
   live standings = Person.all.map(person => standing_of(person, game.evening, game.considered))
-  live clear_if_medium = clear_names(game.chart, @walk, game.is_on_bridge, :medium)
-  live clear_if_large = clear_names(game.chart, @walk, game.is_on_bridge, :large)
+  live clear_if_medium = game.crowd.clear_names(:medium)
+  live clear_if_large = game.crowd.clear_names(:large)
 
   <section
     class="map"

@@ -1,6 +1,6 @@
 // The walker, the way they have come, and the way they are thinking of going.
 import ../game
-import ../map/crowd { step_aside, walker_scales }
+import ../map/crowd { walker_scales }
 import ../map/land { height, width }
 import ../map/point { first_stretch, length_of, path_through }
 import ../map/streets
@@ -45,12 +45,8 @@ pub view Trail() {
 }
 
 view Walker(is_moving: Bool) {
-  live walk = game.evening.walk
-
   // In cqw, of which the drawing is 100 wide.
-  live steps = walker_scales.map(
-    scale => step_aside(game.chart, @walk, game.is_on_bridge, scale).times(100.0 / width)
-  )
+  live steps = walker_scales.map(scale => game.crowd.step_aside(scale).times(100.0 / width))
 
   <div
     class="walker"
