@@ -13,16 +13,21 @@ import ./streets
 // Pins keep a readable size, so they cover more of a smaller map. Room is worked out for a drawing
 // that's this many pixels wide, and the style sheets go by that until they reach the next.
 pub table Scale | pixels: F64 {
-  tiny          | 245.0
-  small         | 265.0
-  phone         | 290.0
-  tall_phone    | 360.0
-  medium        | 480.0
-  large         | 640.0
+  px245         | 245.0
+  px265         | 265.0
+  px290         | 290.0
+  px360         | 360.0
+  px480         | 480.0
+  px640         | 640.0
 }
 
-// The tolls need every scale, so that few are left off. The walker makes do with these.
-pub const walker_scales: List<Scale> = [:small, :medium, :large]
+// The tolls need every scale, so that few are left off. The walker and the districts' names make do
+// with three.
+pub table MapSize | scale: Scale {
+  small           | :px265
+  medium          | :px480
+  large           | :px640
+}
 
 // The walker would go this far, in the map's units, to get from wholly hidden to wholly clear.
 const worth_of_being_seen = 1500.0
@@ -40,7 +45,8 @@ const to_the_feet = Point { x: 0.0, y: 25.0 }
 pub data Crowd { chart: Chart, walk: Walk, companion: Person? }
 
 // How far the walker stands from the end of their trail, to be seen among the pins.
-pub fn Crowd.step_aside(self, scale: Scale) -> Point {
+pub fn Crowd.step_aside(self, size: MapSize) -> Point {
+  scale = size.scale
   pins = @pin_patches(scale)
   end = @end_of_trail()
   if walker_patch(scale, end).share_under(pins) == 0.0 { return Point { x: 0.0, y: 0.0 } }
@@ -60,8 +66,9 @@ fn best_spot(end: Point, others: [Point], pins: [Patch], scale: Scale) -> Point 
 }
 
 // The districts whose names would have nothing over them.
-pub fn Crowd.clear_names(self, scale: Scale) -> List<District> {
-  spot = @end_of_trail().plus(@step_aside(scale))
+pub fn Crowd.clear_names(self, size: MapSize) -> List<District> {
+  scale = size.scale
+  spot = @end_of_trail().plus(@step_aside(size))
   taken = @pin_patches(scale) + [walker_patch(scale, spot)]
   @chart.layout.land.districts()
     .filter(district => name_patch(@chart, district, scale).share_under(taken) == 0.0)

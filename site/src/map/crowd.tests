@@ -20,10 +20,10 @@ test "in every town, the pins leave the walker somewhere to be seen" {
   (part, is_on_bridge) = (each(0..4), each(false, true))
   for number in 1 + part..=last_town by 4 {
     for crowd in crowds_in(Chart(number), is_on_bridge) {
-      for scale in walker_scales {
-        spot = crowd.end_of_trail().plus(crowd.step_aside(scale))
-        hidden = walker_patch(scale, spot).share_under(crowd.pin_patches(scale))
-        expect (number, hidden < (if scale == :small { 0.5 } else { 0.1 })) == (number, true)
+      for size in MapSize.all {
+        spot = crowd.end_of_trail().plus(crowd.step_aside(size))
+        hidden = walker_patch(size.scale, spot).share_under(crowd.pin_patches(size.scale))
+        expect (number, hidden < (if size == :small { 0.5 } else { 0.1 })) == (number, true)
       }
     }
   }
@@ -57,14 +57,15 @@ test "a walker who steps aside never sets foot in another district" {
 test "the walker stays put when nothing is in the way" {
   chart = Chart(1736)
   at_home = Crowd { chart, walk: chart.layout.start, companion: none }
-  expect at_home.step_aside(each(walker_scales)) == Point { x: 0.0, y: 0.0 }
+  expect at_home.step_aside(each(MapSize.all)) == Point { x: 0.0, y: 0.0 }
 }
 
 test "a name that's shown is inside the drawing, and clear of the other names" {
   set_time_limit(5m)
   for number in 1..=last_town {
     chart = Chart(number)
-    labels = chart.layout.land.districts().map(district => name_patch(chart, district, :medium))
+    labels = chart.layout.land.districts()
+      .map(district => name_patch(chart, district, MapSize.medium.scale))
     for i, label in labels {
       expect label.left >= 0.0 and label.right <= width and label.bottom <= height
       expect label.share_under(labels[..i]) == 0.0

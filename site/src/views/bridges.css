@@ -115,12 +115,12 @@
 }
 
 /* A toll is left off below the width at which map/crowd.stet finds it clear of the other pins. */
-@container (width < 245px) { .toll.from-tiny { display: none } }
-@container (width < 265px) { .toll.from-small { display: none } }
-@container (width < 290px) { .toll.from-phone { display: none } }
-@container (width < 360px) { .toll.from-tall_phone { display: none } }
-@container (width < 480px) { .toll.from-medium { display: none } }
-@container (width < 640px) { .toll.from-large { display: none } }
+@container (width < 245px) { .toll.from-px245 { display: none } }
+@container (width < 265px) { .toll.from-px265 { display: none } }
+@container (width < 290px) { .toll.from-px290 { display: none } }
+@container (width < 360px) { .toll.from-px360 { display: none } }
+@container (width < 480px) { .toll.from-px480 { display: none } }
+@container (width < 640px) { .toll.from-px640 { display: none } }
 
 /* A tap goes through a toll, so nobody else's may hide the picked pin. */
 .toll.behind { z-index: 1 }

@@ -1,8 +1,8 @@
 // The walker, the way they have come, and the way they are thinking of going.
 import ../game
-import ../map/crowd { walker_scales }
+import ../map/crowd { MapSize }
 import ../map/land { height, width }
-import ../map/point { first_stretch, length_of, path_through }
+import ../map/point { Point, first_stretch, length_of, path_through }
 import ../map/streets
 import ./bridges { At }
 
@@ -44,18 +44,22 @@ pub view Trail() {
   }
 }
 
+// In cqw, of which the drawing is 100 wide.
+fn step_aside_on(size: MapSize) -> Point { game.crowd.step_aside(size).times(100.0 / width) }
+
 view Walker(is_moving: Bool) {
-  // In cqw, of which the drawing is 100 wide.
-  live steps = walker_scales.map(scale => game.crowd.step_aside(scale).times(100.0 / width))
+  live small = step_aside_on(:small)
+  live medium = step_aside_on(:medium)
+  live large = step_aside_on(:large)
 
   <div
     class="walker"
     class.moving={is_moving}
     role="img"
     aria-label="You"
-    style.--small="{@steps[0].x}cqw, {@steps[0].y}cqw"
-    style.--medium="{@steps[1].x}cqw, {@steps[1].y}cqw"
-    style.--large="{@steps[2].x}cqw, {@steps[2].y}cqw"
+    style.--small="{@small.x}cqw, {@small.y}cqw"
+    style.--medium="{@medium.x}cqw, {@medium.y}cqw"
+    style.--large="{@large.x}cqw, {@large.y}cqw"
   >
     <svg viewBox="-16 -40 32 42">
       <path class="coat" d="M-4 -26h8l5 18h-4l-1 8h-3l-1 -8l-1 8h-3l-1 -8h-4Z"/>
