@@ -57,3 +57,9 @@ pub fn press_part(tab: BrowserTab, pointer: Pointer, person: Person, part: Str) 
 }
 
 pub fn tap_face(tab: BrowserTab, person: Person) { press_part(tab, :finger, person, ".head") }
+
+// Each toll overlaps nothing but itself.
+pub fn expect_clear_tolls(tab: BrowserTab) {
+  parts = boxes_of(tab, ".name, .head, .seal, .toll")
+  for toll in boxes_of(tab, ".toll") { expect parts.count(part => part.overlaps(toll)) == 1 }
+}

@@ -1,6 +1,6 @@
 // The room that the pins take up on the map, and what that leaves for the walker, the tolls and
-// the districts' names. Sizes here follow the views' style sheets, and views/trail.tests tries
-// them there.
+// the districts' names. A toll is the "loses" badge that hangs below a pin. Sizes here follow the
+// views' style sheets, and the tests in views/ for town_map, trail and toll try them there.
 import ../foresight { lost_by_crossing }
 import ../people { Person }
 import ../town { District }

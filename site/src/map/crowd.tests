@@ -14,7 +14,7 @@ fn crowds_in(chart: Chart, is_on_bridge: Bool) -> List<Crowd> {
   scenes.map(((_, _, companion), walk) => Crowd { chart, walk, companion })
 }
 
-// The patches are roomier than what's drawn, and views/trail.tests looks at the worst of these.
+// The patches are roomier than what's drawn, and views/town_map.tests looks at the worst of these.
 test "in every town, the pins leave the walker somewhere to be seen" {
   set_time_limit(10m)
   (part, is_on_bridge) = (each(0..4), each(false, true))

@@ -3,7 +3,6 @@ import browser
 import icons { Icon }
 import math { tau }
 import ../advice { advice_on }
-import ../foresight { lost_by_crossing }
 import ../game
 import ../map/chart { Chart }
 import ../map/land { height, width }
@@ -12,9 +11,9 @@ import ../map/streets
 import ../outlook { Standing }
 import ../people { Person }
 import ../plan_state
-import ../wording { names_of }
 import ./crossroads { bring_way_to_button }
 import ./portrait { Portrait }
+import ./toll { Toll }
 
 pub view BridgeDeck(chart: Chart, person: Person, standing: Standing) {
   (from, to) = streets.deck(chart, person)
@@ -118,21 +117,4 @@ fn pick_or_cross(person: Person) {
 fn pick_on_map(person: Person) {
   game.pick(person)
   if game.considered == person { bring_way_to_button(person) }
-}
-
-// The faces of those who would be lost by crossing this bridge, if there's room for them.
-view Toll(person: Person) {
-  live lost = lost_by_crossing(game.evening.walk, person)
-
-  if game.crowd.toll_shows_from(person) is some(scale) {
-    <span
-      class="toll from-{scale.name}"
-      class.behind={game.picked is some(picked) and picked != person}
-      role="img"
-      aria-label="Crossing to {person.called} loses {names_of(@lost)}"
-    >
-      "loses"
-      for other in @lost { <Portrait person={other}/> }
-    </span>
-  }
 }

@@ -1,5 +1,6 @@
 import test_tabs { css, open_tab }
 import ../helpers { secrets_in }
+import ../layout_helpers { boxes_of }
 import ../page_helpers { cross_to, laptop, open_town, post_and_begin_again, say_goodbye, walk_past }
 
 with test_tabs
@@ -81,4 +82,15 @@ test "on a bridge the caption gives the hour or the company, and a gift is a kee
   cross_to(tab, :tomas)
   tab.click("Just stay a while")
   expect tab.texts(css(".received :is(.eyebrow, b)")) == ["News", "Tomas is staying"]
+}
+
+test "on a phone, all that you carry shows while a way is picked" {
+  set_time_limit(120s)
+  tab = open_town(town: 2273, window: (360, 640), is_still: true)
+  walk_past(tab, [:osip, :runa, :kasimir])
+  tab.click(css("[data-way=mam]"))
+  expect tab.is_visible("You carry") and not tab.overflows_horizontally(css("html"))
+  expect tab.texts(css(".pockets li"))
+    == ["Father’s watch", "Runa’s unused ticket", "Kasimir pawned his fiddle"]
+  expect boxes_of(tab, ".pockets li").all(gift => gift.y + gift.height <= 640.0)
 }

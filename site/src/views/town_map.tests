@@ -1,28 +1,10 @@
-import test_tabs { BrowserTab, css, open_tab, wait }
-import ../layout_helpers { is_inside }
+import test_tabs { BoundingBox, BrowserTab, css, open_tab, wait }
+import ../layout_helpers { boxes_of, expect_clear_tolls, is_inside, map_above_caption, shared_by }
 import ../map/chart { Chart }
 import ../map/point { Point, path_through }
 import ../page_helpers { cross_to, open_town, say_goodbye, walk_past }
 
 with test_tabs
-
-test "the map shows who each crossing would cost, before anything is chosen" {
-  tab = open_tab("/")
-  say_goodbye(tab, :osip)
-  expect tab.attribute(css(".toll"), "aria-label")
-    == "Crossing to Runa loses Tomas, Miss Adler, Pia and Kasimir"
-  expect tab.count(css(".toll .portrait")) == 4
-  for person in [Person.tomas, :adler, :pia, :kasimir] {
-    expect tab.count(css(".toll [data-person={person.name}]")) == 1
-  }
-
-  expect tab.texts(css(".cost")) == [
-    "Puts nobody out of reach",
-    "Puts nobody out of reach",
-    "Puts nobody out of reach",
-    "Puts Tomas, Miss Adler, Pia and Kasimir out of reach",
-  ]
-}
 
 test "thinking of a crossing marks those it would cost, and making it loses just those" {
   tab = open_tab("/")
@@ -143,19 +125,6 @@ test "a bridge that has been crossed can't be crossed back" {
   expect tab.is_disabled("Choose a bridge")
 }
 
-test "the trail follows the walker over each bridge, and the pins are numbered in order" {
-  chart = Chart(1736)
-  tab = open_tab("/")
-  walk_past(tab, [:pia, :tomas])
-  wait(3s)
-  line = streets.crossing(chart, 1, :pia) + streets.crossing(chart, 2, :tomas)[1..]
-  expect tab.attribute(css(".trail"), "d") == path_through(line)
-  expect tab.texts(css(".pin.met .name")) == ["Tomas", "Pia"]
-  expect tab.texts(css(".pin.met .order")) == ["2", "1"]
-  tab.hover(css(".pin", text: "Runa"))
-  expect tab.attribute(css(".intention"), "d") == path_through(streets.crossing(chart, 0, :runa))
-}
-
 // Of all the towns, these have the bridges that are nearest to the top, the left and the right.
 test "no pin is cut off, on a phone, a laptop or a large screen" {
   set_time_limit(120s)
@@ -225,4 +194,83 @@ test "wherever the mouse is, a crossing loses just those whom the map had marked
 
   expect tab.texts(css(".pin.beside .name")) == [picked.called]
   expect tab.texts(css(".pin.out_of_reach .name")) == marked
+}
+
+test "a wider map shows more of the districts' names" {
+  set_time_limit(120s)
+  tab = open_town(town: 2, window: (660, 910), is_still: true)
+  expect tab.texts(css(".district"))
+    == ["Candle Island", "Chapel Hill", "Nightingale", "Dyers’ Bank"]
+  tab.resize(995, 768)
+  expect tab.texts(css(".district")).size == 5
+}
+
+test "on a phone, the walker and the district's name are clear of the pins and of each other" {
+  set_time_limit(120s)
+  town = each(1736, 2)
+  tab = open_town(town: town, window: (360, 640), is_still: true)
+  if town == 1736 { walk_past(tab, [:osip, :tomas, :adler]) }
+  wait(1s)
+  (walker, pins) = (tab.bounding_box(css(".walker")), boxes_of(tab, ".name, .head, .toll"))
+  expect not pins.any(part => part.overlaps(walker))
+  expect boxes_of(tab, ".district")
+    .all(label => not (pins + [walker]).any(part => part.overlaps(label)))
+}
+
+fn area_of(box: BoundingBox) -> F64 { box.width * box.height }
+
+fn expect_no_jumble(tab: BrowserTab) {
+  (walker, pins) = (tab.bounding_box(css(".walker")), boxes_of(tab, ".name, .head, .toll"))
+  var hidden = 0.0
+  for part in pins.filter_map(pin => shared_by(pin, walker)) { hidden += area_of(part) }
+  expect hidden < area_of(walker) / 3.0
+
+  expect_clear_tolls(tab)
+  labels = boxes_of(tab, ".district")
+  for label in labels {
+    expect not (pins + [walker]).any(part => part.overlaps(label))
+    expect labels.count(other => other.overlaps(label)) == 1
+  }
+
+  frame = map_above_caption(tab)
+  for box in labels + [walker] { expect is_inside(box, frame) }
+}
+
+// Pins are at their most crowded on a phone, and again at 660 by 910 and 995 by 768, where the
+// drawing has only just grown wide enough to show more names.
+const windows = [(360, 640), (390, 844), (640, 360), (660, 910), (995, 768), (1920, 1080)]
+
+// These pass some of the most crowded squares and bridges in all the towns.
+test "the walker can be seen, and each toll and district's name is clear or left off, on any screen" {
+  set_time_limit(5m)
+  (town, route): (Int, List<Person>) = each(
+    (1736, [:osip, :tomas, :adler]),
+    (990, [:kasimir]),
+    (2273, [:osip, :runa, :kasimir]),
+    (4327, [:tomas, :mam, :runa, :pia, :adler]),
+    (7583, [:kasimir, :pia, :adler]),
+    (601, [:adler, :runa]),
+  )
+  tab = open_town(town: town, is_still: true)
+  look_around(tab)
+  walk_past(tab, route[..route.size - 1])
+  cross_to(tab, route[route.size - 1])
+  look_around(tab)
+  tab.click("Just stay a while")
+  tab.click(css(".actions .primary"))
+  look_around(tab)
+}
+
+// Tries every window, with each way picked in turn.
+fn look_around(tab: BrowserTab) {
+  wait(1s)
+  for (across, down) in windows {
+    tab.resize(across, down)
+    tab.press("escape")
+    expect_no_jumble(tab)
+    for i in 0..tab.count(css(".way")) {
+      tab.press_in(css(".way:nth-child({i + 1})"), "enter")
+      expect_no_jumble(tab)
+    }
+  }
 }
