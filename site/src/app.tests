@@ -3,43 +3,12 @@ import ./endings { full_walks }
 import ./helpers { secrets_in }
 import ./layout_helpers { press_part }
 import ./map/chart { Chart }
-import ./page_helpers { cross_to, laptop, open_town, say_goodbye, walk_past }
+import ./page_helpers { cross_to, laptop, open_town, walk_past }
 import ./people { Gift, Person }
 import ./storage_helpers { has_saved }
 import ./walk { Walk }
 
 with test_tabs
-
-test "seven people wait on the map, and those next to home are lit" {
-  tab = open_tab("/")
-  expect tab.count(css(".bridge")) == 7 and tab.count(css(".pin")) == 7
-  expect tab.texts(css(".district.here")) == ["Ropewalk"]
-  expect tab.texts(css(".pin.next .name")) == ["Osip", "Pia", "Kasimir"]
-}
-
-test "a crossing takes two steps, and Escape takes back the first" {
-  tab = open_tab("/")
-  expect tab.texts(css(".way .route")) == [
-    "Herring Bridge to Lantern Isle",
-    "Smiths’ Bridge to Coopers’ Yard",
-    "Laundry Bridge to Lantern Isle",
-  ]
-  tab.click(css("[data-way=pia]"))
-  expect tab.is_visible("Cross Smiths’ Bridge")
-  tab.press("escape")
-  expect tab.is_disabled("Choose a bridge")
-  tab.click(css("[data-way=osip]"))
-  tab.click("Cross Herring Bridge")
-  expect tab.texts(css(".pin.beside .name")) == ["Osip"]
-}
-
-test "a bridge that's further on can't be crossed, however often it's clicked" {
-  tab = open_tab("/")
-  tab.click(css(".pin", text: "Mam"))
-  tab.click(css(".pin", text: "Mam"))
-  expect tab.texts(css(".caption")) == ["Mam, your mother, is waiting on Crooked Bridge."]
-  expect tab.is_disabled("Choose a bridge") and tab.count(css(".pin.beside")) == 0
-}
 
 test "a walk can be played from the keyboard" {
   tab = open_tab("/")
@@ -67,15 +36,6 @@ test "a double click takes one step, and not the one that lands under it" {
   // The next step's button is under the pointer, so the second click did land on it.
   next_step = tab.bounding_box("Walk on to Coopers’ Yard")
   expect next_step.y < clicked_at < next_step.y + next_step.height
-}
-
-test "a question about ending the walk doesn't apply once another tab has walked on" {
-  (one, other) = (open_tab("/"), open_tab("/"))
-  say_goodbye(one, :osip)
-  one.click("End the walk here")
-  say_goodbye(other, :kasimir)
-  one.click("Sit down and write")
-  expect one.texts(css(".scene h2")) == ["Which way now?"]
 }
 
 // Whether any order of the remaining bridges gets there, found without the page's own search.

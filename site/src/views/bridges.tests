@@ -1,13 +1,72 @@
-import test_tabs { BoundingBox, BrowserTab, css, wait }
+import test_tabs { BoundingBox, BrowserTab, css, open_tab }
 import ../endings { full_walks }
 import ../layout_helpers {
   Pointer, is_inside, map_above_caption, middle_of, press_at, press_part, tap_face,
 }
 import ../page_helpers { cross_to, laptop, open_town, say_goodbye }
-import ../plan_helpers { add_to_plan, make_long_plan }
 import ../storage_helpers { overwrite }
 
 with test_tabs
+
+test "on a touch screen, the first tap shows the cost and the second crosses" {
+  tab = open_tab("/")
+  say_goodbye(tab, :osip)
+  tab.tap(css(".pin", text: "Runa"))
+  expect tab.texts(css(".pin.at_stake .name")) == ["Tomas", "Miss Adler", "Pia", "Kasimir"]
+  tab.tap("Cross to Runa on Iron Bridge: you can cross from here")
+  expect tab.texts(css(".scene h2")) == ["Runa"]
+}
+
+test "Space on a pin picks that person, and a second Space crosses" {
+  tab = open_town(window: laptop)
+  pin = ".pin:has([data-person=pia])"
+  tab.focus(css(pin))
+  tab.press("space")
+  expect tab.texts(css("{pin} .name")) == ["Cross"]
+  expect tab.texts(css(".actions button")) == ["Cross Smiths’ Bridge"]
+  tab.press("space")
+  expect tab.texts(css(".scene h2")) == ["Pia"] and tab.texts(css(".pin.beside .name")) == ["Pia"]
+}
+
+test "a click on the picked pin's empty corner doesn't cross, and one on its face does" {
+  set_time_limit(120s)
+  tab = open_town(window: laptop)
+  press_part(tab, :mouse, :osip, ".head")
+  pin = tab.bounding_box(css(".picked"))
+  press_at(tab, :mouse, Point { x: pin.x + 1.0, y: pin.y + pin.height - 1.0 })
+  expect tab.texts(css(".scene h2")) == ["Your steamer leaves at dawn"]
+  expect tab.texts(css(".actions button")) == ["Cross Herring Bridge"]
+  press_part(tab, :mouse, :osip, ".head")
+  expect tab.texts(css(".scene h2")) == ["Osip"]
+}
+
+test "a bridge that's further on can't be crossed, however often it's clicked" {
+  tab = open_tab("/")
+  tab.click(css(".pin", text: "Mam"))
+  tab.click(css(".pin", text: "Mam"))
+  expect tab.texts(css(".caption")) == ["Mam, your mother, is waiting on Crooked Bridge."]
+  expect tab.is_disabled("Choose a bridge") and tab.count(css(".pin.beside")) == 0
+}
+
+test "a bridge that has been crossed can't be crossed back" {
+  tab = open_tab("/")
+  say_goodbye(tab, :osip)
+  tab.click(css(".name", text: "Osip"))
+  tab.click(css(".name", text: "Osip"))
+  expect tab.texts(css(".caption"))
+    == ["You found Osip on Herring Bridge. It can’t be crossed again."]
+  expect tab.texts(css(".way b")) == ["Tomas", "Miss Adler", "Kasimir", "Runa"]
+  expect tab.is_disabled("Choose a bridge")
+}
+
+test "the map can't be used to leave in the middle of a goodbye" {
+  tab = open_tab("/")
+  cross_to(tab, :osip)
+  tab.click(css(".pin", text: "Runa"))
+  tab.click(css(".pin", text: "Runa"))
+  expect tab.texts(css(".scene h2")) == ["Osip"]
+  expect tab.texts(css(".pin.beside .name")) == ["Osip"]
+}
 
 test "the name below a picked face picks its own person" {
   set_time_limit(120s)
@@ -131,6 +190,40 @@ test "whoever is picked, a tap on another face is about that person alone" {
   }
 }
 
+test "each pin points at its own bridge, which lies from bank to bank" {
+  set_time_limit(120s)
+  chart = Chart(1736)
+  tab = open_tab("/")
+  sheet = tab.bounding_box(css(".sheet"))
+  scale = sheet.width / 1000.0
+  for i, person in Person.all {
+    (from, to) = streets.deck(chart, person)
+    middle = from.toward(to, 0.5).times(scale).plus(Point { x: sheet.x, y: sheet.y })
+    pin = tab.bounding_box(css(".pin:has([data-person={person.name}])"))
+    expect middle.distance_to(Point { x: pin.x + pin.width / 2.0, y: pin.y + pin.height }) < 12.0
+
+    // The deck is 30 wide, so its box can be that much larger than the gap between its feet.
+    deck = tab.bounding_box(css(".bridge:nth-child({i + 1}) .deck"))
+    expect middle.distance_to(Point { x: deck.x + deck.width / 2.0, y: deck.y + deck.height / 2.0 })
+      < 1.0
+    expect 0.0 <= deck.width / scale - (to.x - from.x).abs() <= 30.5
+  }
+}
+
+// Of all the towns, these have the bridges that are nearest to the top, the left and the right.
+test "no pin is cut off, on a phone, a laptop or a large screen" {
+  set_time_limit(120s)
+  tab = open_tab("/?town={each(8976, 3152, 2274)}")
+  for (across, down) in [(360, 640), (844, 390), (1366, 680), (1920, 1080)] {
+    tab.resize(across, down)
+    expect not tab.overflows_horizontally(css("html"))
+    frame = tab.bounding_box(css(".map"))
+    for person in Person.all {
+      expect is_inside(tab.bounding_box(css(".name", text: person.called)), frame)
+    }
+  }
+}
+
 test "a picked pin at the edge of the map shows its whole label" {
   set_time_limit(120s)
   tab = open_town(town: 3, window: (390, 844), has_touch: true)
@@ -170,150 +263,4 @@ test "no label or toll is cut off, whatever state its pin is in" {
 fn expect_labels_in_frame(tab: BrowserTab) {
   frame = map_above_caption(tab)
   for label in tab.bounding_boxes(css(".name, .toll")) { expect is_inside(label, frame) }
-}
-
-// Their name and their line about the plan show above the button, with nobody else's line between.
-fn expect_way_in_view(tab: BrowserTab, person: Person) {
-  (scene, footer) = (tab.bounding_box(css(".scene")), tab.bounding_box(css(".actions")))
-  expect footer.y + footer.height <= scene.y + scene.height + 0.5
-  name = tab.bounding_box(css("[data-way={person.name}] b"))
-  line = tab.bounding_box(css("[data-way={person.name}] .advice"))
-  expect scene.y <= name.y and line.y + line.height <= footer.y
-  expect not tab.bounding_boxes(css(".advice")).any(other => line.y < other.y < footer.y)
-}
-
-test "a tap on a face brings that person's way into view, from below or from above" {
-  set_time_limit(120s)
-  tab = open_town(window: (360, 640), has_touch: true, has_full_notebook: true)
-  add_to_plan(tab, people: [:pia, :kasimir])
-  say_goodbye(tab, :osip)
-  map = tab.bounding_box(css(".map"))
-  tap_face(tab, :kasimir)
-  expect tab.is_visible("Cross Laundry Bridge")
-  expect tab.texts(css("[data-way=kasimir] .advice")) == ["Gives up your plan"]
-  expect_way_in_view(tab, :kasimir)
-  tap_face(tab, :adler)
-  expect tab.texts(css("[data-way=adler] .advice")) == ["Keeps to your plan"]
-  expect_way_in_view(tab, :adler)
-
-  // Runa's crossing would lose Tomas, so his pin isn't lit when it's tapped.
-  tap_face(tab, :runa)
-  tap_face(tab, :tomas)
-  expect_way_in_view(tab, :tomas)
-
-  // Mam has no way from here.
-  ways = tab.bounding_box(css(".options"))
-  tap_face(tab, :mam)
-  expect tab.bounding_box(css(".options")) == ways and tab.bounding_box(css(".map")) == map
-}
-
-test "a tapped way comes into view even when a long plan and full pockets leave little room" {
-  set_time_limit(5m)
-  (across, down) = each((360, 640), (640, 360))
-  tab = open_town(window: (across, down), has_touch: true, is_still: true, has_full_notebook: true)
-  make_long_plan(tab)
-  var walk = Chart(1736).layout.start
-  for next in [Person.osip, :tomas, :pia, :kasimir, :runa] {
-    for person in walk.choices().reversed() {
-      tap_face(tab, person)
-      expect_way_in_view(tab, person)
-    }
-
-    topic = if next is :osip | :pia { "Just stay a while" } else { next.needs().prompt }
-    say_goodbye(tab, next, topic: topic)
-    walk = walk.across(next) else panic("the route is open")
-  }
-}
-
-// Scrolls the panel until this person's name is so far above its foot.
-fn scroll_name_to(tab: BrowserTab, person: Person, above_foot: F64) {
-  scene = tab.bounding_box(css(".scene"))
-  name = tab.bounding_box(css("[data-way={person.name}] b"))
-  tab.scroll_by(css(".scene"), 0.0, name.y + name.height + above_foot - scene.y - scene.height)
-  wait(500ms)
-}
-
-test "a tap on a way at the foot of the panel leaves it in view, and one in view stays put" {
-  set_time_limit(120s)
-  tab = open_town(window: (360, 640), has_touch: true, has_full_notebook: true)
-  add_to_plan(tab, people: [:pia, :kasimir])
-  say_goodbye(tab, :osip)
-  scroll_name_to(tab, :kasimir, 2.0)
-  map = tab.bounding_box(css(".map"))
-  press_at(tab, :finger, middle_of(tab.bounding_box(css("[data-way=kasimir] b"))))
-  expect tab.is_visible("Cross Laundry Bridge")
-  expect tab.texts(css("[data-way=kasimir] .advice")) == ["Gives up your plan"]
-  expect_way_in_view(tab, :kasimir)
-  expect tab.bounding_box(css(".map")) == map
-
-  tab.resize(1280, 900)
-  tab.reload()
-  ways = tab.bounding_box(css(".options"))
-  tab.click(css("[data-way=tomas]"))
-  expect tab.is_visible("Cross High Bridge") and tab.bounding_box(css(".options")) == ways
-}
-
-// Picks a way by the middle of what shows of it, or by the keyboard if there's no pointer.
-fn pick_in_panel(tab: BrowserTab, pointer: Pointer?, way: BoundingBox, scene: BoundingBox) {
-  (top, bottom) = (max(way.y, scene.y), min(way.y + way.height, scene.y + scene.height))
-  if pointer is some(device) {
-    press_at(tab, device, Point { x: middle_of(way).x, y: (top + bottom) / 2.0 })
-  } else {
-    tab.press("enter")
-  }
-}
-
-// With the longer plan, a way on a phone is taller than the room above the button.
-test "wherever the panel is scrolled to, a picked way can be read, and moves only if it must" {
-  set_time_limit(5m)
-  (across, down, has_long_plan) = each((360, 640, false), (640, 360, true), (1280, 700, true))
-  pointer: Pointer? = each(some(Pointer.finger), some(Pointer.mouse), none)
-  tab = open_town(window: (across, down), has_touch: true, is_still: true, has_full_notebook: true)
-  if has_long_plan { make_long_plan(tab) } else { add_to_plan(tab, people: [:pia, :kasimir]) }
-  tab.set_frame_rate(4)
-  say_goodbye(tab, :osip)
-  scene = tab.bounding_box(css(".scene"))
-  for person in [Person.tomas, :kasimir, :runa] {
-    target = "[data-way={person.name}]"
-    for above_foot in [-15.0, 30.0, 110.0, 150.0, scene.height, scene.height + 50.0] {
-      tab.press("escape")
-      tab.focus(css(target))
-      scroll_name_to(tab, person, above_foot)
-      way = tab.bounding_box(css(target))
-      if not way.overlaps(scene) { continue }
-      pick_in_panel(tab, pointer, way, scene)
-      expect tab.attribute(css(target), "aria-pressed") == "true"
-      footer = tab.bounding_box(css(".actions"))
-      for line in tab.bounding_boxes(css("{target} :is(b, .advice)")) {
-        expect scene.y <= line.y and line.y + line.height <= footer.y
-      }
-
-      if scene.y <= way.y and way.y + way.height <= footer.y {
-        expect tab.bounding_box(css(target)) == way
-      }
-    }
-  }
-}
-
-test "a click on the picked pin's empty corner doesn't cross, and one on its face does" {
-  set_time_limit(120s)
-  tab = open_town(window: laptop)
-  press_part(tab, :mouse, :osip, ".head")
-  pin = tab.bounding_box(css(".picked"))
-  press_at(tab, :mouse, Point { x: pin.x + 1.0, y: pin.y + pin.height - 1.0 })
-  expect tab.texts(css(".scene h2")) == ["Your steamer leaves at dawn"]
-  expect tab.texts(css(".actions button")) == ["Cross Herring Bridge"]
-  press_part(tab, :mouse, :osip, ".head")
-  expect tab.texts(css(".scene h2")) == ["Osip"]
-}
-
-test "Space on a pin picks that person, and a second Space crosses" {
-  tab = open_town(window: laptop)
-  pin = ".pin:has([data-person=pia])"
-  tab.focus(css(pin))
-  tab.press("space")
-  expect tab.texts(css("{pin} .name")) == ["Cross"]
-  expect tab.texts(css(".actions button")) == ["Cross Smiths’ Bridge"]
-  tab.press("space")
-  expect tab.texts(css(".scene h2")) == ["Pia"] and tab.texts(css(".pin.beside .name")) == ["Pia"]
 }

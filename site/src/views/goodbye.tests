@@ -39,15 +39,6 @@ test "what was gathered earlier can be brought up, and the right thing puts some
   expect not tab.is_visible("You have put something right.")
 }
 
-test "the map can't be used to leave in the middle of a goodbye" {
-  tab = open_tab("/")
-  cross_to(tab, :osip)
-  tab.click(css(".pin", text: "Runa"))
-  tab.click(css(".pin", text: "Runa"))
-  expect tab.texts(css(".scene h2")) == ["Osip"]
-  expect tab.texts(css(".pin.beside .name")) == ["Osip"]
-}
-
 test "a reload comes back to the same moment" {
   tab = open_tab("/")
   say_goodbye(tab, :osip)

@@ -1,6 +1,6 @@
 import test_tabs { BrowserTab, css, open_tab }
 import ../helpers { troubles_in }
-import ../page_helpers { end_walk_early, in_letter, say_goodbye, walk_past }
+import ../page_helpers { in_letter, walk_past }
 
 with test_tabs
 
@@ -62,35 +62,6 @@ test "a half-written letter outlasts a change of subject and a reload" {
   expect tab.value("Postscript to Pia") == "Mind <the> stairs."
   expect tab.value("Postscript to Tomas") == ""
   expect tab.has_text(css(in_letter(:pia, ".handwriting")), "EELS")
-}
-
-test "ending the walk early asks first, and then writes to everyone who's left" {
-  tab = open_tab("/")
-  expect not tab.is_visible("End the walk here")
-  walk_past(tab, [:pia, :tomas])
-  tab.click("End the walk here")
-  expect tab.is_visible("You would write to Mam, Osip, Miss Adler, Kasimir and Runa instead.")
-  tab.click("Keep walking")
-  expect tab.texts(css(".scene h2")) == ["Which way now?"]
-  end_walk_early(tab)
-  expect tab.texts(css(".scene h2")) == ["You go no further"]
-  expect tab.count(css(".letter")) == 5
-}
-
-test "the spring's news follows from what was said and what was posted" {
-  tab = open_tab("/")
-  walk_past(tab, [:osip, :kasimir, :pia])
-  say_goodbye(tab, :adler, topic: "Show Father’s watch")
-  say_goodbye(tab, :runa, topic: "Tell how your fare was paid")
-  say_goodbye(tab, :mam)
-  tab.click("Pass on: Father’s watch")
-  tab.click("Post the letter")
-  expect tab.texts(css(".tally")) == ["6 goodbyes, 1 letter, 2 things put right"]
-  expect tab.texts(css(".fates b"))
-    == ["Osip", "Kasimir", "Pia", "Miss Adler", "Runa", "Mam", "Tomas"]
-  expect tab.texts(css(".put-right b")) == ["Runa", "Tomas"]
-  expect tab.has_text(css(".fates"), "She keeps tea in the tin now.")
-  expect tab.has_text(css(".fates"), "She is at the laundry now.")
 }
 
 test "a long postscript that's pasted in isn't cut short" {

@@ -6,6 +6,13 @@ import ../page_helpers { cross_to, open_town, say_goodbye, walk_past }
 
 with test_tabs
 
+test "seven people wait on the map, and those next to home are lit" {
+  tab = open_tab("/")
+  expect tab.count(css(".bridge")) == 7 and tab.count(css(".pin")) == 7
+  expect tab.texts(css(".district.here")) == ["Ropewalk"]
+  expect tab.texts(css(".pin.next .name")) == ["Osip", "Pia", "Kasimir"]
+}
+
 test "thinking of a crossing marks those it would cost, and making it loses just those" {
   tab = open_tab("/")
   walk_past(tab, [:osip, :tomas])
@@ -68,15 +75,6 @@ test "a long caption shows whole on a phone, and neither covers nor moves a pin"
   }
 }
 
-test "on a touch screen, the first tap shows the cost and the second crosses" {
-  tab = open_tab("/")
-  say_goodbye(tab, :osip)
-  tab.tap(css(".pin", text: "Runa"))
-  expect tab.texts(css(".pin.at_stake .name")) == ["Tomas", "Miss Adler", "Pia", "Kasimir"]
-  tab.tap("Cross to Runa on Iron Bridge: you can cross from here")
-  expect tab.texts(css(".scene h2")) == ["Runa"]
-}
-
 // Whose decks are lit. They're drawn in the order of Person.all.
 fn lit_bridges(tab: BrowserTab) -> List<Person> {
   Person.all.filter(person => tab.count(css(".bridge.next:nth-child({Int(person) + 1})")) == 1)
@@ -111,51 +109,6 @@ test "the map draws every shore and street, and each district's name at its squa
     label = tab.bounding_box(css(".district", text: chart.district_name(district)))
     middle = Point { x: label.x + label.width / 2.0 - sheet.x, y: label.y - sheet.y }
     expect middle.times(1000.0 / sheet.width).distance_to(streets.square(chart, district)) < 30.0
-  }
-}
-
-test "a bridge that has been crossed can't be crossed back" {
-  tab = open_tab("/")
-  say_goodbye(tab, :osip)
-  tab.click(css(".name", text: "Osip"))
-  tab.click(css(".name", text: "Osip"))
-  expect tab.texts(css(".caption"))
-    == ["You found Osip on Herring Bridge. It can’t be crossed again."]
-  expect tab.texts(css(".way b")) == ["Tomas", "Miss Adler", "Kasimir", "Runa"]
-  expect tab.is_disabled("Choose a bridge")
-}
-
-// Of all the towns, these have the bridges that are nearest to the top, the left and the right.
-test "no pin is cut off, on a phone, a laptop or a large screen" {
-  set_time_limit(120s)
-  tab = open_tab("/?town={each(8976, 3152, 2274)}")
-  for (across, down) in [(360, 640), (844, 390), (1366, 680), (1920, 1080)] {
-    tab.resize(across, down)
-    expect not tab.overflows_horizontally(css("html"))
-    frame = tab.bounding_box(css(".map"))
-    for person in Person.all {
-      expect is_inside(tab.bounding_box(css(".name", text: person.called)), frame)
-    }
-  }
-}
-
-test "each pin points at its own bridge, which lies from bank to bank" {
-  set_time_limit(120s)
-  chart = Chart(1736)
-  tab = open_tab("/")
-  sheet = tab.bounding_box(css(".sheet"))
-  scale = sheet.width / 1000.0
-  for i, person in Person.all {
-    (from, to) = streets.deck(chart, person)
-    middle = from.toward(to, 0.5).times(scale).plus(Point { x: sheet.x, y: sheet.y })
-    pin = tab.bounding_box(css(".pin:has([data-person={person.name}])"))
-    expect middle.distance_to(Point { x: pin.x + pin.width / 2.0, y: pin.y + pin.height }) < 12.0
-
-    // The deck is 30 wide, so its box can be that much larger than the gap between its feet.
-    deck = tab.bounding_box(css(".bridge:nth-child({i + 1}) .deck"))
-    expect middle.distance_to(Point { x: deck.x + deck.width / 2.0, y: deck.y + deck.height / 2.0 })
-      < 1.0
-    expect 0.0 <= deck.width / scale - (to.x - from.x).abs() <= 30.5
   }
 }
 
