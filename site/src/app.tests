@@ -3,12 +3,38 @@ import ./endings { full_walks }
 import ./helpers { secrets_in }
 import ./layout_helpers { press_part }
 import ./map/chart { Chart }
-import ./page_helpers { cross_to, laptop, open_town, walk_past }
+import ./page_helpers { cross_to, in_letter, laptop, open_town, say_goodbye, walk_past }
 import ./people { Gift, Person }
 import ./storage_helpers { has_saved }
 import ./walk { Walk }
 
 with test_tabs
+
+test "the evening in README.md goes as it's shown there" {
+  set_time_limit(120s)
+  tab = open_town(window: laptop)
+  press_part(tab, :mouse, :osip, ".head")
+  expect tab.texts(css(".caption"))
+    == ["Crossing Herring Bridge to Osip would put nobody out of reach."]
+  press_part(tab, :mouse, :osip, ".head")
+  tab.click("Just stay a while")
+  expect tab.texts(css(".received b")) == ["Father’s watch"]
+  tab.click("Walk on to Lantern Isle")
+  press_part(tab, :mouse, :runa, ".head")
+  expect tab.texts(css("[data-way=runa] .cost"))
+    == ["Puts Tomas, Miss Adler, Pia and Kasimir out of reach"]
+  for button in ["Cross Iron Bridge", "Just stay a while", "Walk on to Old Market"] {
+    tab.click(button)
+  }
+
+  say_goodbye(tab, :mam)
+  expect tab.is_visible("There are no more bridges") and tab.count(css(".letter")) == 4
+  tab.click(css(in_letter(:tomas, ".subject"), text: "Pass on: Father’s watch"))
+  tab.click("Post all 4 letters")
+  expect tab.is_visible("3 goodbyes, 4 letters, 1 thing put right")
+  tab.click("Open the atlas")
+  expect tab.texts(css(".figures dd"))[0] == "1 of 10"
+}
 
 test "a walk can be played from the keyboard" {
   tab = open_tab("/")
