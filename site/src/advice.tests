@@ -4,7 +4,7 @@ import ./evening { Letter }
 import ./helpers { after_meeting_osip }
 import ./map/chart { Chart }
 import ./page_helpers { cross_to, end_walk_early, in_letter, open_town, say_goodbye, walk_past }
-import ./plan_helpers { add_to_plan, advice_of, plan_of, remove_from_plan }
+import ./plan_helpers { add_to_plan, advice_of, follow_the_mark, plan_of, remove_from_plan }
 
 fn ways_that_keep(plan: Plan, evening: Evening) -> List<Person> {
   Person.all.filter(next => is_kept_by_crossing(plan, evening, next))
@@ -145,11 +145,8 @@ test "following the marks puts right the most that an evening can" with test_tab
   add_to_plan(tab, people: [:mam, :tomas, :adler, :kasimir, :runa])
   for person in [Person.osip, :tomas, :pia, :kasimir, :runa, :mam] {
     expect advice_of(tab).0 == [person]
-    cross_to(tab, person)
-    is_marked = tab.count(css(".planned")) == 1
+    is_marked = follow_the_mark(tab, person)
     expect is_marked == (person is not :osip | :pia)
-    tab.click(if is_marked { css(".option:has(.planned)") } else { "Just stay a while" })
-    tab.click(css(".actions .primary"))
   }
 
   tab.click(css(".subject:has(.planned)"))

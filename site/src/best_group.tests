@@ -3,7 +3,9 @@ import ./atlas { most_to_put_right }
 import ./endings { Ending, endings_from }
 import ./map/chart { last_town }
 import ./page_helpers { cross_to, end_walk_early, open_town, post_and_begin_again, say_goodbye }
-import ./plan_helpers { add_to_plan, advice_of, plan_of, remove_from_plan, setting_in }
+import ./plan_helpers {
+  add_to_plan, advice_of, follow_the_mark, plan_of, remove_from_plan, setting_in,
+}
 import ./storage_helpers { fall_behind, save_from_before_the_notebook, saved }
 import ./town_plans { Plans, Setting }
 
@@ -98,10 +100,7 @@ test "in town 8 the best evening drops Mam, though it begins with her, and it ca
   expect plan_of(tab)[1] == "Put right: Tomas, Osip, Miss Adler, Pia and Runa"
   expect advice_of(tab).0 == [:mam]
   for person in [Person.mam, :osip, :kasimir, :runa, :adler, :tomas] {
-    cross_to(tab, person)
-    is_marked = tab.count(css(".planned")) == 1
-    tab.click(if is_marked { css(".option:has(.planned)") } else { "Just stay a while" })
-    tab.click(css(".actions .primary"))
+    _ = follow_the_mark(tab, person)
   }
 
   tab.click(css(".subject:has(.planned)"))

@@ -69,9 +69,12 @@ pub fn play_in_town(edit journals: Journals, town: TownNumber, moves: [Move]) {
   play_all(edit journals, town, Chart(town).layout.start, moves)
 }
 
-fn short_evening(person: Person) -> List<Move> {
-  [:cross(person), :bring_up(none), :walk_on, :stop, :post, :begin_again]
+// One goodbye, and then the letters are begun.
+pub fn short_walk(person: Person) -> List<Move> {
+  [:cross(person), :bring_up(none), :walk_on, :stop]
 }
+
+fn short_evening(person: Person) -> List<Move> { short_walk(person) + [:post, :begin_again] }
 
 // Town 1736 has two evenings behind it and a third under way. Town 2 has a first goodbye begun.
 pub fn two_towns() -> Journals {

@@ -2,6 +2,7 @@
 import test_tabs { BrowserTab, css }
 import ./endings { Ending, endings_from }
 import ./map/chart { Chart, TownNumber }
+import ./page_helpers { cross_to }
 import ./people { Person }
 import ./town_plans { Setting }
 
@@ -54,4 +55,13 @@ pub fn advice_of(tab: BrowserTab) -> (List<Person>, List<Person>) {
 
 fn ways_with(tab: BrowserTab, line: Str, words: Str) -> List<Person> {
   Person.all.filter(person => tab.texts(css("[data-way={person.name}] {line}")) == [words])
+}
+
+// Says goodbye with the marked words, or in silence if there are none. Returns whether there were.
+pub fn follow_the_mark(tab: BrowserTab, person: Person) -> Bool {
+  cross_to(tab, person)
+  is_marked = tab.count(css(".planned")) == 1
+  tab.click(if is_marked { css(".option:has(.planned)") } else { "Just stay a while" })
+  tab.click(css(".actions .primary"))
+  is_marked
 }

@@ -1,5 +1,5 @@
 import ../evening { Letter }
-import ../helpers { play_in_town, two_towns }
+import ../helpers { play_in_town, short_walk, two_towns }
 import ../journal { Move }
 import ../people { Person }
 
@@ -87,14 +87,7 @@ test "wherever a save breaks off, it keeps the evenings before that, and invents
   set_time_limit(120s)
   var whole = Journals()
   letter = Letter { to: :runa, subject: :memory, postscript: "Größe \{1}, “ja”" }
-  play_in_town(edit whole, 1736, [
-    :cross(:osip),
-    :bring_up(none),
-    :walk_on,
-    :stop,
-    :rewrite(letter),
-    :post,
-  ])
+  play_in_town(edit whole, 1736, short_walk(:osip) + [:rewrite(letter), :post])
   play_in_town(edit whole, 1736, [:begin_again, :cross(:pia), :bring_up(none), :walk_on])
   play_in_town(edit whole, 2, [:cross(Chart(2).layout.start.choices()[0])])
   text = json.encode(whole)
@@ -119,13 +112,7 @@ fn with_postscript(postscript: Str) -> Journals {
   letter = Letter { to: :runa, subject: :memory, postscript }
   var journals = Journals()
   for (person, ending) in [(Person.osip, [Move.post, :begin_again].list()), (:pia, [])] {
-    play_in_town(edit journals, 1736, [
-      :cross(person),
-      :bring_up(none),
-      :walk_on,
-      :stop,
-      :rewrite(letter),
-    ])
+    play_in_town(edit journals, 1736, short_walk(person) + [:rewrite(letter)])
     play_in_town(edit journals, 1736, ending)
   }
 
